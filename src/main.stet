@@ -1,0 +1,41 @@
+// spot-checks --listen HOST:PORT [--data DIR]
+//
+// Hands archives to custodians in pieces, questions them later, and resends what has decayed.
+// README.md has the protocol. The tokens come from STAFF_TOKENS and CUSTODIAN_TOKENS.
+import cli
+import net
+import system
+import tasks
+import server/listener
+import server/saved_state
+import ./access
+import ./state { database }
+import ./talk
+
+data Options is cli.Cli {
+  listen: net.Address,  // where staff and custodians connect
+  data: cli.File?,      // the folder that holds the archives and the records (data by default)
+}
+
+fn run_listener(address: net.Address, service: talk.Service) {
+  has_listened = listener.serve(
+    address.host,
+    address.port,
+    talk.options,
+    port => Console.line("listening on {address.line_with_port(port)}"),
+    connection => talk.handle_connection(edit connection, service),
+    talk.send_goodbye,
+  )
+  if not has_listened { tasks.quit(1) }
+}
+
+fn main() {
+  system.private_file_modes()  // so that this machine's other users can't read the archives
+  options = cli.read<Options>("spot-checks")
+  accounts = access.accounts_from_env()
+  data: Path = options.data?.path() else "data"
+  with saved_state.Store = database.open_in(data, saved_state.Options {}) {
+    service = talk.Service { accounts }
+    database.upkeep().run(() => run_listener(options.listen, service))
+  }
+}

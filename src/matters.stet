@@ -1,0 +1,22 @@
+// A matter is one case's archive, which is cut into pieces that are numbered from 0.
+
+// These limits are generous choices of ours. Together they allow an archive of 1 TiB.
+pub const max_piece_size = 16 << 20
+pub const max_pieces = 65_536
+
+pub type ArchiveSize = Int where 1 <= it <= max_piece_size * max_pieces
+pub type PieceSize = Int where 1 <= it <= max_piece_size
+pub type CopyCount = Int where 1 <= it <= 100
+pub type Days = Int where 1 <= it <= 36_500
+
+// What staff decide when they open a matter.
+pub data Terms {
+  size: ArchiveSize,
+  piece_size: PieceSize,       // The last piece may be shorter.
+  required_copies: CopyCount,  // Fewer verified copies of a piece than this are too few.
+  recent_days: Days,           // How long a passed question counts for.
+} where size <= piece_size * max_pieces
+
+pub fn Terms.piece_count(self) -> Int { @size.ceil_div(@piece_size) }
+
+pub data Matter { terms: Terms }

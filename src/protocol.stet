@@ -1,0 +1,39 @@
+// Parses a line into a request. README.md lists the commands.
+import ./access { Role }
+import ./matters { ArchiveSize, CopyCount, Days, PieceSize, Terms }
+import ./names { Name }
+
+pub data SignIn { role: Role, token: Text }
+
+pub type Request = staff(StaffRequest)
+
+pub type StaffRequest = open(matter: Name, terms: Terms)
+
+pub fn parse_sign_in(line: [u8]) -> SignIn? {
+  match (try line.utf8()).split(' ').list()[..] {
+    ["STAFF", token] => SignIn { role: :staff, token }
+    ["CUSTODIAN", token] => SignIn { role: :custodian, token }
+    else => none
+  }
+}
+
+pub fn parse(line: [u8]) -> Request? {
+  match (try line.utf8()).split(' ').list()[..] {
+    ["OPEN", matter, size, piece_size, copies, days] =>
+      :staff(:open(try Name.of(matter), try parse_terms(size, piece_size, copies, days)))
+    else => none
+  }
+}
+
+fn parse_terms(size_word: Str, piece_size_word: Str, copies: Str, days: Str) -> Terms? {
+  size = try ArchiveSize.of(try size_word.parse_digits(10))
+  piece_size = try PieceSize.of(try piece_size_word.parse_digits(10))
+  if size > piece_size * matters.max_pieces { return none }
+
+  Terms {
+    size,
+    piece_size,
+    required_copies: try CopyCount.of(try copies.parse_digits(10)),
+    recent_days: try Days.of(try days.parse_digits(10)),
+  }
+}

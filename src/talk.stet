@@ -1,0 +1,77 @@
+// Handles one connection. A request gets its reply only once its change is safely on disk.
+import error
+import net
+import server/listener
+import server/rules
+import ./access { Accounts, Caller }
+import ./protocol { StaffRequest }
+import ./rejection { Rejection }
+import ./state { database }
+
+const max_line_size = 1_024
+
+pub const options: listener.Options = listener.Options {
+  idle_timeout: 5m,
+  read_timeout: 60s,
+  request_read_timeout: 10m,
+  shutdown_timeout: 4s,
+}
+
+// What every connection needs besides the store.
+pub data Service { accounts: Accounts }
+
+pub fn handle_connection(edit connection: listener.Connection, service: Service) {
+  connection.mark_idle()
+  greeting = protocol.parse_sign_in(connection.read_line(max_line_size))
+    else return reject(edit connection, :syntax)
+  caller = service.accounts.sign_in(connection.socket, greeting.role, greeting.token) catch reason {
+    return reject(edit connection, reason)
+  }
+
+  connection.send("OK\n")
+  loop {
+    connection.mark_idle()  // A shutdown doesn't wait for a connection that is between requests.
+
+    // After a bad line there's no telling where the next request starts, so the connection ends.
+    request = protocol.parse(connection.read_line(max_line_size))
+      else return reject(edit connection, :syntax)
+    respond(edit connection, caller, request) catch e {
+      match e {
+        listener.EndReason(reason) => fail reason
+        Rejection(reason) => reject(edit connection, reason)
+        error.Error(failure) => {
+          Log.line("a request failed: {failure}")
+          connection.send("ERR down\n")
+        }
+      }
+    }
+  }
+}
+
+fn reject(edit connection: listener.Connection, reason: Rejection) {
+  connection.send("ERR {reason.name}\n")
+}
+
+fn respond(edit connection: listener.Connection, caller: Caller, request: protocol.Request) {
+  match (caller, request) {
+    (:staff, :staff(command)) => connection.send("{respond_to_staff(command)}\n")
+    (:custodian(_), :staff(_)) => fail Rejection.denied
+  }
+}
+
+fn respond_to_staff(request: StaffRequest) -> Text {
+  match request {
+    :open(name, terms) => {
+      matter = database.change(rules.no_caller(), (state, _) => state.open_matter(name, terms))
+      "OK {matter.terms.piece_count()}"
+    }
+  }
+}
+
+pub fn send_goodbye(socket: net.Conn, reason: listener.EndReason) {
+  match reason {
+    :full => _ = Net.write(socket, "ERR busy\n")
+    :too_long => _ = Net.write(socket, "ERR syntax\n")
+    :draining | :idle | :stopped(_) | :closed | :aborted => {}
+  }
+}
