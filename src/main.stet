@@ -9,6 +9,7 @@ import tasks
 import server/listener
 import server/saved_state
 import ./access
+import ./masters { Masters }
 import ./state { database }
 import ./talk
 
@@ -35,7 +36,7 @@ fn main() {
   accounts = access.accounts_from_env()
   data: Path = options.data?.path() else "data"
   with saved_state.Store = database.open_in(data, saved_state.Options {}) {
-    service = talk.Service { accounts }
+    service = talk.Service { accounts, masters: Masters(data) }
     database.upkeep().run(() => run_listener(options.listen, service))
   }
 }

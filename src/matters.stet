@@ -1,4 +1,5 @@
 // A matter is one case's archive, which is cut into pieces that are numbered from 0.
+import ./names { Digest, Name }
 
 // These limits are generous choices of ours. Together they allow an archive of 1 TiB.
 pub const max_piece_size = 16 << 20
@@ -6,6 +7,7 @@ pub const max_pieces = 65_536
 
 pub type ArchiveSize = Int where 1 <= it <= max_piece_size * max_pieces
 pub type PieceSize = Int where 1 <= it <= max_piece_size
+pub type PieceNumber = Int where 0 <= it < max_pieces
 pub type CopyCount = Int where 1 <= it <= 100
 pub type Days = Int where 1 <= it <= 36_500
 
@@ -19,4 +21,14 @@ pub data Terms {
 
 pub fn Terms.piece_count(self) -> Int { @size.ceil_div(@piece_size) }
 
-pub data Matter { terms: Terms }
+pub fn Terms.size_of_piece(self, number: PieceNumber) -> Int {
+  min(@piece_size, @size - number * @piece_size)
+}
+
+// Pieces are uploaded in order, so `uploaded` also says where to resume.
+pub data Matter { terms: Terms, uploaded: Size = 0 }
+
+pub data PieceId { matter: Name, number: PieceNumber }
+pub PieceId is Ordered
+
+pub data Piece { size: PieceSize, digest: Digest }

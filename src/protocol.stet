@@ -1,11 +1,13 @@
 // Parses a line into a request. README.md lists the commands.
 import ./access { Role }
-import ./matters { ArchiveSize, CopyCount, Days, PieceSize, Terms }
-import ./names { Name }
+import ./matters { ArchiveSize, CopyCount, Days, Piece, PieceId, PieceNumber, PieceSize, Terms }
+import ./names { Digest, Name }
 
 pub data SignIn { role: Role, token: Text }
 
-pub type Request = staff(StaffRequest)
+pub type Request =
+  | staff(StaffRequest)
+  | put(id: PieceId, piece: Piece)  // The piece's bytes follow the line.
 
 pub type StaffRequest = open(matter: Name, terms: Terms)
 
@@ -21,6 +23,13 @@ pub fn parse(line: [u8]) -> Request? {
   match (try line.utf8()).split(' ').list()[..] {
     ["OPEN", matter, size, piece_size, copies, days] =>
       :staff(:open(try Name.of(matter), try parse_terms(size, piece_size, copies, days)))
+    ["PUT", matter, number, size, digest] => :put(
+      PieceId {
+        matter: try Name.of(matter),
+        number: try PieceNumber.of(try number.parse_digits(10)),
+      },
+      Piece { size: try PieceSize.of(try size.parse_digits(10)), digest: try Digest.of(digest) },
+    )
     else => none
   }
 }

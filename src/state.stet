@@ -1,11 +1,14 @@
 // The stored data, and the rules that every change to it has to follow.
 import server/saved_state
 import server/store
-import ./matters { Matter, Terms }
+import ./matters { Matter, Piece, PieceId }
 import ./names { Name }
 import ./rejection { Rejection }
 
-pub type State { pub matters: store.Table<Name, Matter> = store.Table() }
+pub type State {
+  pub matters: store.Table<Name, Matter> = store.Table(),
+  pub pieces: store.Table<PieceId, Piece> = store.Table(),
+}
 
 pub State is store.Tables
 
@@ -19,17 +22,10 @@ pub State is saved_state.Stored {
     })
 
     tx.guard_rule("a matter is never removed, and its terms never change", terms_are_fixed)
+
+    pieces_are_fixed = after.pieces.all_old_rows(before.pieces, _ => false)
+    tx.guard_rule("a piece is never changed or removed", pieces_are_fixed)
   }
 }
 
-// Opening a matter again on the same terms changes nothing, so a client can safely retry.
-pub fn State.open_matter(edit self, name: Name, terms: Terms) -> Matter {
-  if @matters.get(name) is some(matter) {
-    if matter.terms != terms { fail Rejection.exists }
-    return matter
-  }
-
-  matter = Matter { terms }
-  @matters.insert(name, matter)
-  matter
-}
+pub fn State.matter(self, name: Name) -> Matter { @matters.get(name) else fail Rejection.missing }

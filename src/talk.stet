@@ -1,12 +1,17 @@
 // Handles one connection. A request gets its reply only once its change is safely on disk.
 import error
+import io
 import net
 import server/listener
 import server/rules
 import ./access { Accounts, Caller }
+import ./masters { Masters }
+import ./matters { Piece, PieceId }
+import ./names
 import ./protocol { StaffRequest }
 import ./rejection { Rejection }
 import ./state { database }
+import ./uploads
 
 const max_line_size = 1_024
 
@@ -18,7 +23,7 @@ pub const options: listener.Options = listener.Options {
 }
 
 // What every connection needs besides the store.
-pub data Service { accounts: Accounts }
+pub data Service { accounts: Accounts, masters: Masters }
 
 pub fn handle_connection(edit connection: listener.Connection, service: Service) {
   connection.mark_idle()
@@ -35,14 +40,12 @@ pub fn handle_connection(edit connection: listener.Connection, service: Service)
     // After a bad line there's no telling where the next request starts, so the connection ends.
     request = protocol.parse(connection.read_line(max_line_size))
       else return reject(edit connection, :syntax)
-    respond(edit connection, caller, request) catch e {
+    respond(edit connection, service, caller, request) catch e {
       match e {
         listener.EndReason(reason) => fail reason
         Rejection(reason) => reject(edit connection, reason)
-        error.Error(failure) => {
-          Log.line("a request failed: {failure}")
-          connection.send("ERR down\n")
-        }
+        error.Error(failure) => report_fault(edit connection, "{failure}")
+        io.Error(failure) => report_fault(edit connection, "{failure}")
       }
     }
   }
@@ -52,18 +55,46 @@ fn reject(edit connection: listener.Connection, reason: Rejection) {
   connection.send("ERR {reason.name}\n")
 }
 
-fn respond(edit connection: listener.Connection, caller: Caller, request: protocol.Request) {
+// The change may or may not have been saved. Every request can safely be sent again.
+fn report_fault(edit connection: listener.Connection, fault: LogLine) {
+  Log.line("a request failed: {fault}")
+  connection.send("ERR down\n")
+}
+
+fn respond(
+  edit connection: listener.Connection,
+  service: Service,
+  caller: Caller,
+  request: protocol.Request,
+) {
   match (caller, request) {
     (:staff, :staff(command)) => connection.send("{respond_to_staff(command)}\n")
     (:custodian(_), :staff(_)) => fail Rejection.denied
+    (_, :put(id, piece)) => {
+      // The bytes are read even if they're refused, so that they can't be taken for commands.
+      bytes = connection.read_exact(piece.size)
+      put_piece(service.masters, caller, id, piece, bytes)
+      connection.send("OK\n")
+    }
   }
+}
+
+fn put_piece(masters: Masters, caller: Caller, id: PieceId, piece: Piece, bytes: [u8]) {
+  if caller is not :staff { fail Rejection.denied }
+  if names.digest_of(bytes) != piece.digest { fail Rejection.digest }
+  uploads.check_piece(database.state(), id, piece)  // so that a refused piece leaves no file
+  masters.save(id.matter, piece.digest, bytes)
+  database.change(rules.no_caller(), (state, _) => uploads.add_piece(edit state, id, piece))
 }
 
 fn respond_to_staff(request: StaffRequest) -> Text {
   match request {
     :open(name, terms) => {
-      matter = database.change(rules.no_caller(), (state, _) => state.open_matter(name, terms))
-      "OK {matter.terms.piece_count()}"
+      matter = database.change(
+        rules.no_caller(),
+        (state, _) => uploads.open_matter(edit state, name, terms),
+      )
+      "OK {matter.terms.piece_count()} {matter.uploaded}"
     }
   }
 }

@@ -1,0 +1,32 @@
+// Opening a matter and adding its pieces. Both can safely be repeated.
+import ./matters { Matter, Piece, PieceId, Terms }
+import ./names { Name }
+import ./rejection { Rejection }
+import ./state { State }
+
+pub fn open_matter(edit state: State, name: Name, terms: Terms) -> Matter {
+  if state.matters.get(name) is some(matter) {
+    if matter.terms != terms { fail Rejection.exists }
+    return matter
+  }
+
+  matter = Matter { terms }
+  state.matters.insert(name, matter)
+  matter
+}
+
+// Fails unless this is the matter's next piece, or is the same as one that it already has.
+pub fn check_piece(state: State, id: PieceId, piece: Piece) {
+  matter = state.matter(id.matter)
+  if id.number >= matter.terms.piece_count() { fail Rejection.missing }
+  if id.number > matter.uploaded { fail Rejection.order }
+  if piece.size != matter.terms.size_of_piece(id.number) { fail Rejection.size }
+  if state.pieces.get(id) is some(known) and known != piece { fail Rejection.exists }
+}
+
+pub fn add_piece(edit state: State, id: PieceId, piece: Piece) {
+  check_piece(state, id, piece)
+  if state.pieces.has(id) { return }
+  state.pieces.insert(id, piece)
+  state.matters.put(id.matter, Matter { ..state.matter(id.matter), uploaded: id.number + 1 })
+}
