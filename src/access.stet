@@ -37,3 +37,5 @@ pub fn Accounts.sign_in(self, socket: net.Conn, role: Role, token: Str) -> Calle
     :try_later => fail Rejection.busy
   }
 }
+
+pub fn Accounts.has_custodian(self, name: Name) -> Bool { @custodians.has(name) }

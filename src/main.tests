@@ -62,6 +62,56 @@ fn put(connection: Str, matter: Str, number: Int, bytes: [u8]) -> Text {
   write_bytes(connection, request, 10s).bytes().utf8_lossy().trim_end()
 }
 
+// Returns bytes that differ from one piece to another, and along each piece.
+fn piece_bytes(matter: Str, number: Int) -> List<u8> {
+  List.filled_by(8, part => hash("{matter} {number} {part}")).join("").into_bytes()
+}
+
+// Uploads a matter whose passed questions count for 30 days, and assigns it to `holders`.
+fn add_matter(matter: Str, pieces: Int, required_copies: Int, holders: [Str]) {
+  expect send("staff", "OPEN {matter} {pieces * 512} 512 {required_copies} 30") == "OK {pieces} 0"
+  for number in 0..pieces {
+    expect put("staff", matter, number, piece_bytes(matter, number)) == "OK"
+  }
+
+  for name in holders { expect send("staff", "ASSIGN {matter} {name}") == "OK" }
+}
+
+fn master_path(matter: Str, number: Int) -> Text {
+  "data/pieces/{matter}/{hash(piece_bytes(matter, number))}"
+}
+
+// A custodian's client, with the pieces that it has stored under names such as "acme/0".
+type Firm { name: Text, shelf: Map<Text, List<u8>> = Map() }
+
+// Does the task in a reply to NEXT, and returns what happened, such as "got acme/0".
+fn Firm.do_task(edit self, task: Str) -> Text {
+  (line, body) = task.cut('\n')
+  match line.split(' ').list()[..] {
+    ["SEND", id, matter, number, size, digest] => {
+      bytes = body else panic("no piece")
+      expect "{bytes.size}" == size and hash(bytes) == digest
+      @shelf["{matter}/{number}"] = copy bytes.bytes
+      expect send(@name, "GOT {id}") == "OK"
+      "got {matter}/{number}"
+    }
+    else => panic("not a task: {line}")
+  }
+}
+
+// Makes a whole visit, and returns what happened in it.
+fn Firm.visit(edit self) -> List<Text> {
+  expect send(@name, "VISIT").starts_with("OK ")
+  var events = List<Text>()
+  loop {
+    task = send(@name, "NEXT")
+    if task.starts_with("DONE ") { return events }
+    events.push(@do_task(task))
+  }
+}
+
+fn id_of(task: Str) -> Text { task.split(' ').get(1) else panic("not a task: {task}") }
+
 // ## Connections
 
 test "a connection that doesn't begin with a right token is closed, and runs nothing" {
@@ -153,5 +203,69 @@ test "when two uploads of one piece race, just one is kept" {
     replies = simulate(only: [], () => tasks.map(versions, text => put(text, "acme", 0, text)))
     expect replies.sorted() == ["ERR exists", "OK"]
     for index, text in versions { expect put("staff", "acme", 0, text) == replies[index] }
+  })
+}
+
+// ## Deliveries
+
+test "a custodian downloads just the matters that were assigned to it, once" {
+  with_server(() => {
+    add_matter("acme", 2, 1, ["alpha", "alpha"])
+    add_matter("zeta", 1, 1, ["bravo"])
+    expect send("cedar", "VISIT") == "ERR missing"
+    expect send("cedar", "ASSIGN acme cedar") == "ERR denied"
+    expect send("staff", "VISIT") == "ERR denied"
+    expect send("alpha", "NEXT") == "ERR away"
+
+    var alpha = Firm { name: "alpha" }
+    expect alpha.visit() == ["got acme/0", "got acme/1"]
+    expect alpha.shelf.get("acme/1") == piece_bytes("acme", 1)
+    expect send("staff", "ASSIGN acme alpha") == "OK"
+    expect not alpha.visit().any(event => event.starts_with("got"))
+  })
+}
+
+test "only a whole matter can be assigned, and only to a custodian that has a token" {
+  with_server(() => {
+    add_matter("acme", 1, 1, [])
+    expect send("staff", "ASSIGN acme alhpa") == "ERR missing"
+    expect send("staff", "ASSIGN zeta alpha") == "ERR missing"
+    expect send("staff", "OPEN zeta 8 4 1 30") == "OK 2 0"
+    expect put("staff", "zeta", 0, "abcd") == "OK"
+    expect send("staff", "ASSIGN zeta alpha") == "ERR incomplete"
+  })
+}
+
+test "a piece is offered until its own custodian confirms it, even across a power failure" {
+  with_server(() => {
+    add_matter("acme", 2, 1, ["alpha", "bravo"])
+    expect send("alpha", "VISIT") == "OK 1"
+    task = send("alpha", "NEXT")
+    expect send("bravo", "GOT {id_of(task)}") == "ERR stale"
+
+    restart_after_power_loss()
+    expect send("alpha", "VISIT") == "OK 1"
+    expect send("alpha", "NEXT") == task
+    expect send("alpha", "GOT {id_of(task)}") == "OK"
+    expect send("alpha", "NEXT").contains(" acme 1 ")
+    expect send("alpha", "GOT {id_of(task)}") == "ERR stale"
+  })
+}
+
+test "a damaged master isn't sent, and uploading the piece again mends it" {
+  with_server(() => {
+    add_matter("acme", 1, 1, ["alpha"])
+    path = master_path("acme", 0)
+    match each("changed", "longer", "gone") {
+      "changed" => scenarios.write_file(path, piece_bytes("zeta", 0))
+      "longer" => scenarios.write_file(path, piece_bytes("acme", 0) + [0])
+      else => scenarios.remove_file(path)
+    }
+
+    expect send("alpha", "VISIT") == "OK 1"
+    expect send("alpha", "NEXT") == "ERR damaged acme 0"
+    expect put("staff", "acme", 0, piece_bytes("acme", 0)) == "OK"
+    var alpha = Firm { name: "alpha" }
+    expect alpha.visit() == ["got acme/0"]
   })
 }

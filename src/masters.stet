@@ -3,13 +3,29 @@
 // A file is named after its digest, so two uploads that race can't put different bytes under one
 // name. It's saved before the row that refers to it, and a crash in between leaves a spare file.
 import io
+import ./matters { Piece, PieceId }
 import ./names { Digest, Name }
 
 pub type Masters { folder: Path }
+
+// The master is gone, or no longer has the bytes that were uploaded.
+pub data Damaged { piece: PieceId }
 
 pub fn Masters.new(data: Path) -> Masters { Masters { folder: "{data}/pieces" } }
 
 pub fn Masters.save(self, matter: Name, digest: Digest, bytes: [u8]) {
   io.make_folders("{@folder}/{matter}")
   io.save("{@folder}/{matter}/{digest}", bytes)
+}
+
+pub fn Masters.read(self, id: PieceId, piece: Piece) -> List<u8> {
+  bytes = io.read("{@folder}/{id.matter}/{piece.digest}", piece.size) catch io.Error {
+    reason: :missing | :too_large,
+    ..,
+  } {
+    fail Damaged { piece: id }
+  }
+
+  if names.digest_of(bytes) != piece.digest { fail Damaged { piece: id } }
+  bytes
 }

@@ -25,8 +25,11 @@ pub fn Terms.size_of_piece(self, number: PieceNumber) -> Int {
   min(@piece_size, @size - number * @piece_size)
 }
 
-// Pieces are uploaded in order, so `uploaded` also says where to resume.
-pub data Matter { terms: Terms, uploaded: Size = 0 }
+pub data Matter {
+  terms: Terms,
+  uploaded: Size = 0,        // Pieces are uploaded in order, so this also says where to resume.
+  holders: List<Name> = [],  // The custodians that keep it.
+}
 
 pub data PieceId { matter: Name, number: PieceNumber }
 pub PieceId is Ordered

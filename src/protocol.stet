@@ -1,15 +1,18 @@
 // Parses a line into a request. README.md lists the commands.
 import ./access { Role }
 import ./matters { ArchiveSize, CopyCount, Days, Piece, PieceId, PieceNumber, PieceSize, Terms }
-import ./names { Digest, Name }
+import ./names { Digest, Name, TaskId }
 
 pub data SignIn { role: Role, token: Text }
 
 pub type Request =
   | staff(StaffRequest)
+  | custodian(CustodianRequest)
   | put(id: PieceId, piece: Piece)  // The piece's bytes follow the line.
 
-pub type StaffRequest = open(matter: Name, terms: Terms)
+pub type StaffRequest = open(matter: Name, terms: Terms) | assign(matter: Name, custodian: Name)
+
+pub type CustodianRequest = visit | next | got(TaskId)
 
 pub fn parse_sign_in(line: [u8]) -> SignIn? {
   match (try line.utf8()).split(' ').list()[..] {
@@ -23,6 +26,10 @@ pub fn parse(line: [u8]) -> Request? {
   match (try line.utf8()).split(' ').list()[..] {
     ["OPEN", matter, size, piece_size, copies, days] =>
       :staff(:open(try Name.of(matter), try parse_terms(size, piece_size, copies, days)))
+    ["ASSIGN", matter, custodian] => :staff(:assign(try Name.of(matter), try Name.of(custodian)))
+    ["VISIT"] => :custodian(:visit)
+    ["NEXT"] => :custodian(:next)
+    ["GOT", id] => :custodian(:got(try TaskId.of(id)))
     ["PUT", matter, number, size, digest] => :put(
       PieceId {
         matter: try Name.of(matter),

@@ -1,13 +1,26 @@
 // The stored data, and the rules that every change to it has to follow.
 import server/saved_state
 import server/store
+import ./copies { PieceCopy }
+import ./custodians { Custodian }
 import ./matters { Matter, Piece, PieceId }
 import ./names { Name }
 import ./rejection { Rejection }
 
+// A custodian's copies queue by status, and then by how long they've waited.
+pub data CopyIndexes { queue: store.Index<(Name, Int, Int)> }
+
+pub CopyIndexes is store.Indexes<(Name, PieceId), PieceCopy> {
+  fn add_keys(edit self, key: (Name, PieceId), held: PieceCopy) {
+    @queue.add((key.0, Int(held.status), held.visit))
+  }
+}
+
 pub type State {
   pub matters: store.Table<Name, Matter> = store.Table(),
   pub pieces: store.Table<PieceId, Piece> = store.Table(),
+  pub custodians: store.Table<Name, Custodian> = store.Table(),
+  pub copies: store.Table<(Name, PieceId), PieceCopy, store.InMemory, CopyIndexes> = store.Table(),
 }
 
 pub State is store.Tables
@@ -29,3 +42,15 @@ pub State is saved_state.Stored {
 }
 
 pub fn State.matter(self, name: Name) -> Matter { @matters.get(name) else fail Rejection.missing }
+
+pub fn State.custodian(self, name: Name) -> Custodian {
+  @custodians.get(name) else fail Rejection.missing
+}
+
+pub fn State.piece(self, id: PieceId) -> Piece {
+  @pieces.get(id) else panic("only a matter that has all of its pieces is assigned")
+}
+
+pub fn State.copy_of(self, holder: Name, id: PieceId) -> PieceCopy {
+  @copies.get((holder, id)) else panic("a holder has a copy of each piece of its matters")
+}

@@ -5,13 +5,16 @@ import net
 import server/listener
 import server/rules
 import ./access { Accounts, Caller }
-import ./masters { Masters }
+import ./custodians { Task }
+import ./custody
+import ./masters { Damaged, Masters }
 import ./matters { Piece, PieceId }
-import ./names
-import ./protocol { StaffRequest }
+import ./names { Name }
+import ./protocol { CustodianRequest, StaffRequest }
 import ./rejection { Rejection }
 import ./state { database }
 import ./uploads
+import ./visits
 
 const max_line_size = 1_024
 
@@ -44,6 +47,12 @@ pub fn handle_connection(edit connection: listener.Connection, service: Service)
       match e {
         listener.EndReason(reason) => fail reason
         Rejection(reason) => reject(edit connection, reason)
+        Damaged(Damaged { piece }) => {
+          Log.line(
+            "the master of piece {piece.number} of {piece.matter} is damaged: upload it again"
+          )
+          connection.send("ERR damaged {piece.matter} {piece.number}\n")
+        }
         error.Error(failure) => report_fault(edit connection, "{failure}")
         io.Error(failure) => report_fault(edit connection, "{failure}")
       }
@@ -68,8 +77,10 @@ fn respond(
   request: protocol.Request,
 ) {
   match (caller, request) {
-    (:staff, :staff(command)) => connection.send("{respond_to_staff(command)}\n")
-    (:custodian(_), :staff(_)) => fail Rejection.denied
+    (:staff, :staff(command)) => connection.send("{respond_to_staff(service.accounts, command)}\n")
+    (:custodian(name), :custodian(command)) =>
+      respond_to_custodian(edit connection, service.masters, name, command)
+    (:custodian(_), :staff(_)) | (:staff, :custodian(_)) => fail Rejection.denied
     (_, :put(id, piece)) => {
       // The bytes are read even if they're refused, so that they can't be taken for commands.
       bytes = connection.read_exact(piece.size)
@@ -87,7 +98,7 @@ fn put_piece(masters: Masters, caller: Caller, id: PieceId, piece: Piece, bytes:
   database.change(rules.no_caller(), (state, _) => uploads.add_piece(edit state, id, piece))
 }
 
-fn respond_to_staff(request: StaffRequest) -> Text {
+fn respond_to_staff(accounts: Accounts, request: StaffRequest) -> Text {
   match request {
     :open(name, terms) => {
       matter = database.change(
@@ -95,6 +106,51 @@ fn respond_to_staff(request: StaffRequest) -> Text {
         (state, _) => uploads.open_matter(edit state, name, terms),
       )
       "OK {matter.terms.piece_count()} {matter.uploaded}"
+    }
+    :assign(matter, name) => {
+      if not accounts.has_custodian(name) { fail Rejection.missing }
+      database.change(rules.no_caller(), (state, _) => custody.assign(edit state, matter, name))
+      "OK"
+    }
+  }
+}
+
+fn respond_to_custodian(
+  edit connection: listener.Connection,
+  masters: Masters,
+  name: Name,
+  request: CustodianRequest,
+) {
+  match request {
+    :visit => {
+      number = database.change(rules.no_caller(), (state, _) => visits.begin(edit state, name))
+      connection.send("OK {number}\n")
+    }
+    :next => {
+      id = names.new_task_id()
+      match database.change(
+        rules.no_caller(),
+        (state, _) => visits.next_step(edit state, name, id),
+      ) {
+        :task(task) => send_task(edit connection, masters, task)
+        :done(number) => connection.send("DONE {number}\n")
+      }
+    }
+    :got(id) => {
+      database.change(rules.no_caller(), (state, _) => visits.confirm_receipt(edit state, name, id))
+      connection.send("OK\n")
+    }
+  }
+}
+
+fn send_task(edit connection: listener.Connection, masters: Masters, task: Task) {
+  subject = "{task.id} {task.piece.matter} {task.piece.number}"
+  match task.job {
+    :send => {
+      piece = database.state().piece(task.piece)
+      connection.reserve_memory(2 * piece.size)
+      bytes = masters.read(task.piece, piece)
+      connection.send(concat(["SEND {subject} {piece.size} {piece.digest}\n", bytes]))
     }
   }
 }

@@ -1,0 +1,15 @@
+// A custodian, and how far it has got in its visit. That's saved, so a visit outlasts a connection.
+import ./matters { PieceId }
+import ./names { TaskId }
+
+pub type Job = send
+
+// The one thing that a custodian has been asked to do. It stands until the custodian replies to it.
+pub data Task { id: TaskId, piece: PieceId, job: Job }
+
+pub data Visit { task: Task? = none }
+
+pub data Custodian { completed_visits: Size = 0, visit: Visit? = none }
+
+// The number of the visit that's under way, or else of the next one. The first is 1.
+pub fn Custodian.visit_number(self) -> Size { @completed_visits + 1 }
