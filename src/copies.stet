@@ -3,11 +3,14 @@ import server/store
 
 pub type Status =
   | unsent    // The custodian hasn't received it yet.
-  | unproven  // It was delivered, and hasn't been questioned since.
+  | unproven  // It was delivered or repaired, and hasn't been questioned since.
+  | sound     // It passed its latest question.
+  | decayed   // It failed its latest question, and hasn't been repaired yet.
 
 pub type PieceCopy {
   pub readonly status: Status,
-  pub readonly visit: Size,  // The custodian's visit that delivers it.
+  pub readonly visit: Size,  // The custodian's visit that last questioned it, or that delivers it.
+  pub readonly asked_at: Moment? = none,  // When the latest question that it answered was set.
 }
 
 pub PieceCopy is store.Row
@@ -18,4 +21,12 @@ pub fn PieceCopy.new(visit: Size) -> PieceCopy { PieceCopy { status: :unsent, vi
 pub fn PieceCopy.receive(edit self, visit: Size) {
   @status = :unproven
   @visit = visit
+}
+
+pub fn PieceCopy.record_answer(edit self, is_right: Bool, visit: Size, asked_at: Moment) {
+  require @status is not :unsent | :decayed
+
+  @status = if is_right { :sound } else { :decayed }
+  @visit = visit
+  @asked_at = asked_at
 }

@@ -95,8 +95,27 @@ fn Firm.do_task(edit self, task: Str) -> Text {
       expect send(@name, "GOT {id}") == "OK"
       "got {matter}/{number}"
     }
+    ["ASK", id, matter, number, offset, length] => {
+      verdict = send(@name, "ANSWER {id} {@checksum(line)}").strip_prefix("OK ")
+        else panic("the answer was refused")
+      is_whole = offset == "0" and length == "512"
+      "{if is_whole { "whole" } else { "spot" }} {matter}/{number} {verdict}"
+    }
     else => panic("not a task: {line}")
   }
+}
+
+fn Firm.checksum(self, question: Str) -> Text {
+  ["ASK", id, matter, number, offset, length] =
+    question.split(' ').list()[..] else panic("not a question: {question}")
+  bytes = @shelf.get("{matter}/{number}") else return "missing"
+  hash(concat([id, bytes[number_in(offset)..][..number_in(length)]]))
+}
+
+// Changes one bit of a stored piece.
+fn Firm.flip_bit(edit self, piece: Str, at: Int) {
+  edit bytes = @shelf.get(piece) else panic("no such piece")
+  bytes[at] ^= 1
 }
 
 // Makes a whole visit, and returns what happened in it.
@@ -109,6 +128,8 @@ fn Firm.visit(edit self) -> List<Text> {
     events.push(@do_task(task))
   }
 }
+
+fn number_in(word: Str) -> Int { word.to_int() else panic("not a number: {word}") }
 
 fn id_of(task: Str) -> Text { task.split(' ').get(1) else panic("not a task: {task}") }
 
@@ -267,5 +288,84 @@ test "a damaged master isn't sent, and uploading the piece again mends it" {
     expect put("staff", "acme", 0, piece_bytes("acme", 0)) == "OK"
     var alpha = Firm { name: "alpha" }
     expect alpha.visit() == ["got acme/0"]
+  })
+}
+
+// ## Questions and repairs
+
+test "a piece that fails is resent, and gets a fresh question at the next visit" {
+  with_server(() => {
+    add_matter("acme", 1, 1, ["alpha"])
+    var alpha = Firm { name: "alpha" }
+    expect alpha.visit() == ["got acme/0"]
+
+    alpha.flip_bit("acme/0", each(0, 511))
+    expect alpha.visit() == ["whole acme/0 wrong", "got acme/0"]
+    alpha.shelf.clear()
+    expect alpha.visit() == ["whole acme/0 wrong", "got acme/0"]
+    expect alpha.visit() == ["whole acme/0 right"]
+  })
+}
+
+test "a question stands until it's answered, and an old answer is no use" {
+  with_server(() => {
+    add_matter("acme", 1, 1, ["alpha"])
+    var alpha = Firm { name: "alpha" }
+    _ = alpha.visit()
+    expect send("alpha", "VISIT") == "OK 2"
+    question = send("alpha", "NEXT")
+    expect send("alpha", "GOT {id_of(question)}") == "ERR stale"
+
+    restart_after_power_loss()
+    expect send("alpha", "VISIT") == "OK 2"
+    expect send("alpha", "NEXT") == question
+    expect send("alpha", "ANSWER {id_of(question)} {hash("a guess")}") == "OK wrong"
+
+    // There's no second try, and nothing can be answered in place of taking the repair.
+    old_checksum = alpha.checksum(question)
+    expect send("alpha", "ANSWER {id_of(question)} {old_checksum}") == "ERR stale"
+    repair = send("alpha", "NEXT")
+    expect send("alpha", "ANSWER {id_of(repair)} {old_checksum}") == "ERR stale"
+    expect alpha.visit() == ["got acme/0"]
+
+    expect send("alpha", "VISIT") == "OK 3"
+    expect send("alpha", "ANSWER {id_of(send("alpha", "NEXT"))} {old_checksum}") == "OK wrong"
+  })
+}
+
+test "when two connections answer one question at once, only one answer counts" {
+  with_server(() => {
+    add_matter("acme", 1, 1, ["alpha"])
+    var alpha = Firm { name: "alpha" }
+    _ = alpha.visit()
+    sign_in("twin", "alpha")
+    expect send("alpha", "VISIT") == "OK 2"
+
+    simulate(only: [], () => {
+      asked = tasks.map(["alpha", "twin"], connection => send(connection, "NEXT"))
+      expect asked[0] == asked[1]
+      (right, wrong) = tasks.all(
+        () => send("alpha", "ANSWER {id_of(asked[0])} {alpha.checksum(asked[0])}"),
+        () => send("twin", "ANSWER {id_of(asked[0])} {hash("a guess")}"),
+      )
+      expect (right, wrong) is ("OK right", "ERR stale") | ("ERR stale", "OK wrong")
+      expect send("alpha", "NEXT").starts_with(if right == "OK right" { "DONE" } else { "SEND" })
+    })
+  })
+}
+
+test "a custodian isn't blamed for a damaged master" {
+  with_server(() => {
+    add_matter("acme", 1, 1, ["alpha"])
+    var alpha = Firm { name: "alpha" }
+    _ = alpha.visit()
+    scenarios.write_file(master_path("acme", 0), piece_bytes("zeta", 0))
+
+    expect send("alpha", "VISIT") == "OK 2"
+    question = send("alpha", "NEXT")
+    expect send("alpha", "ANSWER {id_of(question)} {alpha.checksum(question)}")
+      == "ERR damaged acme 0"
+    expect put("staff", "acme", 0, piece_bytes("acme", 0)) == "OK"
+    expect alpha.visit() == ["whole acme/0 right"]
   })
 }

@@ -12,7 +12,11 @@ pub type Request =
 
 pub type StaffRequest = open(matter: Name, terms: Terms) | assign(matter: Name, custodian: Name)
 
-pub type CustodianRequest = visit | next | got(TaskId)
+pub type CustodianRequest =
+  | visit
+  | next
+  | got(TaskId)
+  | answer(id: TaskId, checksum: Digest?)  // There's no checksum if the piece has been lost.
 
 pub fn parse_sign_in(line: [u8]) -> SignIn? {
   match (try line.utf8()).split(' ').list()[..] {
@@ -30,6 +34,8 @@ pub fn parse(line: [u8]) -> Request? {
     ["VISIT"] => :custodian(:visit)
     ["NEXT"] => :custodian(:next)
     ["GOT", id] => :custodian(:got(try TaskId.of(id)))
+    ["ANSWER", id, "missing"] => :custodian(:answer(try TaskId.of(id), none))
+    ["ANSWER", id, checksum] => :custodian(:answer(try TaskId.of(id), try Digest.of(checksum)))
     ["PUT", matter, number, size, digest] => :put(
       PieceId {
         matter: try Name.of(matter),

@@ -130,7 +130,7 @@ fn respond_to_custodian(
       id = names.new_task_id()
       match database.change(
         rules.no_caller(),
-        (state, _) => visits.next_step(edit state, name, id),
+        (state, tx) => visits.next_step(edit state, name, id, tx.now),
       ) {
         :task(task) => send_task(edit connection, masters, task)
         :done(number) => connection.send("DONE {number}\n")
@@ -140,6 +140,16 @@ fn respond_to_custodian(
       database.change(rules.no_caller(), (state, _) => visits.confirm_receipt(edit state, name, id))
       connection.send("OK\n")
     }
+    :answer(id, checksum) => {
+      (piece, question) = visits.open_question(database.state(), name, id)
+      is_right = checksum is some(given)
+        and given == question.right_answer(id, read_master(edit connection, masters, piece))
+      database.change(
+        rules.no_caller(),
+        (state, _) => visits.record_answer(edit state, name, id, is_right),
+      )
+      connection.send(if is_right { "OK right\n" } else { "OK wrong\n" })
+    }
   }
 }
 
@@ -148,11 +158,17 @@ fn send_task(edit connection: listener.Connection, masters: Masters, task: Task)
   match task.job {
     :send => {
       piece = database.state().piece(task.piece)
-      connection.reserve_memory(2 * piece.size)
-      bytes = masters.read(task.piece, piece)
+      bytes = read_master(edit connection, masters, task.piece)
       connection.send(concat(["SEND {subject} {piece.size} {piece.digest}\n", bytes]))
     }
+    :ask(question) => connection.send("ASK {subject} {question.offset} {question.length}\n")
   }
+}
+
+fn read_master(edit connection: listener.Connection, masters: Masters, id: PieceId) -> List<u8> {
+  piece = database.state().piece(id)
+  connection.reserve_memory(2 * piece.size)  // The caller copies the bytes once.
+  masters.read(id, piece)
 }
 
 pub fn send_goodbye(socket: net.Conn, reason: listener.EndReason) {

@@ -3,6 +3,7 @@ import ./copies { Status }
 import ./custodians { Job, Task, Visit }
 import ./matters { PieceId }
 import ./names { Name, TaskId }
+import ./questions { Question }
 import ./rejection { Rejection }
 import ./state { State }
 
@@ -21,13 +22,13 @@ pub fn begin(edit state: State, name: Name) -> Size {
 }
 
 // Returns the task that's open, or else sets a new one, or else completes the visit.
-pub fn next_step(edit state: State, name: Name, new_id: TaskId) -> Step {
+pub fn next_step(edit state: State, name: Name, new_id: TaskId, now: Moment) -> Step {
   var custodian = state.custodian(name)
   var visit = custodian.visit else fail Rejection.away
   if visit.task is some(open) { return :task(open) }
 
   number = custodian.visit_number()
-  (piece, job) = choose_work(state, name, number) else {
+  (piece, job) = choose_work(state, name, number, now) else {
     custodian.completed_visits = number
     custodian.visit = none
     state.custodians.put(name, custodian)
@@ -41,8 +42,15 @@ pub fn next_step(edit state: State, name: Name, new_id: TaskId) -> Step {
   :task(task)
 }
 
-fn choose_work(state: State, name: Name, visit: Size) -> (PieceId, Job)? {
-  (try longest_waiting(state, name, :unsent, visit), :send)
+fn choose_work(state: State, name: Name, visit: Size, now: Moment) -> (PieceId, Job)? {
+  // A piece isn't questioned in the visit that sent it, when it may not have reached a disk yet.
+  if longest_waiting(state, name, :unproven, visit - 1) is some(id) {
+    return (id, :ask(questions.whole_piece(state.piece(id).size, now)))
+  }
+
+  owed =
+    longest_waiting(state, name, :decayed, visit) else longest_waiting(state, name, :unsent, visit)
+  (try owed, :send)
 }
 
 // Of the custodian's copies with this status that date from `last_visit` or earlier, returns the
@@ -58,7 +66,7 @@ fn longest_waiting(state: State, name: Name, status: Status, last_visit: Int) ->
 }
 
 // Returns the open task, provided that it's the one that the custodian is replying to.
-pub fn open_task(state: State, name: Name, id: TaskId) -> Task {
+fn open_task(state: State, name: Name, id: TaskId) -> Task {
   visit = state.custodian(name).visit else fail Rejection.stale
   task = visit.task else fail Rejection.stale
   if task.id != id { fail Rejection.stale }
@@ -68,9 +76,26 @@ pub fn open_task(state: State, name: Name, id: TaskId) -> Task {
 // Records that the custodian has stored the piece that it was sent.
 pub fn confirm_receipt(edit state: State, name: Name, id: TaskId) {
   task = open_task(state, name, id)
+  if task.job is not :send { fail Rejection.stale }
   var custodian = state.custodian(name), held = state.copy_of(name, task.piece)
   held.receive(custodian.visit_number())
   state.copies.put((name, task.piece), held)
-  if edit custodian.visit is some(visit) { visit.task = none }
+  custodian.close_task()
+  state.custodians.put(name, custodian)
+}
+
+pub fn open_question(state: State, name: Name, id: TaskId) -> (PieceId, Question) {
+  task = open_task(state, name, id)
+  :ask(question) = task.job else fail Rejection.stale
+  (task.piece, question)
+}
+
+pub fn record_answer(edit state: State, name: Name, id: TaskId, is_right: Bool) {
+  (piece, question) = open_question(state, name, id)
+  var custodian = state.custodian(name), held = state.copy_of(name, piece)
+  held.record_answer(is_right, custodian.visit_number(), question.asked_at)
+  state.copies.put((name, piece), held)
+  if not is_right { custodian.wrong_answers += 1 }
+  custodian.close_task()
   state.custodians.put(name, custodian)
 }
