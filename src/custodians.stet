@@ -8,7 +8,7 @@ pub type Job = send | ask(Question)
 // The one thing that a custodian has been asked to do. It stands until the custodian replies to it.
 pub data Task { id: TaskId, piece: PieceId, job: Job }
 
-pub data Visit { task: Task? = none }
+pub data Visit { spot_checks_left: Size, task: Task? = none }
 
 pub data Custodian { completed_visits: Size = 0, visit: Visit? = none, wrong_answers: Size = 0 }
 

@@ -369,3 +369,46 @@ test "a custodian isn't blamed for a damaged master" {
     expect alpha.visit() == ["whole acme/0 right"]
   })
 }
+
+// ## The schedule
+
+// Returns a firm that has downloaded its pieces and passed a question on each.
+fn settled_firm(name: Str) -> Firm {
+  var firm = Firm { name }
+  _ = firm.visit()
+  expect firm.visit().all(event => event.ends_with(" right"))
+  firm
+}
+
+test "each visit spot-checks a tenth of the pieces, taking those that have waited longest" {
+  with_server(() => {
+    add_matter("zeta", 11, 1, ["alpha"])
+    var alpha = settled_firm("alpha")
+    for first in 0..20 by 2 {
+      expect alpha.visit() == ["spot zeta/{first % 11} right", "spot zeta/{(first + 1) % 11} right"]
+    }
+
+    // A new matter's name sorts first, but its pieces join the back of the queue.
+    add_matter("acme", 1, 1, ["alpha"])
+    expect alpha.visit() == ["spot zeta/9 right", "spot zeta/10 right", "got acme/0"]
+    expect alpha.visit() == ["whole acme/0 right", "spot zeta/0 right", "spot zeta/1 right"]
+    expect alpha.visit() == ["spot zeta/2 right", "spot zeta/3 right"]
+  })
+}
+
+test "spot checks find a single flipped bit, wherever it is" {
+  with_server(() => {
+    add_matter("acme", 1, 1, ["alpha"])
+    var alpha = settled_firm("alpha")
+    alpha.flip_bit("acme/0", each(0, 300, 511))
+
+    var events = alpha.visit(), visits = 1
+    while events == ["spot acme/0 right"] and visits < 200 {
+      events = alpha.visit()
+      visits += 1
+    }
+
+    expect events == ["spot acme/0 wrong", "got acme/0"]
+    expect alpha.visit() == ["whole acme/0 right"]
+  })
+}

@@ -8,11 +8,11 @@ import ./names { Name }
 import ./rejection { Rejection }
 
 // A custodian's copies queue by status, and then by how long they've waited.
-pub data CopyIndexes { queue: store.Index<(Name, Int, Int)> }
+pub data CopyIndexes { queue: store.Index<(Name, Int, Int, Moment)> }
 
 pub CopyIndexes is store.Indexes<(Name, PieceId), PieceCopy> {
   fn add_keys(edit self, key: (Name, PieceId), held: PieceCopy) {
-    @queue.add((key.0, Int(held.status), held.visit))
+    @queue.add((key.0, Int(held.status), held.visit, held.asked_at else Moment.epoch()))
   }
 }
 

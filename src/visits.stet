@@ -7,6 +7,9 @@ import ./questions { Question }
 import ./rejection { Rejection }
 import ./state { State }
 
+// Every piece is questioned within this many completed visits.
+pub const visits_per_round = 10
+
 pub type Step = task(Task) | done(visit: Size)
 
 // Begins a visit, or resumes the one that's under way, and returns its number.
@@ -14,7 +17,8 @@ pub fn begin(edit state: State, name: Name) -> Size {
   var custodian = state.custodian(name)
   number = custodian.visit_number()
   if custodian.visit is none {
-    custodian.visit = Visit {}
+    share = state.copies.count_under(name).ceil_div(visits_per_round)
+    custodian.visit = Visit { spot_checks_left: share }
     state.custodians.put(name, custodian)
   }
 
@@ -28,7 +32,7 @@ pub fn next_step(edit state: State, name: Name, new_id: TaskId, now: Moment) -> 
   if visit.task is some(open) { return :task(open) }
 
   number = custodian.visit_number()
-  (piece, job) = choose_work(state, name, number, now) else {
+  (piece, job) = choose_work(state, name, number, edit visit.spot_checks_left, now) else {
     custodian.completed_visits = number
     custodian.visit = none
     state.custodians.put(name, custodian)
@@ -42,10 +46,23 @@ pub fn next_step(edit state: State, name: Name, new_id: TaskId, now: Moment) -> 
   :task(task)
 }
 
-fn choose_work(state: State, name: Name, visit: Size, now: Moment) -> (PieceId, Job)? {
+fn choose_work(
+  state: State,
+  name: Name,
+  visit: Size,
+  edit spot_checks_left: Size,
+  now: Moment,
+) -> (PieceId, Job)? {
   // A piece isn't questioned in the visit that sent it, when it may not have reached a disk yet.
   if longest_waiting(state, name, :unproven, visit - 1) is some(id) {
     return (id, :ask(questions.whole_piece(state.piece(id).size, now)))
+  }
+
+  // Each visit takes its share of the sound copies, and then any more that can't wait.
+  last_visit = if spot_checks_left > 0 { visit - 1 } else { visit - visits_per_round }
+  if longest_waiting(state, name, :sound, last_visit) is some(id) {
+    if spot_checks_left > 0 { spot_checks_left -= 1 }
+    return (id, :ask(questions.spot_check(state.piece(id).size, now)))
   }
 
   owed =
