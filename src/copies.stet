@@ -5,6 +5,7 @@ pub type Status =
   | unsent    // The custodian hasn't received it yet.
   | unproven  // It was delivered or repaired, and hasn't been questioned since.
   | sound     // It passed its latest question.
+  | suspect   // It was sound, but a piece near it has failed since.
   | decayed   // It failed its latest question, and hasn't been repaired yet.
 
 pub type PieceCopy {
@@ -29,4 +30,10 @@ pub fn PieceCopy.record_answer(edit self, is_right: Bool, visit: Size, asked_at:
   @status = if is_right { :sound } else { :decayed }
   @visit = visit
   @asked_at = asked_at
+}
+
+// Records that a piece near this one has failed. A copy that isn't sound already has a repair or a
+// question on the whole piece coming.
+pub fn PieceCopy.doubt(edit self) {
+  if @status is :sound { @status = :suspect }
 }

@@ -412,3 +412,41 @@ test "spot checks find a single flipped bit, wherever it is" {
     expect alpha.visit() == ["whole acme/0 right"]
   })
 }
+
+test "questions widen around a wrong answer until they reach sound pieces on both sides" {
+  with_server(() => {
+    add_matter("acme", 10, 1, ["alpha", "bravo"])
+    var alpha = settled_firm("alpha"), bravo = settled_firm("bravo")
+    for number in 0..3 { expect alpha.visit() == ["spot acme/{number} right"] }
+
+    alpha.shelf.swap_remove("acme/3")
+    alpha.flip_bit("acme/5", 7)
+    expect alpha.visit() == [
+      "spot acme/3 wrong",
+      "whole acme/4 right",
+      "whole acme/5 wrong",
+      "whole acme/6 right",
+      "whole acme/7 right",
+      "whole acme/1 right",
+      "whole acme/2 right",
+      "whole acme/4 right",
+      "got acme/3",
+      "got acme/5",
+    ]
+    expect alpha.visit() == ["whole acme/3 right", "whole acme/5 right", "spot acme/8 right"]
+    expect bravo.visit() == ["spot acme/0 right"]
+  })
+}
+
+test "a custodian that has lost a matter gets all of it back in one visit, and no other" {
+  with_server(() => {
+    add_matter("acme", 6, 1, ["alpha"])
+    add_matter("acne", 2, 1, ["alpha"])
+    var alpha = settled_firm("alpha")
+    alpha.shelf.retain((piece, _) => piece.starts_with("acne/"))
+
+    events = alpha.visit()
+    expect events.size == 12 and not events.any(event => event.contains("acne/"))
+    expect alpha.shelf.size == 8
+  })
+}

@@ -10,6 +10,9 @@ import ./state { State }
 // Every piece is questioned within this many completed visits.
 pub const visits_per_round = 10
 
+// A wrong answer casts doubt on this many pieces to each side.
+const doubt_radius = 2
+
 pub type Step = task(Task) | done(visit: Size)
 
 // Begins a visit, or resumes the one that's under way, and returns its number.
@@ -54,7 +57,9 @@ fn choose_work(
   now: Moment,
 ) -> (PieceId, Job)? {
   // A piece isn't questioned in the visit that sent it, when it may not have reached a disk yet.
-  if longest_waiting(state, name, :unproven, visit - 1) is some(id) {
+  doubtful = longest_waiting(state, name, :suspect, visit)
+    else longest_waiting(state, name, :unproven, visit - 1)
+  if doubtful is some(id) {
     return (id, :ask(questions.whole_piece(state.piece(id).size, now)))
   }
 
@@ -112,7 +117,25 @@ pub fn record_answer(edit state: State, name: Name, id: TaskId, is_right: Bool) 
   var custodian = state.custodian(name), held = state.copy_of(name, piece)
   held.record_answer(is_right, custodian.visit_number(), question.asked_at)
   state.copies.put((name, piece), held)
-  if not is_right { custodian.wrong_answers += 1 }
+  if not is_right {
+    custodian.wrong_answers += 1
+    doubt_neighbors(edit state, name, piece)
+  }
+
   custodian.close_task()
   state.custodians.put(name, custodian)
+}
+
+// Decay tends to take a run of pieces, so the neighbors are questioned in full, in this visit. Each
+// one that fails widens the search again.
+fn doubt_neighbors(edit state: State, name: Name, failed: PieceId) {
+  piece_count = state.matter(failed.matter).terms.piece_count()
+  first = max(failed.number - doubt_radius, 0)
+  end = min(failed.number + doubt_radius + 1, piece_count)
+  for number in first..end {
+    id = PieceId { matter: failed.matter, number }
+    var held = state.copy_of(name, id)
+    held.doubt()
+    state.copies.put((name, id), held)
+  }
 }
