@@ -1,5 +1,6 @@
 // What we know about one custodian's copy of one piece. Other modules can't write its fields.
 import server/store
+import ./matters { Days }
 
 pub type Status =
   | unsent    // The custodian hasn't received it yet.
@@ -17,6 +18,12 @@ pub type PieceCopy {
 pub PieceCopy is store.Row
 
 pub fn PieceCopy.new(visit: Size) -> PieceCopy { PieceCopy { status: :unsent, visit } }
+
+// A pass that's dated in the future doesn't count, or a clock that once ran ahead could make a copy
+// look recent for years.
+pub fn PieceCopy.is_verified(self, recent_days: Days, now: Moment) -> Bool {
+  @status is :sound and @asked_at is some(at) and at <= now < at + 24h * recent_days
+}
 
 // Records that the custodian has stored the piece.
 pub fn PieceCopy.receive(edit self, visit: Size) {

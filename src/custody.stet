@@ -1,7 +1,7 @@
-// Which custodians keep which matters.
+// Which custodians keep which matters, and how many verified copies that makes.
 import ./copies { PieceCopy }
 import ./custodians { Custodian }
-import ./matters { PieceId }
+import ./matters { Matter, PieceId }
 import ./names { Name }
 import ./rejection { Rejection }
 import ./state { State }
@@ -20,4 +20,11 @@ pub fn assign(edit state: State, matter_name: Name, name: Name) {
 
   matter.holders.push(name)
   state.matters.put(matter_name, matter)
+}
+
+// Counts the matter's holders whose copy of this piece is verified.
+pub fn verified_copies(state: State, matter: Matter, id: PieceId, now: Moment) -> Size {
+  matter.holders.count(
+    holder => state.copy_of(holder, id).is_verified(matter.terms.recent_days, now)
+  )
 }

@@ -2,7 +2,9 @@
 import codec
 import sha256
 import tasks
-import server/scenarios { checkpoint, power_loss, send_sigterm, start, write_bytes }
+import server/scenarios {
+  checkpoint, day, move_clock, power_loss, send_sigterm, start, write_bytes,
+}
 
 with scenarios
 
@@ -448,5 +450,88 @@ test "a custodian that has lost a matter gets all of it back in one visit, and n
     events = alpha.visit()
     expect events.size == 12 and not events.any(event => event.contains("acne/"))
     expect alpha.shelf.size == 8
+  })
+}
+
+// ## The report
+
+// Returns one field from the report's line about a matter or a custodian.
+fn reported(subject: Str, field: Str) -> Text {
+  report = send("staff", "REPORT")
+  line = report.lines().first_where(line => line.split(' ').get(1) == subject)
+    else panic("{subject} isn't in the report")
+  line.split(' ').filter_map(word => word.strip_prefix("{field}=")).join("")
+}
+
+test "the report gives each matter the count of its weakest piece" {
+  with_server(() => {
+    expect send("staff", "REPORT") == "OK 0"
+    expect send("alpha", "REPORT") == "ERR denied"
+    add_matter("acme", 2, 2, ["alpha", "bravo"])
+    expect send("staff", "OPEN zeta 10 4 1 30") == "OK 3 0"
+    _ = settled_firm("alpha")
+    var bravo = Firm { name: "bravo" }
+    _ = bravo.visit()
+    bravo.flip_bit("acme/0", 0)
+    _ = bravo.visit()
+
+    expect send("staff", "REPORT").lines() == [
+      "OK 4",
+      "MATTER acme verified=1 required=2 short=1 pieces=2 uploaded=2 custodians=alpha,bravo",
+      "MATTER zeta verified=0 required=1 short=3 pieces=3 uploaded=0 custodians=",
+      "CUSTODIAN alpha verified=2 pieces=2 visits=2 wrong=0",
+      "CUSTODIAN bravo verified=1 pieces=2 visits=2 wrong=1",
+    ]
+  })
+}
+
+test "a piece that was delivered or repaired counts only once it has passed a question" {
+  with_server(() => {
+    add_matter("acme", 1, 1, ["alpha"])
+    var alpha = Firm { name: "alpha" }
+    expect alpha.visit() == ["got acme/0"] and reported("acme", "verified") == "0"
+    expect alpha.visit() == ["whole acme/0 right"] and reported("acme", "verified") == "1"
+
+    alpha.shelf.clear()
+    expect alpha.visit() == ["spot acme/0 wrong", "got acme/0"]
+    expect reported("acme", "verified") == "0"
+    expect alpha.visit() == ["whole acme/0 right"] and reported("acme", "verified") == "1"
+  })
+}
+
+test "the neighbors of a wrong answer stop counting, even if the custodian then hangs up" {
+  with_server(() => {
+    add_matter("acme", 5, 1, ["alpha"])
+    _ = settled_firm("alpha")
+    expect send("alpha", "VISIT") == "OK 3"
+    expect send("alpha", "ANSWER {id_of(send("alpha", "NEXT"))} missing") == "OK wrong"
+    expect reported("acme", "short") == "3"
+  })
+}
+
+test "a pass counts for the matter's days, from when its question was set" {
+  with_server(() => {
+    add_matter("acme", 1, 1, ["alpha"])
+    var alpha = settled_firm("alpha")
+    expect send("alpha", "VISIT") == "OK 3"
+    question = send("alpha", "NEXT")
+    move_clock(day * 20)
+    expect alpha.do_task(question) == "spot acme/0 right"
+
+    move_clock(day * 10 - 1m)
+    expect reported("acme", "verified") == "1"
+    move_clock(1m)
+    expect reported("acme", "verified") == "0"
+  })
+}
+
+test "a pass from a clock that ran ahead doesn't count once the clock is put right" {
+  with_server(() => {
+    add_matter("acme", 1, 1, ["alpha"])
+    move_clock(day * 3_650)
+    var alpha = settled_firm("alpha")
+    move_clock(day * -3_650)
+    expect reported("acme", "verified") == "0"
+    expect alpha.visit() == ["spot acme/0 right"] and reported("acme", "verified") == "1"
   })
 }

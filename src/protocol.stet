@@ -10,7 +10,10 @@ pub type Request =
   | custodian(CustodianRequest)
   | put(id: PieceId, piece: Piece)  // The piece's bytes follow the line.
 
-pub type StaffRequest = open(matter: Name, terms: Terms) | assign(matter: Name, custodian: Name)
+pub type StaffRequest =
+  | open(matter: Name, terms: Terms)
+  | assign(matter: Name, custodian: Name)
+  | report
 
 pub type CustodianRequest =
   | visit
@@ -31,6 +34,7 @@ pub fn parse(line: [u8]) -> Request? {
     ["OPEN", matter, size, piece_size, copies, days] =>
       :staff(:open(try Name.of(matter), try parse_terms(size, piece_size, copies, days)))
     ["ASSIGN", matter, custodian] => :staff(:assign(try Name.of(matter), try Name.of(custodian)))
+    ["REPORT"] => :staff(:report)
     ["VISIT"] => :custodian(:visit)
     ["NEXT"] => :custodian(:next)
     ["GOT", id] => :custodian(:got(try TaskId.of(id)))

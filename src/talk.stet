@@ -1,4 +1,5 @@
 // Handles one connection. A request gets its reply only once its change is safely on disk.
+import cores
 import error
 import io
 import net
@@ -12,6 +13,7 @@ import ./matters { Piece, PieceId }
 import ./names { Name }
 import ./protocol { CustodianRequest, StaffRequest }
 import ./rejection { Rejection }
+import ./report
 import ./state { database }
 import ./uploads
 import ./visits
@@ -111,6 +113,12 @@ fn respond_to_staff(accounts: Accounts, request: StaffRequest) -> Text {
       if not accounts.has_custodian(name) { fail Rejection.missing }
       database.change(rules.no_caller(), (state, _) => custody.assign(edit state, matter, name))
       "OK"
+    }
+    :report => {
+      // It reads every copy, so it works on a snapshot and lets other clients run meanwhile.
+      (snapshot, now) = (database.state(), Clock.now())
+      lines = cores.compute(() => report.lines(snapshot, now)) else fail Rejection.busy
+      (["OK {lines.size}"] + lines).join("\n")
     }
   }
 }
