@@ -2,6 +2,9 @@
 import server/store
 import ./matters { Days }
 
+// A custodian that knows it would fail could stall, so a copy stops counting after this long.
+const time_to_answer = 1h
+
 pub type Status =
   | unsent    // The custodian hasn't received it yet.
   | unproven  // It was delivered or repaired, and hasn't been questioned since.
@@ -12,31 +15,47 @@ pub type Status =
 pub type PieceCopy {
   pub readonly status: Status,
   pub readonly visit: Size,  // The custodian's visit that last questioned it, or that delivers it.
-  pub readonly asked_at: Moment? = none,  // When the latest question that it answered was set.
+  pub readonly checked_at: Moment? = none,  // When the latest question that it answered was set.
+  pub readonly open_since: Moment? = none,  // When the question that it has yet to answer was set.
 }
 
 pub PieceCopy is store.Row
 
 pub fn PieceCopy.new(visit: Size) -> PieceCopy { PieceCopy { status: :unsent, visit } }
 
-// A pass that's dated in the future doesn't count, or a clock that once ran ahead could make a copy
-// look recent for years.
+// Whether the piece has to be sent before it can be questioned.
+pub fn PieceCopy.is_owed(self) -> Bool { @status is :unsent | :decayed }
+
 pub fn PieceCopy.is_verified(self, recent_days: Days, now: Moment) -> Bool {
-  @status is :sound and @asked_at is some(at) and at <= now < at + 24h * recent_days
+  is_stalled = @open_since is some(since) and not is_within(time_to_answer, since, now)
+  is_recent = @checked_at is some(at) and is_within(24h * recent_days, at, now)
+  @status is :sound and is_recent and not is_stalled
 }
+
+// A start that's in the future doesn't count, or a clock that once ran ahead could make a copy look
+// recent for years.
+fn is_within(span: Duration, start: Moment, now: Moment) -> Bool { start <= now < start + span }
 
 // Records that the custodian has stored the piece.
 pub fn PieceCopy.receive(edit self, visit: Size) {
+  require @is_owed()
+
   @status = :unproven
   @visit = visit
 }
 
-pub fn PieceCopy.record_answer(edit self, is_right: Bool, visit: Size, asked_at: Moment) {
-  require @status is not :unsent | :decayed
+pub fn PieceCopy.ask(edit self, now: Moment) {
+  require not @is_owed()
+
+  @open_since = now
+}
+
+pub fn PieceCopy.record_answer(edit self, is_right: Bool, visit: Size) {
+  require @open_since is not none
 
   @status = if is_right { :sound } else { :decayed }
   @visit = visit
-  @asked_at = asked_at
+  @checked_at = @open_since.take()
 }
 
 // Records that a piece near this one has failed. A copy that isn't sound already has a repair or a

@@ -535,3 +535,17 @@ test "a pass from a clock that ran ahead doesn't count once the clock is put rig
     expect alpha.visit() == ["spot acme/0 right"] and reported("acme", "verified") == "1"
   })
 }
+
+test "a copy stops counting when its question has gone unanswered for an hour" {
+  with_server(() => {
+    add_matter("acme", 1, 1, ["alpha"])
+    var alpha = settled_firm("alpha")
+    expect send("alpha", "VISIT") == "OK 3"
+    question = send("alpha", "NEXT")
+    move_clock(59m)
+    expect send("alpha", "NEXT") == question and reported("acme", "verified") == "1"
+    move_clock(1m)
+    expect reported("acme", "verified") == "0"
+    expect alpha.visit() == ["spot acme/0 right"] and reported("acme", "verified") == "1"
+  })
+}

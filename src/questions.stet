@@ -4,14 +4,12 @@ import ./names { Digest, TaskId }
 
 const min_spot_length = 32  // A much shorter stretch could be guessed.
 
-pub data Question { offset: Size, length: PieceSize, asked_at: Moment }
+pub data Question { offset: Size, length: PieceSize }
 
-pub fn whole_piece(size: PieceSize, now: Moment) -> Question {
-  Question { offset: 0, length: size, asked_at: now }
-}
+pub fn whole_piece(size: PieceSize) -> Question { Question { offset: 0, length: size } }
 
 // Picks a random stretch, of an eighth to a quarter of the piece.
-pub fn spot_check(size: PieceSize, now: Moment) -> Question {
+pub fn spot_check(size: PieceSize) -> Question {
   claim result.offset + result.length <= size
 
   shortest = size.ceil_div(8)
@@ -20,7 +18,7 @@ pub fn spot_check(size: PieceSize, now: Moment) -> Question {
   // Let the stretch overhang either end, and then slide it back in. If its start were drawn from
   // the offsets that fit, the first and last bytes would almost never be asked about.
   start = Random.below(size + length - 1) - (length - 1)
-  Question { offset: start.clamp(0, size - length), length, asked_at: now }
+  Question { offset: start.clamp(0, size - length), length }
 }
 
 // The task's random ID comes first, so no part of the hash can be worked out in advance.

@@ -12,7 +12,7 @@ pub data CopyIndexes { queue: store.Index<(Name, Int, Int, Moment)> }
 
 pub CopyIndexes is store.Indexes<(Name, PieceId), PieceCopy> {
   fn add_keys(edit self, key: (Name, PieceId), held: PieceCopy) {
-    @queue.add((key.0, Int(held.status), held.visit, held.asked_at else Moment.epoch()))
+    @queue.add((key.0, Int(held.status), held.visit, held.checked_at else Moment.epoch()))
   }
 }
 

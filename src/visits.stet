@@ -35,11 +35,17 @@ pub fn next_step(edit state: State, name: Name, new_id: TaskId, now: Moment) -> 
   if visit.task is some(open) { return :task(open) }
 
   number = custodian.visit_number()
-  (piece, job) = choose_work(state, name, number, edit visit.spot_checks_left, now) else {
+  (piece, job) = choose_work(state, name, number, edit visit.spot_checks_left) else {
     custodian.completed_visits = number
     custodian.visit = none
     state.custodians.put(name, custodian)
     return :done(number)
+  }
+
+  if job is :ask(_) {
+    var held = state.copy_of(name, piece)
+    held.ask(now)
+    state.copies.put((name, piece), held)
   }
 
   task = Task { id: new_id, piece, job }
@@ -54,20 +60,19 @@ fn choose_work(
   name: Name,
   visit: Size,
   edit spot_checks_left: Size,
-  now: Moment,
 ) -> (PieceId, Job)? {
   // A piece isn't questioned in the visit that sent it, when it may not have reached a disk yet.
   doubtful = longest_waiting(state, name, :suspect, visit)
     else longest_waiting(state, name, :unproven, visit - 1)
   if doubtful is some(id) {
-    return (id, :ask(questions.whole_piece(state.piece(id).size, now)))
+    return (id, :ask(questions.whole_piece(state.piece(id).size)))
   }
 
   // Each visit takes its share of the sound copies, and then any more that can't wait.
   last_visit = if spot_checks_left > 0 { visit - 1 } else { visit - visits_per_round }
   if longest_waiting(state, name, :sound, last_visit) is some(id) {
     if spot_checks_left > 0 { spot_checks_left -= 1 }
-    return (id, :ask(questions.spot_check(state.piece(id).size, now)))
+    return (id, :ask(questions.spot_check(state.piece(id).size)))
   }
 
   owed =
@@ -113,9 +118,9 @@ pub fn open_question(state: State, name: Name, id: TaskId) -> (PieceId, Question
 }
 
 pub fn record_answer(edit state: State, name: Name, id: TaskId, is_right: Bool) {
-  (piece, question) = open_question(state, name, id)
+  (piece, _) = open_question(state, name, id)
   var custodian = state.custodian(name), held = state.copy_of(name, piece)
-  held.record_answer(is_right, custodian.visit_number(), question.asked_at)
+  held.record_answer(is_right, custodian.visit_number())
   state.copies.put((name, piece), held)
   if not is_right {
     custodian.wrong_answers += 1
