@@ -10,7 +10,12 @@ pub data Task { id: TaskId, piece: PieceId, job: Job }
 
 pub data Visit { spot_checks_left: Size, task: Task? = none }
 
-pub data Custodian { completed_visits: Size = 0, visit: Visit? = none, wrong_answers: Size = 0 }
+pub data Custodian {
+  completed_visits: Size = 0,
+  visit: Visit? = none,
+  wrong_answers: Size = 0,
+  is_released: Bool = false,
+}
 
 // The number of the visit that's under way, or else of the next one. The first is 1.
 pub fn Custodian.visit_number(self) -> Size { @completed_visits + 1 }

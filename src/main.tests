@@ -479,8 +479,8 @@ test "the report gives each matter the count of its weakest piece" {
       "OK 4",
       "MATTER acme verified=1 required=2 short=1 pieces=2 uploaded=2 custodians=alpha,bravo",
       "MATTER zeta verified=0 required=1 short=3 pieces=3 uploaded=0 custodians=",
-      "CUSTODIAN alpha verified=2 pieces=2 visits=2 wrong=0",
-      "CUSTODIAN bravo verified=1 pieces=2 visits=2 wrong=1",
+      "CUSTODIAN alpha verified=2 pieces=2 visits=2 wrong=0 release=no short=acme/0",
+      "CUSTODIAN bravo verified=1 pieces=2 visits=2 wrong=1 release=no short=acme/0",
     ]
   })
 }
@@ -547,5 +547,78 @@ test "a copy stops counting when its question has gone unanswered for an hour" {
     move_clock(1m)
     expect reported("acme", "verified") == "0"
     expect alpha.visit() == ["spot acme/0 right"] and reported("acme", "verified") == "1"
+  })
+}
+
+// ## Releases
+
+test "a custodian is released only when the others have enough verified copies of every piece" {
+  with_server(() => {
+    add_matter("acme", 1, 1, ["alpha", "bravo"])
+    add_matter("zeta", 2, 2, ["alpha", "bravo", "cedar"])
+    add_matter("unrelated", 1, 1, [])
+    _ = settled_firm("alpha")
+    expect send("staff", "RELEASE alpha") == "ERR short acme 0"
+    _ = settled_firm("bravo")
+    expect send("staff", "RELEASE alpha") == "ERR short zeta 0"
+
+    var cedar = Firm { name: "cedar" }
+    _ = cedar.visit()
+    cedar.flip_bit("zeta/1", 9)
+    expect cedar.visit()
+      == ["whole zeta/0 right", "whole zeta/1 wrong", "whole zeta/0 right", "got zeta/1"]
+    expect reported("alpha", "release") == "no" and reported("alpha", "short") == "zeta/1"
+    expect send("staff", "RELEASE alpha") == "ERR short zeta 1"
+
+    _ = cedar.visit()
+    expect reported("alpha", "release") == "yes"
+    expect send("alpha", "RELEASE alpha") == "ERR denied"
+    expect send("staff", "RELEASE alpha") == "OK"
+    expect reported("alpha", "release") == "done" and reported("zeta", "verified") == "2"
+    expect send("staff", "RELEASE cedar") == "ERR short zeta 0"
+    expect send("staff", "RELEASE nobody") == "ERR missing"
+  })
+}
+
+test "passes that are too old don't let a custodian go" {
+  with_server(() => {
+    add_matter("acme", 1, 1, ["alpha", "bravo"])
+    var bravo = settled_firm("bravo")
+    move_clock(day * 30)
+    expect send("staff", "RELEASE alpha") == "ERR short acme 0"
+    _ = bravo.visit()
+    expect send("staff", "RELEASE alpha") == "OK"
+  })
+}
+
+test "a released custodian gets nothing more, even partway through a visit" {
+  with_server(() => {
+    add_matter("acme", 2, 1, ["alpha", "bravo"])
+    _ = settled_firm("bravo")
+    expect send("alpha", "VISIT") == "OK 1"
+    task = send("alpha", "NEXT")
+    for _ in 0..2 { expect send("staff", "RELEASE alpha") == "OK" }
+
+    if each(false, true) { restart_after_power_loss() }
+    for line in ["NEXT", "GOT {id_of(task)}", "VISIT"] {
+      expect send("alpha", line) == "ERR released"
+    }
+
+    expect send("staff", "ASSIGN acme alpha") == "ERR released"
+  })
+}
+
+test "when two releases race and only one can be spared, just one goes through" {
+  with_server(() => {
+    leavers = ["alpha", "bravo"]
+    add_matter("acme", 1, 1, leavers)
+    for name in leavers {
+      _ = settled_firm(name)
+      sign_in("clerk-{name}", "staff")
+    }
+
+    replies =
+      simulate(only: [], () => tasks.map(leavers, name => send("clerk-{name}", "RELEASE {name}")))
+    expect replies.sorted() == ["ERR short acme 0", "OK"]
   })
 }

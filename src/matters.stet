@@ -31,6 +31,10 @@ pub data Matter {
   holders: List<Name> = [],  // The custodians that keep it.
 }
 
+pub fn Matter.without(self, custodian: Name) -> Matter {
+  Matter { ..self, holders: @holders.filter(holder => holder != custodian) }
+}
+
 pub data PieceId { matter: Name, number: PieceNumber }
 pub PieceId is Ordered
 

@@ -14,6 +14,7 @@ pub type StaffRequest =
   | open(matter: Name, terms: Terms)
   | assign(matter: Name, custodian: Name)
   | report
+  | release(custodian: Name)
 
 pub type CustodianRequest =
   | visit
@@ -35,6 +36,7 @@ pub fn parse(line: [u8]) -> Request? {
       :staff(:open(try Name.of(matter), try parse_terms(size, piece_size, copies, days)))
     ["ASSIGN", matter, custodian] => :staff(:assign(try Name.of(matter), try Name.of(custodian)))
     ["REPORT"] => :staff(:report)
+    ["RELEASE", custodian] => :staff(:release(try Name.of(custodian)))
     ["VISIT"] => :custodian(:visit)
     ["NEXT"] => :custodian(:next)
     ["GOT", id] => :custodian(:got(try TaskId.of(id)))

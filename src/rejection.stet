@@ -12,3 +12,4 @@ pub type Rejection =
   | incomplete  // The matter can't be assigned until all of its pieces are uploaded.
   | away        // The custodian has no visit under way.
   | stale       // That isn't the custodian's open task.
+  | released    // The custodian has been released.

@@ -25,16 +25,20 @@ fn matter_line(state: State, name: Name, matter: Matter, now: Moment) -> Text {
 
 fn custodian_line(state: State, name: Name, custodian: Custodian, now: Moment) -> Text {
   var pieces = 0, verified = 0
-  for row in state.matters.all() {
-    matter = row.value()
-    if not matter.holders.has(name) { continue }
+  for (matter_name, matter) in state.matters_held_by(name) {
     pieces += matter.terms.piece_count()
     for number in 0..matter.terms.piece_count() {
-      held = state.copy_of(name, PieceId { matter: row.key(), number })
+      held = state.copy_of(name, PieceId { matter: matter_name, number })
       if held.is_verified(matter.terms.recent_days, now) { verified += 1 }
     }
   }
 
   "CUSTODIAN {name} verified={verified} pieces={pieces} visits={custodian.completed_visits}"
-    + " wrong={custodian.wrong_answers}"
+    + " wrong={custodian.wrong_answers} release={release_verdict(state, name, custodian, now)}"
+}
+
+fn release_verdict(state: State, name: Name, custodian: Custodian, now: Moment) -> Text {
+  if custodian.is_released { return "done" }
+  blocker = custody.release_blocker(state, name, now) else return "yes"
+  "no short={blocker.matter}/{blocker.number}"
 }

@@ -3,6 +3,7 @@ import server/saved_state
 import server/store
 import ./copies { PieceCopy }
 import ./custodians { Custodian }
+import ./custody
 import ./matters { Matter, Piece, PieceId }
 import ./names { Name }
 import ./rejection { Rejection }
@@ -38,6 +39,18 @@ pub State is saved_state.Stored {
 
     pieces_are_fixed = after.pieces.all_old_rows(before.pieces, _ => false)
     tx.guard_rule("a piece is never changed or removed", pieces_are_fixed)
+
+    enough_remain = after.matters.all_changes(before.matters, (name, was, now) => {
+      if was is some(earlier)
+          and now is some(later)
+          and earlier.holders.any(holder => not later.holders.has(holder)) {
+        custody.first_short_piece(after, name, later, tx.now) is none
+      } else {
+        true
+      }
+    })
+
+    tx.guard_rule("a matter loses a holder only if enough verified copies remain", enough_remain)
   }
 }
 
@@ -45,6 +58,16 @@ pub fn State.matter(self, name: Name) -> Matter { @matters.get(name) else fail R
 
 pub fn State.custodian(self, name: Name) -> Custodian {
   @custodians.get(name) else fail Rejection.missing
+}
+
+pub fn State.active_custodian(self, name: Name) -> Custodian {
+  custodian = @custodian(name)
+  if custodian.is_released { fail Rejection.released }
+  custodian
+}
+
+pub fn State.matters_held_by(self, name: Name) -> List<(Name, Matter)> {
+  @matters.all().to_list().filter(((_, matter)) => matter.holders.has(name))
 }
 
 pub fn State.piece(self, id: PieceId) -> Piece {

@@ -7,7 +7,7 @@ import server/listener
 import server/rules
 import ./access { Accounts, Caller }
 import ./custodians { Task }
-import ./custody
+import ./custody { TooFewCopies }
 import ./masters { Damaged, Masters }
 import ./matters { Piece, PieceId }
 import ./names { Name }
@@ -49,6 +49,8 @@ pub fn handle_connection(edit connection: listener.Connection, service: Service)
       match e {
         listener.EndReason(reason) => fail reason
         Rejection(reason) => reject(edit connection, reason)
+        TooFewCopies(TooFewCopies { piece }) =>
+          connection.send("ERR short {piece.matter} {piece.number}\n")
         Damaged(Damaged { piece }) => {
           Log.line(
             "the master of piece {piece.number} of {piece.matter} is damaged: upload it again"
@@ -112,6 +114,10 @@ fn respond_to_staff(accounts: Accounts, request: StaffRequest) -> Text {
     :assign(matter, name) => {
       if not accounts.has_custodian(name) { fail Rejection.missing }
       database.change(rules.no_caller(), (state, _) => custody.assign(edit state, matter, name))
+      "OK"
+    }
+    :release(name) => {
+      database.change(rules.no_caller(), (state, tx) => custody.release(edit state, name, tx.now))
       "OK"
     }
     :report => {

@@ -17,7 +17,7 @@ pub type Step = task(Task) | done(visit: Size)
 
 // Begins a visit, or resumes the one that's under way, and returns its number.
 pub fn begin(edit state: State, name: Name) -> Size {
-  var custodian = state.custodian(name)
+  var custodian = state.active_custodian(name)
   number = custodian.visit_number()
   if custodian.visit is none {
     share = state.copies.count_under(name).ceil_div(visits_per_round)
@@ -30,7 +30,7 @@ pub fn begin(edit state: State, name: Name) -> Size {
 
 // Returns the task that's open, or else sets a new one, or else completes the visit.
 pub fn next_step(edit state: State, name: Name, new_id: TaskId, now: Moment) -> Step {
-  var custodian = state.custodian(name)
+  var custodian = state.active_custodian(name)
   var visit = custodian.visit else fail Rejection.away
   if visit.task is some(open) { return :task(open) }
 
@@ -94,7 +94,7 @@ fn longest_waiting(state: State, name: Name, status: Status, last_visit: Int) ->
 
 // Returns the open task, provided that it's the one that the custodian is replying to.
 fn open_task(state: State, name: Name, id: TaskId) -> Task {
-  visit = state.custodian(name).visit else fail Rejection.stale
+  visit = state.active_custodian(name).visit else fail Rejection.stale
   task = visit.task else fail Rejection.stale
   if task.id != id { fail Rejection.stale }
   task
@@ -104,7 +104,7 @@ fn open_task(state: State, name: Name, id: TaskId) -> Task {
 pub fn confirm_receipt(edit state: State, name: Name, id: TaskId) {
   task = open_task(state, name, id)
   if task.job is not :send { fail Rejection.stale }
-  var custodian = state.custodian(name), held = state.copy_of(name, task.piece)
+  var custodian = state.active_custodian(name), held = state.copy_of(name, task.piece)
   held.receive(custodian.visit_number())
   state.copies.put((name, task.piece), held)
   custodian.close_task()
@@ -119,7 +119,7 @@ pub fn open_question(state: State, name: Name, id: TaskId) -> (PieceId, Question
 
 pub fn record_answer(edit state: State, name: Name, id: TaskId, is_right: Bool) {
   (piece, _) = open_question(state, name, id)
-  var custodian = state.custodian(name), held = state.copy_of(name, piece)
+  var custodian = state.active_custodian(name), held = state.copy_of(name, piece)
   held.record_answer(is_right, custodian.visit_number())
   state.copies.put((name, piece), held)
   if not is_right {
