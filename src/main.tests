@@ -372,6 +372,22 @@ test "a custodian isn't blamed for a damaged master" {
   })
 }
 
+test "a holder can mend a damaged master, but only with the original bytes" {
+  with_server(() => {
+    add_matter("acme", 1, 1, ["alpha", "bravo"])
+    var bravo = Firm { name: "bravo" }
+    _ = bravo.visit()
+    scenarios.remove_file(master_path("acme", 0))
+
+    expect put("cedar", "acme", 0, piece_bytes("acme", 0)) == "ERR denied"
+    expect put("bravo", "acme", 0, piece_bytes("zeta", 0)) == "ERR exists"
+    expect put("bravo", "acme", 1, piece_bytes("zeta", 0)) == "ERR missing"
+    expect put("bravo", "acme", 0, piece_bytes("acme", 0)) == "OK"
+    var alpha = Firm { name: "alpha" }
+    expect alpha.visit() == ["got acme/0"] and alpha.shelf == bravo.shelf
+  })
+}
+
 // ## The schedule
 
 // Returns a firm that has downloaded its pieces and passed a question on each.

@@ -95,7 +95,7 @@ fn respond(
 }
 
 fn put_piece(masters: Masters, caller: Caller, id: PieceId, piece: Piece, bytes: [u8]) {
-  if caller is not :staff { fail Rejection.denied }
+  if not uploads.may_put(database.state(), caller, id.matter) { fail Rejection.denied }
   if names.digest_of(bytes) != piece.digest { fail Rejection.digest }
   uploads.check_piece(database.state(), id, piece)  // so that a refused piece leaves no file
   masters.save(id.matter, piece.digest, bytes)

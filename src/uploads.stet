@@ -1,4 +1,5 @@
 // Opening a matter and adding its pieces. Both can safely be repeated.
+import ./access { Caller }
 import ./matters { Matter, Piece, PieceId, Terms }
 import ./names { Name }
 import ./rejection { Rejection }
@@ -13,6 +14,15 @@ pub fn open_matter(edit state: State, name: Name, terms: Terms) -> Matter {
   matter = Matter { terms }
   state.matters.insert(name, matter)
   matter
+}
+
+// A matter has all of its pieces before it has a holder, so all that a holder can do is to mend a
+// damaged master with the very bytes that were uploaded.
+pub fn may_put(state: State, caller: Caller, matter_name: Name) -> Bool {
+  match caller {
+    :staff => true
+    :custodian(name) => state.matters.get(matter_name) is some(matter) and matter.holders.has(name)
+  }
 }
 
 // Fails unless this is the matter's next piece, or is the same as one that it already has.
