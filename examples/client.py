@@ -1,0 +1,137 @@
+#!/usr/bin/env python3
+"""A small client for staff and custodians. The token comes from TOKEN.
+
+usage: client.py HOST:PORT upload MATTER FILE COPIES DAYS    (staff)
+       client.py HOST:PORT assign MATTER CUSTODIAN           (staff)
+       client.py HOST:PORT report                            (staff)
+       client.py HOST:PORT release CUSTODIAN                 (staff)
+       client.py HOST:PORT visit FOLDER                      (custodians)
+"""
+import collections
+import hashlib
+import os
+import re
+import socket
+import sys
+from pathlib import Path
+
+MAX_PIECES = 65_536
+
+
+class Refused(Exception):
+    """The server replied with ERR. The arguments are the words after it."""
+
+
+def sha256(data):
+    return hashlib.sha256(data).hexdigest()
+
+
+class Connection:
+    def __init__(self, address, role, token):
+        host, port = address.rsplit(":", 1)
+        self.socket = socket.create_connection((host, int(port)), timeout=600)
+        self.input = self.socket.makefile("rb")
+        self.request(f"{role} {token}")
+
+    def read_line(self):
+        line = self.input.readline()
+        if not line.endswith(b"\n"):
+            raise ConnectionError("the server hung up")
+        return line.decode().rstrip("\n")
+
+    def request(self, line, body=b""):
+        """Returns the words of the reply's first line."""
+        self.socket.sendall(line.encode() + b"\n" + body)
+        words = self.read_line().split(" ")
+        if words[0] == "ERR":
+            raise Refused(*words[1:])
+        return words
+
+    def put(self, matter, number, piece):
+        self.request(f"PUT {matter} {number} {len(piece)} {sha256(piece)}", piece)
+
+    def upload(self, matter, path, copies, days, piece_size=None):
+        """Sends every piece, so that running it again also mends the server's masters."""
+        size = os.path.getsize(path)
+        piece_size = piece_size or max(1 << 20, -(-size // MAX_PIECES))
+        _, count, _ = self.request(f"OPEN {matter} {size} {piece_size} {copies} {days}")
+        with open(path, "rb") as archive:
+            for number in range(int(count)):
+                self.put(matter, number, archive.read(piece_size))
+
+    def report(self):
+        _, count = self.request("REPORT")
+        return [self.read_line() for _ in range(int(count))]
+
+    def visit(self, folder):
+        """Makes one visit, and counts the pieces received and the right and wrong answers."""
+        counts = collections.Counter(received=0, right=0, wrong=0)
+        self.request("VISIT")
+        while True:
+            try:
+                task = self.request("NEXT")
+                if task[0] == "DONE":
+                    return counts
+                counts[self.do_task(folder, *task)] += 1
+            except Refused as refusal:
+                if refusal.args[0] != "damaged":
+                    raise
+                _, matter, number = refusal.args
+                self.put(matter, number, piece_path(folder, matter, number).read_bytes())
+
+    def do_task(self, folder, kind, task_id, matter, number, *rest):
+        path = piece_path(folder, matter, number)
+        if kind == "SEND":
+            size, digest = rest
+            piece = self.input.read(int(size))
+            if sha256(piece) != digest:
+                raise ConnectionError("a piece was damaged on its way here")
+            path.parent.mkdir(parents=True, exist_ok=True)
+            with open(path, "wb") as file:
+                file.write(piece)
+                file.flush()
+                os.fsync(file.fileno())
+            self.request(f"GOT {task_id}")
+            return "received"
+
+        offset, length = map(int, rest)
+        try:
+            with open(path, "rb") as file:
+                file.seek(offset)
+                checksum = sha256(task_id.encode() + file.read(length))
+        except FileNotFoundError:
+            checksum = "missing"
+        return self.request(f"ANSWER {task_id} {checksum}")[1]
+
+
+def piece_path(folder, matter, number):
+    """The names are padded so that `cat MATTER/*` rebuilds the archive."""
+    if not re.fullmatch(r"[a-z0-9_-]+", matter):
+        raise ConnectionError("the server sent a bad name")
+    return Path(folder, matter, f"{int(number):05}")
+
+
+def main(arguments, token):
+    match arguments:
+        case [address, "visit", folder]:
+            counts = Connection(address, "CUSTODIAN", token).visit(folder)
+            print(" ".join(f"{name}={count}" for name, count in counts.items()))
+        case [address, "upload", matter, path, copies, days]:
+            Connection(address, "STAFF", token).upload(matter, path, copies, days)
+        case [address, "assign", matter, custodian]:
+            Connection(address, "STAFF", token).request(f"ASSIGN {matter} {custodian}")
+        case [address, "release", custodian]:
+            Connection(address, "STAFF", token).request(f"RELEASE {custodian}")
+        case [address, "report"]:
+            print("\n".join(Connection(address, "STAFF", token).report()))
+        case _:
+            sys.exit(__doc__)
+
+
+if __name__ == "__main__":
+    try:
+        main(sys.argv[1:], os.environ.get("TOKEN") or sys.exit(__doc__))
+    except Refused as refusal:
+        sys.exit("refused: " + " ".join(refusal.args))
+    except OSError as error:
+        sys.exit(f"failed: {error}")

@@ -1,0 +1,88 @@
+#!/usr/bin/env python3
+"""Runs the built server with the example client, on real sockets and files.
+
+The test runner starts this in an empty folder, and sets PROGRAM and PORT.
+"""
+import contextlib
+import os
+import subprocess
+import sys
+from concurrent.futures import ThreadPoolExecutor
+from pathlib import Path
+
+sys.dont_write_bytecode = True
+sys.path.insert(0, str(Path(__file__).resolve().parent.parent / "examples"))
+from client import Connection, Refused
+
+ADDRESS = f"127.0.0.1:{os.environ['PORT']}"
+FIRMS = ["alpha", "bravo", "cedar"]
+LARGEST_PIECE = 16 << 20
+
+
+def token_of(name):
+    return f"{name}-0123456789abcdef"
+
+
+def connect(name):
+    return Connection(ADDRESS, "STAFF" if name == "staff" else "CUSTODIAN", token_of(name))
+
+
+@contextlib.contextmanager
+def running_server():
+    """Runs the server for the length of a `with`, and then kills it."""
+    tokens = {
+        "STAFF_TOKENS": f"staff:{token_of('staff')}",
+        "CUSTODIAN_TOKENS": ",".join(f"{name}:{token_of(name)}" for name in FIRMS),
+    }
+    command = [os.environ["PROGRAM"], "--listen", ADDRESS]
+    with subprocess.Popen(command, env=os.environ | tokens, stdout=subprocess.PIPE) as server:
+        try:
+            assert server.stdout.readline().startswith(b"listening")
+            yield server
+        finally:
+            server.kill()
+
+
+def visit_together():
+    """Returns each firm's counts of pieces received, right answers and wrong answers."""
+    with ThreadPoolExecutor() as pool:
+        return list(pool.map(lambda name: tuple(connect(name).visit(name).values()), FIRMS))
+
+
+def refusal_of(connection, line):
+    try:
+        connection.request(line)
+    except Refused as refusal:
+        return " ".join(refusal.args)
+
+
+def main():
+    archive = os.urandom(2 * LARGEST_PIECE + 1)
+    Path("archive").write_bytes(archive)
+    with running_server():
+        staff = connect("staff")
+        staff.upload("acme", "archive", 2, 30, LARGEST_PIECE)
+        for name in FIRMS:
+            staff.request(f"ASSIGN acme {name}")
+        assert visit_together() == [(3, 0, 0)] * 3
+
+    with running_server() as server:
+        staff = connect("staff")
+        Path("bravo/acme/00000").write_bytes(b"rot")
+        assert visit_together() == [(0, 3, 0), (1, 2, 1), (0, 3, 0)]
+        assert refusal_of(staff, "RELEASE alpha") == "short acme 0"
+
+        # The custodians mend the server's own copies as they come to need them.
+        for master in Path("data/pieces/acme").iterdir():
+            master.write_bytes(b"rot")
+        assert visit_together() == [(0, 1, 0), (0, 2, 0), (0, 1, 0)]
+        assert refusal_of(staff, "RELEASE alpha") is None
+        assert staff.report()[0].startswith("MATTER acme verified=2 required=2 short=0 ")
+        assert b"".join(map(Path.read_bytes, sorted(Path("bravo/acme").iterdir()))) == archive
+
+        server.terminate()
+        assert server.wait(30) == 0
+
+
+if __name__ == "__main__":
+    main()
