@@ -1,5 +1,6 @@
 // These tests run the real main on a simulated network, disk and clock.
 import codec
+import random
 import sha256
 import tasks
 import server/scenarios {
@@ -636,5 +637,177 @@ test "when two releases race and only one can be spared, just one goes through" 
     replies =
       simulate(only: [], () => tasks.map(leavers, name => send("clerk-{name}", "RELEASE {name}")))
     expect replies.sorted() == ["ERR short acme 0", "OK"]
+  })
+}
+
+// ## Failures
+// `simulate` runs each of these many times, with a crash, a power loss or a bad disk at each step.
+
+test "whatever fails, a piece that counts as uploaded can be sent" {
+  with_server(() => {
+    expect send("staff", "OPEN acme 512 512 1 30") == "OK 1 0"
+    reply = simulate(() => put("staff", "acme", 0, piece_bytes("acme", 0)))
+
+    reconnect_everyone()
+    if send("staff", "OPEN acme 512 512 1 30") != "OK 1 1" {
+      expect reply != "OK"
+      expect put("staff", "acme", 0, piece_bytes("acme", 0)) == "OK"
+    }
+
+    expect send("staff", "ASSIGN acme alpha") == "OK"
+    restart_after_power_loss()
+    var alpha = Firm { name: "alpha" }
+    expect alpha.visit() == ["got acme/0"]
+  })
+}
+
+test "whatever fails, a wrong answer is counted once and leads to a repair" {
+  with_server(() => {
+    add_matter("acme", 1, 1, ["alpha"])
+    var alpha = settled_firm("alpha")
+    alpha.shelf.clear()
+    expect send("alpha", "VISIT") == "OK 3"
+    question = send("alpha", "NEXT")
+    reply = simulate(() => send("alpha", "ANSWER {id_of(question)} {hash("a guess")}"))
+
+    reconnect_everyone()
+    next = send("alpha", "NEXT")
+    expect next.starts_with("SEND") or (next == question and reply != "OK wrong")
+    expect alpha.visit().last() == "got acme/0"
+    expect reported("alpha", "wrong") == "1" and reported("acme", "verified") == "0"
+  })
+}
+
+test "whatever fails, a release happens whole or not at all" {
+  with_server(() => {
+    for matter in ["acme", "zeta"] { add_matter(matter, 1, 1, ["alpha", "bravo"]) }
+    _ = settled_firm("bravo")
+    reply = simulate(() => send("staff", "RELEASE alpha"))
+
+    reconnect_everyone()
+    is_released = reported("alpha", "release") == "done"
+    expect is_released or reply != "OK"
+    for matter in ["acme", "zeta"] {
+      expect reported(matter, "custodians") == if is_released { "bravo" } else { "alpha,bravo" }
+    }
+  })
+}
+
+// ## A long run against a model
+
+data ModelMatter { name: Text, pieces: Int, required_copies: Int }
+
+const model_matters: List<ModelMatter> = [
+  ModelMatter { name: "acme", pieces: 11, required_copies: 1 },
+  ModelMatter { name: "zeta", pieces: 3, required_copies: 2 },
+]
+
+// What an auditor could work out about one firm just by watching its connection.
+type Watched {
+  firm: Firm,
+  matters: Set<Text> = Set(),
+  visits_unquestioned: Map<Text, Int> = Map(),  // for each piece that it was assigned
+  passed_on: Map<Text, Int> = Map(),            // the day of each pass that still stands
+  owed: Set<Text> = Set(),
+  is_released: Bool = false,
+}
+
+fn Watched.assign(edit self, matter: ModelMatter) {
+  reply = send("staff", "ASSIGN {matter.name} {@firm.name}")
+  expect reply == if @is_released { "ERR released" } else { "OK" }
+  if @is_released or not @matters.add(matter.name) { return }
+  for number in 0..matter.pieces {
+    @visits_unquestioned["{matter.name}/{number}"] = 0
+    @owed.add("{matter.name}/{number}")
+  }
+}
+
+// Does one task, or completes the visit.
+fn Watched.take_step(edit self, today: Int) {
+  if @matters.is_empty() { return }
+  expect send(@firm.name, "VISIT").starts_with("OK ")
+  task = send(@firm.name, "NEXT")
+  if task.starts_with("DONE") {
+    expect @owed.is_empty()
+    for piece in @visits_unquestioned.keys() {
+      @visits_unquestioned.increment(piece)
+      expect @visits_unquestioned[piece] <= 10
+    }
+
+    return
+  }
+
+  match @firm.do_task(task).split(' ').list()[..] {
+    ["got", piece] => expect @owed.swap_remove(piece)
+    [_, piece, verdict] => {
+      expect not @owed.has(piece)
+      @visits_unquestioned[piece] = 0
+      if verdict == "right" { @passed_on[piece] = today } else { @note_wrong_answer(piece) }
+    }
+    else => panic("unknown event")
+  }
+}
+
+fn Watched.note_wrong_answer(edit self, piece: Str) {
+  @owed.add(piece)
+  (matter, number) = piece.cut('/')
+  for distance in -2..=2 {
+    @passed_on.swap_remove("{matter}/{number_in(number else "") + distance}")
+  }
+}
+
+fn weakest_count(watched: [Watched], matter: ModelMatter, today: Int, without: Str = "") -> Int {
+  others = watched.filter(it => not it.is_released and it.firm.name != without)
+  counts = List.filled_by(matter.pieces, number => {
+    others.count(it => it.passed_on.get("{matter.name}/{number}") is some(on) and today - on < 30)
+  })
+
+  counts.min() else panic("no pieces")
+}
+
+test "through months of decay, outages and releases, the server agrees with an auditor" {
+  set_time_limit(120s)
+  var rng = random.new(each(1, 2, 3))
+  with_server(() => {
+    for matter in model_matters {
+      add_matter(matter.name, matter.pieces, matter.required_copies, [])
+    }
+
+    var watched = firms.map(name => Watched { firm: Firm { name } }), today = 0
+    for step in 0..900 {
+      index = rng.below(watched.size)
+      name = watched[index].firm.name
+      match rng.below(100) {
+        0..=3 => watched[index].assign(model_matters[rng.below(model_matters.size)])
+        4..=5 => if rng.choice(watched[index].firm.shelf.keys()) is some(piece) {
+          watched[index].firm.flip_bit(piece, rng.below(512))
+        }
+        6 => if rng.choice(watched[index].firm.shelf.keys()) is some(piece) {
+          watched[index].firm.shelf.swap_remove(piece)
+        }
+        7..=8 => {
+          move_clock(day * 7)
+          today += 7
+        }
+        9 => restart_after_power_loss()
+        10..=14 => if step > 600 and not watched[index].matters.is_empty() {
+          can_go = model_matters.all(
+            matter => not watched[index].matters.has(matter.name)
+              or weakest_count(watched, matter, today, without: name) >= matter.required_copies
+          )
+          expect reported(name, "release") == if can_go { "yes" } else { "no" }
+          expect (send("staff", "RELEASE {name}") == "OK") == can_go
+          if can_go {
+            watched[index] = Watched { firm: Firm { name }, is_released: true }
+          }
+        }
+        15..=24 => for matter in model_matters {
+          expect reported(matter.name, "verified") == "{weakest_count(watched, matter, today)}"
+        }
+        else => watched[index].take_step(today)
+      }
+    }
+
+    expect watched.any(it => it.is_released)
   })
 }
