@@ -18,6 +18,8 @@ pub type PieceCopy {
   pub readonly checked_at: Moment? = none,  // When the latest question that it answered was set.
   pub readonly open_since: Moment? = none,  // When the question that it has yet to answer was set.
 }
+  // No question is open on a piece that's waiting to be sent, so any that's open is a fresh one.
+  where open_since is none or status is not :unsent | :decayed
 
 pub PieceCopy is store.Row
 
@@ -27,6 +29,10 @@ pub fn PieceCopy.new(visit: Size) -> PieceCopy { PieceCopy { status: :unsent, vi
 pub fn PieceCopy.is_owed(self) -> Bool { @status is :unsent | :decayed }
 
 pub fn PieceCopy.is_verified(self, recent_days: Days, now: Moment) -> Bool {
+  claim if result {
+    @status is :sound and @checked_at is some(at) and at <= now and now - at < 24h * recent_days
+  }
+
   is_stalled = @open_since is some(since) and not is_within(time_to_answer, since, now)
   is_recent = @checked_at is some(at) and is_within(24h * recent_days, at, now)
   @status is :sound and is_recent and not is_stalled
@@ -37,11 +43,12 @@ pub fn PieceCopy.is_verified(self, recent_days: Days, now: Moment) -> Bool {
 fn is_within(span: Duration, start: Moment, now: Moment) -> Bool { start <= now < start + span }
 
 // Records that the custodian has stored the piece.
-pub fn PieceCopy.receive(edit self, visit: Size) {
+pub fn PieceCopy.receive(edit self) {
   require @is_owed()
 
+  claim @status is :unproven and @open_since is none
+
   @status = :unproven
-  @visit = visit
 }
 
 pub fn PieceCopy.ask(edit self, now: Moment) {
@@ -53,9 +60,11 @@ pub fn PieceCopy.ask(edit self, now: Moment) {
 pub fn PieceCopy.record_answer(edit self, is_right: Bool, visit: Size) {
   require @open_since is not none
 
+  claim (@status is :sound) == is_right
+
+  @checked_at = @open_since.take()
   @status = if is_right { :sound } else { :decayed }
   @visit = visit
-  @checked_at = @open_since.take()
 }
 
 // Records that a piece near this one has failed. A copy that isn't sound already has a repair or a

@@ -18,6 +18,11 @@ pub fn assign(edit state: State, matter_name: Name, name: Name) {
   if not state.custodians.has(name) { state.custodians.insert(name, Custodian {}) }
   visit = state.active_custodian(name).visit_number()
   for number in 0..matter.terms.piece_count() {
+    invariant every key: (Name, PieceId) {
+      state.copies.row(key) == (old state).copies.row(key)
+        or state.copies.row(key)?.status == :unsent
+    }
+
     state.copies.insert((name, PieceId { matter: matter_name, number }), PieceCopy(visit))
   }
 
@@ -57,8 +62,12 @@ pub fn release(edit state: State, name: Name, now: Moment) {
   custodian = state.custodian(name)
   if release_blocker(state, name, now) is some(piece) { fail TooFewCopies { piece } }
 
-  for (matter_name, matter) in state.matters_held_by(name) {
-    state.matters.put(matter_name, matter.without(name))
+  for (matter_name, _) in state.matters_held_by(name) {
+    invariant every other: Name {
+      state.matters.row(other)?.terms == (old state).matters.row(other)?.terms
+    }
+
+    state.matters.put(matter_name, state.matter(matter_name).without(name))
   }
 
   state.custodians.put(name, Custodian { ..custodian, visit: none, is_released: true })

@@ -35,10 +35,19 @@ pub State is saved_state.Stored {
       was is none or was?.terms == now?.terms
     })
 
-    tx.guard_rule("a matter is never removed, and its terms never change", terms_are_fixed)
+    kept_terms_are_fixed =
+      tx.keeps_rule("a matter is never removed, and its terms never change", terms_are_fixed)
+    proved require kept_terms_are_fixed
 
     pieces_are_fixed = after.pieces.all_old_rows(before.pieces, _ => false)
-    tx.guard_rule("a piece is never changed or removed", pieces_are_fixed)
+    kept_pieces_are_fixed = tx.keeps_rule("a piece is never changed or removed", pieces_are_fixed)
+    proved require kept_pieces_are_fixed
+
+    passes_are_earned =
+      after.copies.all_changes(before.copies, (_, was, now) => is_earned(was, now))
+    kept_passes_are_earned =
+      tx.keeps_rule("a copy becomes sound only by answering its open question", passes_are_earned)
+    proved require kept_passes_are_earned
 
     enough_remain = after.matters.all_changes(before.matters, (name, was, now) => {
       if was is some(earlier)
@@ -52,6 +61,19 @@ pub State is saved_state.Stored {
 
     tx.guard_rule("a matter loses a holder only if enough verified copies remain", enough_remain)
   }
+}
+
+// A copy may become sound, or get a later pass, only by closing a question that was open on it.
+fn is_earned(was: PieceCopy?, now: PieceCopy?) -> Bool {
+  later = now else return true
+  if later.status is not :sound { return true }
+  earlier = was else return false
+
+  is_same_pass = earlier.status is :sound and later.checked_at == earlier.checked_at
+  is_new_pass = earlier.open_since is not none
+    and later.checked_at == earlier.open_since
+    and later.open_since is none
+  is_same_pass or is_new_pass
 }
 
 pub fn State.matter(self, name: Name) -> Matter { @matters.get(name) else fail Rejection.missing }

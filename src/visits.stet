@@ -105,7 +105,7 @@ pub fn confirm_receipt(edit state: State, name: Name, id: TaskId) {
   task = open_task(state, name, id)
   if task.job is not :send { fail Rejection.stale }
   var custodian = state.active_custodian(name), held = state.copy_of(name, task.piece)
-  held.receive(custodian.visit_number())
+  held.receive()
   state.copies.put((name, task.piece), held)
   custodian.close_task()
   state.custodians.put(name, custodian)
@@ -118,6 +118,20 @@ pub fn open_question(state: State, name: Name, id: TaskId) -> (PieceId, Question
 }
 
 pub fn record_answer(edit state: State, name: Name, id: TaskId, is_right: Bool) {
+  // A wrong answer makes no copy sound, and condemns the one that was asked about.
+  claim if succeeds and not is_right {
+    every holder: Name, piece: PieceId {
+      if state.copies.row((holder, piece))?.status == :sound {
+        (old state).copies.row((holder, piece))?.status == :sound
+      }
+    }
+  }
+
+  claim if succeeds and not is_right {
+    (old state).custodians.row(name)?.visit?.task is some(task)
+      and state.copies.row((name, task.piece))?.status == :decayed
+  }
+
   (piece, _) = open_question(state, name, id)
   var custodian = state.active_custodian(name), held = state.copy_of(name, piece)
   held.record_answer(is_right, custodian.visit_number())
@@ -138,6 +152,12 @@ fn doubt_neighbors(edit state: State, name: Name, failed: PieceId) {
   first = max(failed.number - doubt_radius, 0)
   end = min(failed.number + doubt_radius + 1, piece_count)
   for number in first..end {
+    invariant every key: (Name, PieceId) {
+      state.copies.row(key) == (old state).copies.row(key)
+        or ((old state).copies.row(key)?.status == :sound
+          and state.copies.row(key)?.status == :suspect)
+    }
+
     id = PieceId { matter: failed.matter, number }
     var held = state.copy_of(name, id)
     held.doubt()

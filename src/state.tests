@@ -1,0 +1,47 @@
+// These tests break the rules in `State.rules` on purpose, which the commands never do.
+import ./matters { Terms }
+import ./names
+import ./uploads
+
+const piece: PieceId = PieceId { matter: "acme", number: 0 }
+
+// Returns whether the rules allow this edit, to a matter of one piece that alpha hasn't received.
+fn is_allowed(make_edit: fn(edit State) fails Rejection) -> Bool {
+  var before = State {}
+  terms = Terms { size: 1, piece_size: 1, required_copies: 1, recent_days: 30 }
+  _ = uploads.open_matter(edit before, "acme", terms)
+  uploads.add_piece(edit before, piece, Piece { size: 1, digest: names.digest_of("a") })
+  custody.assign(edit before, "acme", "alpha")
+
+  var after = copy before, tx = saved_state.fake_tx("", Moment.epoch())
+  make_edit(edit after)
+  saved_state.run_rules(before, after, edit tx)
+  tx.broken_rule is none
+}
+
+test "an archive and its terms can't be changed" {
+  expect not is_allowed(state => state.pieces.remove(piece))
+  expect not is_allowed(state => state.matters.remove("acme"))
+  expect not is_allowed(state => {
+    _ = state.matters.update("acme", matter => { matter.terms.recent_days = 31 })
+  })
+}
+
+test "a copy can't go from being sent to being sound in one change" {
+  expect is_allowed(state => {
+    _ = state.copies.update(("alpha", piece), held => held.receive())
+  })
+
+  expect not is_allowed(state => {
+    _ = state.copies.update(("alpha", piece), held => {
+      held.receive()
+      held.ask(Moment.epoch())
+      held.record_answer(true, 1)
+    })
+  })
+}
+
+test "a matter's only holder can't be dropped" {
+  expect is_allowed(state => custody.assign(edit state, "acme", "bravo"))
+  expect not is_allowed(state => state.matters.put("acme", state.matter("acme").without("alpha")))
+}
