@@ -4,7 +4,7 @@ import ./custodians { Custodian }
 import ./matters { Matter, PieceId }
 import ./names { Name }
 import ./rejection { Rejection }
-import ./state { State }
+import ./state { Copies, State }
 
 // A release was refused, because this piece would have too few verified copies.
 pub data TooFewCopies { piece: PieceId }
@@ -30,8 +30,34 @@ pub fn assign(edit state: State, matter_name: Name, name: Name) {
   state.matters.put(matter_name, matter)
 }
 
+spec fn verified_count(copies: Copies, matter: Matter, id: PieceId, now: Moment) -> Int {
+  matter.holders.count(
+    holder => copies.row((holder, id)) is some(held)
+      and held.is_verified(matter.terms.recent_days, now)
+  )
+}
+
+// Whether every piece of the matter has enough verified copies among its holders.
+spec fn is_covered(copies: Copies, name: Name, matter: Matter, now: Moment) -> Bool {
+  every number in 0..matter.terms.piece_count() {
+    verified_count(copies, matter, PieceId { matter: name, number }, now)
+      >= matter.terms.required_copies
+  }
+}
+
+// Whether every matter that this custodian holds is covered without it.
+spec fn can_spare(state: State, leaver: Name, now: Moment) -> Bool {
+  every name: Name {
+    if state.matters.row(name) is some(matter) and matter.holders.has(leaver) {
+      is_covered(state.copies, name, matter.without(leaver), now)
+    }
+  }
+}
+
 // Counts the matter's holders whose copy of this piece is verified.
 pub fn verified_copies(state: State, matter: Matter, id: PieceId, now: Moment) -> Size {
+  claim result == verified_count(state.copies, matter, id, now)
+
   matter.holders.count(
     holder => state.copy_of(holder, id).is_verified(matter.terms.recent_days, now)
   )
@@ -39,6 +65,8 @@ pub fn verified_copies(state: State, matter: Matter, id: PieceId, now: Moment) -
 
 // Returns the first piece of the matter that has too few verified copies.
 pub fn first_short_piece(state: State, name: Name, matter: Matter, now: Moment) -> PieceId? {
+  claim (result is none) == is_covered(state.copies, name, matter, now)
+
   for number in 0..matter.terms.piece_count() {
     id = PieceId { matter: name, number }
     if verified_copies(state, matter, id, now) < matter.terms.required_copies { return id }
@@ -49,6 +77,8 @@ pub fn first_short_piece(state: State, name: Name, matter: Matter, now: Moment) 
 
 // Returns a piece that would have too few verified copies without this custodian.
 pub fn release_blocker(state: State, name: Name, now: Moment) -> PieceId? {
+  claim (result is none) == can_spare(state, name, now)
+
   for (matter_name, matter) in state.matters_held_by(name) {
     if first_short_piece(state, matter_name, matter.without(name), now) is some(id) { return id }
   }
@@ -59,15 +89,20 @@ pub fn release_blocker(state: State, name: Name, now: Moment) -> PieceId? {
 // A release is final, and doing it again changes nothing. The rows about the custodian's copies
 // stay as a record, but only a matter's holders are ever counted.
 pub fn release(edit state: State, name: Name, now: Moment) {
+  claim succeeds == ((old state).custodians.has(name) and can_spare(old state, name, now))
+
   custodian = state.custodian(name)
   if release_blocker(state, name, now) is some(piece) { fail TooFewCopies { piece } }
 
-  for (matter_name, _) in state.matters_held_by(name) {
+  for (matter_name, matter) in state.matters_held_by(name) {
     invariant every other: Name {
-      state.matters.row(other)?.terms == (old state).matters.row(other)?.terms
+      state.matters.row(other) == (old state).matters.row(other)
+        or ((old state).matters.row(other) is some(was)
+          and was.holders.has(name)
+          and state.matters.row(other) == was.without(name))
     }
 
-    state.matters.put(matter_name, state.matter(matter_name).without(name))
+    state.matters.put(matter_name, matter.without(name))
   }
 
   state.custodians.put(name, Custodian { ..custodian, visit: none, is_released: true })

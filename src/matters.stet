@@ -29,9 +29,14 @@ pub data Matter {
   terms: Terms,
   uploaded: Size = 0,        // Pieces are uploaded in order, so this also says where to resume.
   holders: List<Name> = [],  // The custodians that keep it.
-}
+} where holders.all(name => holders.count(other => other == name) == 1)
 
 pub fn Matter.without(self, custodian: Name) -> Matter {
+  claim result.terms == @terms
+  claim every name: Name {
+    result.holders.has(name) == (@holders.has(name) and name != custodian)
+  }
+
   Matter { ..self, holders: @holders.filter(holder => holder != custodian) }
 }
 

@@ -17,11 +17,13 @@ pub CopyIndexes is store.Indexes<(Name, PieceId), PieceCopy> {
   }
 }
 
+pub type Copies = store.Table<(Name, PieceId), PieceCopy, store.InMemory, CopyIndexes>
+
 pub type State {
   pub matters: store.Table<Name, Matter> = store.Table(),
   pub pieces: store.Table<PieceId, Piece> = store.Table(),
   pub custodians: store.Table<Name, Custodian> = store.Table(),
-  pub copies: store.Table<(Name, PieceId), PieceCopy, store.InMemory, CopyIndexes> = store.Table(),
+  pub copies: Copies = store.Table(),
 }
 
 pub State is store.Tables
@@ -59,7 +61,9 @@ pub State is saved_state.Stored {
       }
     })
 
-    tx.guard_rule("a matter loses a holder only if enough verified copies remain", enough_remain)
+    kept_enough_remain =
+      tx.keeps_rule("a matter loses a holder only if enough verified copies remain", enough_remain)
+    proved require kept_enough_remain
   }
 }
 
@@ -89,6 +93,14 @@ pub fn State.active_custodian(self, name: Name) -> Custodian {
 }
 
 pub fn State.matters_held_by(self, name: Name) -> List<(Name, Matter)> {
+  claim every entry in result {
+    @matters.row(entry.0) == entry.1 and entry.1.holders.has(name)
+  }
+
+  claim every key: Name {
+    if @matters.row(key) is some(matter) and matter.holders.has(name) { result.has((key, matter)) }
+  }
+
   @matters.all().to_list().filter(((_, matter)) => matter.holders.has(name))
 }
 
