@@ -2,6 +2,9 @@
 import server/store
 import ./matters { Days }
 
+// Every piece is questioned within this many completed visits.
+pub const visits_per_round = 10
+
 // A custodian that knows it would fail could stall, so a copy stops counting after this long.
 const time_to_answer = 1h
 
@@ -24,6 +27,25 @@ pub type PieceCopy {
 pub PieceCopy is store.Row
 
 pub fn PieceCopy.new(visit: Size) -> PieceCopy { PieceCopy { status: :unsent, visit } }
+
+// The first visit that can't be completed without sending or questioning this copy.
+pub fn PieceCopy.due_visit(self) -> Int {
+  match @status {
+    :unsent | :decayed | :suspect => @visit
+    :unproven => @visit + 1
+    :sound => @visit + visits_per_round
+  }
+}
+
+// Whether the copy has been questioned often enough, once its custodian has completed this many
+// visits. A copy that's new or has failed can't wait past the next visit.
+pub spec fn PieceCopy.is_on_schedule(self, completed_visits: Int) -> Bool {
+  if @status is :sound | :suspect {
+    completed_visits - @visit < 10
+  } else {
+    completed_visits <= @visit
+  }
+}
 
 // Whether the piece has to be sent before it can be questioned.
 pub fn PieceCopy.is_owed(self) -> Bool { @status is :unsent | :decayed }

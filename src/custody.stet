@@ -20,7 +20,9 @@ pub fn assign(edit state: State, matter_name: Name, name: Name) {
   for number in 0..matter.terms.piece_count() {
     invariant every key: (Name, PieceId) {
       state.copies.row(key) == (old state).copies.row(key)
-        or state.copies.row(key)?.status == :unsent
+        or (key.0 == name
+          and (old state).copies.row(key) is none
+          and state.copies.row(key) == PieceCopy(visit))
     }
 
     state.copies.insert((name, PieceId { matter: matter_name, number }), PieceCopy(visit))

@@ -8,12 +8,15 @@ import ./matters { Matter, Piece, PieceId }
 import ./names { Name }
 import ./rejection { Rejection }
 
-// A custodian's copies queue by status, and then by how long they've waited.
-pub data CopyIndexes { queue: store.Index<(Name, Int, Int, Moment)> }
+pub data CopyIndexes {
+  queue: store.Index<(Name, Int, Int, Moment)>,  // by status, and then by how long it has waited
+  due: store.Index<(Name, Int)>,                 // by the visit that has to deal with it
+}
 
 pub CopyIndexes is store.Indexes<(Name, PieceId), PieceCopy> {
   fn add_keys(edit self, key: (Name, PieceId), held: PieceCopy) {
     @queue.add((key.0, Int(held.status), held.visit, held.checked_at else Moment.epoch()))
+    @due.add((key.0, held.due_visit()))
   }
 }
 
@@ -64,6 +67,18 @@ pub State is saved_state.Stored {
     kept_enough_remain =
       tx.keeps_rule("a matter loses a holder only if enough verified copies remain", enough_remain)
     proved require kept_enough_remain
+
+    visits_are_true = after.copies.all_changes(before.copies, (key, was, now) => {
+      is_rightly_dated(was, now, after.custodians.get(key.0))
+    })
+
+    kept_visits_are_true =
+      tx.keeps_rule("a copy is dated by the visit that last questioned it", visits_are_true)
+    proved require kept_visits_are_true
+
+    if not tx.skips_proof {
+      proved require if before.is_on_schedule() { after.is_on_schedule() }
+    }
   }
 }
 
@@ -79,6 +94,28 @@ fn is_earned(was: PieceCopy?, now: PieceCopy?) -> Bool {
     and later.open_since is none
   is_same_pass or is_new_pass
 }
+
+// A copy is never removed. It takes the current visit's number only when it's assigned, or when it
+// closes a question.
+fn is_rightly_dated(was: PieceCopy?, now: PieceCopy?, holder: Custodian?) -> Bool {
+  later = now else return false
+  is_current = holder is some(custodian) and later.visit - 1 == custodian.completed_visits
+  earlier = was else return is_current
+
+  has_answered = earlier.open_since is not none and later.open_since is none
+  later.visit == earlier.visit or (has_answered and is_current)
+}
+
+// No copy has gone ten of its custodian's completed visits without a question.
+spec fn State.is_on_schedule(self) -> Bool {
+  every name: Name, id: PieceId {
+    if @copies.row((name, id)) is some(held) {
+      @custodians.row(name) is some(custodian) and held.is_on_schedule(custodian.completed_visits)
+    }
+  }
+}
+
+pub proof fn new_state_is_on_schedule() { claim State {}.is_on_schedule() }
 
 pub fn State.matter(self, name: Name) -> Matter { @matters.get(name) else fail Rejection.missing }
 

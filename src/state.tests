@@ -45,3 +45,8 @@ test "a matter's only holder can't be dropped" {
   expect is_allowed(state => custody.assign(edit state, "acme", "bravo"))
   expect not is_allowed(state => state.matters.put("acme", state.matter("acme").without("alpha")))
 }
+
+test "a copy can't be removed or redated to put off its question" {
+  expect not is_allowed(state => state.copies.remove(("alpha", piece)))
+  expect not is_allowed(state => state.copies.put(("alpha", piece), PieceCopy(2)))
+}

@@ -1,14 +1,11 @@
 // A custodian's visit. The server sets one task after another, until it has none left to set.
 import ./copies { Status }
 import ./custodians { Job, Task, Visit }
-import ./matters { PieceId }
+import ./matters { PieceId, PieceSize }
 import ./names { Name, TaskId }
 import ./questions { Question }
 import ./rejection { Rejection }
 import ./state { State }
-
-// Every piece is questioned within this many completed visits.
-pub const visits_per_round = 10
 
 // A wrong answer casts doubt on this many pieces to each side.
 const doubt_radius = 2
@@ -20,7 +17,7 @@ pub fn begin(edit state: State, name: Name) -> Size {
   var custodian = state.active_custodian(name)
   number = custodian.visit_number()
   if custodian.visit is none {
-    share = state.copies.count_under(name).ceil_div(visits_per_round)
+    share = state.copies.count_under(name).ceil_div(copies.visits_per_round)
     custodian.visit = Visit { spot_checks_left: share }
     state.custodians.put(name, custodian)
   }
@@ -35,15 +32,16 @@ pub fn next_step(edit state: State, name: Name, new_id: TaskId, now: Moment) -> 
   if visit.task is some(open) { return :task(open) }
 
   number = custodian.visit_number()
-  (piece, job) = choose_work(state, name, number, edit visit.spot_checks_left) else {
+  piece = choose_piece(state, name, number, edit visit.spot_checks_left) else {
     custodian.completed_visits = number
     custodian.visit = none
     state.custodians.put(name, custodian)
     return :done(number)
   }
 
+  var held = state.copy_of(name, piece)
+  job = job_for(held.status, state.piece(piece).size)
   if job is :ask(_) {
-    var held = state.copy_of(name, piece)
     held.ask(now)
     state.copies.put((name, piece), held)
   }
@@ -55,29 +53,27 @@ pub fn next_step(edit state: State, name: Name, new_id: TaskId, now: Moment) -> 
   :task(task)
 }
 
-fn choose_work(
-  state: State,
-  name: Name,
-  visit: Size,
-  edit spot_checks_left: Size,
-) -> (PieceId, Job)? {
+// Questions come before sending, so that a long download doesn't hold them up.
+fn choose_piece(state: State, name: Name, visit: Size, edit spot_checks_left: Size) -> PieceId? {
   // A piece isn't questioned in the visit that sent it, when it may not have reached a disk yet.
   doubtful = longest_waiting(state, name, :suspect, visit)
     else longest_waiting(state, name, :unproven, visit - 1)
-  if doubtful is some(id) {
-    return (id, :ask(questions.whole_piece(state.piece(id).size)))
+  if doubtful is some(id) { return id }
+
+  if spot_checks_left > 0 and longest_waiting(state, name, :sound, visit - 1) is some(id) {
+    spot_checks_left -= 1
+    return id
   }
 
-  // Each visit takes its share of the sound copies, and then any more that can't wait.
-  last_visit = if spot_checks_left > 0 { visit - 1 } else { visit - visits_per_round }
-  if longest_waiting(state, name, :sound, last_visit) is some(id) {
-    if spot_checks_left > 0 { spot_checks_left -= 1 }
-    return (id, :ask(questions.spot_check(state.piece(id).size)))
-  }
+  longest_waiting(state, name, :decayed, visit) else first_due(state, name, visit)
+}
 
-  owed =
-    longest_waiting(state, name, :decayed, visit) else longest_waiting(state, name, :unsent, visit)
-  (try owed, :send)
+fn job_for(status: Status, size: PieceSize) -> Job {
+  match status {
+    :unsent | :decayed => :send
+    :unproven | :suspect => :ask(questions.whole_piece(size))
+    :sound => :ask(questions.spot_check(size))
+  }
 }
 
 // Of the custodian's copies with this status that date from `last_visit` or earlier, returns the
@@ -89,6 +85,19 @@ fn longest_waiting(state: State, name: Name, status: Status, last_visit: Int) ->
     .through((name, Int(status), last_visit))
     .limit(1)
     .keys()
+  (try keys.first()).1
+}
+
+// Returns a copy that can't wait for a later visit. A visit doesn't end while there is one, so the
+// schedule is kept whichever pieces `choose_piece` prefers.
+fn first_due(state: State, name: Name, visit: Size) -> PieceId? {
+  claim if result is none {
+    every id: PieceId {
+      if state.copies.row((name, id)) is some(held) { held.due_visit() > visit }
+    }
+  }
+
+  keys = state.copies.all_by(it => it.due).under(name).through((name, visit)).limit(1).keys()
   (try keys.first()).1
 }
 
@@ -154,8 +163,11 @@ fn doubt_neighbors(edit state: State, name: Name, failed: PieceId) {
   for number in first..end {
     invariant every key: (Name, PieceId) {
       state.copies.row(key) == (old state).copies.row(key)
-        or ((old state).copies.row(key)?.status == :sound
-          and state.copies.row(key)?.status == :suspect)
+        or ((old state).copies.row(key) is some(was)
+          and state.copies.row(key) is some(now)
+          and now.status is :suspect
+          and was.status is :sound
+          and now.visit == was.visit)
     }
 
     id = PieceId { matter: failed.matter, number }

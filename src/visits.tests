@@ -1,0 +1,36 @@
+import ./custody
+import ./matters { Piece, Terms }
+import ./uploads
+
+// Makes a visit with no share of spot checks, and returns how many questions it had.
+fn visit_without_share(edit state: State) -> Int {
+  _ = state.custodians.update("alpha", it => { it.visit = Visit { spot_checks_left: 0 } })
+  var asked = 0
+  loop {
+    :task(task) =
+      next_step(edit state, "alpha", names.new_task_id(), Moment.epoch()) else return asked
+    match task.job {
+      :send => confirm_receipt(edit state, "alpha", task.id)
+      :ask(_) => {
+        record_answer(edit state, "alpha", task.id, true)
+        asked += 1
+      }
+    }
+  }
+}
+
+test "a piece that no spot check picks is still questioned at every tenth visit" {
+  var state = State {}
+  terms = Terms { size: 1, piece_size: 1, required_copies: 1, recent_days: 30 }
+  _ = uploads.open_matter(edit state, "acme", terms)
+  uploads.add_piece(
+    edit state,
+    PieceId { matter: "acme", number: 0 },
+    Piece { size: 1, digest: names.digest_of("a") },
+  )
+  custody.assign(edit state, "acme", "alpha")
+
+  for visit in 1..=30 {
+    expect visit_without_share(edit state) == if visit is 2 | 12 | 22 { 1 } else { 0 }
+  }
+}
