@@ -1,6 +1,8 @@
 #!/usr/bin/env python3
 """A small client for staff and custodians. The token comes from TOKEN.
 
+For TLS, set TLS_CA to a file with the certificate that the server's has to chain to.
+
 usage: client.py HOST:PORT upload MATTER FILE COPIES DAYS    (staff)
        client.py HOST:PORT assign MATTER CUSTODIAN           (staff)
        client.py HOST:PORT report                            (staff)
@@ -12,6 +14,7 @@ import hashlib
 import os
 import re
 import socket
+import ssl
 import sys
 from pathlib import Path
 
@@ -30,6 +33,9 @@ class Connection:
     def __init__(self, address, role, token):
         host, port = address.rsplit(":", 1)
         self.socket = socket.create_connection((host, int(port)), timeout=600)
+        if authority := os.environ.get("TLS_CA"):
+            context = ssl.create_default_context(cafile=authority)
+            self.socket = context.wrap_socket(self.socket, server_hostname=host)
         self.input = self.socket.makefile("rb")
         self.request(f"{role} {token}")
 

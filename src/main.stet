@@ -1,4 +1,4 @@
-// spot-checks --listen HOST:PORT [--data DIR]
+// spot-checks --listen HOST:PORT [--data DIR] [--tls-chain FILE --tls-key FILE]
 //
 // Hands archives to custodians in pieces, questions them later, and resends what has decayed.
 // README.md has the protocol. The tokens come from STAFF_TOKENS and CUSTODIAN_TOKENS.
@@ -6,6 +6,8 @@ import cli
 import net
 import system
 import tasks
+import tls
+import server/config
 import server/listener
 import server/saved_state
 import ./access
@@ -14,8 +16,18 @@ import ./state { database }
 import ./talk
 
 data Options is cli.Cli {
-  listen: net.Address,  // where staff and custodians connect
-  data: cli.File?,      // the folder that holds the archives and the records (data by default)
+  listen: net.Address,   // where staff and custodians connect
+  data: cli.File?,       // the folder that holds the archives and the records (data by default)
+  tls_chain: cli.File?,  // the server's certificate chain, in PEM
+  tls_key: cli.File?,    // its private key, in PEM
+}
+
+fn load_identity(options: Options) -> tls.Identity? {
+  match (options.tls_chain, options.tls_key) {
+    (some(chain), some(key)) => config.load_identity(chain.path(), key.path())
+    (none, none) => none
+    else => fail config.exit_error(2, "--tls-chain and --tls-key have to be given together")
+  }
 }
 
 fn run_listener(address: net.Address, service: talk.Service) {
@@ -34,9 +46,10 @@ fn main() {
   system.private_file_modes()  // so that this machine's other users can't read the archives
   options = cli.read<Options>("spot-checks")
   accounts = access.accounts_from_env()
+  identity = load_identity(options)
   data: Path = options.data?.path() else "data"
   with saved_state.Store = database.open_in(data, saved_state.Options {}) {
-    service = talk.Service { accounts, masters: Masters(data) }
+    service = talk.Service { accounts, identity, masters: Masters(data) }
     database.upkeep().run(() => run_listener(options.listen, service))
   }
 }

@@ -3,6 +3,7 @@ import cores
 import error
 import io
 import net
+import tls
 import server/listener
 import server/rules
 import ./access { Accounts, Caller }
@@ -28,9 +29,13 @@ pub const options: listener.Options = listener.Options {
 }
 
 // What every connection needs besides the store.
-pub data Service { accounts: Accounts, masters: Masters }
+pub data Service { accounts: Accounts, identity: tls.Identity?, masters: Masters }
 
 pub fn handle_connection(edit connection: listener.Connection, service: Service) {
+  if service.identity is some(identity) {
+    connection.start_tls(socket => Tls.accept(socket, identity, [], none) is :secured)
+  }
+
   connection.mark_idle()
   greeting = protocol.parse_sign_in(connection.read_line(max_line_size))
     else return reject(edit connection, :syntax)

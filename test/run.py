@@ -28,13 +28,13 @@ def connect(name):
 
 
 @contextlib.contextmanager
-def running_server():
+def running_server(*options):
     """Runs the server for the length of a `with`, and then kills it."""
     tokens = {
         "STAFF_TOKENS": f"staff:{token_of('staff')}",
         "CUSTODIAN_TOKENS": ",".join(f"{name}:{token_of(name)}" for name in FIRMS),
     }
-    command = [os.environ["PROGRAM"], "--listen", ADDRESS]
+    command = [os.environ["PROGRAM"], "--listen", ADDRESS, *options]
     with subprocess.Popen(command, env=os.environ | tokens, stdout=subprocess.PIPE) as server:
         try:
             assert server.stdout.readline().startswith(b"listening")
@@ -56,6 +56,12 @@ def refusal_of(connection, line):
         return " ".join(refusal.args)
 
 
+def make_certificate():
+    command = """openssl req -x509 -newkey rsa:2048 -nodes -keyout key.pem -out cert.pem -days 1
+        -subj /CN=test -addext subjectAltName=IP:127.0.0.1"""
+    subprocess.run(command.split(), check=True, capture_output=True)
+
+
 def main():
     archive = os.urandom(2 * LARGEST_PIECE + 1)
     Path("archive").write_bytes(archive)
@@ -66,7 +72,13 @@ def main():
             staff.request(f"ASSIGN acme {name}")
         assert visit_together() == [(3, 0, 0)] * 3
 
-    with running_server() as server:
+    make_certificate()
+    with running_server("--tls-chain", "cert.pem", "--tls-key", "key.pem") as server:
+        with contextlib.suppress(ConnectionError, UnicodeError):
+            connect("staff")
+            raise AssertionError("a client signed in without TLS")
+
+        os.environ["TLS_CA"] = "cert.pem"
         staff = connect("staff")
         Path("bravo/acme/00000").write_bytes(b"rot")
         assert visit_together() == [(0, 3, 0), (1, 2, 1), (0, 3, 0)]
