@@ -174,6 +174,20 @@ test "a malformed line closes the connection" {
   })
 }
 
+test "the server won't start with settings that would let the wrong people in" {
+  with_server(() => {
+    send_sigterm()
+    since = checkpoint()
+    start([
+      each(
+        "CUSTODIAN_TOKENS=alpha:{token_of("staff")}",
+        "CUSTODIAN_TOKENS=Alpha Ltd:{token_of("alpha")}",
+      ),
+    ])
+    expect since.exit_codes() == [2]
+  })
+}
+
 test "a shutdown doesn't wait for an idle client" {
   with_server(() => {
     since = checkpoint()
