@@ -9,6 +9,9 @@
 - **How soon may a repaired piece be questioned?** At the custodian's next visit, and not in the one
   that repaired it. Custodians choose when they visit, so one that stores nothing could pass by
   visiting twice in a row. The report counts its wrong answers, which gives it away.
+- **What if a piece is lost everywhere, the server's master included?** Its custodians' visits stop
+  at that piece with `ERR damaged`, since they can't be completed without questioning it. Their other
+  copies then age out of the report. There's no command to write a piece off.
 
 ## Rules that must always hold
 1. A repaired piece counts as sound only after passing a fresh question.
@@ -20,3 +23,15 @@
 6. An archive never changes once it's uploaded. Damage on our own disk is never sent to a custodian,
    or blamed on one.
 7. A custodian gets only the matters that were assigned to it, and nothing once it's released.
+
+## Other rules
+- A release is final. To take a firm back, give it a new name. Its copies no longer count, and
+  nothing tells it to delete them.
+- A matter can't be deleted or taken from one custodian, and an empty archive is refused.
+- A matter may require 1 to 100 copies, and its passes may count for 1 to 36,500 days.
+- A pass dates from when its question was set, and one that's dated in the future doesn't count.
+- A spot check covers at least 32 bytes, or all of a smaller piece.
+- A custodian can't visit, and isn't in the report, until it has been assigned a matter.
+- Taking away a custodian's token doesn't release it. Its copies count until their passes are old.
+- The server won't start if staff and a custodian share a token.
+- A connection is closed after five idle minutes, or if one request takes ten minutes to arrive.
