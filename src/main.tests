@@ -657,10 +657,16 @@ test "when two releases race and only one can be spared, just one goes through" 
 // ## Failures
 // `simulate` runs each of these many times, with a crash, a power loss or a bad disk at each step.
 
-test "whatever fails, a piece that counts as uploaded can be sent" {
+test "whatever fails, a piece that counts as uploaded can be sent" { check_upload(replay: "") }
+
+test "an upload that was cut off while making its folders is safe once it's retried" {
+  check_upload(replay: "task_panic(Disk.sync_yielding, 2)")
+}
+
+fn check_upload(replay: Str) {
   with_server(() => {
     expect send("staff", "OPEN acme 512 512 1 30") == "OK 1 0"
-    reply = simulate(() => put("staff", "acme", 0, piece_bytes("acme", 0)))
+    reply = simulate(replay: replay, () => put("staff", "acme", 0, piece_bytes("acme", 0)))
 
     reconnect_everyone()
     if send("staff", "OPEN acme 512 512 1 30") != "OK 1 1" {

@@ -14,6 +14,9 @@ pub data Damaged { piece: PieceId }
 pub fn Masters.new(data: Path) -> Masters { Masters { folder: "{data}/pieces" } }
 
 pub fn Masters.save(self, matter: Name, digest: Digest, bytes: [u8]) {
+  // An upload that was cut off may have left both folders unsynced, and a call only makes up for
+  // that in its deepest.
+  io.make_folders(@folder)
   io.make_folders("{@folder}/{matter}")
   io.save("{@folder}/{matter}/{digest}", bytes)
 }
