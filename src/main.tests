@@ -486,9 +486,10 @@ test "a custodian that has lost a matter gets all of it back in one visit, and n
 
 // ## The report
 
-// Returns one field from the report's line about a matter or a custodian.
-fn reported(subject: Str, field: Str) -> Text {
-  report = send("staff", "REPORT")
+fn reported(subject: Str, field: Str) -> Text { field_of(send("staff", "REPORT"), subject, field) }
+
+// Returns one field from a report's line about a matter or a custodian.
+fn field_of(report: Str, subject: Str, field: Str) -> Text {
   line = report.lines().first_where(line => line.split(' ').get(1) == subject)
     else panic("{subject} isn't in the report")
   line.split(' ').filter_map(word => word.strip_prefix("{field}=")).join("")
@@ -705,10 +706,12 @@ test "whatever fails, a release happens whole or not at all" {
     reply = simulate(() => send("staff", "RELEASE alpha"))
 
     reconnect_everyone()
-    is_released = reported("alpha", "release") == "done"
+    report = send("staff", "REPORT")  // Just one, since a slow release may still be on its way.
+    is_released = field_of(report, "alpha", "release") == "done"
     expect is_released or reply != "OK"
     for matter in ["acme", "zeta"] {
-      expect reported(matter, "custodians") == if is_released { "bravo" } else { "alpha,bravo" }
+      expect field_of(report, matter, "custodians")
+        == if is_released { "bravo" } else { "alpha,bravo" }
     }
   })
 }
