@@ -50,10 +50,16 @@ pub spec fn PieceCopy.is_on_schedule(self, completed_visits: Int) -> Bool {
 // Whether the piece has to be sent before it can be questioned.
 pub fn PieceCopy.is_owed(self) -> Bool { @status is :unsent | :decayed }
 
+// What README.md means by a verified copy. Claims count with this, and not with `is_verified` or
+// its constants, so that a slip in the code can't change the rule too.
+pub spec fn PieceCopy.counts(self, recent_days: Int, now: Moment) -> Bool {
+  @status is :sound
+    and (@checked_at is some(passed) and passed <= now and now - passed < 24h * recent_days)
+    and (if @open_since is some(asked) { asked <= now and now - asked < 1h })
+}
+
 pub fn PieceCopy.is_verified(self, recent_days: Days, now: Moment) -> Bool {
-  claim if result {
-    @status is :sound and @checked_at is some(at) and at <= now and now - at < 24h * recent_days
-  }
+  claim result == @counts(recent_days, now)
 
   is_stalled = @open_since is some(since) and not is_within(time_to_answer, since, now)
   is_recent = @checked_at is some(at) and is_within(24h * recent_days, at, now)
@@ -62,7 +68,9 @@ pub fn PieceCopy.is_verified(self, recent_days: Days, now: Moment) -> Bool {
 
 // A start that's in the future doesn't count, or a clock that once ran ahead could make a copy look
 // recent for years.
-fn is_within(span: Duration, start: Moment, now: Moment) -> Bool { start <= now < start + span }
+fn is_within(span: Duration, start: Moment, now: Moment) -> Bool {
+  start <= now and now - start < span
+}
 
 // Records that the custodian has stored the piece.
 pub fn PieceCopy.receive(edit self) {

@@ -34,8 +34,7 @@ pub fn assign(edit state: State, matter_name: Name, name: Name) {
 
 spec fn verified_count(copies: Copies, matter: Matter, id: PieceId, now: Moment) -> Int {
   matter.holders.count(
-    holder => copies.row((holder, id)) is some(held)
-      and held.is_verified(matter.terms.recent_days, now)
+    holder => copies.row((holder, id)) is some(held) and held.counts(matter.terms.recent_days, now)
   )
 }
 
@@ -54,6 +53,30 @@ spec fn can_spare(state: State, leaver: Name, now: Moment) -> Bool {
       is_covered(state.copies, name, matter.without(leaver), now)
     }
   }
+}
+
+// Whatever the counts and the terms say, a release never lets the last sound copy of a piece go.
+pub proof fn release_leaves_a_sound_copy(
+  state: State,
+  leaver: Name,
+  id: PieceId,
+  matter: Matter,
+  now: Moment,
+) {
+  require can_spare(state, leaver, now)
+  require state.matters.row(id.matter) == matter, matter.holders.has(leaver)
+  require id.number < matter.terms.piece_count()
+
+  claim any other in matter.holders {
+    other != leaver and state.copies.row((other, id))?.status == :sound
+  }
+
+  prove verified_count(
+    state.copies,
+    matter.without(leaver),
+    PieceId { matter: id.matter, number: id.number },
+    now,
+  ) >= 1
 }
 
 // Counts the matter's holders whose copy of this piece is verified.
