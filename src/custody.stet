@@ -32,10 +32,18 @@ pub fn assign(edit state: State, matter_name: Name, name: Name) {
   state.matters.put(matter_name, matter)
 }
 
-spec fn verified_count(copies: Copies, matter: Matter, id: PieceId, now: Moment) -> Int {
-  matter.holders.count(
-    holder => copies.row((holder, id)) is some(held) and held.counts(matter.terms.recent_days, now)
-  )
+pub spec fn has_verified_copy(
+  copies: Copies,
+  holder: Name,
+  matter: Matter,
+  id: PieceId,
+  now: Moment,
+) -> Bool {
+  copies.row((holder, id)) is some(held) and held.counts(matter.terms.recent_days, now)
+}
+
+pub spec fn verified_count(copies: Copies, matter: Matter, id: PieceId, now: Moment) -> Int {
+  matter.holders.count(holder => has_verified_copy(copies, holder, matter, id, now))
 }
 
 // Whether every piece of the matter has enough verified copies among its holders.
@@ -46,8 +54,14 @@ spec fn is_covered(copies: Copies, name: Name, matter: Matter, now: Moment) -> B
   }
 }
 
+// Whether this is one of the matter's pieces, and has too few.
+spec fn is_short(copies: Copies, matter: Matter, id: PieceId, now: Moment) -> Bool {
+  id.number < matter.terms.piece_count()
+    and verified_count(copies, matter, id, now) < matter.terms.required_copies
+}
+
 // Whether every matter that this custodian holds is covered without it.
-spec fn can_spare(state: State, leaver: Name, now: Moment) -> Bool {
+pub spec fn can_spare(state: State, leaver: Name, now: Moment) -> Bool {
   every name: Name {
     if state.matters.row(name) is some(matter) and matter.holders.has(leaver) {
       is_covered(state.copies, name, matter.without(leaver), now)
@@ -91,6 +105,9 @@ pub fn verified_copies(state: State, matter: Matter, id: PieceId, now: Moment) -
 // Returns the first piece of the matter that has too few verified copies.
 pub fn first_short_piece(state: State, name: Name, matter: Matter, now: Moment) -> PieceId? {
   claim (result is none) == is_covered(state.copies, name, matter, now)
+  claim if result is some(id) {
+    id.matter == name and is_short(state.copies, matter, id, now)
+  }
 
   for number in 0..matter.terms.piece_count() {
     id = PieceId { matter: name, number }
@@ -103,6 +120,11 @@ pub fn first_short_piece(state: State, name: Name, matter: Matter, now: Moment) 
 // Returns a piece that would have too few verified copies without this custodian.
 pub fn release_blocker(state: State, name: Name, now: Moment) -> PieceId? {
   claim (result is none) == can_spare(state, name, now)
+  claim if result is some(id) {
+    state.matters.row(id.matter) is some(matter)
+      and matter.holders.has(name)
+      and is_short(state.copies, matter.without(name), id, now)
+  }
 
   for (matter_name, matter) in state.matters_held_by(name) {
     if first_short_piece(state, matter_name, matter.without(name), now) is some(id) { return id }

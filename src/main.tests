@@ -517,6 +517,25 @@ test "the report gives each matter the count of its weakest piece" {
   })
 }
 
+// The counts are proved, but not where they're printed, so the numbers in each `expect` differ.
+test "each number in the report is under its own label" {
+  with_server(() => {
+    add_matter("acme", 5, 3, firms)
+    expect send("staff", "OPEN zeta 2048 512 7 30") == "OK 4 0"
+    expect put("staff", "zeta", 0, piece_bytes("zeta", 0)) == "OK"
+    for name in ["bravo", "cedar"] { _ = settled_firm(name) }
+    var alpha = settled_firm("alpha")
+    alpha.shelf.swap_remove("acme/0")
+    _ = alpha.visit()
+
+    report = send("staff", "REPORT")
+    lines = report.lines()
+    expect lines[1].starts_with("MATTER acme verified=2 required=3 short=1 pieces=5 ")
+    expect lines[2].ends_with(" pieces=4 uploaded=1 custodians=")
+    expect lines[3].starts_with("CUSTODIAN alpha verified=4 pieces=5 visits=3 wrong=1 ")
+  })
+}
+
 test "a piece that was delivered or repaired counts only once it has passed a question" {
   with_server(() => {
     add_matter("acme", 1, 1, ["alpha"])
@@ -620,6 +639,19 @@ test "passes that are too old don't let a custodian go" {
     expect send("staff", "RELEASE alpha") == "ERR short acme 0"
     _ = bravo.visit()
     expect send("staff", "RELEASE alpha") == "OK"
+  })
+}
+
+test "a custodian that sits on a question doesn't let another go" {
+  with_server(() => {
+    add_matter("acme", 1, 1, ["alpha", "bravo"])
+    _ = settled_firm("bravo")
+    expect send("bravo", "VISIT") == "OK 3" and send("bravo", "NEXT").starts_with("ASK ")
+    expect reported("alpha", "release") == "yes"
+
+    move_clock(1h)
+    expect reported("alpha", "release") == "no" and reported("bravo", "verified") == "0"
+    expect send("staff", "RELEASE alpha") == "ERR short acme 0"
   })
 }
 

@@ -6,38 +6,109 @@ import ./names { Name }
 import ./state { State }
 
 pub fn lines(state: State, now: Moment) -> List<Text> {
-  state.matters.all().map(row => matter_line(state, row.key(), row.value(), now))
-    + state.custodians.all().map(row => custodian_line(state, row.key(), row.value(), now))
+  claim result.size == state.matters.size() + state.custodians.size()
+  claim every at, (name, matter) in state.matters.entries() {
+    result[at] == matter_line(state, name, matter, now)
+  }
+
+  claim every at, (name, custodian) in state.custodians.entries() {
+    result[state.matters.size() + at] == custodian_line(state, name, custodian, now)
+  }
+
+  state.matters.all().to_list().map(((name, matter)) => matter_line(state, name, matter, now))
+    + state.custodians.all()
+      .to_list()
+      .map(((name, custodian)) => custodian_line(state, name, custodian, now))
 }
 
-// A matter has as many verified copies as its weakest piece has.
 fn matter_line(state: State, name: Name, matter: Matter, now: Moment) -> Text {
+  MatterCounts { verified, short } = count_matter(state, name, matter, now)
+  "MATTER {name} verified={verified} required={matter.terms.required_copies} short={short}"
+    + " pieces={matter.terms.piece_count()} uploaded={matter.uploaded}"
+    + " custodians={matter.holders.join(",")}"
+}
+
+data MatterCounts { verified: Size, short: Size }
+
+fn count_matter(state: State, name: Name, matter: Matter, now: Moment) -> MatterCounts {
+  // A matter has as many verified copies as its weakest piece has.
+  claim every number in 0..matter.terms.piece_count() {
+    custody.verified_count(state.copies, matter, PieceId { matter: name, number }, now)
+      >= result.verified
+  }
+
+  claim any number in 0..matter.terms.piece_count() {
+    custody.verified_count(state.copies, matter, PieceId { matter: name, number }, now)
+      == result.verified
+  }
+
+  claim result.short == range_list(0, matter.terms.piece_count()).count(number => {
+    custody.verified_count(state.copies, matter, PieceId { matter: name, number }, now)
+      < matter.terms.required_copies
+  })
+
   counts = List.filled_by(matter.terms.piece_count(), number => {
     custody.verified_copies(state, matter, PieceId { matter: name, number }, now)
   })
 
-  verified = counts.min() else panic("a matter has at least one piece")
-  required = matter.terms.required_copies
-  short = counts.count(count => count < required)
-  "MATTER {name} verified={verified} required={required} short={short} pieces={counts.size}"
-    + " uploaded={matter.uploaded} custodians={matter.holders.join(",")}"
+  MatterCounts {
+    verified: counts.min() else panic("a matter has at least one piece"),
+    short: counts.count(count => count < matter.terms.required_copies),
+  }
 }
 
 fn custodian_line(state: State, name: Name, custodian: Custodian, now: Moment) -> Text {
-  var pieces = 0, verified = 0
-  for (matter_name, matter) in state.matters_held_by(name) {
-    pieces += matter.terms.piece_count()
-    for number in 0..matter.terms.piece_count() {
-      held = state.copy_of(name, PieceId { matter: matter_name, number })
-      if held.is_verified(matter.terms.recent_days, now) { verified += 1 }
-    }
-  }
-
+  CustodianCounts { verified, pieces } = count_custodian(state, name, now)
   "CUSTODIAN {name} verified={verified} pieces={pieces} visits={custodian.completed_visits}"
     + " wrong={custodian.wrong_answers} release={release_verdict(state, name, custodian, now)}"
 }
 
+data CustodianCounts { verified: Int, pieces: Int }
+
+fn count_custodian(state: State, name: Name, now: Moment) -> CustodianCounts {
+  spec its_matters = state.matters.entries().filter(entry => entry.1.holders.has(name))
+  claim result.pieces == its_matters.sum(entry => entry.1.terms.piece_count())
+  claim result.verified
+    == its_matters.sum(entry => verified_piece_count(state, name, entry.0, entry.1, now))
+
+  var pieces = 0, verified = 0
+  for (matter_name, matter) in state.matters_held_by(name) {
+    pieces += matter.terms.piece_count()
+    verified += verified_pieces(state, name, matter_name, matter, now)
+  }
+
+  CustodianCounts { verified, pieces }
+}
+
+spec fn verified_piece_count(
+  state: State,
+  holder: Name,
+  name: Name,
+  matter: Matter,
+  now: Moment,
+) -> Int {
+  range_list(0, matter.terms.piece_count()).count(number => {
+    custody.has_verified_copy(state.copies, holder, matter, PieceId { matter: name, number }, now)
+  })
+}
+
+fn verified_pieces(state: State, holder: Name, name: Name, matter: Matter, now: Moment) -> Int {
+  claim result == verified_piece_count(state, holder, name, matter, now)
+
+  var verified = 0
+  for number in 0..matter.terms.piece_count() {
+    held = state.copy_of(holder, PieceId { matter: name, number })
+    if held.is_verified(matter.terms.recent_days, now) { verified += 1 }
+  }
+
+  verified
+}
+
 fn release_verdict(state: State, name: Name, custodian: Custodian, now: Moment) -> Text {
+  // `custody.release` succeeds on the same condition.
+  claim (result == "yes") == (not custodian.is_released and custody.can_spare(state, name, now))
+  claim (result == "done") == custodian.is_released
+
   if custodian.is_released { return "done" }
   blocker = custody.release_blocker(state, name, now) else return "yes"
   "no short={blocker.matter}/{blocker.number}"

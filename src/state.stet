@@ -130,6 +130,7 @@ pub fn State.active_custodian(self, name: Name) -> Custodian {
 }
 
 pub fn State.matters_held_by(self, name: Name) -> List<(Name, Matter)> {
+  claim result == @matters.entries().filter(entry => entry.1.holders.has(name))
   claim every entry in result {
     @matters.row(entry.0) == entry.1 and entry.1.holders.has(name)
   }
