@@ -23,6 +23,9 @@ pub type PieceCopy {
 }
   // No question is open on a piece that's waiting to be sent, so any that's open is a fresh one.
   where open_since is none or status is not :unsent | :decayed
+  claim every method except [record_answer] {
+    @checked_at == old @checked_at and (if @status is :sound { old @status is :sound })
+  }
 
 pub PieceCopy is store.Row
 

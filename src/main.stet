@@ -11,9 +11,14 @@ import server/config
 import server/listener
 import server/saved_state
 import ./access
+import ./copies
 import ./masters { Masters }
 import ./state { database }
 import ./talk
+import ./visits
+
+// Nothing but a verdict settles a question.
+claim never uses copies.PieceCopy.record_answer except [visits.record_answer]
 
 data Options is cli.Cli {
   listen: net.Address,   // where staff and custodians connect

@@ -22,6 +22,8 @@ pub fn Masters.save(self, matter: Name, digest: Digest, bytes: [u8]) {
 }
 
 pub fn Masters.read(self, id: PieceId, piece: Piece) -> List<u8> {
+  claim if succeeds { piece.describes(result) }
+
   bytes = io.read("{@folder}/{id.matter}/{piece.digest}", piece.size) catch io.Error {
     reason: :missing | :too_large,
     ..,

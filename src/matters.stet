@@ -1,4 +1,6 @@
 // A matter is one case's archive, which is cut into pieces that are numbered from 0.
+import codec
+import sha256
 import ./names { Digest, Name }
 
 // These limits are generous choices of ours. Together they allow an archive of 1 TiB.
@@ -44,3 +46,8 @@ pub data PieceId { matter: Name, number: PieceNumber }
 pub PieceId is Ordered
 
 pub data Piece { size: PieceSize, digest: Digest }
+
+// Whether these bytes have the hash that was recorded when the piece was uploaded.
+pub spec fn Piece.describes(self, bytes: [u8]) -> Bool {
+  @digest == codec.hex_of(sha256.sha256_of(bytes))
+}

@@ -11,12 +11,13 @@ import ./custodians { Task }
 import ./custody { TooFewCopies }
 import ./masters { Damaged, Masters }
 import ./matters { Piece, PieceId }
-import ./names { Name }
+import ./names { Digest, Name, TaskId }
 import ./protocol { CustodianRequest, StaffRequest }
 import ./rejection { Rejection }
 import ./report
 import ./state { database }
 import ./uploads
+import ./verdicts
 import ./visits
 
 const max_line_size = 1_024
@@ -85,6 +86,12 @@ fn respond(
   caller: Caller,
   request: protocol.Request,
 ) {
+  // What's recorded is the verdict on the very answer that this custodian sent.
+  claim before visits.record_answer(_, answerer, verdict) {
+    caller == :custodian(answerer)
+      and request == :custodian(:answer(verdict.task.id, verdict.checksum))
+  }
+
   match (caller, request) {
     (:staff, :staff(command)) => connection.send("{respond_to_staff(service.accounts, command)}\n")
     (:custodian(name), :custodian(command)) =>
@@ -100,6 +107,9 @@ fn respond(
 }
 
 fn put_piece(masters: Masters, caller: Caller, id: PieceId, piece: Piece, bytes: [u8]) {
+  // The hash on record is that of the bytes that were uploaded.
+  claim before uploads.add_piece(_, added, record) { added == id and record.describes(bytes) }
+
   if not uploads.may_put(database.state(), caller, id.matter) { fail Rejection.denied }
   if names.digest_of(bytes) != piece.digest { fail Rejection.digest }
   uploads.check_piece(database.state(), id, piece)  // so that a refused piece leaves no file
@@ -159,17 +169,26 @@ fn respond_to_custodian(
       database.change(rules.no_caller(), (state, _) => visits.confirm_receipt(edit state, name, id))
       connection.send("OK\n")
     }
-    :answer(id, checksum) => {
-      (piece, question) = visits.open_question(database.state(), name, id)
-      is_right = checksum is some(given)
-        and given == question.right_answer(id, read_master(edit connection, masters, piece))
-      database.change(
-        rules.no_caller(),
-        (state, _) => visits.record_answer(edit state, name, id, is_right),
-      )
-      connection.send(if is_right { "OK right\n" } else { "OK wrong\n" })
-    }
+    :answer(id, checksum) => take_answer(edit connection, masters, name, id, checksum)
   }
+}
+
+fn take_answer(
+  edit connection: listener.Connection,
+  masters: Masters,
+  name: Name,
+  id: TaskId,
+  checksum: Digest?,
+) {
+  (task, piece) = visits.open_question(database.state(), name, id)
+  verdict = match checksum {
+    some(given) =>
+      verdicts.judge(task, piece, read_master(edit connection, masters, task.piece, piece), given)
+    none => verdicts.lost(task, piece)
+  }
+
+  database.change(rules.no_caller(), (state, _) => visits.record_answer(edit state, name, verdict))
+  connection.send(if verdict.is_right { "OK right\n" } else { "OK wrong\n" })
 }
 
 fn send_task(edit connection: listener.Connection, masters: Masters, task: Task) {
@@ -177,15 +196,19 @@ fn send_task(edit connection: listener.Connection, masters: Masters, task: Task)
   match task.job {
     :send => {
       piece = database.state().piece(task.piece)
-      bytes = read_master(edit connection, masters, task.piece)
+      bytes = read_master(edit connection, masters, task.piece, piece)
       connection.send(concat(["SEND {subject} {piece.size} {piece.digest}\n", bytes]))
     }
     :ask(question) => connection.send("ASK {subject} {question.offset} {question.length}\n")
   }
 }
 
-fn read_master(edit connection: listener.Connection, masters: Masters, id: PieceId) -> List<u8> {
-  piece = database.state().piece(id)
+fn read_master(
+  edit connection: listener.Connection,
+  masters: Masters,
+  id: PieceId,
+  piece: Piece,
+) -> List<u8> {
   connection.reserve_memory(2 * piece.size)  // The caller copies the bytes once.
   masters.read(id, piece)
 }

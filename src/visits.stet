@@ -1,11 +1,12 @@
 // A custodian's visit. The server sets one task after another, until it has none left to set.
 import ./copies { Status }
 import ./custodians { Job, Task, Visit }
-import ./matters { PieceId, PieceSize }
+import ./matters { Piece, PieceId, PieceSize }
 import ./names { Name, TaskId }
-import ./questions { Question }
+import ./questions
 import ./rejection { Rejection }
 import ./state { State }
+import ./verdicts { Verdict }
 
 // A wrong answer casts doubt on this many pieces to each side.
 const doubt_radius = 2
@@ -120,32 +121,43 @@ pub fn confirm_receipt(edit state: State, name: Name, id: TaskId) {
   state.custodians.put(name, custodian)
 }
 
-pub fn open_question(state: State, name: Name, id: TaskId) -> (PieceId, Question) {
+// Returns what an answer has to be judged against.
+pub fn open_question(state: State, name: Name, id: TaskId) -> (Task, Piece) {
   task = open_task(state, name, id)
-  :ask(question) = task.job else fail Rejection.stale
-  (task.piece, question)
+  if task.job is not :ask(_) { fail Rejection.stale }
+  (task, state.piece(task.piece))
 }
 
-pub fn record_answer(edit state: State, name: Name, id: TaskId, is_right: Bool) {
-  // A wrong answer makes no copy sound, and condemns the one that was asked about.
-  claim if succeeds and not is_right {
-    every holder: Name, piece: PieceId {
-      if state.copies.row((holder, piece))?.status == :sound {
-        (old state).copies.row((holder, piece))?.status == :sound
-      }
+pub fn record_answer(edit state: State, name: Name, verdict: Verdict) {
+  // It's taken only if it was judged against this custodian's open question, and the record of the
+  // piece that the question is about.
+  claim if succeeds {
+    (old state).custodians.row(name)?.visit?.task == verdict.task
+      and verdict.task.job is :ask(_)
+      and (old state).pieces.row(verdict.task.piece) == verdict.piece
+  }
+
+  // The verdict decides the copy that was asked about, and makes no other sound.
+  claim if succeeds {
+    state.copies.row((name, verdict.task.piece))?.status
+      == if verdict.is_right { Status.sound } else { :decayed }
+  }
+
+  claim every key: (Name, PieceId) {
+    if key != (name, verdict.task.piece) and state.copies.row(key)?.status == :sound {
+      state.copies.row(key) == (old state).copies.row(key)
     }
   }
 
-  claim if succeeds and not is_right {
-    (old state).custodians.row(name)?.visit?.task is some(task)
-      and state.copies.row((name, task.piece))?.status == :decayed
+  if open_question(state, name, verdict.task.id) != (verdict.task, verdict.piece) {
+    fail Rejection.stale
   }
 
-  (piece, _) = open_question(state, name, id)
+  piece = verdict.task.piece
   var custodian = state.active_custodian(name), held = state.copy_of(name, piece)
-  held.record_answer(is_right, custodian.visit_number())
+  held.record_answer(verdict.is_right, custodian.visit_number())
   state.copies.put((name, piece), held)
-  if not is_right {
+  if not verdict.is_right {
     custodian.wrong_answers += 1
     doubt_neighbors(edit state, name, piece)
   }

@@ -12,14 +12,19 @@ fn visit_without_share(edit state: State) -> Int {
     match task.job {
       :send => confirm_receipt(edit state, "alpha", task.id)
       :ask(_) => {
-        record_answer(edit state, "alpha", task.id, true)
+        checksum = names.digest_of("{task.id}a")
+        record_answer(
+          edit state,
+          "alpha",
+          verdicts.judge(task, state.piece(task.piece), "a", checksum),
+        )
         asked += 1
       }
     }
   }
 }
 
-test "a piece that no spot check picks is still questioned at every tenth visit" {
+fn one_assigned_piece() -> State {
   var state = State {}
   terms = Terms { size: 1, piece_size: 1, required_copies: 1, recent_days: 30 }
   _ = uploads.open_matter(edit state, "acme", terms)
@@ -29,8 +34,28 @@ test "a piece that no spot check picks is still questioned at every tenth visit"
     Piece { size: 1, digest: names.digest_of("a") },
   )
   custody.assign(edit state, "acme", "alpha")
+  state
+}
 
+test "a piece that no spot check picks is still questioned at every tenth visit" {
+  var state = one_assigned_piece()
   for visit in 1..=30 {
     expect visit_without_share(edit state) == if visit is 2 | 12 | 22 { 1 } else { 0 }
   }
+}
+
+test "a verdict on another stretch or on other bytes isn't recorded, even under the task's ID" {
+  var state = one_assigned_piece()
+  _ = visit_without_share(edit state)
+  _ = begin(edit state, "alpha")
+  :task(task) =
+    next_step(edit state, "alpha", names.new_task_id(), Moment.epoch()) else panic("no task")
+
+  other_stretch = Task { ..task, job: :ask(questions.Question { offset: 1, length: 1 }) }
+  other_bytes = Piece { size: 1, digest: names.digest_of("b") }
+  verdict = each(
+    verdicts.lost(other_stretch, state.piece(task.piece)),
+    verdicts.judge(task, other_bytes, "b", names.digest_of("{task.id}b")),
+  )
+  expect record_answer(edit state, "alpha", verdict) fails :stale
 }
