@@ -80,13 +80,26 @@ fn job_for(status: Status, size: PieceSize) -> Job {
 // Of the custodian's copies with this status that date from `last_visit` or earlier, returns the
 // one that has waited longest.
 fn longest_waiting(state: State, name: Name, status: Status, last_visit: Int) -> PieceId? {
-  keys = state.copies
-    .all_by(it => it.queue)
-    .from((name, Int(status)))
-    .through((name, Int(status), last_visit))
-    .limit(1)
-    .keys()
-  (try keys.first()).1
+  claim if result is some(id) {
+    state.copies.row((name, id)) is some(held)
+      and held.status == status
+      and held.visit <= last_visit
+  }
+
+  claim every other: PieceId {
+    if state.copies.row((name, other)) is some(rival)
+        and rival.status == status
+        and rival.visit <= last_visit {
+      result is some(id)
+        and state.copies.row((name, id)) is some(held)
+        and held.visit <= rival.visit
+    }
+  }
+
+  keys = state.copies.all_by(it => it.queue).under((name, Int(status))).limit(1).keys()
+  (holder, id) = try keys.first()
+  prove holder == name and state.copies.row((holder, id))?.status == status
+  if state.copy_of(name, id).visit <= last_visit { id } else { none }
 }
 
 // Returns a copy that can't wait for a later visit. A visit doesn't end while there is one, so the
@@ -98,8 +111,14 @@ fn first_due(state: State, name: Name, visit: Size) -> PieceId? {
     }
   }
 
-  keys = state.copies.all_by(it => it.due).under(name).through((name, visit)).limit(1).keys()
-  (try keys.first()).1
+  claim if result is some(id) {
+    state.copies.row((name, id)) is some(held) and held.due_visit() <= visit
+  }
+
+  keys = state.copies.all_by(it => it.due).under(name).limit(1).keys()
+  (holder, id) = try keys.first()
+  prove holder == name
+  if state.copy_of(name, id).due_visit() <= visit { id } else { none }
 }
 
 // Returns the open task, provided that it's the one that the custodian is replying to.
