@@ -18,11 +18,13 @@ pub fn assign(edit state: State, matter_name: Name, name: Name) {
   if not state.custodians.has(name) { state.custodians.insert(name, Custodian {}) }
   visit = state.active_custodian(name).visit_number()
   for number in 0..matter.terms.piece_count() {
-    invariant every key: (Name, PieceId) {
-      state.copies.row(key) == (old state).copies.row(key)
-        or (key.0 == name
-          and (old state).copies.row(key) is none
-          and state.copies.row(key) == PieceCopy(visit))
+    invariant every holder: Name, id: PieceId {
+      if holder == name and id.matter == matter_name and id.number < number {
+        (old state).copies.row((holder, id)) is none
+          and state.copies.row((holder, id)) == PieceCopy(visit)
+      } else {
+        state.copies.row((holder, id)) == (old state).copies.row((holder, id))
+      }
     }
 
     state.copies.insert((name, PieceId { matter: matter_name, number }), PieceCopy(visit))
@@ -141,12 +143,17 @@ pub fn release(edit state: State, name: Name, now: Moment) {
   custodian = state.custodian(name)
   if release_blocker(state, name, now) is some(piece) { fail TooFewCopies { piece } }
 
-  for (matter_name, matter) in state.matters_held_by(name) {
+  its_matters = state.matters_held_by(name)
+  for done, (matter_name, matter) in its_matters {
     invariant every other: Name {
       state.matters.row(other) == (old state).matters.row(other)
         or ((old state).matters.row(other) is some(was)
           and was.holders.has(name)
           and state.matters.row(other) == was.without(name))
+    }
+
+    invariant every at in 0..done {
+      state.matters.row(its_matters[at].0) is some(left) and not left.holders.has(name)
     }
 
     state.matters.put(matter_name, matter.without(name))

@@ -34,7 +34,7 @@ pub data Matter {
 } where holders.all(name => holders.count(other => other == name) == 1)
 
 pub fn Matter.without(self, custodian: Name) -> Matter {
-  claim result.terms == @terms
+  claim result.terms == @terms and result.uploaded == @uploaded
   claim every name: Name {
     result.holders.has(name) == (@holders.has(name) and name != custodian)
   }

@@ -1,4 +1,6 @@
 // The stored data, and the rules that every change to it has to follow.
+part consistency
+
 import server/saved_state
 import server/store
 import ./copies { PieceCopy }
@@ -78,6 +80,9 @@ pub State is saved_state.Stored {
 
     if not tx.skips_proof {
       proved require if before.is_on_schedule() { after.is_on_schedule() }
+      proved require if before.is_consistent() { after.has_uploaded_pieces() }
+      proved require if before.is_consistent() { after.copies_are_assigned() }
+      proved require if before.is_consistent() { after.holders_have_copies() }
     }
   }
 }
