@@ -3,7 +3,10 @@
 part of state
 
 pub spec fn State.is_consistent(self) -> Bool {
-  @has_uploaded_pieces() and @copies_are_assigned() and @holders_have_copies()
+  @has_uploaded_pieces()
+    and @copies_are_assigned()
+    and @holders_have_copies()
+    and @tasks_fit_copies()
 }
 
 pub proof fn new_state_is_consistent() { claim State {}.is_consistent() }
@@ -34,6 +37,15 @@ spec fn State.holders_have_copies(self) -> Bool {
     if @matters.row(id.matter) is some(matter) and matter.holders.has(name) {
       @custodians.row(name)?.is_released == false
         and (if id.number < matter.terms.piece_count() { @copies.row((name, id)) is not none })
+    }
+  }
+}
+
+// An open task is about one of its custodian's own copies.
+spec fn State.tasks_fit_copies(self) -> Bool {
+  every name: Name {
+    if @custodians.row(name) is some(custodian) and custodian.visit?.task is some(task) {
+      @copies.row((name, task.piece)) is not none
     }
   }
 }

@@ -11,6 +11,13 @@ pub data TooFewCopies { piece: PieceId }
 
 // Makes the custodian responsible for every piece of the matter. Doing it again changes nothing.
 pub fn assign(edit state: State, matter_name: Name, name: Name) {
+  claim every holder: Name, matter: Name {
+    if succeeds {
+      state.is_holder(holder, matter)
+        == ((old state).is_holder(holder, matter) or (holder == name and matter == matter_name))
+    }
+  }
+
   var matter = state.matter(matter_name)
   if matter.uploaded < matter.terms.piece_count() { fail Rejection.incomplete }
   if matter.holders.has(name) { return }
@@ -139,6 +146,12 @@ pub fn release_blocker(state: State, name: Name, now: Moment) -> PieceId? {
 // stay as a record, but only a matter's holders are ever counted.
 pub fn release(edit state: State, name: Name, now: Moment) {
   claim succeeds == ((old state).custodians.has(name) and can_spare(old state, name, now))
+  claim if succeeds { state.is_released(name) }
+  claim every holder: Name, matter: Name {
+    if succeeds {
+      state.is_holder(holder, matter) == ((old state).is_holder(holder, matter) and holder != name)
+    }
+  }
 
   custodian = state.custodian(name)
   if release_blocker(state, name, now) is some(piece) { fail TooFewCopies { piece } }

@@ -664,10 +664,11 @@ test "a released custodian gets nothing more, even partway through a visit" {
     for _ in 0..2 { expect send("staff", "RELEASE alpha") == "OK" }
 
     if each(false, true) { restart_after_power_loss() }
-    for line in ["NEXT", "GOT {id_of(task)}", "VISIT"] {
+    for line in ["NEXT", "GOT {id_of(task)}", "ANSWER {id_of(task)} missing", "VISIT"] {
       expect send("alpha", line) == "ERR released"
     }
 
+    expect put("alpha", "acme", 0, piece_bytes("acme", 0)) == "ERR denied"
     expect send("staff", "ASSIGN acme alpha") == "ERR released"
   })
 }

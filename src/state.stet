@@ -78,11 +78,19 @@ pub State is saved_state.Stored {
       tx.keeps_rule("a copy is dated by the visit that last questioned it", visits_are_true)
     proved require kept_visits_are_true
 
+    releases_are_final = after.custodians.all_changes(before.custodians, (_, was, now) => {
+      was?.is_released != true or now?.is_released == true
+    })
+
+    kept_releases_are_final = tx.keeps_rule("a release is final", releases_are_final)
+    proved require kept_releases_are_final
+
     if not tx.skips_proof {
       proved require if before.is_on_schedule() { after.is_on_schedule() }
       proved require if before.is_consistent() { after.has_uploaded_pieces() }
       proved require if before.is_consistent() { after.copies_are_assigned() }
       proved require if before.is_consistent() { after.holders_have_copies() }
+      proved require if before.is_consistent() { after.tasks_fit_copies() }
     }
   }
 }
@@ -121,6 +129,15 @@ spec fn State.is_on_schedule(self) -> Bool {
 }
 
 pub proof fn new_state_is_on_schedule() { claim State {}.is_on_schedule() }
+
+// Whether the matter is assigned to this custodian.
+pub spec fn State.is_holder(self, name: Name, matter_name: Name) -> Bool {
+  @matters.row(matter_name) is some(matter) and matter.holders.has(name)
+}
+
+pub spec fn State.is_released(self, name: Name) -> Bool {
+  @custodians.row(name)?.is_released == true
+}
 
 pub fn State.matter(self, name: Name) -> Matter { @matters.get(name) else fail Rejection.missing }
 

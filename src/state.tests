@@ -5,14 +5,22 @@ import ./uploads
 
 const piece: PieceId = PieceId { matter: "acme", number: 0 }
 
-// Returns whether the rules allow this edit, to a matter of one piece that alpha hasn't received.
-fn is_allowed(make_edit: fn(edit State) fails Rejection) -> Bool {
-  var before = State {}
+// Returns a state with a matter of one piece, which alpha hasn't received.
+fn assigned_state() -> State {
+  var state = State {}
   terms = Terms { size: 1, piece_size: 1, required_copies: 1, recent_days: 30 }
-  _ = uploads.open_matter(edit before, "acme", terms)
-  uploads.add_piece(edit before, piece, Piece { size: 1, digest: names.digest_of("a") })
-  custody.assign(edit before, "acme", "alpha")
+  _ = uploads.open_matter(edit state, "acme", terms)
+  uploads.add_piece(edit state, piece, Piece { size: 1, digest: names.digest_of("a") })
+  custody.assign(edit state, "acme", "alpha")
+  state
+}
 
+// Returns whether the rules allow this edit.
+fn is_allowed(make_edit: fn(edit State) fails Rejection) -> Bool {
+  is_allowed_in(assigned_state(), make_edit)
+}
+
+fn is_allowed_in(before: State, make_edit: fn(edit State) fails Rejection) -> Bool {
   var after = copy before, tx = saved_state.fake_tx("", Moment.epoch())
   make_edit(edit after)
   saved_state.run_rules(before, after, edit tx)
@@ -49,4 +57,11 @@ test "a matter's only holder can't be dropped" {
 test "a copy can't be removed or redated to put off its question" {
   expect not is_allowed(state => state.copies.remove(("alpha", piece)))
   expect not is_allowed(state => state.copies.put(("alpha", piece), PieceCopy(2)))
+}
+
+test "a release can't be undone" {
+  var released = State {}
+  released.custodians.put("alpha", Custodian { is_released: true })
+  expect not is_allowed_in(released, state => state.custodians.put("alpha", Custodian {}))
+  expect not is_allowed_in(released, state => state.custodians.remove("alpha"))
 }

@@ -33,6 +33,17 @@ pub const options: listener.Options = listener.Options {
 pub data Service { accounts: Accounts, identity: tls.Identity?, masters: Masters }
 
 pub fn handle_connection(edit connection: listener.Connection, service: Service) {
+  // There's no way round the claims below on who may do what.
+  claim never uses custody.assign except [respond_to_staff]
+  claim never uses custody.release except [respond_to_staff]
+  claim never uses report.lines except [respond_to_staff]
+  claim never uses respond_to_staff except [respond]
+  claim never uses send_task except [respond]
+  claim never uses Masters.read except [send_task, take_answer]
+  claim before respond(_, _, caller, _) {
+    any Accounts.sign_in returned signed_in { signed_in == caller }
+  }
+
   if service.identity is some(identity) {
     connection.start_tls(socket => Tls.accept(socket, identity, [], none) is :secured)
   }
@@ -86,6 +97,16 @@ fn respond(
   caller: Caller,
   request: protocol.Request,
 ) {
+  // Only staff see the report or change who holds what.
+  claim if caller is not :staff { respond_to_staff never called }
+
+  // A custodian is sent only the task that was set for it.
+  claim before send_task(_, _, task) {
+    any visits.next_step(name: name) returned step {
+      caller == :custodian(name) and step == :task(task)
+    }
+  }
+
   // What's recorded is the verdict on the very answer that this custodian sent.
   claim before visits.record_answer(_, answerer, verdict) {
     caller == :custodian(answerer)
@@ -118,6 +139,9 @@ fn put_piece(masters: Masters, caller: Caller, id: PieceId, piece: Piece, bytes:
 }
 
 fn respond_to_staff(accounts: Accounts, request: StaffRequest) -> Text {
+  claim before custody.assign(_, matter, name) { request == :assign(matter, name) }
+  claim before custody.release(_, name, _) { request == :release(name) }
+
   match request {
     :open(name, terms) => {
       matter = database.change(
@@ -192,6 +216,8 @@ fn take_answer(
 }
 
 fn send_task(edit connection: listener.Connection, masters: Masters, task: Task) {
+  claim before Masters.read(_, id, _) { task.job is :send and id == task.piece }
+
   subject = "{task.id} {task.piece.matter} {task.piece.number}"
   match task.job {
     :send => {

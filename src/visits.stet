@@ -15,6 +15,8 @@ pub type Step = task(Task) | done(visit: Size)
 
 // Begins a visit, or resumes the one that's under way, and returns its number.
 pub fn begin(edit state: State, name: Name) -> Size {
+  claim if (old state).is_released(name) { fails :released }
+
   var custodian = state.active_custodian(name)
   number = custodian.visit_number()
   if custodian.visit is none {
@@ -28,6 +30,11 @@ pub fn begin(edit state: State, name: Name) -> Size {
 
 // Returns the task that's open, or else sets a new one, or else completes the visit.
 pub fn next_step(edit state: State, name: Name, new_id: TaskId, now: Moment) -> Step {
+  claim if (old state).is_released(name) { fails :released }
+  claim if (old state).is_consistent() and succeeds and result is :task(task) {
+    state.is_holder(name, task.piece.matter)
+  }
+
   var custodian = state.active_custodian(name)
   var visit = custodian.visit else fail Rejection.away
   if visit.task is some(open) { return :task(open) }
@@ -131,6 +138,8 @@ fn open_task(state: State, name: Name, id: TaskId) -> Task {
 
 // Records that the custodian has stored the piece that it was sent.
 pub fn confirm_receipt(edit state: State, name: Name, id: TaskId) {
+  claim if (old state).is_released(name) { fails :released }
+
   task = open_task(state, name, id)
   if task.job is not :send { fail Rejection.stale }
   var custodian = state.active_custodian(name), held = state.copy_of(name, task.piece)
@@ -142,12 +151,16 @@ pub fn confirm_receipt(edit state: State, name: Name, id: TaskId) {
 
 // Returns what an answer has to be judged against.
 pub fn open_question(state: State, name: Name, id: TaskId) -> (Task, Piece) {
+  claim if state.is_released(name) { fails :released }
+
   task = open_task(state, name, id)
   if task.job is not :ask(_) { fail Rejection.stale }
   (task, state.piece(task.piece))
 }
 
 pub fn record_answer(edit state: State, name: Name, verdict: Verdict) {
+  claim if (old state).is_released(name) { fails :released }
+
   // It's taken only if it was judged against this custodian's open question, and the record of the
   // piece that the question is about.
   claim if succeeds {
