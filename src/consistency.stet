@@ -7,6 +7,7 @@ pub spec fn State.is_consistent(self) -> Bool {
     and @copies_are_assigned()
     and @holders_have_copies()
     and @tasks_fit_copies()
+    and @copies_fit_visits()
 }
 
 pub proof fn new_state_is_consistent() { claim State {}.is_consistent() }
@@ -41,11 +42,35 @@ spec fn State.holders_have_copies(self) -> Bool {
   }
 }
 
-// An open task is about one of its custodian's own copies.
+// An open task is about one of its custodian's own copies, and is the right one for that copy.
 spec fn State.tasks_fit_copies(self) -> Bool {
   every name: Name {
     if @custodians.row(name) is some(custodian) and custodian.visit?.task is some(task) {
-      @copies.row((name, task.piece)) is not none
+      @copies.row((name, task.piece)) is some(held)
+        and @pieces.row(task.piece) is some(piece)
+        and suits(task.job, held, piece, custodian.completed_visits)
+    }
+  }
+}
+
+// Only a sound copy gets a spot check. Any other is asked for the whole piece, and one that was
+// just sent isn't asked until that visit has been completed.
+spec fn suits(job: Job, held: PieceCopy, piece: Piece, completed_visits: Int) -> Bool {
+  match job {
+    :send => held.status is :unsent | :decayed
+    :ask(question) => held.open_since is not none
+      and question.offset + question.length <= piece.size
+      and (held.status is :sound or question.length == piece.size)
+      and (held.status is not :unproven or held.visit <= completed_visits)
+  }
+}
+
+// A copy that's owed is dated by the current visit, which is therefore the one that sends it.
+spec fn State.copies_fit_visits(self) -> Bool {
+  every name: Name, id: PieceId {
+    if @copies.row((name, id)) is some(held) and @custodians.row(name) is some(custodian) {
+      held.visit <= custodian.completed_visits + 1
+        and (if held.status is :unsent | :decayed { held.visit == custodian.completed_visits + 1 })
     }
   }
 }

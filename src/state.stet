@@ -4,7 +4,7 @@ part consistency
 import server/saved_state
 import server/store
 import ./copies { PieceCopy }
-import ./custodians { Custodian }
+import ./custodians { Custodian, Job }
 import ./custody
 import ./matters { Matter, Piece, PieceId }
 import ./names { Name }
@@ -91,6 +91,7 @@ pub State is saved_state.Stored {
       proved require if before.is_consistent() { after.copies_are_assigned() }
       proved require if before.is_consistent() { after.holders_have_copies() }
       proved require if before.is_consistent() { after.tasks_fit_copies() }
+      proved require if before.is_consistent() { after.copies_fit_visits() }
     }
   }
 }

@@ -1,5 +1,5 @@
 // A custodian's visit. The server sets one task after another, until it has none left to set.
-import ./copies { Status }
+import ./copies { PieceCopy, Status }
 import ./custodians { Job, Task, Visit }
 import ./matters { Piece, PieceId, PieceSize }
 import ./names { Name, TaskId }
@@ -33,6 +33,19 @@ pub fn next_step(edit state: State, name: Name, new_id: TaskId, now: Moment) -> 
   claim if (old state).is_released(name) { fails :released }
   claim if (old state).is_consistent() and succeeds and result is :task(task) {
     state.is_holder(name, task.piece.matter)
+  }
+
+  // The question after a delivery or a repair covers the whole piece, and comes in a later visit.
+  claim if (old state).is_consistent()
+      and succeeds
+      and result is :task(task)
+      and state.copies.row((name, task.piece)) is some(held)
+      and held.status is :unproven {
+    task.job is :ask(question)
+      and question.offset == 0
+      and state.pieces.row(task.piece)?.size == question.length
+      and state.custodians.row(name) is some(custodian)
+      and held.visit <= custodian.completed_visits
   }
 
   var custodian = state.active_custodian(name)
@@ -140,6 +153,15 @@ fn open_task(state: State, name: Name, id: TaskId) -> Task {
 pub fn confirm_receipt(edit state: State, name: Name, id: TaskId) {
   claim if (old state).is_released(name) { fails :released }
 
+  // The copy is then unproven, and dated by this visit, which hasn't been completed.
+  claim if (old state).is_consistent() and succeeds {
+    (old state).custodians.row(name) is some(custodian)
+      and custodian.visit?.task is some(task)
+      and state.copies.row((name, task.piece)) is some(held)
+      and held.status is :unproven
+      and held.visit == custodian.completed_visits + 1
+  }
+
   task = open_task(state, name, id)
   if task.job is not :send { fail Rejection.stale }
   var custodian = state.active_custodian(name), held = state.copy_of(name, task.piece)
@@ -181,6 +203,16 @@ pub fn record_answer(edit state: State, name: Name, verdict: Verdict) {
     }
   }
 
+  // After a wrong answer, none of its copies of the two pieces on each side is still sound.
+  claim every id: PieceId {
+    if (old state).is_consistent()
+        and succeeds
+        and not verdict.is_right
+        and is_near(id, verdict.task.piece) {
+      state.copies.row((name, id))?.status != :sound
+    }
+  }
+
   if open_question(state, name, verdict.task.id) != (verdict.task, verdict.piece) {
     fail Rejection.stale
   }
@@ -201,17 +233,26 @@ pub fn record_answer(edit state: State, name: Name, verdict: Verdict) {
 // Decay tends to take a run of pieces, so the neighbors are questioned in full, in this visit. Each
 // one that fails widens the search again.
 fn doubt_neighbors(edit state: State, name: Name, failed: PieceId) {
+  claim every holder: Name, id: PieceId {
+    if succeeds and (old state).matters.row(failed.matter) is some(matter) {
+      if holder == name and is_near(id, failed) and id.number < matter.terms.piece_count() {
+        is_doubted((old state).copies.row((holder, id)), state.copies.row((holder, id)))
+      } else {
+        state.copies.row((holder, id)) == (old state).copies.row((holder, id))
+      }
+    }
+  }
+
   piece_count = state.matter(failed.matter).terms.piece_count()
   first = max(failed.number - doubt_radius, 0)
   end = min(failed.number + doubt_radius + 1, piece_count)
   for number in first..end {
-    invariant every key: (Name, PieceId) {
-      state.copies.row(key) == (old state).copies.row(key)
-        or ((old state).copies.row(key) is some(was)
-          and state.copies.row(key) is some(now)
-          and now.status is :suspect
-          and was.status is :sound
-          and now.visit == was.visit)
+    invariant every holder: Name, id: PieceId {
+      if holder == name and id.matter == failed.matter and first <= id.number < number {
+        is_doubted((old state).copies.row((holder, id)), state.copies.row((holder, id)))
+      } else {
+        state.copies.row((holder, id)) == (old state).copies.row((holder, id))
+      }
     }
 
     id = PieceId { matter: failed.matter, number }
@@ -219,4 +260,17 @@ fn doubt_neighbors(edit state: State, name: Name, failed: PieceId) {
     held.doubt()
     state.copies.put((name, id), held)
   }
+}
+
+spec fn is_near(id: PieceId, other: PieceId) -> Bool {
+  id.matter == other.matter and -2 <= id.number - other.number <= 2
+}
+
+spec fn is_doubted(was: PieceCopy?, now: PieceCopy?) -> Bool {
+  was is some(earlier)
+    and now is some(later)
+    and later.status == (if earlier.status is :sound { Status.suspect } else { earlier.status })
+    and later.visit == earlier.visit
+    and later.checked_at == earlier.checked_at
+    and later.open_since == earlier.open_since
 }
