@@ -8,6 +8,7 @@ pub spec fn State.is_consistent(self) -> Bool {
     and @holders_have_copies()
     and @tasks_fit_copies()
     and @copies_fit_visits()
+    and @questions_have_tasks()
 }
 
 pub proof fn new_state_is_consistent() { claim State {}.is_consistent() }
@@ -71,6 +72,15 @@ spec fn State.copies_fit_visits(self) -> Bool {
     if @copies.row((name, id)) is some(held) and @custodians.row(name) is some(custodian) {
       held.visit <= custodian.completed_visits + 1
         and (if held.status is :unsent | :decayed { held.visit == custodian.completed_visits + 1 })
+    }
+  }
+}
+
+// A question that's open on a copy is its custodian's task, unless that custodian was released.
+spec fn State.questions_have_tasks(self) -> Bool {
+  every name: Name, id: PieceId {
+    if @copies.row((name, id))?.open_since is not none {
+      @is_released(name) or @custodians.row(name)?.visit?.task?.piece == id
     }
   }
 }

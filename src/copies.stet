@@ -23,11 +23,12 @@ pub type PieceCopy {
 }
   // No question is open on a piece that's waiting to be sent, so any that's open is a fresh one.
   where open_since is none or status is not :unsent | :decayed
-  // Only an answer gives a copy a pass, or moves it on from being unproven.
+  // Only an answer gives a copy a pass, moves it on from being unproven, or closes its question.
   claim every method except [record_answer] {
     @checked_at == old @checked_at
       and (if @status is :sound { old @status is :sound })
       and (if old @status is :unproven { @status is :unproven and @visit == old @visit })
+      and (if old @open_since is not none { @open_since is not none })
   }
 
 pub PieceCopy is store.Row

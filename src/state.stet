@@ -4,7 +4,7 @@ part consistency
 import server/saved_state
 import server/store
 import ./copies { PieceCopy }
-import ./custodians { Custodian, Job }
+import ./custodians { Custodian, Job, Task }
 import ./custody
 import ./matters { Matter, Piece, PieceId }
 import ./names { Name }
@@ -78,6 +78,16 @@ pub State is saved_state.Stored {
       tx.keeps_rule("a copy is dated by the visit that last questioned it", visits_are_true)
     proved require kept_visits_are_true
 
+    tasks_stand = after.custodians.all_changes(before.custodians, (name, was, now) => {
+      task = was?.visit?.task else return true
+      now?.visit?.task == task
+        or now?.is_released == true
+        or is_done(task.job, after.copies.get((name, task.piece)))
+    })
+
+    kept_tasks_stand = tx.keeps_rule("a task stands until it's done", tasks_stand)
+    proved require kept_tasks_stand
+
     releases_are_final = after.custodians.all_changes(before.custodians, (_, was, now) => {
       was?.is_released != true or now?.is_released == true
     })
@@ -92,6 +102,8 @@ pub State is saved_state.Stored {
       proved require if before.is_consistent() { after.holders_have_copies() }
       proved require if before.is_consistent() { after.tasks_fit_copies() }
       proved require if before.is_consistent() { after.copies_fit_visits() }
+      proved require if before.is_consistent() { after.questions_have_tasks() }
+      proved require if before.is_consistent() { keeps_open_questions(before, after) }
     }
   }
 }
@@ -120,6 +132,25 @@ fn is_rightly_dated(was: PieceCopy?, now: PieceCopy?, holder: Custodian?) -> Boo
   later.visit == earlier.visit or (has_answered and is_current)
 }
 
+// Whether the copy shows that its piece was received, or that its question was answered.
+fn is_done(job: Job, row: PieceCopy?) -> Bool {
+  held = row else return false
+  match job {
+    :send => held.status is :unproven
+    :ask(_) => held.open_since is none and held.status is :sound | :decayed
+  }
+}
+
+// An open question keeps the time that it was set, and so its hour, until it's answered.
+spec fn keeps_open_questions(before: State, after: State) -> Bool {
+  every key: (Name, PieceId) {
+    if before.copies.row(key)?.open_since is some(asked) {
+      after.copies.row(key) is some(held)
+        and (held.open_since == asked or (held.open_since is none and held.checked_at == asked))
+    }
+  }
+}
+
 // No copy has gone ten of its custodian's completed visits without a question.
 spec fn State.is_on_schedule(self) -> Bool {
   every name: Name, id: PieceId {
@@ -138,6 +169,10 @@ pub spec fn State.is_holder(self, name: Name, matter_name: Name) -> Bool {
 
 pub spec fn State.is_released(self, name: Name) -> Bool {
   @custodians.row(name)?.is_released == true
+}
+
+pub spec fn State.task_of(self, name: Name) -> Task? {
+  if @is_released(name) { none } else { @custodians.row(name)?.visit?.task }
 }
 
 pub fn State.matter(self, name: Name) -> Matter { @matters.get(name) else fail Rejection.missing }

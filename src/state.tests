@@ -2,6 +2,7 @@
 import ./matters { Terms }
 import ./names
 import ./uploads
+import ./visits
 
 const piece: PieceId = PieceId { matter: "acme", number: 0 }
 
@@ -64,4 +65,29 @@ test "a release can't be undone" {
   released.custodians.put("alpha", Custodian { is_released: true })
   expect not is_allowed_in(released, state => state.custodians.put("alpha", Custodian {}))
   expect not is_allowed_in(released, state => state.custodians.remove("alpha"))
+}
+
+// Takes alpha to its next task.
+fn set_task(edit state: State) -> Task {
+  loop {
+    _ = visits.begin(edit state, "alpha")
+    step = visits.next_step(edit state, "alpha", names.new_task_id(), Moment.epoch())
+    if step is :task(task) { return task }
+  }
+}
+
+test "a delivery or a question can't be dropped, or swapped for another" {
+  var before = assigned_state(), task = set_task(edit before)
+  if each(false, true) {
+    expect is_allowed_in(before, state => visits.confirm_receipt(edit state, "alpha", task.id))
+    visits.confirm_receipt(edit before, "alpha", task.id)
+    task = set_task(edit before)
+  }
+
+  other = each(none, some(Task { ..task, id: names.new_task_id() }))
+  expect not is_allowed_in(before, state => {
+    _ = state.custodians.update("alpha", custodian => {
+      if edit custodian.visit is some(visit) { visit.task = other }
+    })
+  })
 }

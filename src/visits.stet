@@ -35,6 +35,12 @@ pub fn next_step(edit state: State, name: Name, new_id: TaskId, now: Moment) -> 
     state.is_holder(name, task.piece.matter)
   }
 
+  // The task that it returns is the one that's saved, and asking again changes nothing.
+  claim if succeeds and result is :task(task) { state.task_of(name) == task }
+  claim if (old state).task_of(name) is some(task) {
+    succeeds and result == :task(task) and identical(state, old state)
+  }
+
   // The question after a delivery or a repair covers the whole piece, and comes in a later visit.
   claim if (old state).is_consistent()
       and succeeds
