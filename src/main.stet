@@ -10,6 +10,7 @@ import tls
 import server/config
 import server/listener
 import server/saved_state
+import ./acceptance
 import ./access
 import ./copies
 import ./masters { Masters }

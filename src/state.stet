@@ -171,6 +171,10 @@ pub spec fn State.is_released(self, name: Name) -> Bool {
   @custodians.row(name)?.is_released == true
 }
 
+pub spec fn State.is_visiting(self, name: Name) -> Bool {
+  not @is_released(name) and @custodians.row(name)?.visit is not none
+}
+
 pub spec fn State.task_of(self, name: Name) -> Task? {
   if @is_released(name) { none } else { @custodians.row(name)?.visit?.task }
 }

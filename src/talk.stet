@@ -6,6 +6,7 @@ import net
 import tls
 import server/listener
 import server/rules
+import server/saved_state
 import ./access { Accounts, Caller }
 import ./custodians { Task }
 import ./custody { TooFewCopies }
@@ -107,6 +108,10 @@ fn respond(
     }
   }
 
+  claim before visits.confirm_receipt(_, receiver, id) {
+    caller == :custodian(receiver) and request == :custodian(:got(id))
+  }
+
   // What's recorded is the verdict on the very answer that this custodian sent.
   claim before visits.record_answer(_, answerer, verdict) {
     caller == :custodian(answerer)
@@ -204,6 +209,14 @@ fn take_answer(
   id: TaskId,
   checksum: Digest?,
 ) {
+  // The custodian is told the verdict only once it's saved, or it could try again.
+  claim before listener.Connection.send(_, reply) {
+    saved_state.Database.change returned _
+      and any visits.record_answer(verdict: verdict) returned _ {
+        reply == if verdict.is_right { "OK right\n" } else { "OK wrong\n" }
+      }
+  }
+
   (task, piece) = visits.open_question(database.state(), name, id)
   verdict = match checksum {
     some(given) =>

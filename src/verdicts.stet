@@ -20,7 +20,7 @@ pub type Verdict {
   }
 
 // Whether this is the hash of the task's ID, followed by the stretch that it asks about.
-spec fn is_right_answer(checksum: Digest, task: Task, bytes: [u8]) -> Bool {
+pub spec fn is_right_answer(checksum: Digest, task: Task, bytes: [u8]) -> Bool {
   task.job is :ask(question)
     and question.offset + question.length <= bytes.size
     and checksum == codec.hex_of(

@@ -4,6 +4,7 @@ import ./custodians { Job, Task, Visit }
 import ./matters { Piece, PieceId, PieceSize }
 import ./names { Name, TaskId }
 import ./questions
+import ./queues
 import ./rejection { Rejection }
 import ./state { State }
 import ./verdicts { Verdict }
@@ -16,6 +17,8 @@ pub type Step = task(Task) | done(visit: Size)
 // Begins a visit, or resumes the one that's under way, and returns its number.
 pub fn begin(edit state: State, name: Name) -> Size {
   claim if (old state).is_released(name) { fails :released }
+  claim succeeds == ((old state).custodians.row(name)?.is_released == false)
+  claim if succeeds { state.is_visiting(name) }
 
   var custodian = state.active_custodian(name)
   number = custodian.visit_number()
@@ -31,6 +34,13 @@ pub fn begin(edit state: State, name: Name) -> Size {
 // Returns the task that's open, or else sets a new one, or else completes the visit.
 pub fn next_step(edit state: State, name: Name, new_id: TaskId, now: Moment) -> Step {
   claim if (old state).is_released(name) { fails :released }
+  claim succeeds == (old state).is_visiting(name)
+  claim if succeeds and result is :done(number) {
+    (old state).custodians.row(name) is some(was)
+      and number == was.completed_visits + 1
+      and state.custodians.row(name)?.completed_visits == number
+  }
+
   claim if (old state).is_consistent() and succeeds and result is :task(task) {
     state.is_holder(name, task.piece.matter)
   }
@@ -122,9 +132,7 @@ fn longest_waiting(state: State, name: Name, status: Status, last_visit: Int) ->
     }
   }
 
-  keys = state.copies.all_by(it => it.queue).under((name, Int(status))).limit(1).keys()
-  (holder, id) = try keys.first()
-  prove holder == name and state.copies.row((holder, id))?.status == status
+  id = try queues.first_with_status(state.copies, name, status)
   if state.copy_of(name, id).visit <= last_visit { id } else { none }
 }
 
@@ -141,9 +149,7 @@ fn first_due(state: State, name: Name, visit: Size) -> PieceId? {
     state.copies.row((name, id)) is some(held) and held.due_visit() <= visit
   }
 
-  keys = state.copies.all_by(it => it.due).under(name).limit(1).keys()
-  (holder, id) = try keys.first()
-  prove holder == name
+  id = try queues.soonest_due(state.copies, name)
   if state.copy_of(name, id).due_visit() <= visit { id } else { none }
 }
 
@@ -158,6 +164,9 @@ fn open_task(state: State, name: Name, id: TaskId) -> Task {
 // Records that the custodian has stored the piece that it was sent.
 pub fn confirm_receipt(edit state: State, name: Name, id: TaskId) {
   claim if (old state).is_released(name) { fails :released }
+  claim succeeds
+    == ((old state).task_of(name) is some(task) and task.id == id and task.job is :send)
+  claim if succeeds { state.is_visiting(name) and state.task_of(name) is none }
 
   // The copy is then unproven, and dated by this visit, which hasn't been completed.
   claim if (old state).is_consistent() and succeeds {
@@ -180,21 +189,30 @@ pub fn confirm_receipt(edit state: State, name: Name, id: TaskId) {
 // Returns what an answer has to be judged against.
 pub fn open_question(state: State, name: Name, id: TaskId) -> (Task, Piece) {
   claim if state.is_released(name) { fails :released }
+  claim succeeds == (state.task_of(name) is some(task) and task.id == id and task.job is :ask(_))
+  claim if succeeds {
+    state.task_of(name) == result.0 and state.pieces.row(result.0.piece) == result.1
+  }
 
   task = open_task(state, name, id)
   if task.job is not :ask(_) { fail Rejection.stale }
   (task, state.piece(task.piece))
 }
 
+// Whether it was judged against this custodian's open question, and the record of the piece that
+// the question is about.
+spec fn is_on_open_question(state: State, name: Name, verdict: Verdict) -> Bool {
+  state.task_of(name) == verdict.task
+    and verdict.task.job is :ask(_)
+    and state.pieces.row(verdict.task.piece) == verdict.piece
+}
+
 pub fn record_answer(edit state: State, name: Name, verdict: Verdict) {
   claim if (old state).is_released(name) { fails :released }
 
-  // It's taken only if it was judged against this custodian's open question, and the record of the
-  // piece that the question is about.
-  claim if succeeds {
-    (old state).custodians.row(name)?.visit?.task == verdict.task
-      and verdict.task.job is :ask(_)
-      and (old state).pieces.row(verdict.task.piece) == verdict.piece
+  claim if succeeds { is_on_open_question(old state, name, verdict) }
+  claim if (old state).is_consistent() and is_on_open_question(old state, name, verdict) {
+    succeeds and state.is_visiting(name) and state.task_of(name) is none
   }
 
   // The verdict decides the copy that was asked about, and makes no other sound.
