@@ -54,15 +54,15 @@ spec fn State.tasks_fit_copies(self) -> Bool {
   }
 }
 
-// Only a sound copy gets a spot check. Any other is asked for the whole piece, and one that was
-// just sent isn't asked until that visit has been completed.
+// Only a sound copy gets a spot check, and any other is asked for the whole piece. Only a suspect
+// one is asked in a visit that has already dealt with it.
 spec fn suits(job: Job, held: PieceCopy, piece: Piece, completed_visits: Int) -> Bool {
   match job {
     :send => held.status is :unsent | :decayed
     :ask(question) => held.open_since is not none
       and question.offset + question.length <= piece.size
       and (held.status is :sound or question.length == piece.size)
-      and (held.status is not :unproven or held.visit <= completed_visits)
+      and (held.status is :suspect or held.visit <= completed_visits)
   }
 }
 

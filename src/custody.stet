@@ -3,6 +3,7 @@ import ./copies { PieceCopy }
 import ./custodians { Custodian }
 import ./matters { Matter, PieceId }
 import ./names { Name }
+import ./progress
 import ./rejection { Rejection }
 import ./state { Copies, State }
 
@@ -32,6 +33,14 @@ pub fn assign(edit state: State, matter_name: Name, name: Name) {
       } else {
         state.copies.row((holder, id)) == (old state).copies.row((holder, id))
       }
+    }
+
+    invariant every holder: Name, during: Int {
+      added = if holder == name { number } else { 0 }
+      progress.copy_count(state.copies, holder)
+          == progress.copy_count((old state).copies, holder) + added
+        and progress.tasks_left(state.copies, holder, during)
+          == progress.tasks_left((old state).copies, holder, during) + added
     }
 
     state.copies.insert((name, PieceId { matter: matter_name, number }), PieceCopy(visit))

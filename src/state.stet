@@ -8,6 +8,7 @@ import ./custodians { Custodian, Job, Task }
 import ./custody
 import ./matters { Matter, Piece, PieceId }
 import ./names { Name }
+import ./progress
 import ./rejection { Rejection }
 
 pub data CopyIndexes {
@@ -104,6 +105,7 @@ pub State is saved_state.Stored {
       proved require if before.is_consistent() { after.copies_fit_visits() }
       proved require if before.is_consistent() { after.questions_have_tasks() }
       proved require if before.is_consistent() { keeps_open_questions(before, after) }
+      proved require if before.is_consistent() { progress.makes_progress(before, after) }
     }
   }
 }

@@ -3,6 +3,7 @@ import ./copies { PieceCopy, Status }
 import ./custodians { Job, Task, Visit }
 import ./matters { Piece, PieceId, PieceSize }
 import ./names { Name, TaskId }
+import ./progress
 import ./questions
 import ./queues
 import ./rejection { Rejection }
@@ -237,14 +238,30 @@ pub fn record_answer(edit state: State, name: Name, verdict: Verdict) {
     }
   }
 
+  claim if (old state).is_consistent() and succeeds { progress.makes_progress(old state, state) }
+
   if open_question(state, name, verdict.task.id) != (verdict.task, verdict.piece) {
     fail Rejection.stale
   }
 
   piece = verdict.task.piece
   var custodian = state.active_custodian(name), held = state.copy_of(name, piece)
-  held.record_answer(verdict.is_right, custodian.visit_number())
+  visit = custodian.visit_number()
+  prove if (old state).is_consistent() { progress.allowance(held, visit) == 7 }
+  held.record_answer(verdict.is_right, visit)
   state.copies.put((name, piece), held)
+  prove if (old state).is_consistent() {
+    progress.tasks_left(state.copies, name, visit)
+      == progress.tasks_left((old state).copies, name, visit) - if verdict.is_right { 1 } else { 6 }
+  }
+
+  prove every holder: Name, during: Int {
+    progress.copy_count(state.copies, holder) == progress.copy_count((old state).copies, holder)
+      and (holder == name
+        or progress.tasks_left(state.copies, holder, during)
+          == progress.tasks_left((old state).copies, holder, during))
+  }
+
   if not verdict.is_right {
     custodian.wrong_answers += 1
     doubt_neighbors(edit state, name, piece)
@@ -267,6 +284,8 @@ fn doubt_neighbors(edit state: State, name: Name, failed: PieceId) {
     }
   }
 
+  claim progress.adds_at_most((old state).copies, state.copies, name, 5)
+
   piece_count = state.matter(failed.matter).terms.piece_count()
   first = max(failed.number - doubt_radius, 0)
   end = min(failed.number + doubt_radius + 1, piece_count)
@@ -278,6 +297,8 @@ fn doubt_neighbors(edit state: State, name: Name, failed: PieceId) {
         state.copies.row((holder, id)) == (old state).copies.row((holder, id))
       }
     }
+
+    invariant progress.adds_at_most((old state).copies, state.copies, name, number - first)
 
     id = PieceId { matter: failed.matter, number }
     var held = state.copy_of(name, id)

@@ -2,8 +2,9 @@ import ./custody
 import ./matters { Piece, Terms }
 import ./uploads
 
-// Makes a visit with no share of spot checks, and returns how many questions it had.
-fn visit_without_share(edit state: State) -> Int {
+// Makes a visit with no share of spot checks, and returns how many questions it had. The answers
+// are right or wrong as `pattern` says, over and over.
+fn visit_without_share(edit state: State, pattern: [Bool] = [true]) -> Int {
   _ = state.custodians.update("alpha", it => { it.visit = Visit { spot_checks_left: 0 } })
   var asked = 0
   loop {
@@ -12,7 +13,7 @@ fn visit_without_share(edit state: State) -> Int {
     match task.job {
       :send => confirm_receipt(edit state, "alpha", task.id)
       :ask(_) => {
-        checksum = names.digest_of("{task.id}a")
+        checksum = names.digest_of(if pattern[asked % pattern.size] { "{task.id}a" } else { "" })
         record_answer(
           edit state,
           "alpha",
@@ -24,28 +25,29 @@ fn visit_without_share(edit state: State) -> Int {
   }
 }
 
-fn one_assigned_piece() -> State {
+// Returns a state in which alpha has been assigned a matter, each of whose pieces is just "a".
+fn assigned_pieces(count: PieceSize) -> State {
   var state = State {}
-  terms = Terms { size: 1, piece_size: 1, required_copies: 1, recent_days: 30 }
+  terms = Terms { size: count, piece_size: 1, required_copies: 1, recent_days: 30 }
   _ = uploads.open_matter(edit state, "acme", terms)
-  uploads.add_piece(
-    edit state,
-    PieceId { matter: "acme", number: 0 },
-    Piece { size: 1, digest: names.digest_of("a") },
-  )
+  piece = Piece { size: 1, digest: names.digest_of("a") }
+  for number in 0..count {
+    uploads.add_piece(edit state, PieceId { matter: "acme", number }, piece)
+  }
+
   custody.assign(edit state, "acme", "alpha")
   state
 }
 
 test "a piece that no spot check picks is still questioned at every tenth visit" {
-  var state = one_assigned_piece()
+  var state = assigned_pieces(1)
   for visit in 1..=30 {
     expect visit_without_share(edit state) == if visit is 2 | 12 | 22 { 1 } else { 0 }
   }
 }
 
 test "a verdict on another stretch or on other bytes isn't recorded, even under the task's ID" {
-  var state = one_assigned_piece()
+  var state = assigned_pieces(1)
   _ = visit_without_share(edit state)
   _ = begin(edit state, "alpha")
   :task(task) =
@@ -58,4 +60,12 @@ test "a verdict on another stretch or on other bytes isn't recorded, even under 
     verdicts.judge(task, other_bytes, "b", names.digest_of("{task.id}b")),
   )
   expect record_answer(edit state, "alpha", verdict) fails :stale
+}
+
+test "whatever the answers are, a visit ends with nothing owed or in doubt" (pattern: [Bool; 7]) {
+  var state = assigned_pieces(8)
+  for _ in 0..4 {
+    expect visit_without_share(edit state, pattern) <= 7 * 8
+    expect state.copies.all().values().all(held => held.status is :sound | :unproven)
+  }
 }
