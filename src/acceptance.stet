@@ -4,13 +4,13 @@
 // passes. `never panics` would also take in the store's own checks, which can't be ruled out.
 import ./copies { PieceCopy }
 import ./custodians { Task }
-import ./names { Digest, Name, TaskId }
-import ./questions { Question }
+import ./names { Digest, Name }
+import ./questions { Draw, Question }
 import ./state { State }
 import ./verdicts
 import ./visits
 
-pub fn next_is_accepted(edit state: State, name: Name, new_id: TaskId, now: Moment) {
+pub fn next_is_accepted(edit state: State, name: Name, draw: Draw, now: Moment) {
   proved require state.is_consistent(), state.custodians.row(name)?.is_released == false
 
   claim succeeds
@@ -19,7 +19,7 @@ pub fn next_is_accepted(edit state: State, name: Name, new_id: TaskId, now: Mome
   claim before PieceCopy.ask(held, _) { not held.is_owed() }
 
   _ = visits.begin(edit state, name)
-  _ = visits.next_step(edit state, name, new_id, now)
+  _ = visits.next_step(edit state, name, draw, now)
 }
 
 pub fn receipt_is_accepted(edit state: State, name: Name, task: Task) {

@@ -2,7 +2,7 @@ test "spot checks vary, and each byte is in about an eighth of them or more" {
   size = each(1, 31, 33, 257, 1_000)
   var times_asked = List.filled(size, 0), stretches = Set<(Int, Int)>()
   for _ in 0..2_000 {
-    question = spot_check(size)
+    question = spot_check(size, Draw.random())
     expect question.length >= min(size, 32)
     for at in question.offset..question.offset + question.length { times_asked[at] += 1 }
     stretches.add((question.offset, question.length))

@@ -11,15 +11,17 @@ import ./names { Name }
 import ./progress
 import ./rejection { Rejection }
 
+// The store would break ties by the piece anyway, but a proof only knows that if it's in the key.
 pub data CopyIndexes {
-  queue: store.Index<(Name, Int, Int, Moment)>,  // by status, and then by how long it has waited
-  due: store.Index<(Name, Int)>,                 // by the visit that has to deal with it
+  // by status, then by how long it has waited
+  queue: store.Index<(Name, Int, Int, Moment, PieceId)>,
+  due: store.Index<(Name, Int, PieceId)>,  // by the visit that has to deal with it
 }
 
 pub CopyIndexes is store.Indexes<(Name, PieceId), PieceCopy> {
   fn add_keys(edit self, key: (Name, PieceId), held: PieceCopy) {
-    @queue.add((key.0, Int(held.status), held.visit, held.checked_at else Moment.epoch()))
-    @due.add((key.0, held.due_visit()))
+    @queue.add((key.0, Int(held.status), held.visit, held.checked_at else Moment.epoch(), key.1))
+    @due.add((key.0, held.due_visit(), key.1))
   }
 }
 

@@ -1,6 +1,7 @@
 // These tests break the rules in `State.rules` on purpose, which the commands never do.
 import ./matters { Terms }
 import ./names
+import ./questions { Draw }
 import ./uploads
 import ./visits
 
@@ -71,7 +72,7 @@ test "a release can't be undone" {
 fn set_task(edit state: State) -> Task {
   loop {
     _ = visits.begin(edit state, "alpha")
-    step = visits.next_step(edit state, "alpha", names.new_task_id(), Moment.epoch())
+    step = visits.next_step(edit state, "alpha", Draw.random(), Moment.epoch())
     if step is :task(task) { return task }
   }
 }

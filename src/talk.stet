@@ -14,6 +14,7 @@ import ./masters { Damaged, Masters }
 import ./matters { Piece, PieceId }
 import ./names { Digest, Name, TaskId }
 import ./protocol { CustodianRequest, StaffRequest }
+import ./questions { Draw }
 import ./rejection { Rejection }
 import ./report
 import ./state { database }
@@ -179,16 +180,21 @@ fn respond_to_custodian(
   name: Name,
   request: CustodianRequest,
 ) {
+  // A new task's ID is drawn for this request, so no earlier answer fits it.
+  claim before visits.next_step(_, _, draw, _) {
+    any Draw.random returned drawn { drawn == draw }
+  }
+
   match request {
     :visit => {
       number = database.change(rules.no_caller(), (state, _) => visits.begin(edit state, name))
       connection.send("OK {number}\n")
     }
     :next => {
-      id = names.new_task_id()
+      draw = Draw.random()
       match database.change(
         rules.no_caller(),
-        (state, tx) => visits.next_step(edit state, name, id, tx.now),
+        (state, tx) => visits.next_step(edit state, name, draw, tx.now),
       ) {
         :task(task) => send_task(edit connection, masters, task)
         :done(number) => connection.send("DONE {number}\n")

@@ -4,7 +4,7 @@ import ./custodians { Job, Task, Visit }
 import ./matters { Piece, PieceId, PieceSize }
 import ./names { Name, TaskId }
 import ./progress
-import ./questions
+import ./questions { Draw }
 import ./queues
 import ./rejection { Rejection }
 import ./state { State }
@@ -33,7 +33,7 @@ pub fn begin(edit state: State, name: Name) -> Size {
 }
 
 // Returns the task that's open, or else sets a new one, or else completes the visit.
-pub fn next_step(edit state: State, name: Name, new_id: TaskId, now: Moment) -> Step {
+pub fn next_step(edit state: State, name: Name, draw: Draw, now: Moment) -> Step {
   claim if (old state).is_released(name) { fails :released }
   claim succeeds == (old state).is_visiting(name)
   claim if succeeds and result is :done(number) {
@@ -50,6 +50,10 @@ pub fn next_step(edit state: State, name: Name, new_id: TaskId, now: Moment) -> 
   claim if succeeds and result is :task(task) { state.task_of(name) == task }
   claim if (old state).task_of(name) is some(task) {
     succeeds and result == :task(task) and identical(state, old state)
+  }
+
+  claim if (old state).task_of(name) is none and succeeds and result is :task(task) {
+    task.id == draw.id
   }
 
   // The question after a delivery or a repair covers the whole piece, and comes in a later visit.
@@ -78,13 +82,13 @@ pub fn next_step(edit state: State, name: Name, new_id: TaskId, now: Moment) -> 
   }
 
   var held = state.copy_of(name, piece)
-  job = job_for(held.status, state.piece(piece).size)
+  job = job_for(held.status, state.piece(piece).size, draw)
   if job is :ask(_) {
     held.ask(now)
     state.copies.put((name, piece), held)
   }
 
-  task = Task { id: new_id, piece, job }
+  task = Task { id: draw.id, piece, job }
   visit.task = task
   custodian.visit = visit
   state.custodians.put(name, custodian)
@@ -106,11 +110,11 @@ fn choose_piece(state: State, name: Name, visit: Size, edit spot_checks_left: Si
   longest_waiting(state, name, :decayed, visit) else first_due(state, name, visit)
 }
 
-fn job_for(status: Status, size: PieceSize) -> Job {
+fn job_for(status: Status, size: PieceSize, draw: Draw) -> Job {
   match status {
     :unsent | :decayed => :send
     :unproven | :suspect => :ask(questions.whole_piece(size))
-    :sound => :ask(questions.spot_check(size))
+    :sound => :ask(questions.spot_check(size, draw))
   }
 }
 

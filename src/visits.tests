@@ -8,8 +8,7 @@ fn visit_without_share(edit state: State, pattern: [Bool] = [true]) -> Int {
   _ = state.custodians.update("alpha", it => { it.visit = Visit { spot_checks_left: 0 } })
   var asked = 0
   loop {
-    :task(task) =
-      next_step(edit state, "alpha", names.new_task_id(), Moment.epoch()) else return asked
+    :task(task) = next_step(edit state, "alpha", Draw.random(), Moment.epoch()) else return asked
     match task.job {
       :send => confirm_receipt(edit state, "alpha", task.id)
       :ask(_) => {
@@ -50,8 +49,7 @@ test "a verdict on another stretch or on other bytes isn't recorded, even under 
   var state = assigned_pieces(1)
   _ = visit_without_share(edit state)
   _ = begin(edit state, "alpha")
-  :task(task) =
-    next_step(edit state, "alpha", names.new_task_id(), Moment.epoch()) else panic("no task")
+  :task(task) = next_step(edit state, "alpha", Draw.random(), Moment.epoch()) else panic("no task")
 
   other_stretch = Task { ..task, job: :ask(questions.Question { offset: 1, length: 1 }) }
   other_bytes = Piece { size: 1, digest: names.digest_of("b") }
