@@ -43,6 +43,11 @@ pub fn assign(edit state: State, matter_name: Name, name: Name) {
           == progress.tasks_left((old state).copies, holder, during) + added
     }
 
+    invariant every holder: Name {
+      holder == name
+        or state.copies.count_in(:under(holder)) == (old state).copies.count_in(:under(holder))
+    }
+
     state.copies.insert((name, PieceId { matter: matter_name, number }), PieceCopy(visit))
   }
 

@@ -14,6 +14,7 @@ import ./acceptance
 import ./access
 import ./copies
 import ./masters { Masters }
+import ./privacy
 import ./state { database }
 import ./talk
 import ./visits

@@ -289,6 +289,11 @@ fn doubt_neighbors(edit state: State, name: Name, failed: PieceId) {
   }
 
   claim progress.adds_at_most((old state).copies, state.copies, name, 5)
+  claim every holder: Name {
+    state.copies.count_in(:under(holder)) == (old state).copies.count_in(:under(holder))
+  }
+
+  claim succeeds == ((old state).matters.row(failed.matter) is not none)
 
   piece_count = state.matter(failed.matter).terms.piece_count()
   first = max(failed.number - doubt_radius, 0)
@@ -303,6 +308,10 @@ fn doubt_neighbors(edit state: State, name: Name, failed: PieceId) {
     }
 
     invariant progress.adds_at_most((old state).copies, state.copies, name, number - first)
+
+    invariant every holder: Name {
+      state.copies.count_in(:under(holder)) == (old state).copies.count_in(:under(holder))
+    }
 
     id = PieceId { matter: failed.matter, number }
     var held = state.copy_of(name, id)
