@@ -12,6 +12,13 @@ pub data TooFewCopies { piece: PieceId }
 
 // Makes the custodian responsible for every piece of the matter. Doing it again changes nothing.
 pub fn assign(edit state: State, matter_name: Name, name: Name) {
+  claim if (old state).is_consistent() {
+    succeeds
+      == ((old state).matters.row(matter_name) is some(matter)
+        and matter.uploaded >= matter.terms.piece_count()
+        and not (old state).is_released(name))
+  }
+
   claim every holder: Name, matter: Name {
     if succeeds {
       state.is_holder(holder, matter)
@@ -21,6 +28,11 @@ pub fn assign(edit state: State, matter_name: Name, name: Name) {
 
   var matter = state.matter(matter_name)
   if matter.uploaded < matter.terms.piece_count() { fail Rejection.incomplete }
+  spec first = PieceId { matter: matter_name, number: 0 }
+  prove if state.is_consistent() and state.is_holder(name, first.matter) {
+    state.copies.row((name, first)) is not none and not state.is_released(name)
+  }
+
   if matter.holders.has(name) { return }
 
   if not state.custodians.has(name) { state.custodians.insert(name, Custodian {}) }

@@ -21,7 +21,12 @@ pub data Terms {
   recent_days: Days,           // How long a passed question counts for.
 } where size <= piece_size * max_pieces
 
-pub fn Terms.piece_count(self) -> Int { @size.ceil_div(@piece_size) }
+pub fn Terms.piece_count(self) -> Int {
+  // Most claims range over this many pieces, so it mustn't leave out the archive's last bytes.
+  claim (result - 1) * @piece_size < @size <= result * @piece_size
+
+  @size.ceil_div(@piece_size)
+}
 
 pub fn Terms.size_of_piece(self, number: PieceNumber) -> Int {
   min(@piece_size, @size - number * @piece_size)

@@ -241,6 +241,13 @@ fn take_answer(
 fn send_task(edit connection: listener.Connection, masters: Masters, task: Task) {
   claim before Masters.read(_, id, _) { task.job is :send and id == task.piece }
 
+  // A piece goes out whole, just as it was read and checked against its hash.
+  claim before listener.Connection.send(_, reply) {
+    if task.job is :send {
+      any Masters.read returned bytes { reply.ends_with(bytes) }
+    }
+  }
+
   subject = "{task.id} {task.piece.matter} {task.piece.number}"
   match task.job {
     :send => {

@@ -41,6 +41,8 @@ pub fn check_piece(state: State, id: PieceId, piece: Piece) {
 }
 
 pub fn add_piece(edit state: State, id: PieceId, piece: Piece) {
+  claim if succeeds { state.pieces.row(id) == piece }
+
   check_piece(state, id, piece)
   if state.pieces.has(id) { return }
   state.pieces.insert(id, piece)

@@ -52,8 +52,10 @@ pub fn next_step(edit state: State, name: Name, draw: Draw, now: Moment) -> Step
     succeeds and result == :task(task) and identical(state, old state)
   }
 
+  // A new task has the ID that was drawn, and its question dates from now.
   claim if (old state).task_of(name) is none and succeeds and result is :task(task) {
     task.id == draw.id
+      and (task.job is :send or state.copies.row((name, task.piece))?.open_since == now)
   }
 
   // The question after a delivery or a repair covers the whole piece, and comes in a later visit.
@@ -230,6 +232,12 @@ pub fn record_answer(edit state: State, name: Name, verdict: Verdict) {
     if key != (name, verdict.task.piece) and state.copies.row(key)?.status == :sound {
       state.copies.row(key) == (old state).copies.row(key)
     }
+  }
+
+  // The report's count of wrong answers is all that gives away a custodian that stores nothing.
+  claim if succeeds and (old state).custodians.row(name) is some(was) {
+    state.custodians.row(name) is some(now)
+      and now.wrong_answers == was.wrong_answers + if verdict.is_right { 0 } else { 1 }
   }
 
   // After a wrong answer, none of its copies of the two pieces on each side is still sound.
