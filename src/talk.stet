@@ -109,6 +109,10 @@ fn respond(
     }
   }
 
+  // A custodian acts only in its own name.
+  claim before visits.begin(_, visitor) { caller == :custodian(visitor) }
+  claim before visits.next_step(_, visitor, _, _) { caller == :custodian(visitor) }
+  claim before visits.open_question(_, visitor, _) { caller == :custodian(visitor) }
   claim before visits.confirm_receipt(_, receiver, id) {
     caller == :custodian(receiver) and request == :custodian(:got(id))
   }
@@ -185,8 +189,8 @@ fn respond_to_custodian(
   request: CustodianRequest,
 ) {
   // A new task's ID is drawn for this request, so no earlier answer fits it.
-  claim before visits.next_step(_, _, draw, _) {
-    any Draw.random returned drawn { drawn == draw }
+  claim before visits.next_step(_, visitor, draw, _) {
+    visitor == name and any Draw.random returned drawn { drawn == draw }
   }
 
   match request {

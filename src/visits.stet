@@ -250,6 +250,17 @@ pub fn record_answer(edit state: State, name: Name, verdict: Verdict) {
     }
   }
 
+  // It adds no copy, and leaves other custodians' alone.
+  claim every holder: Name {
+    state.copies.count_in(:under(holder)) == (old state).copies.count_in(:under(holder))
+  }
+
+  claim every holder: Name, id: PieceId {
+    if succeeds and holder != name {
+      state.copies.row((holder, id)) == (old state).copies.row((holder, id))
+    }
+  }
+
   claim if (old state).is_consistent() and succeeds { progress.makes_progress(old state, state) }
 
   if open_question(state, name, verdict.task.id) != (verdict.task, verdict.piece) {
