@@ -19,17 +19,23 @@
 3. A custodian is never released if that leaves a piece with too few verified copies.
 4. The report counts a copy only if its custodian recently answered a question on it correctly, and
    hasn't failed one since.
-5. A custodian can't dodge a question, by hanging up or by asking for the piece again.
+5. A task stands until it's done, so a custodian can't dodge a question by hanging up or by asking
+   for the piece again.
 6. An archive never changes once it's uploaded. Damage on our own disk is never sent to a custodian,
    or blamed on one.
-7. A custodian gets only the matters that were assigned to it, and nothing once it's released.
+7. A custodian gets only the matters that were assigned to it, and nothing once it's released. No
+   reply to it depends on a matter that was never assigned to it.
+8. A custodian that does its tasks completes its visit, unless our own disk fails it.
 
 ## Other rules
 - A release is final. To take a firm back, give it a new name. Its copies no longer count, and
   nothing tells it to delete them.
+- A `NEXT` that was accepted just before a release still gets its reply, which may be a piece.
 - A matter can't be deleted or taken from one custodian, and an empty archive is refused.
 - A matter may require 1 to 100 copies, and its passes may count for 1 to 36,500 days.
 - A pass dates from when its question was set, and one that's dated in the future doesn't count.
+- A question that can't be judged because our master is damaged stays open. It isn't a wrong answer,
+  but after an hour that copy doesn't count until it's answered.
 - A spot check covers at least 32 bytes, or all of a smaller piece.
 - A custodian can't visit, and isn't in the report, until it has been assigned a matter.
 - Taking away a custodian's token doesn't release it. Its copies count until their passes are old.

@@ -80,25 +80,64 @@ A refusal is `ERR word`, and src/rejection.stet explains the words. The connecti
   staff, or any custodian of that matter, `PUT` the original bytes.
 
 ## What's proved
-These take the store library's word for its tables and indexes.
-- A copy becomes sound only by closing a question that was open on it, so a repair alone never does.
-  A wrong answer marks that copy as decayed, and makes none sound. Judging a checksum is only tested.
-- No copy goes ten of its custodian's completed visits without a question, counting from its last
-  question or its delivery. That visits do end, and the order of their tasks, are only tested.
-- A release goes through exactly when every piece of the custodian's matters has enough verified
-  copies among the other holders, and no other command can drop a holder and leave too few. A copy
-  is counted only if it's sound and its pass is within the matter's days.
+The proofs take the store library's word for its tables, indexes and changes, and are about requests
+that don't panic or run out of memory. Many rely on the tables fitting together, which is proved of a
+new server and of every change, but isn't checked when saved data is loaded.
+
+**Answers and repairs**
+- A copy becomes sound only by answering its custodian's open question. It does so exactly when the
+  checksum that was sent is the hash of that task's ID and stretch, taken from bytes that have the
+  hash that was uploaded. Any other answer marks it as decayed, and leaves the two pieces on each
+  side no longer sound. The custodian is told the verdict only once it's saved.
+- The question after a delivery or a repair covers the whole piece, and is set in a later visit. No
+  time has to pass in between. A spot check stays inside its piece, and covers at least an eighth.
+- A task stands until it's done or its custodian is released. Asking again gets the same task, and
+  doesn't restart its hour.
+- A new task's ID is drawn for that request. That IDs and stretches vary is only tested.
+
+**Visits**
+- A holder has a copy on record of each piece of its matters. None goes ten of its completed visits
+  without a question, counting from the last question or the delivery.
+- A visit has at most seven tasks for each of the custodian's pieces, whatever the answers are.
+- A valid `VISIT`, `NEXT`, `GOT`, `ANSWER` or `ASSIGN` is accepted, so a custodian that does its tasks
+  reaches `DONE`. That's proved of the commands on the tables. A damaged master or a failing disk can
+  still stop a visit, and that talk.stet passes each request on is only tested.
+
+**The report and releases**
+- A copy is counted exactly when it's sound, its pass is within the matter's days, and no question
+  on it has been open for an hour. A pass or a question that's dated in the future stops it counting.
+- A release goes through exactly when every piece of the custodian's matters has enough such copies
+  among the other holders. No other command can drop a holder and leave too few.
+- The report has a line for each matter and custodian, and works out `verified`, `short` and `pieces`
+  correctly. It gives `release=yes` exactly when the custodian hasn't been released, and could be at
+  that moment. That each value is printed under its own label is only tested.
+
+**Confidentiality**
+- Only staff assign, release or see the report. A custodian's tasks are only about its own matters.
+  A release is final, and all of that custodian's commands are refused from then on. That sign-in
+  finds the right caller is only tested.
+- What a custodian's commands return or are refused with depends only on its own record and copies,
+  and the terms and pieces of its own matters. No upload of another matter, and no command by or about
+  another custodian, changes those. Turning the results into lines is only tested. This leaves out
+  timing, `ERR busy` and `ERR down`, and what a custodian can infer from when staff release it.
+
+**Archives**
 - The record of a piece's size and hash, and a matter's terms, never change.
-- A spot check stays inside its piece.
 
 **Checked at run time:** no question is open on a piece that's waiting to be sent, no holder is
-listed twice, and a master matches its hash whenever it's sent or used to judge an answer.
+listed twice, and a piece matches its hash whenever it's uploaded, sent or used to judge an answer.
 
-**Only tested:** sign-in and who may do what, the protocol, the report's lines, widening, how spot
-checks are spread, races between clients, and recovery from crashes and disk faults. TLS is tried by
-test/run.py, and slow/most_pieces.py times a matter with the most pieces allowed.
+**Only tested,** besides what's named above: parsing, which uploads are accepted, the order of a
+visit's tasks, its share of spot checks, races between clients, and recovery from crashes and disk
+faults. TLS is tried by test/run.py, and slow/most_pieces.py times a matter with the most pieces
+allowed.
 
 ## The code
 talk.stet handles a connection, with protocol.stet and access.stet. uploads.stet, custody.stet and
 visits.stet carry out the requests on the tables in state.stet, which also has the rules for every
-change. copies.stet has the life of one copy, and masters.stet the files.
+change. copies.stet has the life of one copy, queues.stet finds the next one, verdicts.stet judges an
+answer, and masters.stet has the files.
+
+Four files hold only proofs: consistency.stet (the tables fit together), progress.stet (visits end),
+acceptance.stet (valid replies are taken) and privacy.stet. The first two cover any new command by
+themselves, but the last two need a function for it.
