@@ -308,6 +308,15 @@ test "a damaged master isn't sent, and uploading the piece again mends it" {
   })
 }
 
+test "a master with a bad sector is reported as damaged, so that it can be mended" {
+  with_server(() => {
+    add_matter("acme", 1, 1, ["alpha"])
+    expect send("alpha", "VISIT") == "OK 1"
+    Fs.read.answer_next(:failed(:other))
+    expect send("alpha", "NEXT") == "ERR damaged acme 0"
+  })
+}
+
 // ## Questions and repairs
 
 test "a piece that fails is resent, and gets a fresh question at the next visit" {
