@@ -24,6 +24,9 @@ pub fn Masters.save(self, matter: Name, digest: Digest, bytes: [u8]) {
 pub fn Masters.read(self, id: PieceId, piece: Piece) -> List<u8> {
   claim if succeeds { piece.describes(result) }
 
+  // Only `Damaged` gets a master mended. Any other failure has to be one that passes by itself.
+  claim if fails io.Error(failure) { failure.reason.is_transient() or failure.reason is :canceled }
+
   bytes = io.read("{@folder}/{id.matter}/{piece.digest}", piece.size) catch io.Error {
     reason: :missing | :too_large,
     ..,
