@@ -76,8 +76,8 @@ A refusal is `ERR word`, and src/rejection.stet explains the words. The connecti
 `ERR syntax` or a failed sign-in. There are two more:
 - `ERR down` means that the server's disk failed it. Every request is safe to send again, and gets
   `ERR stale` or `ERR away` if the first one had already ended its task or its visit.
-- `ERR damaged matter piece` means that the server's own master has decayed. The visit can go on once
-  staff, or any custodian of that matter, `PUT` the original bytes.
+- `ERR damaged matter piece` means that the server's own master has decayed, or can't be read. The
+  visit can go on once staff, or any custodian of that matter, `PUT` the original bytes.
 
 ## What's proved
 The proofs take the store library's word for its tables, indexes and changes, and are about requests

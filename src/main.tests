@@ -317,6 +317,16 @@ test "a master with a bad sector is reported as damaged, so that it can be mende
   })
 }
 
+test "a master isn't called damaged just because the server is too busy to read it" {
+  with_server(() => {
+    add_matter("acme", 1, 1, ["alpha"])
+    expect send("alpha", "VISIT") == "OK 1"
+    Fs.read.answer_next(each(:timed_out, :failed(:too_many)))
+    expect send("alpha", "NEXT") == "ERR down"
+    expect send("alpha", "NEXT").starts_with("SEND ")
+  })
+}
+
 // ## Questions and repairs
 
 test "a piece that fails is resent, and gets a fresh question at the next visit" {

@@ -8,7 +8,7 @@ import ./names { Digest, Name }
 
 pub type Masters { folder: Path }
 
-// The master is gone, or no longer has the bytes that were uploaded.
+// The master can't be read, or no longer has the bytes that were uploaded.
 pub data Damaged { piece: PieceId }
 
 pub fn Masters.new(data: Path) -> Masters { Masters { folder: "{data}/pieces" } }
@@ -27,10 +27,9 @@ pub fn Masters.read(self, id: PieceId, piece: Piece) -> List<u8> {
   // Only `Damaged` gets a master mended. Any other failure has to be one that passes by itself.
   claim if fails io.Error(failure) { failure.reason.is_transient() or failure.reason is :canceled }
 
-  bytes = io.read("{@folder}/{id.matter}/{piece.digest}", piece.size) catch io.Error {
-    reason: :missing | :too_large,
-    ..,
-  } {
+  bytes = io.read("{@folder}/{id.matter}/{piece.digest}", piece.size) catch failure {
+    if failure.reason is :busy | :too_many | :canceled { fail failure }
+    Log.line("can't read a master: {failure}")
     fail Damaged { piece: id }
   }
 
