@@ -1,0 +1,48 @@
+#!/usr/bin/env python3
+"""Damages real files, and checks what the example client and the server make of them."""
+import contextlib
+import os
+import sys
+import tempfile
+from pathlib import Path
+
+sys.dont_write_bytecode = True
+from run import connect, running_server
+
+PIECE = b"small enough to be asked whole"
+STORED = Path("alpha/acme/00000")
+TOP = Path.cwd()
+
+
+def visit():
+    """Returns alpha's counts of pieces received, right answers and wrong answers."""
+    return tuple(connect("alpha").visit("alpha").values())
+
+
+@contextlib.contextmanager
+def verified_copy():
+    """Runs a new server, whose only piece alpha has stored and passed a question on."""
+    os.chdir(tempfile.mkdtemp(dir=TOP))
+    Path("archive").write_bytes(PIECE)
+    with running_server():
+        staff = connect("staff")
+        staff.upload("acme", "archive", 1, 30)
+        staff.request("ASSIGN acme alpha")
+        assert [visit(), visit()] == [(1, 0, 0), (0, 1, 0)]
+        yield
+
+
+def make_unreadable(path):
+    """A link to itself stands in for a bad sector, since even root can't read it."""
+    path.unlink()
+    path.symlink_to(path.name)
+
+
+def check_is_repaired(damage):
+    with verified_copy():
+        damage(STORED)
+        assert [visit(), visit()] == [(1, 0, 1), (0, 1, 0)]
+        assert [path.read_bytes() for path in STORED.parent.iterdir()] == [PIECE]
+
+
+check_is_repaired(make_unreadable)
