@@ -7,7 +7,7 @@ import tempfile
 from pathlib import Path
 
 sys.dont_write_bytecode = True
-from run import connect, running_server
+from run import LARGEST_PIECE, connect, running_server
 
 PIECE = b"small enough to be asked whole"
 STORED = Path("alpha/acme/00000")
@@ -38,6 +38,16 @@ def make_unreadable(path):
     path.symlink_to(path.name)
 
 
+DAMAGES = [
+    Path.unlink,
+    lambda path: path.write_bytes(b""),
+    lambda path: path.write_bytes(PIECE[:-1]),
+    lambda path: path.write_bytes(PIECE.upper()),
+    lambda path: path.write_bytes(bytes(LARGEST_PIECE + 1)),
+    make_unreadable,
+]
+
+
 def check_is_repaired(damage):
     with verified_copy():
         damage(STORED)
@@ -45,4 +55,5 @@ def check_is_repaired(damage):
         assert [path.read_bytes() for path in STORED.parent.iterdir()] == [PIECE]
 
 
-check_is_repaired(make_unreadable)
+for damage in DAMAGES:
+    check_is_repaired(damage)
