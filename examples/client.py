@@ -92,11 +92,7 @@ class Connection:
             piece = self.input.read(int(size))
             if sha256(piece) != digest:
                 raise ConnectionError("a piece was damaged on its way here")
-            path.parent.mkdir(parents=True, exist_ok=True)
-            with open(path, "wb") as file:
-                file.write(piece)
-                file.flush()
-                os.fsync(file.fileno())
+            store(path, piece)
             self.request(f"GOT {task_id}")
             return "received"
 
@@ -105,9 +101,20 @@ class Connection:
             with open(path, "rb") as file:
                 file.seek(offset)
                 checksum = sha256(task_id.encode() + file.read(length))
-        except FileNotFoundError:
+        except OSError:  # A piece that can't be read needs a repair as much as one that's gone.
             checksum = "missing"
         return self.request(f"ANSWER {task_id} {checksum}")[1]
+
+
+def store(path, piece):
+    """Writes a new file, since the old one may be on a bad part of the disk."""
+    path.parent.mkdir(parents=True, exist_ok=True)
+    new = path.with_name(f".{path.name}")
+    with open(new, "wb") as file:
+        file.write(piece)
+        file.flush()
+        os.fsync(file.fileno())
+    new.replace(path)
 
 
 def piece_path(folder, matter, number):
