@@ -7,7 +7,7 @@ import tempfile
 from pathlib import Path
 
 sys.dont_write_bytecode = True
-from run import LARGEST_PIECE, connect, running_server
+from run import LARGEST_PIECE, Refused, connect, running_server
 
 PIECE = b"small enough to be asked whole"
 STORED = Path("alpha/acme/00000")
@@ -55,5 +55,30 @@ def check_is_repaired(damage):
         assert [path.read_bytes() for path in STORED.parent.iterdir()] == [PIECE]
 
 
+def master():
+    [path] = Path("data/pieces/acme").iterdir()
+    return path
+
+
+def refusal_of_visit():
+    try:
+        visit()
+    except Refused as refusal:
+        return " ".join(refusal.args)
+
+
+def check_lost_piece_is_named(damage_master, damage_copy):
+    with verified_copy():
+        damage_master(master())
+        damage_copy(STORED)
+        refusal = refusal_of_visit()
+        assert refusal == "damaged acme 0", refusal
+
+        connect("staff").upload("acme", "archive", 1, 30)
+        visit()
+        assert STORED.read_bytes() == PIECE
+
+
 for damage in DAMAGES:
     check_is_repaired(damage)
+check_lost_piece_is_named(Path.unlink, lambda path: path.write_bytes(PIECE.upper()))
