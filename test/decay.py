@@ -5,9 +5,10 @@ import os
 import sys
 import tempfile
 from pathlib import Path
+from unittest import mock
 
 sys.dont_write_bytecode = True
-from run import LARGEST_PIECE, Refused, connect, running_server
+from run import LARGEST_PIECE, Connection, Refused, connect, running_server
 
 PIECE = b"small enough to be asked whole"
 STORED = Path("alpha/acme/00000")
@@ -44,7 +45,6 @@ DAMAGES = [
     lambda path: path.write_bytes(PIECE[:-1]),
     lambda path: path.write_bytes(PIECE.upper()),
     lambda path: path.write_bytes(bytes(LARGEST_PIECE + 1)),
-    make_unreadable,
 ]
 
 
@@ -67,10 +67,17 @@ def refusal_of_visit():
         return " ".join(refusal.args)
 
 
-def check_lost_piece_is_named(damage_master, damage_copy):
+def check_master_is_mended(damage):
     with verified_copy():
-        damage_master(master())
-        damage_copy(STORED)
+        damage(master())
+        assert visit() == (0, 1, 0)
+        assert master().read_bytes() == PIECE
+
+
+def check_lost_piece_is_named(damage):
+    with verified_copy():
+        master().unlink()
+        damage(STORED)
         refusal = refusal_of_visit()
         assert refusal == "damaged acme 0", refusal
 
@@ -79,6 +86,20 @@ def check_lost_piece_is_named(damage_master, damage_copy):
         assert STORED.read_bytes() == PIECE
 
 
-for damage in DAMAGES:
+def check_mending_is_tried_once():
+    """The PUT does nothing here, as on a disk that loses whatever is written to it."""
+    with verified_copy():
+        master().unlink()
+        with mock.patch.object(Connection, "put", side_effect=[None, AssertionError("sent again")]):
+            assert refusal_of_visit() == "damaged acme 0"
+
+
+for damage in [*DAMAGES, make_unreadable]:
     check_is_repaired(damage)
-check_lost_piece_is_named(Path.unlink, lambda path: path.write_bytes(PIECE.upper()))
+    check_lost_piece_is_named(damage)
+
+# The server won't save through a link, so src/main.tests has the unreadable master.
+for damage in DAMAGES:
+    check_master_is_mended(damage)
+
+check_mending_is_tried_once()
