@@ -72,6 +72,7 @@ class Connection:
     def visit(self, folder):
         """Makes one visit, and counts the pieces received and the right and wrong answers."""
         counts = collections.Counter(received=0, right=0, wrong=0)
+        mended = set()
         self.request("VISIT")
         while True:
             try:
@@ -80,10 +81,18 @@ class Connection:
                     return counts
                 counts[self.do_task(folder, *task)] += 1
             except Refused as refusal:
-                if refusal.args[0] != "damaged":
+                reason, piece = refusal.args[0], refusal.args[1:]
+                if reason != "damaged" or piece in mended or not self.mend(folder, *piece):
                     raise
-                _, matter, number = refusal.args
-                self.put(matter, number, piece_path(folder, matter, number).read_bytes())
+                mended.add(piece)
+
+    def mend(self, folder, matter, number):
+        """Offers our copy in place of a damaged master, and returns whether it was taken."""
+        try:
+            self.put(matter, number, piece_path(folder, matter, number).read_bytes())
+        except (Refused, OSError):
+            return False
+        return True
 
     def do_task(self, folder, kind, task_id, matter, number, *rest):
         path = piece_path(folder, matter, number)
