@@ -422,6 +422,17 @@ test "a holder can mend a damaged master, but only with the original bytes" {
   })
 }
 
+test "a piece that's refused isn't written, over a master or beside it" {
+  with_server(() => {
+    add_matter("acme", 1, 1, ["alpha"])
+    sender = each("staff", "alpha")
+    forgery = "forged ".repeat(73)  // With the newline that `send` adds, that's 512 bytes.
+    expect send(sender, "PUT acme 0 512 {hash(piece_bytes("acme", 0))}\n{forgery}") == "ERR digest"
+    expect put(sender, "acme", 0, "{forgery}\n") == "ERR exists"
+    expect scenarios.count_files_containing(forgery) == 0
+  })
+}
+
 // ## The schedule
 
 // Returns a firm that has downloaded its pieces and passed a question on each.

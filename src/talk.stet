@@ -141,13 +141,21 @@ fn put_piece(masters: Masters, caller: Caller, id: PieceId, piece: Piece, bytes:
   // The hash on record is that of the bytes that were uploaded.
   claim before uploads.add_piece(_, added, record) { added == id and record.describes(bytes) }
 
+  // A piece that's refused can't spoil a good master, or take up room on our disk.
+  claim before Masters.save(_, matter, digest, saved) {
+    matter == id.matter
+      and digest == piece.digest
+      and piece.describes(saved)
+      and uploads.check_piece(id: id, piece: piece) returned _
+  }
+
   // Any refusal but `denied` would show whether the matter exists, or confirm a guess at its bytes.
   claim uploads.may_put(caller: caller, matter_name: id.matter) returned true
     or fails Rejection.denied
 
   if not uploads.may_put(database.state(), caller, id.matter) { fail Rejection.denied }
   if names.digest_of(bytes) != piece.digest { fail Rejection.digest }
-  uploads.check_piece(database.state(), id, piece)  // so that a refused piece leaves no file
+  uploads.check_piece(database.state(), id, piece)
   masters.save(id.matter, piece.digest, bytes)
   database.change(rules.no_caller(), (state, _) => uploads.add_piece(edit state, id, piece))
 }

@@ -33,6 +33,8 @@ pub fn may_put(state: State, caller: Caller, matter_name: Name) -> Bool {
 
 // Fails unless this is the matter's next piece, or is the same as one that it already has.
 pub fn check_piece(state: State, id: PieceId, piece: Piece) {
+  claim if succeeds and state.pieces.row(id) is some(known) { known == piece }
+
   matter = state.matter(id.matter)
   if id.number >= matter.terms.piece_count() { fail Rejection.missing }
   if id.number > matter.uploaded { fail Rejection.order }
