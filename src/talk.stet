@@ -161,8 +161,14 @@ fn put_piece(masters: Masters, caller: Caller, id: PieceId, piece: Piece, bytes:
 }
 
 fn respond_to_staff(accounts: Accounts, request: StaffRequest) -> Text {
+  claim before uploads.open_matter(_, name, terms) { request == :open(name, terms) }
   claim before custody.assign(_, matter, name) { request == :assign(matter, name) }
   claim before custody.release(_, name, _) { request == :release(name) }
+
+  // Staff may tell a firm to delete its copies on the strength of this reply.
+  claim if succeeds and request is :release(_) {
+    saved_state.Database.change returned _ and custody.release returned _
+  }
 
   match request {
     :open(name, terms) => {

@@ -6,6 +6,8 @@ import ./rejection { Rejection }
 import ./state { State }
 
 pub fn open_matter(edit state: State, name: Name, terms: Terms) -> Matter {
+  claim if succeeds { result.terms == terms and state.matters.row(name) == result }
+
   if state.matters.get(name) is some(matter) {
     if matter.terms != terms { fail Rejection.exists }
     return matter
