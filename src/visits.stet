@@ -42,6 +42,29 @@ pub fn next_step(edit state: State, name: Name, draw: Draw, now: Moment) -> Step
       and state.custodians.row(name)?.completed_visits == number
   }
 
+  // A visit doesn't end with a piece unsent, a repair owed or a neighbor still in doubt.
+  claim every id: PieceId {
+    if (old state).is_consistent()
+        and succeeds
+        and result is :done(_)
+        and state.copies.row((name, id)) is some(held) {
+      held.status is :sound | :unproven
+    }
+  }
+
+  // A spot check never passes over a sound copy that was last questioned in an earlier visit.
+  claim every other: PieceId {
+    if (old state).task_of(name) is none
+        and succeeds
+        and result is :task(task)
+        and state.copies.row((name, task.piece)) is some(held)
+        and state.copies.row((name, other)) is some(rival)
+        and held.status is :sound
+        and rival.status is :sound {
+      held.visit <= rival.visit
+    }
+  }
+
   claim if (old state).is_consistent() and succeeds and result is :task(task) {
     state.is_holder(name, task.piece.matter)
   }
