@@ -99,6 +99,7 @@ pub State is saved_state.Stored {
     proved require kept_releases_are_final
 
     if not tx.skips_proof {
+      proved require keeps_tallies(before, after)
       proved require if before.is_on_schedule() { after.is_on_schedule() }
       proved require if before.is_consistent() { after.has_uploaded_pieces() }
       proved require if before.is_consistent() { after.copies_are_assigned() }
@@ -142,6 +143,17 @@ fn is_done(job: Job, row: PieceCopy?) -> Bool {
   match job {
     :send => held.status is :unproven
     :ask(_) => held.open_since is none and held.status is :sound | :decayed
+  }
+}
+
+// Nothing wipes a custodian's wrong answers off its record, or winds its visits back.
+spec fn keeps_tallies(before: State, after: State) -> Bool {
+  every name: Name {
+    if before.custodians.row(name) is some(was) {
+      after.custodians.row(name) is some(now)
+        and now.wrong_answers >= was.wrong_answers
+        and now.completed_visits >= was.completed_visits
+    }
   }
 }
 
