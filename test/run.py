@@ -27,15 +27,27 @@ def connect(name):
     return Connection(ADDRESS, "STAFF" if name == "staff" else "CUSTODIAN", token_of(name))
 
 
-@contextlib.contextmanager
-def running_server(*options):
-    """Runs the server for the length of a `with`, and then kills it."""
+def start_server(*options):
     tokens = {
         "STAFF_TOKENS": f"staff:{token_of('staff')}",
         "CUSTODIAN_TOKENS": ",".join(f"{name}:{token_of(name)}" for name in FIRMS),
     }
     command = [os.environ["PROGRAM"], "--listen", ADDRESS, *options]
-    with subprocess.Popen(command, env=os.environ | tokens, stdout=subprocess.PIPE) as server:
+    return subprocess.Popen(command, env=os.environ | tokens, stdout=subprocess.PIPE)
+
+
+def exit_code_with(*options):
+    with start_server(*options) as server:
+        try:
+            return server.wait(30)
+        finally:
+            server.kill()
+
+
+@contextlib.contextmanager
+def running_server(*options):
+    """Runs the server for the length of a `with`, and then kills it."""
+    with start_server(*options) as server:
         try:
             assert server.stdout.readline().startswith(b"listening")
             yield server
@@ -72,7 +84,10 @@ def main():
             staff.request(f"ASSIGN acme {name}")
         assert visit_together() == [(3, 0, 0)] * 3
 
+    assert all(path.stat().st_mode & 0o077 == 0 for path in Path("data").rglob("*"))
+
     make_certificate()
+    assert exit_code_with("--tls-chain", "cert.pem") == exit_code_with("--tls-key", "key.pem") == 2
     with running_server("--tls-chain", "cert.pem", "--tls-key", "key.pem") as server:
         with contextlib.suppress(ConnectionError, UnicodeError):
             connect("staff")
