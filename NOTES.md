@@ -1,6 +1,15 @@
 # Notes
 
 ## Open questions about the spec
+- **Should a damaged master block releases?** Here it doesn't, and staff see it only in the log. An
+  answer on that piece can't be judged, so right or wrong, the copy counts for an hour and then stops.
+  In that hour a decayed copy can let the last good one be released, and a released custodian can't
+  mend the master. The alternative is to record the damage, report it and refuse such releases.
+- **What if the server and a custodian have both lost a piece?** That custodian's visit stops there
+  with `ERR damaged`, since it can't be completed without the piece. None of its matters is checked or
+  repaired until staff or another holder mends the master, and its copies count until they're old. If
+  nobody has the piece, that's forever. The alternative is to let a visit skip the piece, or staff
+  write it off, and either is an exception to rule 2.
 - **Does a short matter block the release of a custodian that never held it?** Here it doesn't, or
   each new upload would block every release. A matter that the custodian was assigned does block
   it, even if that custodian's own copies are already bad.
@@ -8,10 +17,18 @@
 - **How many copies are "too few", and how long is "recently"?** Staff give both for each matter.
 - **How soon may a repaired piece be questioned?** At the custodian's next visit, and not in the one
   that repaired it. Custodians choose when they visit, so one that stores nothing could pass by
-  visiting twice in a row. The report counts its wrong answers, which gives it away.
-- **What if a piece is lost everywhere, the server's master included?** Its custodians' visits stop
-  at that piece with `ERR damaged`, since they can't be completed without questioning it. Their other
-  copies then age out of the report. There's no command to write a piece off.
+  visiting twice in a row. It shows no wrong answers until it comes back to renew those passes. The
+  alternative is a least time between a delivery and its question.
+- **Should a question that's left unanswered stop all of a custodian's copies counting?** Here it
+  stops just that one, after an hour. The rest count until their passes are old.
+- **Should a piece that has grown count as decayed?** Here it passes, since questions are only about
+  the original bytes. Whoever rebuilds the archive has to cut each piece to its size. To catch it, an
+  answer would have to include the piece's size, which changes every client.
+- **Must a release cut off a piece that's already on its way?** Here a `NEXT` that was accepted just
+  before it still gets its reply. The alternative is to close that custodian's connections.
+- **May the server trust its clock?** It does. A pass from a clock that ran ahead doesn't count while
+  its date is in the future, but does once that date comes, unless a later answer has replaced it.
+  The alternative is to cancel such passes as soon as they're seen.
 
 ## Rules that must always hold
 1. A repaired piece counts as sound only after passing a fresh question.
@@ -30,12 +47,12 @@
 ## Other rules
 - A release is final. To take a firm back, give it a new name. Its copies no longer count, and
   nothing tells it to delete them.
-- A `NEXT` that was accepted just before a release still gets its reply, which may be a piece.
 - A matter can't be deleted or taken from one custodian, and an empty archive is refused.
 - A matter may require 1 to 100 copies, and its passes may count for 1 to 36,500 days.
 - A pass dates from when its question was set, and one that's dated in the future doesn't count.
-- A question that can't be judged because our master is damaged stays open. It isn't a wrong answer,
-  but after an hour that copy doesn't count until it's answered.
+- A question that can't be judged because our master is damaged stays open. It isn't a wrong answer.
+- The example client answers `missing` for a piece that it can't read. It offers its copy for a
+  damaged master once in a visit, and stops with `damaged matter piece` if that doesn't mend it.
 - A spot check covers at least 32 bytes, or all of a smaller piece.
 - A custodian can't visit, and isn't in the report, until it has been assigned a matter.
 - Taking away a custodian's token doesn't release it. Its copies count until their passes are old.

@@ -718,6 +718,71 @@ test "when two releases race and only one can be spared, just one goes through" 
   })
 }
 
+test "when a release races a NEXT, that piece is the last that the custodian can get" {
+  with_server(() => {
+    add_matter("acme", 2, 1, ["alpha", "bravo"])
+    _ = settled_firm("bravo")
+    expect send("alpha", "VISIT") == "OK 1"
+
+    (task, release) = simulate(only: [], () => {
+      tasks.all(() => send("alpha", "NEXT"), () => send("staff", "RELEASE alpha"))
+    })
+
+    expect release == "OK" and (task == "ERR released" or task.contains(" acme 0 512 "))
+    expect send("alpha", "NEXT") == "ERR released"
+  })
+}
+
+// ## Open questions
+// These show what happens today in the cases that NOTES.md asks the owner about.
+
+test "an answer that can't be judged leaves its copy counting for an hour, right or wrong" {
+  with_server(() => {
+    add_matter("acme", 1, 1, ["alpha", "bravo"])
+    var bravo = settled_firm("bravo")
+    scenarios.remove_file(master_path("acme", 0))
+    if each(false, true) { bravo.shelf["acme/0"] = piece_bytes("zeta", 0) }
+
+    expect send("bravo", "VISIT") == "OK 3"
+    question = send("bravo", "NEXT")
+    expect send("bravo", "ANSWER {id_of(question)} {bravo.checksum(question)}")
+      == "ERR damaged acme 0"
+    expect reported("alpha", "release") == "yes"
+    move_clock(1h)
+    expect reported("alpha", "release") == "no" and reported("bravo", "wrong") == "0"
+  })
+}
+
+test "a piece that the server and a custodian have both lost holds up its other matters" {
+  with_server(() => {
+    for matter in ["acme", "zeta"] { add_matter(matter, 1, 1, ["alpha"]) }
+    var alpha = settled_firm("alpha")
+    alpha.shelf.clear()
+    scenarios.remove_file(master_path("acme", 0))
+
+    expect send("alpha", "VISIT") == "OK 3"
+    expect alpha.do_task(send("alpha", "NEXT")) == "spot acme/0 wrong"
+    move_clock(day * 29)
+    expect send("alpha", "NEXT") == "ERR damaged acme 0" and reported("zeta", "verified") == "1"
+
+    expect put("staff", "acme", 0, piece_bytes("acme", 0)) == "OK"
+    expect alpha.visit() == ["got acme/0"]
+    expect alpha.visit() == ["whole acme/0 right", "spot zeta/0 wrong", "got zeta/0"]
+  })
+}
+
+test "a pass from a clock that ran ahead counts once its date comes" {
+  with_server(() => {
+    add_matter("acme", 1, 1, ["alpha"])
+    move_clock(day * 365)
+    _ = settled_firm("alpha")
+    move_clock(day * -365)
+    expect reported("acme", "verified") == "0"
+    move_clock(day * 365)
+    expect reported("acme", "verified") == "1"
+  })
+}
+
 // ## Confidentiality
 
 type SecretStage = absent | opened | uploaded | being_sent | failed | damaged
