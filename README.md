@@ -27,7 +27,8 @@ each matter has, and whether a custodian can be released.
     kill $!
 
 Beyond this machine, add `--tls-chain FILE --tls-key FILE`, or tokens and archives travel in the
-clear. Tokens are read at startup. The data folder holds the records and a master of every piece.
+clear. Tokens and certificates are read at startup. The data folder holds the store of records, and
+beside it, in pieces/, a master of every piece. A backup needs both.
 
 ## A visit
 The server sets a custodian one task at a time, in this order:
@@ -74,8 +75,9 @@ An answer is the hash of the id's 32 characters followed by the bytes that were 
 
 A refusal is `ERR word`, and src/rejection.stet explains the words. The connection closes after
 `ERR syntax` or a failed sign-in. There are two more:
-- `ERR down` means that the server's disk failed it. Every request is safe to send again, and gets
-  `ERR stale` or `ERR away` if the first one had already ended its task or its visit.
+- `ERR down` means that the server's disk failed it, or that its memory is too full for more records.
+  Every request is safe to send again, and gets `ERR stale` or `ERR away` if the first one had already
+  ended its task or its visit.
 - `ERR damaged matter piece` means that the server's own master has decayed, or can't be read. The
   visit can go on once staff, or any custodian of that matter, `PUT` the original bytes.
 
@@ -88,7 +90,8 @@ new server and of every change, but isn't checked when saved data is loaded.
 - A copy becomes sound only by answering its custodian's open question. It does so exactly when the
   checksum that was sent is the hash of that task's ID and stretch, taken from bytes that have the
   hash that was uploaded. Any other answer marks it as decayed, and leaves the two pieces on each
-  side no longer sound. The custodian is told the verdict only once it's saved.
+  side no longer sound. The custodian is told the verdict only once it's saved. While the master is
+  damaged, a checksum gets no verdict at all.
 - The question after a delivery or a repair covers the whole piece, and is set in a later visit. No
   time has to pass in between. A spot check stays inside its piece, and covers at least an eighth.
 - A task stands until it's done or its custodian is released. Asking again gets the same task, and
@@ -98,6 +101,8 @@ new server and of every change, but isn't checked when saved data is loaded.
 **Visits**
 - A holder has a copy on record of each piece of its matters. None goes ten of its completed visits
   without a question, counting from the last question or the delivery.
+- A visit isn't completed while a piece is unsent, a repair is owed or a neighbor is in doubt.
+- A spot check never passes over a sound copy that was last questioned in an earlier visit.
 - A visit has at most seven tasks for each of the custodian's pieces, whatever the answers are.
 - A valid `VISIT`, `NEXT`, `GOT`, `ANSWER` or `ASSIGN` is accepted, so a custodian that does its tasks
   reaches `DONE`. That's proved of the commands on the tables. A damaged master or a failing disk can
@@ -107,10 +112,13 @@ new server and of every change, but isn't checked when saved data is loaded.
 - A copy is counted exactly when it's sound, its pass is within the matter's days, and no question
   on it has been open for an hour. A pass or a question that's dated in the future stops it counting.
 - A release goes through exactly when every piece of the custodian's matters has enough such copies
-  among the other holders. No other command can drop a holder and leave too few.
+  among the other holders. No other command can drop a holder and leave too few. Staff get `OK` only
+  for a release that went through.
+- A custodian's counts of visits and of wrong answers never go down.
 - The report has a line for each matter and custodian, and works out `verified`, `short` and `pieces`
   correctly. It gives `release=yes` exactly when the custodian hasn't been released, and could be at
-  that moment. That each value is printed under its own label is only tested.
+  that moment. That it's given the current time, and prints each value under its own label, is only
+  tested.
 
 **Confidentiality**
 - Only staff assign, release or see the report. A custodian's tasks are only about its own matters.
@@ -122,15 +130,20 @@ new server and of every change, but isn't checked when saved data is loaded.
   timing, `ERR busy` and `ERR down`, and what a custodian can infer from when staff release it.
 
 **Archives**
-- The record of a piece's size and hash, and a matter's terms, never change.
+- The record of a piece's size and hash, and a matter's terms, never change. The terms are those of
+  the `OPEN` that was parsed.
+- A `PUT` writes a master only if its bytes have its hash, and match the piece on record at that time,
+  if there is one.
+- A read of a master fails as damaged, unless it's for a reason that can pass by itself. That a good
+  master isn't called damaged is only tested.
 
 **Checked at run time:** no question is open on a piece that's waiting to be sent, no holder is
 listed twice, and a piece matches its hash whenever it's uploaded, sent or used to judge an answer.
 
 **Only tested,** besides what's named above: parsing, which uploads are accepted, the order of a
 visit's tasks, its share of spot checks, races between clients, and recovery from crashes and disk
-faults. TLS is tried by test/run.py, and slow/most_pieces.py times a matter with the most pieces
-allowed.
+faults. test/run.py tries TLS and the files' permissions, test/decay.py tries the example client on
+damaged files, and slow/most_pieces.py times a matter with the most pieces allowed.
 
 ## The code
 talk.stet handles a connection, with protocol.stet and access.stet. uploads.stet, custody.stet and
