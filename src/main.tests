@@ -733,6 +733,32 @@ test "when a release races a NEXT, that piece is the last that the custodian can
   })
 }
 
+// ## Damaged masters
+
+// Loses the master of a one-piece matter, and has bravo find that out with a copy that has rotted.
+// Returns alpha, which has the last good copy, and bravo.
+fn leave_one_good_copy() -> (Firm, Firm) {
+  add_matter("a", 1, 1, ["alpha", "bravo"])
+  var alpha = settled_firm("alpha"), bravo = settled_firm("bravo")
+  scenarios.remove_file(master_path("a", 0))
+  zeros = List.filled(512, u8(0))
+  bravo.shelf["a/0"] = zeros
+
+  expect send("bravo", "VISIT") == "OK 3"
+  question = send("bravo", "NEXT")
+  expect send("bravo", "ANSWER {id_of(question)} {bravo.checksum(question)}") == "ERR damaged a 0"
+  expect put("bravo", "a", 0, zeros) == "ERR exists"
+  (alpha, bravo)
+}
+
+test "the last good copy of a piece isn't released while its master is damaged" {
+  with_server(() => {
+    _ = leave_one_good_copy()
+    if each(false, true) { restart_after_power_loss() }
+    for name in ["alpha", "bravo"] { expect send("staff", "RELEASE {name}") == "ERR damaged a 0" }
+  })
+}
+
 // ## Open questions
 // These show what happens today in the cases that NOTES.md asks the owner about.
 
