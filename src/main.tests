@@ -99,11 +99,13 @@ fn Firm.do_task(edit self, task: Str) -> Text {
       "got {matter}/{number}"
     }
     ["ASK", id, matter, number, offset, length] => {
-      verdict = send(@name, "ANSWER {id} {@checksum(line)}").strip_prefix("OK ")
-        else panic("the answer was refused")
+      reply = send(@name, "ANSWER {id} {@checksum(line)}")
+      if reply == "ERR damaged {matter} {number}" { return "unjudged {matter}/{number}" }
+      verdict = reply.strip_prefix("OK ") else panic("the answer was refused")
       is_whole = offset == "0" and length == "512"
       "{if is_whole { "whole" } else { "spot" }} {matter}/{number} {verdict}"
     }
+    ["ERR", "damaged", matter, number] => "damaged {matter}/{number}"
     else => panic("not a task: {line}")
   }
 }
@@ -525,6 +527,11 @@ fn field_of(report: Str, subject: Str, field: Str) -> Text {
   line.split(' ').filter_map(word => word.strip_prefix("{field}=")).join("")
 }
 
+// Returns what follows each DAMAGED, such as "acme 0".
+fn marks_in(report: Str) -> List<Text> {
+  report.lines().filter_map(line => line.strip_prefix("DAMAGED ")).map(mark => "{mark}")
+}
+
 test "the report gives each matter the count of its weakest piece" {
   with_server(() => {
     expect send("staff", "REPORT") == "OK 0"
@@ -931,6 +938,33 @@ const model_matters: List<ModelMatter> = [
   ModelMatter { name: "zeta", pieces: 3, required_copies: 2 },
 ]
 
+// The state of the server's own disk, by names such as "acme/0".
+type WatchedMasters {
+  damaged: Set<Text> = Set(),
+  marked: Set<Text> = Set(),  // Some custodian has been told of these.
+}
+
+fn WatchedMasters.damage(edit self, matter: Str, number: Int) {
+  scenarios.write_file(master_path(matter, number), "rot")
+  @damaged.add("{matter}/{number}")
+}
+
+fn WatchedMasters.mend(edit self, piece: Str) {
+  (matter, number) = parts_of(piece)
+  expect put("staff", matter, number, piece_bytes(matter, number)) == "OK"
+  @damaged.swap_remove(piece)
+  @marked.swap_remove(piece)
+}
+
+fn WatchedMasters.marks_in_order(self) -> List<(Text, Int)> {
+  @marked.keys().map(piece => parts_of(piece)).sorted()
+}
+
+fn parts_of(piece: Str) -> (Text, Int) {
+  (matter, number) = piece.cut('/')
+  (matter, number_in(number else ""))
+}
+
 // What an auditor could work out about one firm just by watching its connection.
 type Watched {
   firm: Firm,
@@ -952,7 +986,7 @@ fn Watched.assign(edit self, matter: ModelMatter) {
 }
 
 // Does one task, or completes the visit.
-fn Watched.take_step(edit self, today: Int) {
+fn Watched.take_step(edit self, edit masters: WatchedMasters, today: Int) {
   if @matters.is_empty() { return }
   expect send(@firm.name, "VISIT").starts_with("OK ")
   task = send(@firm.name, "NEXT")
@@ -968,6 +1002,11 @@ fn Watched.take_step(edit self, today: Int) {
 
   match @firm.do_task(task).split(' ').list()[..] {
     ["got", piece] => expect @owed.swap_remove(piece)
+    [event, piece] => {
+      expect masters.damaged.has(piece)
+      masters.marked.add(piece)
+      if event == "unjudged" { @passed_on.swap_remove(piece) }
+    }
     [_, piece, verdict] => {
       expect not @owed.has(piece)
       @visits_unquestioned[piece] = 0
@@ -979,10 +1018,8 @@ fn Watched.take_step(edit self, today: Int) {
 
 fn Watched.note_wrong_answer(edit self, piece: Str) {
   @owed.add(piece)
-  (matter, number) = piece.cut('/')
-  for distance in -2..=2 {
-    @passed_on.swap_remove("{matter}/{number_in(number else "") + distance}")
-  }
+  (matter, number) = parts_of(piece)
+  for distance in -2..=2 { @passed_on.swap_remove("{matter}/{number + distance}") }
 }
 
 fn weakest_count(watched: [Watched], matter: ModelMatter, today: Int, without: Str = "") -> Int {
@@ -996,7 +1033,16 @@ fn weakest_count(watched: [Watched], matter: ModelMatter, today: Int, without: S
 
 test "through months of decay, outages and releases, the server agrees with an auditor" {
   set_time_limit(120s)
-  var rng = random.new(each(1, 2, 3))
+  check_against_auditor(each(1, 2, 3), damages_masters: false)
+}
+
+test "the server agrees with an auditor while its own masters decay too" {
+  set_time_limit(120s)
+  check_against_auditor(each(1, 2, 3, 4), damages_masters: true)
+}
+
+fn check_against_auditor(seed: u64, damages_masters: Bool) {
+  var rng = random.new(seed), masters = WatchedMasters {}
   with_server(() => {
     for matter in model_matters {
       add_matter(matter.name, matter.pieces, matter.required_copies, [])
@@ -1020,23 +1066,42 @@ test "through months of decay, outages and releases, the server agrees with an a
         }
         9 => restart_after_power_loss()
         10..=14 => if step > 600 and not watched[index].matters.is_empty() {
-          can_go = model_matters.all(
-            matter => not watched[index].matters.has(matter.name)
-              or weakest_count(watched, matter, today, without: name) >= matter.required_copies
-          )
+          mark = masters.marks_in_order()
+            .filter(((matter, _)) => watched[index].matters.has(matter))
+            .first()
+          can_go = mark is none
+            and model_matters.all(
+              matter => not watched[index].matters.has(matter.name)
+                or weakest_count(watched, matter, today, without: name) >= matter.required_copies
+            )
           expect reported(name, "release") == if can_go { "yes" } else { "no" }
-          expect (send("staff", "RELEASE {name}") == "OK") == can_go
+          reply = send("staff", "RELEASE {name}")
+          expect (reply == "OK") == can_go
+          if mark is some((matter, number)) { expect reply == "ERR damaged {matter} {number}" }
           if can_go {
             watched[index] = Watched { firm: Firm { name }, is_released: true }
           }
         }
-        15..=24 => for matter in model_matters {
-          expect reported(matter.name, "verified") == "{weakest_count(watched, matter, today)}"
+        15..=24 => {
+          report = send("staff", "REPORT")
+          expect marks_in(report)
+            == masters.marks_in_order().map(((matter, number)) => "{matter} {number}")
+          for matter in model_matters {
+            expect field_of(report, matter.name, "verified")
+              == "{weakest_count(watched, matter, today)}"
+          }
         }
-        else => watched[index].take_step(today)
+        25..=27 if damages_masters => {
+          matter = model_matters[rng.below(model_matters.size)]
+          masters.damage(matter.name, rng.below(matter.pieces))
+        }
+        28..=35 if damages_masters => if rng.choice(masters.damaged.keys()) is some(piece) {
+          masters.mend(piece)
+        }
+        else => watched[index].take_step(edit masters, today)
       }
     }
 
-    expect watched.any(it => it.is_released)
+    expect damages_masters or watched.any(it => it.is_released)
   })
 }
