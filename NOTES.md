@@ -1,10 +1,6 @@
 # Notes
 
 ## Open questions about the spec
-- **Should a damaged master block releases?** Here it doesn't, and staff see it only in the log. An
-  answer on that piece can't be judged, so right or wrong, the copy counts for an hour and then stops.
-  In that hour a decayed copy can let the last good one be released, and a released custodian can't
-  mend the master. The alternative is to record the damage, report it and refuse such releases.
 - **What if the server and a custodian have both lost a piece?** That custodian's visit stops there
   with `ERR damaged`, since it can't be completed without the piece. None of its matters is checked or
   repaired until staff or another holder mends the master, and its copies count until they're old. If
@@ -37,12 +33,13 @@
 4. The report counts a copy only if its custodian recently answered a question on it correctly, and
    hasn't failed one since.
 5. A task stands until it's done, so a custodian can't dodge a question by hanging up or by asking
-   for the piece again.
+   for the piece again. Only `ERR damaged` sets a task aside.
 6. An archive never changes once it's uploaded. Damage on our own disk is never sent to a custodian,
-   or blamed on one.
+   is never blamed on one, and never earns one a pass.
 7. A custodian gets only the matters that were assigned to it, and nothing once it's released. No
    reply to it depends on a matter that was never assigned to it.
 8. A custodian that does its tasks completes its visit, unless our own disk fails it.
+9. No custodian is released while a master of one of its matters is known to be damaged.
 
 ## Other rules
 - A release is final. To take a firm back, give it a new name. Its copies no longer count, and
@@ -50,7 +47,6 @@
 - A matter can't be deleted or taken from one custodian, and an empty archive is refused.
 - A matter may require 1 to 100 copies, and its passes may count for 1 to 36,500 days.
 - A pass dates from when its question was set, and one that's dated in the future doesn't count.
-- A question that can't be judged because our master is damaged stays open. It isn't a wrong answer.
 - The example client answers `missing` for a piece that it can't read. It offers its copy for a
   damaged master once in a visit, and stops with `damaged matter piece` if that doesn't mend it.
 - A spot check covers at least 32 bytes, or all of a smaller piece.

@@ -12,7 +12,7 @@ pub type Status =
   | unsent    // The custodian hasn't received it yet.
   | unproven  // It was delivered or repaired, and hasn't been questioned since.
   | sound     // It passed its latest question.
-  | suspect   // It was sound, but a piece near it has failed since.
+  | suspect   // It was sound, but a piece near it has failed since, or its question was set aside.
   | decayed   // It failed its latest question, and hasn't been repaired yet.
 
 pub type PieceCopy {
@@ -23,12 +23,15 @@ pub type PieceCopy {
 }
   // No question is open on a piece that's waiting to be sent, so any that's open is a fresh one.
   where open_since is none or status is not :unsent | :decayed
-  // Only an answer gives a copy a pass, moves it on from being unproven, or closes its question.
+  // Only an answer gives a copy a pass, or moves it on from being unproven.
   claim every method except [record_answer] {
     @checked_at == old @checked_at
       and (if @status is :sound { old @status is :sound })
       and (if old @status is :unproven { @status is :unproven and @visit == old @visit })
-      and (if old @open_since is not none { @open_since is not none })
+  }
+  // A question that's closed with no answer leaves the copy not counting.
+  claim every method except [record_answer] {
+    if old @open_since is not none { @open_since is not none or @status is not :sound }
   }
 
 pub PieceCopy is store.Row
@@ -108,4 +111,10 @@ pub fn PieceCopy.record_answer(edit self, is_right: Bool, visit: Size) {
 // question on the whole piece coming.
 pub fn PieceCopy.doubt(edit self) {
   if @status is :sound { @status = :suspect }
+}
+
+// Closes a question that can't be judged. The answer may have been wrong, so the copy has to pass
+// one on the whole piece before it counts again.
+pub fn PieceCopy.set_aside(edit self) {
+  if @open_since.take() is not none { @doubt() }
 }

@@ -1,6 +1,8 @@
 // Which custodians keep which matters, how many verified copies that makes, and who may leave.
 import ./copies { PieceCopy }
 import ./custodians { Custodian }
+import ./damage
+import ./masters { Damaged }
 import ./matters { Matter, PieceId }
 import ./names { Name }
 import ./progress
@@ -171,7 +173,10 @@ pub fn release_blocker(state: State, name: Name, now: Moment) -> PieceId? {
 // A release is final, and doing it again changes nothing. The rows about the custodian's copies
 // stay as a record, but only a matter's holders are ever counted.
 pub fn release(edit state: State, name: Name, now: Moment) {
-  claim succeeds == ((old state).custodians.has(name) and can_spare(old state, name, now))
+  claim succeeds
+    == ((old state).custodians.has(name)
+      and not damage.affects(old state, name)
+      and can_spare(old state, name, now))
   claim if succeeds { state.is_released(name) }
   claim every holder: Name, matter: Name {
     if succeeds {
@@ -180,6 +185,7 @@ pub fn release(edit state: State, name: Name, now: Moment) {
   }
 
   custodian = state.custodian(name)
+  if damage.first_mark(state, name) is some(piece) { fail Damaged { piece } }
   if release_blocker(state, name, now) is some(piece) { fail TooFewCopies { piece } }
 
   its_matters = state.matters_held_by(name)

@@ -766,25 +766,38 @@ test "the last good copy of a piece isn't released while its master is damaged" 
   })
 }
 
-// ## Open questions
-// These show what happens today in the cases that NOTES.md asks the owner about.
-
-test "an answer that can't be judged leaves its copy counting for an hour, right or wrong" {
+test "a copy whose answer can't be judged stops counting at once, right or wrong" {
   with_server(() => {
-    add_matter("acme", 1, 1, ["alpha", "bravo"])
+    add_matter("acme", 3, 1, ["alpha", "bravo"])
+    _ = settled_firm("alpha")
     var bravo = settled_firm("bravo")
     scenarios.remove_file(master_path("acme", 0))
     if each(false, true) { bravo.shelf["acme/0"] = piece_bytes("zeta", 0) }
 
     expect send("bravo", "VISIT") == "OK 3"
-    question = send("bravo", "NEXT")
-    expect send("bravo", "ANSWER {id_of(question)} {bravo.checksum(question)}")
-      == "ERR damaged acme 0"
-    expect reported("alpha", "release") == "yes"
-    move_clock(1h)
-    expect reported("alpha", "release") == "no" and reported("bravo", "wrong") == "0"
+    expect bravo.do_task(send("bravo", "NEXT")) == "unjudged acme/0"
+    expect reported("bravo", "verified") == "2" and reported("bravo", "wrong") == "0"
+    expect reported("alpha", "verified") == "3" and reported("alpha", "damaged") == "acme/0"
   })
 }
+
+test "when a PUT races the read that finds its master damaged, no mark is left" {
+  with_server(() => {
+    add_matter("acme", 1, 1, ["alpha"])
+    scenarios.remove_file(master_path("acme", 0))
+    expect send("alpha", "VISIT") == "OK 1"
+
+    (task, mend) = simulate(only: [], () => {
+      tasks.all(() => send("alpha", "NEXT"), () => put("staff", "acme", 0, piece_bytes("acme", 0)))
+    })
+
+    expect mend == "OK" and (task == "ERR damaged acme 0" or task.starts_with("SEND "))
+    expect marks_in(send("staff", "REPORT")) == []
+  })
+}
+
+// ## Open questions
+// These show what happens today in the cases that NOTES.md asks the owner about.
 
 test "a piece that the server and a custodian have both lost holds up its other matters" {
   with_server(() => {
@@ -906,9 +919,34 @@ test "whatever fails, a wrong answer is counted once and leads to a repair" {
 
     reconnect_everyone()
     next = send("alpha", "NEXT")
-    expect next.starts_with("SEND") or (next == question and reply != "OK wrong")
+    if marks_in(send("staff", "REPORT")) == ["acme 0"] {
+      // The fault hit the read of the master, so a question on the whole piece takes this one's
+      // place.
+      expect reply != "OK wrong" and next.ends_with(" acme 0 0 512")
+    } else {
+      expect next.starts_with("SEND") or (next == question and reply != "OK wrong")
+    }
+
     expect alpha.visit().last() == "got acme/0"
     expect reported("alpha", "wrong") == "1" and reported("acme", "verified") == "0"
+  })
+}
+
+test "whatever fails, a custodian hears of damage only once it's marked" {
+  with_server(() => {
+    add_matter("acme", 1, 1, ["alpha", "bravo"])
+    _ = settled_firm("bravo")
+    scenarios.remove_file(master_path("acme", 0))
+    expect send("bravo", "VISIT") == "OK 3"
+    question = send("bravo", "NEXT")
+    reply = simulate(() => send("bravo", "ANSWER {id_of(question)} {hash("a guess")}"))
+
+    restart_after_power_loss()
+    report = send("staff", "REPORT")
+    is_marked = marks_in(report) == ["acme 0"]
+    expect is_marked or reply != "ERR damaged acme 0"
+    expect field_of(report, "bravo", "verified") == if is_marked { "0" } else { "1" }
+    expect field_of(report, "bravo", "wrong") == "0"
   })
 }
 

@@ -1,12 +1,13 @@
-// The report, which has a line for each matter and then one for each custodian.
+// The report, which has a line for each matter, then for each custodian, and then for each mark.
 import ./custodians { Custodian }
 import ./custody
+import ./damage
 import ./matters { Matter, PieceId }
 import ./names { Name }
 import ./state { State }
 
 pub fn lines(state: State, now: Moment) -> List<Text> {
-  claim result.size == state.matters.size() + state.custodians.size()
+  claim result.size == state.matters.size() + state.custodians.size() + state.marks.size()
   claim every at, (name, matter) in state.matters.entries() {
     result[at] == matter_line(state, name, matter, now)
   }
@@ -15,11 +16,18 @@ pub fn lines(state: State, now: Moment) -> List<Text> {
     result[state.matters.size() + at] == custodian_line(state, name, custodian, now)
   }
 
+  claim every at, (id, _) in state.marks.entries() {
+    result[state.matters.size() + state.custodians.size() + at] == mark_line(id)
+  }
+
   state.matters.all().to_list().map(((name, matter)) => matter_line(state, name, matter, now))
     + state.custodians.all()
       .to_list()
       .map(((name, custodian)) => custodian_line(state, name, custodian, now))
+    + state.marks.all().to_list().map(((id, _)) => mark_line(id))
 }
+
+fn mark_line(id: PieceId) -> Text { "DAMAGED {id.matter} {id.number}" }
 
 fn matter_line(state: State, name: Name, matter: Matter, now: Moment) -> Text {
   MatterCounts { verified, short } = count_matter(state, name, matter, now)
@@ -106,10 +114,14 @@ fn verified_pieces(state: State, holder: Name, name: Name, matter: Matter, now: 
 
 fn release_verdict(state: State, name: Name, custodian: Custodian, now: Moment) -> Text {
   // `custody.release` succeeds on the same condition.
-  claim (result == "yes") == (not custodian.is_released and custody.can_spare(state, name, now))
+  claim (result == "yes")
+    == (not custodian.is_released
+      and not damage.affects(state, name)
+      and custody.can_spare(state, name, now))
   claim (result == "done") == custodian.is_released
 
   if custodian.is_released { return "done" }
+  if damage.first_mark(state, name) is some(id) { return "no damaged={id.matter}/{id.number}" }
   blocker = custody.release_blocker(state, name, now) else return "yes"
   "no short={blocker.matter}/{blocker.number}"
 }

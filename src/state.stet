@@ -6,6 +6,7 @@ import server/store
 import ./copies { PieceCopy }
 import ./custodians { Custodian, Job, Task }
 import ./custody
+import ./damage { Mark }
 import ./matters { Matter, Piece, PieceId }
 import ./names { Name }
 import ./progress
@@ -32,6 +33,7 @@ pub type State {
   pub pieces: store.Table<PieceId, Piece> = store.Table(),
   pub custodians: store.Table<Name, Custodian> = store.Table(),
   pub copies: Copies = store.Table(),
+  pub marks: store.Table<PieceId, Mark> = store.Table(),
 }
 
 pub State is store.Tables
@@ -86,9 +88,11 @@ pub State is saved_state.Stored {
       now?.visit?.task == task
         or now?.is_released == true
         or is_done(task.job, after.copies.get((name, task.piece)))
+        or (after.marks.has(task.piece) and is_set_aside(after.copies.get((name, task.piece))))
     })
 
-    kept_tasks_stand = tx.keeps_rule("a task stands until it's done", tasks_stand)
+    kept_tasks_stand =
+      tx.keeps_rule("a task stands until it's done, or its master is damaged", tasks_stand)
     proved require kept_tasks_stand
 
     releases_are_final = after.custodians.all_changes(before.custodians, (_, was, now) => {
@@ -100,6 +104,7 @@ pub State is saved_state.Stored {
 
     if not tx.skips_proof {
       proved require keeps_tallies(before, after)
+      proved require keeps_holders_of_damage(before, after)
       proved require if before.is_on_schedule() { after.is_on_schedule() }
       proved require if before.is_consistent() { after.has_uploaded_pieces() }
       proved require if before.is_consistent() { after.copies_are_assigned() }
@@ -146,6 +151,20 @@ fn is_done(job: Job, row: PieceCopy?) -> Bool {
   }
 }
 
+// Whether the copy has no open question, and doesn't count.
+fn is_set_aside(row: PieceCopy?) -> Bool {
+  row is some(held) and held.open_since is none and held.status is not :sound
+}
+
+// No custodian stops holding a matter that has a mark, even in the change that takes the mark away.
+spec fn keeps_holders_of_damage(before: State, after: State) -> Bool {
+  every name: Name, id: PieceId {
+    if before.is_holder(name, id.matter) and (before.is_marked(id) or after.is_marked(id)) {
+      after.is_holder(name, id.matter) and after.is_released(name) == before.is_released(name)
+    }
+  }
+}
+
 // Nothing wipes a custodian's wrong answers off its record, or winds its visits back.
 spec fn keeps_tallies(before: State, after: State) -> Bool {
   every name: Name {
@@ -157,12 +176,15 @@ spec fn keeps_tallies(before: State, after: State) -> Bool {
   }
 }
 
-// An open question keeps the time that it was set, and so its hour, until it's answered.
+// An open question keeps the time that it was set, and so its hour, until it's answered or
+// set aside.
 spec fn keeps_open_questions(before: State, after: State) -> Bool {
   every key: (Name, PieceId) {
     if before.copies.row(key)?.open_since is some(asked) {
       after.copies.row(key) is some(held)
-        and (held.open_since == asked or (held.open_since is none and held.checked_at == asked))
+        and (held.open_since == asked
+          or (held.open_since is none and held.checked_at == asked)
+          or (after.is_marked(key.1) and is_set_aside(held)))
     }
   }
 }
@@ -182,6 +204,9 @@ pub proof fn new_state_is_on_schedule() { claim State {}.is_on_schedule() }
 pub spec fn State.is_holder(self, name: Name, matter_name: Name) -> Bool {
   @matters.row(matter_name) is some(matter) and matter.holders.has(name)
 }
+
+// Whether the piece's master is known to be damaged.
+pub spec fn State.is_marked(self, id: PieceId) -> Bool { @marks.row(id) is not none }
 
 pub spec fn State.is_released(self, name: Name) -> Bool {
   @custodians.row(name)?.is_released == true

@@ -7,9 +7,11 @@ import tls
 import server/listener
 import server/rules
 import server/saved_state
+import server/slots
 import ./access { Accounts, Caller }
 import ./custodians { Task }
 import ./custody { TooFewCopies }
+import ./damage
 import ./masters { Damaged, Masters }
 import ./matters { Piece, PieceId }
 import ./names { Digest, Name, TaskId }
@@ -70,12 +72,7 @@ pub fn handle_connection(edit connection: listener.Connection, service: Service)
         Rejection(reason) => reject(edit connection, reason)
         TooFewCopies(TooFewCopies { piece }) =>
           connection.send("ERR short {piece.matter} {piece.number}\n")
-        Damaged(Damaged { piece }) => {
-          Log.line(
-            "the master of piece {piece.number} of {piece.matter} is damaged: upload it again"
-          )
-          connection.send("ERR damaged {piece.matter} {piece.number}\n")
-        }
+        Damaged(Damaged { piece }) => connection.send("ERR damaged {piece.matter} {piece.number}\n")
         error.Error(failure) => report_fault(edit connection, "{failure}")
         io.Error(failure) => report_fault(edit connection, "{failure}")
       }
@@ -103,7 +100,7 @@ fn respond(
   claim if caller is not :staff { respond_to_staff never called }
 
   // A custodian is sent only the task that was set for it.
-  claim before send_task(_, _, task) {
+  claim before send_task(_, _, _, task) {
     any visits.next_step(name: name) returned step {
       caller == :custodian(name) and step == :task(task)
     }
@@ -156,8 +153,10 @@ fn put_piece(masters: Masters, caller: Caller, id: PieceId, piece: Piece, bytes:
   if not uploads.may_put(database.state(), caller, id.matter) { fail Rejection.denied }
   if names.digest_of(bytes) != piece.digest { fail Rejection.digest }
   uploads.check_piece(database.state(), id, piece)
-  masters.save(id.matter, piece.digest, bytes)
-  database.change(rules.no_caller(), (state, _) => uploads.add_piece(edit state, id, piece))
+  with_master_locked(id, () => {
+    masters.save(id.matter, piece.digest, bytes)
+    database.change(rules.no_caller(), (state, _) => uploads.add_piece(edit state, id, piece))
+  })
 }
 
 fn respond_to_staff(accounts: Accounts, request: StaffRequest) -> Text {
@@ -218,7 +217,7 @@ fn respond_to_custodian(
         rules.no_caller(),
         (state, tx) => visits.next_step(edit state, name, draw, tx.now),
       ) {
-        :task(task) => send_task(edit connection, masters, task)
+        :task(task) => send_task(edit connection, masters, name, task)
         :done(number) => connection.send("DONE {number}\n")
       }
     }
@@ -247,8 +246,12 @@ fn take_answer(
 
   (task, piece) = visits.open_question(database.state(), name, id)
   verdict = match checksum {
-    some(given) =>
-      verdicts.judge(task, piece, read_master(edit connection, masters, task.piece, piece), given)
+    some(given) => verdicts.judge(
+      task,
+      piece,
+      read_master(edit connection, masters, name, task.piece, piece),
+      given,
+    )
     none => verdicts.lost(task, piece)
   }
 
@@ -256,7 +259,7 @@ fn take_answer(
   connection.send(if verdict.is_right { "OK right\n" } else { "OK wrong\n" })
 }
 
-fn send_task(edit connection: listener.Connection, masters: Masters, task: Task) {
+fn send_task(edit connection: listener.Connection, masters: Masters, name: Name, task: Task) {
   claim before Masters.read(_, id, _) { task.job is :send and id == task.piece }
 
   // A piece goes out whole, just as it was read and checked against its hash.
@@ -270,21 +273,45 @@ fn send_task(edit connection: listener.Connection, masters: Masters, task: Task)
   match task.job {
     :send => {
       piece = database.state().piece(task.piece)
-      bytes = read_master(edit connection, masters, task.piece, piece)
+      bytes = read_master(edit connection, masters, name, task.piece, piece)
       connection.send(concat(["SEND {subject} {piece.size} {piece.digest}\n", bytes]))
     }
     :ask(question) => connection.send("ASK {subject} {question.offset} {question.length}\n")
   }
 }
 
+// Reads a master for this custodian, and first marks or unmarks the piece by what it finds.
 fn read_master(
   edit connection: listener.Connection,
   masters: Masters,
+  name: Name,
   id: PieceId,
   piece: Piece,
 ) -> List<u8> {
   connection.reserve_memory(2 * piece.size)  // The caller copies the bytes once.
-  masters.read(id, piece)
+  with_master_locked(id, () => {
+    bytes = masters.read(id, piece) catch Damaged(failure) {
+      Log.line("the master of piece {id.number} of {id.matter} is damaged: upload it again")
+      database.change(rules.no_caller(), (state, _) => {
+        damage.mark(edit state, id)
+        visits.set_aside(edit state, name, id)
+      })
+
+      fail failure
+    }
+
+    if database.state().marks.has(id) {
+      database.change(rules.no_caller(), (state, _) => damage.unmark(edit state, id))
+    }
+
+    bytes
+  })
+}
+
+// A master's file and its mark change in two steps. Without the lock, a read that failed just
+// before a PUT could mark the piece just after it.
+inline fn with_master_locked<R, E>(id: PieceId, work: fn() -> R fails E) -> R {
+  slots.run_when_free("{id.matter}/{id.number}", () => 1, forever, work) else fail Rejection.busy
 }
 
 pub fn send_goodbye(socket: net.Conn, reason: listener.EndReason) {

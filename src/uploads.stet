@@ -1,5 +1,6 @@
 // Opening a matter and adding its pieces. Both can safely be repeated.
 import ./access { Caller }
+import ./damage
 import ./matters { Matter, Piece, PieceId, Terms }
 import ./names { Name }
 import ./rejection { Rejection }
@@ -44,11 +45,12 @@ pub fn check_piece(state: State, id: PieceId, piece: Piece) {
   if state.pieces.get(id) is some(known) and known != piece { fail Rejection.exists }
 }
 
+// Records a piece whose master has just been saved. If it's already on record, that mended it.
 pub fn add_piece(edit state: State, id: PieceId, piece: Piece) {
   claim if succeeds { state.pieces.row(id) == piece }
 
   check_piece(state, id, piece)
-  if state.pieces.has(id) { return }
+  if state.pieces.has(id) { return damage.unmark(edit state, id) }
   state.pieces.insert(id, piece)
   state.matters.put(id.matter, Matter { ..state.matter(id.matter), uploaded: id.number + 1 })
 }

@@ -317,6 +317,19 @@ pub fn record_answer(edit state: State, name: Name, verdict: Verdict) {
   state.custodians.put(name, custodian)
 }
 
+// Sets aside the custodian's open question, if it's about this piece, whose master is damaged.
+pub fn set_aside(edit state: State, name: Name, piece: PieceId) {
+  var custodian = state.custodian(name)
+  task = custodian.visit?.task else return
+  if task.piece != piece or task.job is :send { return }
+
+  var held = state.copy_of(name, piece)
+  held.set_aside()
+  state.copies.put((name, piece), held)
+  custodian.close_task()
+  state.custodians.put(name, custodian)
+}
+
 // Decay tends to take a run of pieces, so the neighbors are questioned in full, in this visit. Each
 // one that fails widens the search again.
 fn doubt_neighbors(edit state: State, name: Name, failed: PieceId) {
