@@ -130,7 +130,9 @@ fn Firm.visit(edit self) -> List<Text> {
   loop {
     task = send(@name, "NEXT")
     if task.starts_with("DONE ") { return events }
-    events.push(@do_task(task))
+    event = @do_task(task)
+    expect not (event.starts_with("damaged ") and events.has(event))  // or it would never end
+    events.push(event)
   }
 }
 
@@ -778,6 +780,57 @@ test "a copy whose answer can't be judged stops counting at once, right or wrong
     expect bravo.do_task(send("bravo", "NEXT")) == "unjudged acme/0"
     expect reported("bravo", "verified") == "2" and reported("bravo", "wrong") == "0"
     expect reported("alpha", "verified") == "3" and reported("alpha", "damaged") == "acme/0"
+  })
+}
+
+// Returns alpha and bravo, once alpha has found that it and the server have both lost m/20.
+fn lose_piece_twice() -> (Firm, Firm) {
+  add_matter("m", 30, 1, ["alpha", "bravo"])
+  var alpha = settled_firm("alpha"), bravo = settled_firm("bravo")
+  scenarios.remove_file(master_path("m", 20))
+  alpha.shelf.swap_remove("m/20")
+
+  var events = List<Text>()
+  for _ in 0..10 {
+    events = alpha.visit()
+    if events.has("spot m/20 wrong") { break }
+  }
+
+  expect events.filter(event => event.contains("m/20")) == ["spot m/20 wrong", "damaged m/20"]
+  (alpha, bravo)
+}
+
+test "a piece that the server and a custodian have both lost holds up no other" {
+  with_server(() => {
+    var (alpha, _) = lose_piece_twice()
+    add_matter("other", 2, 1, ["alpha"])
+
+    var last_asked = Map<Text, Int>()
+    for visit in 1..=12 {
+      events = alpha.visit()
+      expect events.filter(event => event.contains("m/20")) == ["damaged m/20"]
+      for event in events {
+        if event.split(' ').list()[..] is [_, piece, "right"] { last_asked[piece] = visit }
+      }
+
+      expect alpha.shelf.all((piece, _) => visit - (last_asked.get(piece) else 0) < 10)
+      expect reported("alpha", "verified") == if visit == 1 { "29" } else { "31" }
+      expect reported("alpha", "pieces") == "32" and reported("alpha", "wrong") == "1"
+    }
+  })
+}
+
+test "another holder is asked for a lost piece at its next visit, and its copy mends the rest" {
+  with_server(() => {
+    var (alpha, bravo) = lose_piece_twice()
+    expect send("bravo", "VISIT") == "OK 3"
+    expect send("bravo", "NEXT") == "ERR damaged m 20"
+    expect put("bravo", "m", 20, bravo.shelf["m/20"]) == "OK"
+    _ = bravo.visit()
+    expect reported("bravo", "verified") == "30"
+
+    expect alpha.visit().has("got m/20") and reported("alpha", "verified") == "29"
+    expect alpha.visit().has("whole m/20 right") and reported("alpha", "verified") == "30"
   })
 }
 
