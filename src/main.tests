@@ -1040,6 +1040,22 @@ fn WatchedMasters.damage(edit self, matter: Str, number: Int) {
   @damaged.add("{matter}/{number}")
 }
 
+fn WatchedMasters.restore_file(edit self, piece: Str) {
+  (matter, number) = parts_of(piece)
+  scenarios.write_file(master_path(matter, number), piece_bytes(matter, number))
+  @damaged.swap_remove(piece)
+}
+
+// The mark of a restored file may go at any step of a holder's visit, so this has to ask.
+fn WatchedMasters.note_cleared_marks(edit self, matters: Set<Text>) {
+  for piece in @marked.difference(@damaged) {
+    (matter, number) = parts_of(piece)
+    if matters.has(matter) and not marks_in(send("staff", "REPORT")).has("{matter} {number}") {
+      @marked.swap_remove(piece)
+    }
+  }
+}
+
 fn WatchedMasters.mend(edit self, piece: Str) {
   (matter, number) = parts_of(piece)
   expect put("staff", matter, number, piece_bytes(matter, number)) == "OK"
@@ -1063,6 +1079,8 @@ type Watched {
   visits_unquestioned: Map<Text, Int> = Map(),  // for each piece that it was assigned
   passed_on: Map<Text, Int> = Map(),            // the day of each pass that still stands
   owed: Set<Text> = Set(),
+  requested: Set<Text> = Set(),      // ERR damaged was its latest task on these.
+  requested_now: Set<Text> = Set(),  // and for these, that was in this visit
   is_released: Bool = false,
 }
 
@@ -1081,30 +1099,44 @@ fn Watched.take_step(edit self, edit masters: WatchedMasters, today: Int) {
   if @matters.is_empty() { return }
   expect send(@firm.name, "VISIT").starts_with("OK ")
   task = send(@firm.name, "NEXT")
-  if task.starts_with("DONE") {
-    expect @owed.is_empty()
-    for piece in @visits_unquestioned.keys() {
-      @visits_unquestioned.increment(piece)
-      expect @visits_unquestioned[piece] <= 10
-    }
+  masters.note_cleared_marks(@matters)
+  if task.starts_with("DONE") { return @complete_visit(masters) }
 
-    return
-  }
+  words = @firm.do_task(task).split(' ').map(word => "{word}")
+  (event, piece) = (words[0], words[1])
+  expect not @requested_now.has(piece)
+  expect event == "damaged" or not masters.marked.has(piece)
+  expect event != "spot" or not @requested.has(piece)
+  @requested.swap_remove(piece)
 
-  match @firm.do_task(task).split(' ').list()[..] {
-    ["got", piece] => expect @owed.swap_remove(piece)
-    [event, piece] => {
+  match event {
+    "got" => expect @owed.swap_remove(piece)
+    "damaged" | "unjudged" => {
       expect masters.damaged.has(piece)
       masters.marked.add(piece)
+      @requested.add(piece)
+      @requested_now.add(piece)
+      @visits_unquestioned[piece] = 0
       if event == "unjudged" { @passed_on.swap_remove(piece) }
     }
-    [_, piece, verdict] => {
+    else => {
       expect not @owed.has(piece)
       @visits_unquestioned[piece] = 0
-      if verdict == "right" { @passed_on[piece] = today } else { @note_wrong_answer(piece) }
+      if words[2] == "right" { @passed_on[piece] = today } else { @note_wrong_answer(piece) }
     }
-    else => panic("unknown event")
   }
+}
+
+// A visit leaves a piece undone only if it requested it, and it requests every one that's marked.
+fn Watched.complete_visit(edit self, masters: WatchedMasters) {
+  expect @requested_now.has_all(@owed) and @requested_now.has_all(@requested)
+  for piece in @visits_unquestioned.keys() {
+    expect @requested_now.has(piece) or not masters.marked.has(piece)
+    @visits_unquestioned.increment(piece)
+    expect @visits_unquestioned[piece] <= 10
+  }
+
+  @requested_now.clear()
 }
 
 fn Watched.note_wrong_answer(edit self, piece: Str) {
@@ -1186,8 +1218,8 @@ fn check_against_auditor(seed: u64, damages_masters: Bool) {
           matter = model_matters[rng.below(model_matters.size)]
           masters.damage(matter.name, rng.below(matter.pieces))
         }
-        28..=35 if damages_masters => if rng.choice(masters.damaged.keys()) is some(piece) {
-          masters.mend(piece)
+        28..=31 if damages_masters => if rng.choice(masters.damaged.keys()) is some(piece) {
+          if rng.below(2) == 0 { masters.mend(piece) } else { masters.restore_file(piece) }
         }
         else => watched[index].take_step(edit masters, today)
       }
