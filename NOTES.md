@@ -1,11 +1,6 @@
 # Notes
 
 ## Open questions about the spec
-- **What if the server and a custodian have both lost a piece?** That custodian's visit stops there
-  with `ERR damaged`, since it can't be completed without the piece. None of its matters is checked or
-  repaired until staff or another holder mends the master, and its copies count until they're old. If
-  nobody has the piece, that's forever. The alternative is to let a visit skip the piece, or staff
-  write it off, and either is an exception to rule 2.
 - **Does a short matter block the release of a custodian that never held it?** Here it doesn't, or
   each new upload would block every release. A matter that the custodian was assigned does block
   it, even if that custodian's own copies are already bad.
@@ -28,7 +23,8 @@
 
 ## Rules that must always hold
 1. A repaired piece counts as sound only after passing a fresh question.
-2. Every piece is questioned within ten of its custodian's completed visits.
+2. Every piece is questioned within ten of its custodian's completed visits. While a piece is
+   marked, `ERR damaged` is its question.
 3. A custodian is never released if that leaves a piece with too few verified copies.
 4. The report counts a copy only if its custodian recently answered a question on it correctly, and
    hasn't failed one since.
@@ -38,8 +34,9 @@
    is never blamed on one, and never earns one a pass.
 7. A custodian gets only the matters that were assigned to it, and nothing once it's released. No
    reply to it depends on a matter that was never assigned to it.
-8. A custodian that does its tasks completes its visit, unless our own disk fails it.
+8. A custodian that does its tasks completes its visit, unless it gets `ERR down`.
 9. No custodian is released while a master of one of its matters is known to be damaged.
+10. A damaged master never stops another piece from being delivered, questioned or repaired.
 
 ## Other rules
 - A release is final. To take a firm back, give it a new name. Its copies no longer count, and
@@ -47,6 +44,9 @@
 - A matter can't be deleted or taken from one custodian, and an empty archive is refused.
 - A matter may require 1 to 100 copies, and its passes may count for 1 to 36,500 days.
 - A pass dates from when its question was set, and one that's dated in the future doesn't count.
+- A custodian that gets `ERR damaged` has no more tasks on that piece in that visit, even if it's
+  mended. The first later visit that finds it mended sends it or questions it in full.
+- A marked master stays marked until it can be read whole, whatever the reason that it can't be.
 - The example client answers `missing` for a piece that it can't read. It offers its copy for a
   damaged master once in a visit, and stops with `damaged matter piece` if that doesn't mend it.
 - A spot check covers at least 32 bytes, or all of a smaller piece.

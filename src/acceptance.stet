@@ -27,7 +27,7 @@ pub fn receipt_is_accepted(edit state: State, name: Name, task: Task) {
 
   claim succeeds
   claim before State.copy_of(seen, holder, id) { seen.copies.row((holder, id)) is not none }
-  claim before PieceCopy.receive(held) { held.is_owed() }
+  claim before PieceCopy.receive(held, _) { held.is_owed() }
 
   visits.confirm_receipt(edit state, name, task.id)
 }

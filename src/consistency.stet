@@ -9,6 +9,7 @@ pub spec fn State.is_consistent(self) -> Bool {
     and @tasks_fit_copies()
     and @copies_fit_visits()
     and @questions_have_tasks()
+    and @copies_show_marks()
 }
 
 pub proof fn new_state_is_consistent() { claim State {}.is_consistent() }
@@ -43,13 +44,15 @@ spec fn State.holders_have_copies(self) -> Bool {
   }
 }
 
-// An open task is about one of its custodian's own copies, and is the right one for that copy.
+// An open task is about one of its custodian's own copies, and is the right one for that copy. A
+// visit sets none on a copy that it has requested.
 spec fn State.tasks_fit_copies(self) -> Bool {
   every name: Name {
     if @custodians.row(name) is some(custodian) and custodian.visit?.task is some(task) {
       @copies.row((name, task.piece)) is some(held)
         and @pieces.row(task.piece) is some(piece)
         and suits(task.job, held, piece, custodian.completed_visits)
+        and held.requested_in != custodian.completed_visits + 1
     }
   }
 }
@@ -66,12 +69,14 @@ spec fn suits(job: Job, held: PieceCopy, piece: Piece, completed_visits: Int) ->
   }
 }
 
-// A copy that's owed is dated by the current visit, which is therefore the one that sends it.
+// No copy is dated by a visit that's still to come, or requested before its latest task.
 spec fn State.copies_fit_visits(self) -> Bool {
   every name: Name, id: PieceId {
     if @copies.row((name, id)) is some(held) and @custodians.row(name) is some(custodian) {
       held.visit <= custodian.completed_visits + 1
-        and (if held.status is :unsent | :decayed { held.visit == custodian.completed_visits + 1 })
+        and (if held.requested_in is some(visit) {
+          held.visit <= visit <= custodian.completed_visits + 1
+        })
     }
   }
 }
@@ -81,6 +86,15 @@ spec fn State.questions_have_tasks(self) -> Bool {
   every name: Name, id: PieceId {
     if @copies.row((name, id))?.open_since is not none {
       @is_released(name) or @custodians.row(name)?.visit?.task?.piece == id
+    }
+  }
+}
+
+// A holder's copy says whether its piece is marked.
+spec fn State.copies_show_marks(self) -> Bool {
+  every name: Name, id: PieceId {
+    if @copies.row((name, id)) is some(held) and @is_holder(name, id.matter) {
+      held.is_marked == @is_marked(id)
     }
   }
 }

@@ -17,9 +17,13 @@ pub type Status =
 
 pub type PieceCopy {
   pub readonly status: Status,
-  pub readonly visit: Size,  // The custodian's visit that last questioned it, or that delivers it.
+  // The custodian's visit that last assigned, delivered or questioned it.
+  pub readonly visit: Size,
   pub readonly checked_at: Moment? = none,  // When the latest question that it answered was set.
   pub readonly open_since: Moment? = none,  // When the question that it has yet to answer was set.
+  pub readonly is_marked: Bool = false,     // Our master is damaged. It's here for the indexes.
+  // The visit that requested it, until its next task is done.
+  pub readonly requested_in: Size? = none,
 }
   // No question is open on a piece that's waiting to be sent, so any that's open is a fresh one.
   where open_since is none or status is not :unsent | :decayed
@@ -36,9 +40,16 @@ pub type PieceCopy {
 
 pub PieceCopy is store.Row
 
-pub fn PieceCopy.new(visit: Size) -> PieceCopy { PieceCopy { status: :unsent, visit } }
+pub fn PieceCopy.new(visit: Size, is_marked: Bool = false) -> PieceCopy {
+  PieceCopy { status: :unsent, visit, is_marked }
+}
 
-// The first visit that can't be completed without sending or questioning this copy.
+// Whether damage to our master has taken the copy off the usual schedule. Each visit then requests
+// it, until one finds the master whole and sends or questions it instead.
+pub fn PieceCopy.is_held_back(self) -> Bool { @is_marked or @requested_in is not none }
+
+// The first visit that can't be completed without sending or questioning a copy that isn't held
+// back.
 pub fn PieceCopy.due_visit(self) -> Int {
   match @status {
     :unsent | :decayed | :suspect => @visit
@@ -48,9 +59,11 @@ pub fn PieceCopy.due_visit(self) -> Int {
 }
 
 // Whether the copy has been questioned often enough, once its custodian has completed this many
-// visits. A copy that's new or has failed can't wait past the next visit.
+// visits. A copy that's new, has failed or was requested can't wait past the next visit.
 pub spec fn PieceCopy.is_on_schedule(self, completed_visits: Int) -> Bool {
-  if @status is :sound | :suspect {
+  if @requested_in is some(visit) {
+    completed_visits <= visit
+  } else if @status is :sound | :suspect {
     completed_visits - @visit < 10
   } else {
     completed_visits <= @visit
@@ -83,12 +96,14 @@ fn is_within(span: Duration, start: Moment, now: Moment) -> Bool {
 }
 
 // Records that the custodian has stored the piece.
-pub fn PieceCopy.receive(edit self) {
+pub fn PieceCopy.receive(edit self, visit: Size) {
   require @is_owed()
 
   claim @status is :unproven and @open_since is none
 
   @status = :unproven
+  @visit = visit
+  @requested_in = none
 }
 
 pub fn PieceCopy.ask(edit self, now: Moment) {
@@ -105,6 +120,7 @@ pub fn PieceCopy.record_answer(edit self, is_right: Bool, visit: Size) {
   @checked_at = @open_since.take()
   @status = if is_right { :sound } else { :decayed }
   @visit = visit
+  @requested_in = none
 }
 
 // Records that a piece near this one has failed. A copy that isn't sound already has a repair or a
@@ -113,8 +129,11 @@ pub fn PieceCopy.doubt(edit self) {
   if @status is :sound { @status = :suspect }
 }
 
-// Closes a question that can't be judged. The answer may have been wrong, so the copy has to pass
-// one on the whole piece before it counts again.
-pub fn PieceCopy.set_aside(edit self) {
+pub fn PieceCopy.set_mark(edit self, is_marked: Bool) { @is_marked = is_marked }
+
+// Records that the custodian was asked to offer this copy for our damaged master. The answer to a
+// question that was open may have been wrong, so it then has to pass one on the whole piece.
+pub fn PieceCopy.request(edit self, visit: Size) {
   if @open_since.take() is not none { @doubt() }
+  @requested_in = visit
 }

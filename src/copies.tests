@@ -3,7 +3,7 @@ const asked_at: Moment = Moment.from_seconds(1_800_000_000)
 // Returns a copy that has passed a question that was set at `asked_at`.
 fn passed_copy() -> PieceCopy {
   var held = PieceCopy(1)
-  held.receive()
+  held.receive(1)
   held.ask(asked_at)
   held.record_answer(true, 2)
   held

@@ -43,7 +43,7 @@ pub fn assign(edit state: State, matter_name: Name, name: Name) {
     invariant every holder: Name, id: PieceId {
       if holder == name and id.matter == matter_name and id.number < number {
         (old state).copies.row((holder, id)) is none
-          and state.copies.row((holder, id)) == PieceCopy(visit)
+          and state.copies.row((holder, id)) == PieceCopy(visit, (old state).is_marked(id))
       } else {
         state.copies.row((holder, id)) == (old state).copies.row((holder, id))
       }
@@ -62,7 +62,8 @@ pub fn assign(edit state: State, matter_name: Name, name: Name) {
         or state.copies.count_in(:under(holder)) == (old state).copies.count_in(:under(holder))
     }
 
-    state.copies.insert((name, PieceId { matter: matter_name, number }), PieceCopy(visit))
+    id = PieceId { matter: matter_name, number }
+    state.copies.insert((name, id), PieceCopy(visit, state.marks.has(id)))
   }
 
   matter.holders.push(name)

@@ -5,12 +5,16 @@ import ./state { State }
 
 pub data Mark {}
 
-pub fn mark(edit state: State, id: PieceId) {
-  if not state.marks.has(id) { state.marks.insert(id, Mark {}) }
-}
-
-pub fn unmark(edit state: State, id: PieceId) {
-  if state.marks.has(id) { state.marks.remove(id) }
+// Marks or unmarks a piece, and every holder's copy of it. Doing it again changes nothing.
+pub fn set_mark(edit state: State, id: PieceId, is_marked: Bool) {
+  if state.marks.has(id) == is_marked { return }
+  holders = state.matter(id.matter).holders
+  if is_marked { state.marks.insert(id, Mark {}) } else { state.marks.remove(id) }
+  for holder in holders {
+    var held = state.copy_of(holder, id)
+    held.set_mark(is_marked)
+    state.copies.put((holder, id), held)
+  }
 }
 
 // Whether any of this custodian's matters has a mark.

@@ -307,6 +307,7 @@ test "a damaged master isn't sent, and uploading the piece again mends it" {
     expect send("alpha", "VISIT") == "OK 1"
     expect send("alpha", "NEXT") == "ERR damaged acme 0"
     expect put("staff", "acme", 0, piece_bytes("acme", 0)) == "OK"
+    expect send("alpha", "NEXT") == "DONE 1"
     var alpha = Firm { name: "alpha" }
     expect alpha.visit() == ["got acme/0"]
   })
@@ -406,6 +407,7 @@ test "a custodian isn't blamed for a damaged master" {
     expect send("alpha", "ANSWER {id_of(question)} {alpha.checksum(question)}")
       == "ERR damaged acme 0"
     expect put("staff", "acme", 0, piece_bytes("acme", 0)) == "OK"
+    expect send("alpha", "NEXT") == "DONE 2"
     expect alpha.visit() == ["whole acme/0 right"]
   })
 }
@@ -852,24 +854,6 @@ test "when a PUT races the read that finds its master damaged, no mark is left" 
 // ## Open questions
 // These show what happens today in the cases that NOTES.md asks the owner about.
 
-test "a piece that the server and a custodian have both lost holds up its other matters" {
-  with_server(() => {
-    for matter in ["acme", "zeta"] { add_matter(matter, 1, 1, ["alpha"]) }
-    var alpha = settled_firm("alpha")
-    alpha.shelf.clear()
-    scenarios.remove_file(master_path("acme", 0))
-
-    expect send("alpha", "VISIT") == "OK 3"
-    expect alpha.do_task(send("alpha", "NEXT")) == "spot acme/0 wrong"
-    move_clock(day * 29)
-    expect send("alpha", "NEXT") == "ERR damaged acme 0" and reported("zeta", "verified") == "1"
-
-    expect put("staff", "acme", 0, piece_bytes("acme", 0)) == "OK"
-    expect alpha.visit() == ["got acme/0"]
-    expect alpha.visit() == ["whole acme/0 right", "spot zeta/0 wrong", "got zeta/0"]
-  })
-}
-
 test "a pass from a clock that ran ahead counts once its date comes" {
   with_server(() => {
     add_matter("acme", 1, 1, ["alpha"])
@@ -973,9 +957,8 @@ test "whatever fails, a wrong answer is counted once and leads to a repair" {
     reconnect_everyone()
     next = send("alpha", "NEXT")
     if marks_in(send("staff", "REPORT")) == ["acme 0"] {
-      // The fault hit the read of the master, so a question on the whole piece takes this one's
-      // place.
-      expect reply != "OK wrong" and next.ends_with(" acme 0 0 512")
+      // The fault hit the read of the master, so the question was set aside until the next visit.
+      expect reply != "OK wrong" and next == "DONE 3"
     } else {
       expect next.starts_with("SEND") or (next == question and reply != "OK wrong")
     }

@@ -6,6 +6,7 @@ import ./state { Copies, State }
 // A bound on the tasks that a copy can still cause in this visit. It can fail only once, since it's
 // then left alone until the next, and that costs its repair and a question on each neighbor.
 pub spec fn allowance(held: PieceCopy, visit: Int) -> Int {
+  if held.requested_in == visit { return 0 }
   match held.status {
     :unsent | :decayed => 1
     :unproven => if held.visit < visit { 7 } else { 0 }

@@ -1,8 +1,14 @@
 // The front of a custodian's queues. The claims say what each index finds, in terms of the rows.
+// A copy that's held back is in a queue of its own, and in neither of the others.
 import ./copies { PieceCopy, Status }
 import ./matters { PieceId }
 import ./names { Name }
 import ./state { Copies }
+
+// The custodian's copy of this piece, unless it's held back.
+pub spec fn queued(copies: Copies, name: Name, id: PieceId) -> PieceCopy? {
+  if copies.row((name, id)) is some(held) and not held.is_held_back() { held } else { none }
+}
 
 spec fn place(held: PieceCopy, id: PieceId) -> (Int, Moment, PieceId) {
   (held.visit, held.checked_at else Moment.epoch(), id)
@@ -10,9 +16,9 @@ spec fn place(held: PieceCopy, id: PieceId) -> (Int, Moment, PieceId) {
 
 // Of the custodian's copies with this status, returns the one that has waited longest.
 pub fn first_with_status(copies: Copies, name: Name, status: Status) -> PieceId? {
-  claim if result is some(id) { copies.row((name, id))?.status == status }
+  claim if result is some(id) { queued(copies, name, id)?.status == status }
   claim every other: PieceId {
-    if copies.row((name, other)) is some(rival) and rival.status == status {
+    if queued(copies, name, other) is some(rival) and rival.status == status {
       result is some(id)
         and copies.row((name, id)) is some(held)
         and place(held, id) <= place(rival, other)
@@ -21,14 +27,14 @@ pub fn first_with_status(copies: Copies, name: Name, status: Status) -> PieceId?
 
   keys = copies.all_by(it => it.queue).under((name, Int(status))).limit(1).keys()
   (holder, id) = try keys.first()
-  prove holder == name and copies.row((holder, id))?.status == status
+  prove holder == name and queued(copies, holder, id)?.status == status
   id
 }
 
 pub fn soonest_due(copies: Copies, name: Name) -> PieceId? {
-  claim if result is some(id) { copies.row((name, id)) is not none }
+  claim if result is some(id) { queued(copies, name, id) is not none }
   claim every other: PieceId {
-    if copies.row((name, other)) is some(rival) {
+    if queued(copies, name, other) is some(rival) {
       result is some(id)
         and copies.row((name, id)) is some(held)
         and (held.due_visit(), id) <= (rival.due_visit(), other)
@@ -36,6 +42,23 @@ pub fn soonest_due(copies: Copies, name: Name) -> PieceId? {
   }
 
   keys = copies.all_by(it => it.due).under(name).limit(1).keys()
+  (holder, id) = try keys.first()
+  prove holder == name
+  id
+}
+
+// Of the custodian's copies that are held back, returns the one that was requested longest ago.
+pub fn first_held_back(copies: Copies, name: Name) -> PieceId? {
+  claim if result is some(id) { copies.row((name, id)) is some(held) and held.is_held_back() }
+  claim every other: PieceId {
+    if copies.row((name, other)) is some(rival) and rival.is_held_back() {
+      result is some(id)
+        and copies.row((name, id)) is some(held)
+        and (held.requested_in else 0, id) <= (rival.requested_in else 0, other)
+    }
+  }
+
+  keys = copies.all_by(it => it.held_back).under(name).limit(1).keys()
   (holder, id) = try keys.first()
   prove holder == name
   id
@@ -49,4 +72,5 @@ pub proof fn other_custodians_are_ignored(one: Copies, other: Copies, name: Name
   }
 
   claim soonest_due(one, name) == soonest_due(other, name)
+  claim first_held_back(one, name) == first_held_back(other, name)
 }

@@ -16,13 +16,18 @@ import ./rejection { Rejection }
 pub data CopyIndexes {
   // by status, then by how long it has waited
   queue: store.Index<(Name, Int, Int, Moment, PieceId)>,
-  due: store.Index<(Name, Int, PieceId)>,  // by the visit that has to deal with it
+  due: store.Index<(Name, Int, PieceId)>,        // by the visit that has to deal with it
+  held_back: store.Index<(Name, Int, PieceId)>,  // the rest, by the visit that last requested it
 }
 
 pub CopyIndexes is store.Indexes<(Name, PieceId), PieceCopy> {
   fn add_keys(edit self, key: (Name, PieceId), held: PieceCopy) {
-    @queue.add((key.0, Int(held.status), held.visit, held.checked_at else Moment.epoch(), key.1))
-    @due.add((key.0, held.due_visit(), key.1))
+    if held.is_held_back() {
+      @held_back.add((key.0, held.requested_in else 0, key.1))
+    } else {
+      @queue.add((key.0, Int(held.status), held.visit, held.checked_at else Moment.epoch(), key.1))
+      @due.add((key.0, held.due_visit(), key.1))
+    }
   }
 }
 
@@ -112,6 +117,7 @@ pub State is saved_state.Stored {
       proved require if before.is_consistent() { after.tasks_fit_copies() }
       proved require if before.is_consistent() { after.copies_fit_visits() }
       proved require if before.is_consistent() { after.questions_have_tasks() }
+      proved require if before.is_consistent() { after.copies_show_marks() }
       proved require if before.is_consistent() { keeps_open_questions(before, after) }
       proved require if before.is_consistent() { progress.makes_progress(before, after) }
     }
@@ -131,15 +137,22 @@ fn is_earned(was: PieceCopy?, now: PieceCopy?) -> Bool {
   is_same_pass or is_new_pass
 }
 
-// A copy is never removed. It takes the current visit's number only when it's assigned, or when it
-// closes a question.
+// A copy is never removed. It takes the current visit's number only when it's assigned or
+// delivered, or when it closes a question. A request is dated by the current visit, and stands
+// until then.
 fn is_rightly_dated(was: PieceCopy?, now: PieceCopy?, holder: Custodian?) -> Bool {
   later = now else return false
   is_current = holder is some(custodian) and later.visit - 1 == custodian.completed_visits
-  earlier = was else return is_current
+  earlier = was else return is_current and later.requested_in is none
+
+  if later.requested_in is some(visit) and earlier.requested_in != visit {
+    return later.visit == earlier.visit and holder?.completed_visits == visit - 1
+  }
 
   has_answered = earlier.open_since is not none and later.open_since is none
-  later.visit == earlier.visit or (has_answered and is_current)
+  has_received = earlier.is_owed() and later.status is :unproven
+  (later.visit == earlier.visit and later.requested_in == earlier.requested_in)
+    or ((has_answered or has_received) and is_current)
 }
 
 // Whether the copy shows that its piece was received, or that its question was answered.
@@ -151,9 +164,12 @@ fn is_done(job: Job, row: PieceCopy?) -> Bool {
   }
 }
 
-// Whether the copy has no open question, and doesn't count.
+// Whether the copy was requested, has no open question, and doesn't count.
 fn is_set_aside(row: PieceCopy?) -> Bool {
-  row is some(held) and held.open_since is none and held.status is not :sound
+  row is some(held)
+    and held.requested_in is not none
+    and held.open_since is none
+    and held.status is not :sound
 }
 
 // No custodian stops holding a matter that has a mark, even in the change that takes the mark away.

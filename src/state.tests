@@ -39,12 +39,12 @@ test "an archive and its terms can't be changed" {
 
 test "a copy can't go from being sent to being sound in one change" {
   expect is_allowed(state => {
-    _ = state.copies.update(("alpha", piece), held => held.receive())
+    _ = state.copies.update(("alpha", piece), held => held.receive(1))
   })
 
   expect not is_allowed(state => {
     _ = state.copies.update(("alpha", piece), held => {
-      held.receive()
+      held.receive(1)
       held.ask(Moment.epoch())
       held.record_answer(true, 1)
     })

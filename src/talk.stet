@@ -43,7 +43,8 @@ pub fn handle_connection(edit connection: listener.Connection, service: Service)
   claim never uses report.lines except [respond_to_staff]
   claim never uses respond_to_staff except [respond]
   claim never uses send_task except [respond]
-  claim never uses Masters.read except [send_task, take_answer]
+  claim never uses Masters.read except [read_master]
+  claim never uses read_master except [try_next, take_answer]
   claim before respond(_, _, caller, _) {
     any Accounts.sign_in returned signed_in { signed_in == caller }
   }
@@ -201,31 +202,41 @@ fn respond_to_custodian(
   name: Name,
   request: CustodianRequest,
 ) {
-  // A new task's ID is drawn for this request, so no earlier answer fits it.
-  claim before visits.next_step(_, visitor, draw, _) {
-    visitor == name and any Draw.random returned drawn { drawn == draw }
-  }
-
   match request {
     :visit => {
       number = database.change(rules.no_caller(), (state, _) => visits.begin(edit state, name))
       connection.send("OK {number}\n")
     }
-    :next => {
-      draw = Draw.random()
-      match database.change(
-        rules.no_caller(),
-        (state, tx) => visits.next_step(edit state, name, draw, tx.now),
-      ) {
-        :task(task) => send_task(edit connection, masters, name, task)
-        :done(number) => connection.send("DONE {number}\n")
-      }
-    }
+    :next => while not try_next(edit connection, masters, name) {}
     :got(id) => {
       database.change(rules.no_caller(), (state, _) => visits.confirm_receipt(edit state, name, id))
       connection.send("OK\n")
     }
     :answer(id, checksum) => take_answer(edit connection, masters, name, id, checksum)
+  }
+}
+
+// Returns false if it hasn't replied, because a mark came or went and the step has to be retaken.
+fn try_next(edit connection: listener.Connection, masters: Masters, name: Name) -> Bool {
+  // A new task's ID is drawn for this request, so no earlier answer fits it.
+  claim before visits.next_step(_, visitor, draw, _) {
+    visitor == name and any Draw.random returned drawn { drawn == draw }
+  }
+
+  draw = Draw.random()
+  match database.change(
+    rules.no_caller(),
+    (state, tx) => visits.next_step(edit state, name, draw, tx.now),
+  ) {
+    :task(task) => send_task(edit connection, masters, name, task)
+    :marked(id) => {
+      _ = read_master(edit connection, masters, name, id, database.state().piece(id))
+      false
+    }
+    :done(number) => {
+      connection.send("DONE {number}\n")
+      true
+    }
   }
 }
 
@@ -246,12 +257,11 @@ fn take_answer(
 
   (task, piece) = visits.open_question(database.state(), name, id)
   verdict = match checksum {
-    some(given) => verdicts.judge(
-      task,
-      piece,
-      read_master(edit connection, masters, name, task.piece, piece),
-      given,
-    )
+    some(given) => {
+      master =
+        read_master(edit connection, masters, name, task.piece, piece) else fail Rejection.stale
+      verdicts.judge(task, piece, master, given)
+    }
     none => verdicts.lost(task, piece)
   }
 
@@ -259,7 +269,12 @@ fn take_answer(
   connection.send(if verdict.is_right { "OK right\n" } else { "OK wrong\n" })
 }
 
-fn send_task(edit connection: listener.Connection, masters: Masters, name: Name, task: Task) {
+fn send_task(
+  edit connection: listener.Connection,
+  masters: Masters,
+  name: Name,
+  task: Task,
+) -> Bool {
   claim before Masters.read(_, id, _) { task.job is :send and id == task.piece }
 
   // A piece goes out whole, just as it was read and checked against its hash.
@@ -273,38 +288,44 @@ fn send_task(edit connection: listener.Connection, masters: Masters, name: Name,
   match task.job {
     :send => {
       piece = database.state().piece(task.piece)
-      bytes = read_master(edit connection, masters, name, task.piece, piece)
+      bytes = read_master(edit connection, masters, name, task.piece, piece) else return false
       connection.send(concat(["SEND {subject} {piece.size} {piece.digest}\n", bytes]))
     }
     :ask(question) => connection.send("ASK {subject} {question.offset} {question.length}\n")
   }
+
+  true
 }
 
-// Reads a master for this custodian, and first marks or unmarks the piece by what it finds.
+// Reads a master for this custodian, and marks or unmarks the piece by what it finds. If it's
+// damaged, this fails with the request for the custodian's copy, or returns none if no request is
+// due.
 fn read_master(
   edit connection: listener.Connection,
   masters: Masters,
   name: Name,
   id: PieceId,
   piece: Piece,
-) -> List<u8> {
+) -> List<u8>? {
   connection.reserve_memory(2 * piece.size)  // The caller copies the bytes once.
   with_master_locked(id, () => {
-    bytes = masters.read(id, piece) catch Damaged(failure) {
+    is_marked = database.state().marks.has(id)
+    bytes = masters.read(id, piece) catch failure {
+      // Every visit tries a marked master, so one whose reads hang mustn't stop them with ERR down.
+      if failure is io.Error(fault) and not is_marked { fail fault }
+
       Log.line("the master of piece {id.number} of {id.matter} is damaged: upload it again")
-      database.change(rules.no_caller(), (state, _) => {
-        damage.mark(edit state, id)
-        visits.set_aside(edit state, name, id)
-      })
-
-      fail failure
+      is_requested =
+        database.change(rules.no_caller(), (state, _) => visits.request_piece(edit state, name, id))
+      if is_requested { fail Damaged { piece: id } }
+      return none
     }
 
-    if database.state().marks.has(id) {
-      database.change(rules.no_caller(), (state, _) => damage.unmark(edit state, id))
+    if is_marked {
+      database.change(rules.no_caller(), (state, _) => damage.set_mark(edit state, id, false))
     }
 
-    bytes
+    some(bytes)
   })
 }
 

@@ -50,7 +50,7 @@ pub fn add_piece(edit state: State, id: PieceId, piece: Piece) {
   claim if succeeds { state.pieces.row(id) == piece }
 
   check_piece(state, id, piece)
-  if state.pieces.has(id) { return damage.unmark(edit state, id) }
+  if state.pieces.has(id) { return damage.set_mark(edit state, id, false) }
   state.pieces.insert(id, piece)
   state.matters.put(id.matter, Matter { ..state.matter(id.matter), uploaded: id.number + 1 })
 }

@@ -1,6 +1,7 @@
 // A custodian's visit. The server sets one task after another, until it has none left to set.
 import ./copies { PieceCopy, Status }
 import ./custodians { Job, Task, Visit }
+import ./damage
 import ./matters { Piece, PieceId, PieceSize }
 import ./names { Name, TaskId }
 import ./progress
@@ -13,7 +14,11 @@ import ./verdicts { Verdict }
 // A wrong answer casts doubt on this many pieces to each side.
 const doubt_radius = 2
 
-pub type Step = task(Task) | done(visit: Size)
+pub type Step =
+  | task(Task)
+  // Nothing has changed. What happens next depends on whether it's been restored.
+  | marked(PieceId)
+  | done(visit: Size)
 
 // Begins a visit, or resumes the one that's under way, and returns its number.
 pub fn begin(edit state: State, name: Name) -> Size {
@@ -32,7 +37,8 @@ pub fn begin(edit state: State, name: Name) -> Size {
   number
 }
 
-// Returns the task that's open, or else sets a new one, or else completes the visit.
+// Returns the task that's open, or else sets a new one, or else completes the visit. If it comes to
+// a marked piece, it returns that instead.
 pub fn next_step(edit state: State, name: Name, draw: Draw, now: Moment) -> Step {
   claim if (old state).is_released(name) { fails :released }
   claim succeeds == (old state).is_visiting(name)
@@ -42,13 +48,26 @@ pub fn next_step(edit state: State, name: Name, draw: Draw, now: Moment) -> Step
       and state.custodians.row(name)?.completed_visits == number
   }
 
-  // A visit doesn't end with a piece unsent, a repair owed or a neighbor still in doubt.
+  // A visit requests every marked piece. Apart from those that it requested, it doesn't end with a
+  // piece unsent, a repair or a question put off by a request, or a neighbor still in doubt.
   claim every id: PieceId {
     if (old state).is_consistent()
         and succeeds
-        and result is :done(_)
+        and result is :done(number)
         and state.copies.row((name, id)) is some(held) {
-      held.status is :sound | :unproven
+      held.requested_in == number
+        or (held.status is :sound | :unproven
+          and held.requested_in is none
+          and not state.is_marked(id))
+    }
+  }
+
+  // A marked piece is neither sent nor questioned, and no other is taken for one.
+  claim if (old state).is_consistent() and succeeds {
+    match result {
+      :task(task) => not state.is_marked(task.piece)
+      :marked(id) => state.is_marked(id) and identical(state, old state)
+      :done(_) => true
     }
   }
 
@@ -57,8 +76,8 @@ pub fn next_step(edit state: State, name: Name, draw: Draw, now: Moment) -> Step
     if (old state).task_of(name) is none
         and succeeds
         and result is :task(task)
-        and state.copies.row((name, task.piece)) is some(held)
-        and state.copies.row((name, other)) is some(rival)
+        and queues.queued(state.copies, name, task.piece) is some(held)
+        and queues.queued(state.copies, name, other) is some(rival)
         and held.status is :sound
         and rival.status is :sound {
       held.visit <= rival.visit
@@ -69,10 +88,16 @@ pub fn next_step(edit state: State, name: Name, draw: Draw, now: Moment) -> Step
     state.is_holder(name, task.piece.matter)
   }
 
+  claim if (old state).is_consistent() and succeeds and result is :marked(id) {
+    state.is_holder(name, id.matter)
+  }
+
   // The task that it returns is the one that's saved, and asking again changes nothing.
   claim if succeeds and result is :task(task) { state.task_of(name) == task }
   claim if (old state).task_of(name) is some(task) {
-    succeeds and result == :task(task) and identical(state, old state)
+    succeeds
+      and (result == :task(task) or result == :marked(task.piece))
+      and identical(state, old state)
   }
 
   // A new task has the ID that was drawn, and its question dates from now.
@@ -96,7 +121,9 @@ pub fn next_step(edit state: State, name: Name, draw: Draw, now: Moment) -> Step
 
   var custodian = state.active_custodian(name)
   var visit = custodian.visit else fail Rejection.away
-  if visit.task is some(open) { return :task(open) }
+  if visit.task is some(open) {
+    return if state.copy_of(name, open.piece).is_marked { :marked(open.piece) } else { :task(open) }
+  }
 
   number = custodian.visit_number()
   piece = choose_piece(state, name, number, edit visit.spot_checks_left) else {
@@ -107,7 +134,8 @@ pub fn next_step(edit state: State, name: Name, draw: Draw, now: Moment) -> Step
   }
 
   var held = state.copy_of(name, piece)
-  job = job_for(held.status, state.piece(piece).size, draw)
+  if held.is_marked { return :marked(piece) }
+  job = job_for(held, state.piece(piece).size, draw)
   if job is :ask(_) {
     held.ask(now)
     state.copies.put((name, piece), held)
@@ -120,8 +148,11 @@ pub fn next_step(edit state: State, name: Name, draw: Draw, now: Moment) -> Step
   :task(task)
 }
 
-// Questions come before sending, so that a long download doesn't hold them up.
+// After the pieces that damage has held back, questions come before sending, so that a long
+// download doesn't hold them up.
 fn choose_piece(state: State, name: Name, visit: Size, edit spot_checks_left: Size) -> PieceId? {
+  if first_unrequested(state, name, visit) is some(id) { return id }
+
   // A piece isn't questioned in the visit that sent it, when it may not have reached a disk yet.
   doubtful = longest_waiting(state, name, :suspect, visit)
     else longest_waiting(state, name, :unproven, visit - 1)
@@ -135,25 +166,32 @@ fn choose_piece(state: State, name: Name, visit: Size, edit spot_checks_left: Si
   longest_waiting(state, name, :decayed, visit) else first_due(state, name, visit)
 }
 
-fn job_for(status: Status, size: PieceSize, draw: Draw) -> Job {
-  match status {
+fn job_for(held: PieceCopy, size: PieceSize, draw: Draw) -> Job {
+  match held.status {
     :unsent | :decayed => :send
-    :unproven | :suspect => :ask(questions.whole_piece(size))
-    :sound => :ask(questions.spot_check(size, draw))
+    :sound if held.requested_in is none => :ask(questions.spot_check(size, draw))
+    :sound | :unproven | :suspect => :ask(questions.whole_piece(size))
   }
+}
+
+// Returns a copy that's held back, and that this visit hasn't requested. One that it has is left
+// until the next visit even if its master is mended, so a disk that loses the mend can't trap it.
+fn first_unrequested(state: State, name: Name, visit: Size) -> PieceId? {
+  id = try queues.first_held_back(state.copies, name)
+  if state.copy_of(name, id).requested_in == visit { none } else { id }
 }
 
 // Of the custodian's copies with this status that date from `last_visit` or earlier, returns the
 // one that has waited longest.
 fn longest_waiting(state: State, name: Name, status: Status, last_visit: Int) -> PieceId? {
   claim if result is some(id) {
-    state.copies.row((name, id)) is some(held)
+    queues.queued(state.copies, name, id) is some(held)
       and held.status == status
       and held.visit <= last_visit
   }
 
   claim every other: PieceId {
-    if state.copies.row((name, other)) is some(rival)
+    if queues.queued(state.copies, name, other) is some(rival)
         and rival.status == status
         and rival.visit <= last_visit {
       result is some(id)
@@ -171,12 +209,12 @@ fn longest_waiting(state: State, name: Name, status: Status, last_visit: Int) ->
 fn first_due(state: State, name: Name, visit: Size) -> PieceId? {
   claim if result is none {
     every id: PieceId {
-      if state.copies.row((name, id)) is some(held) { held.due_visit() > visit }
+      if queues.queued(state.copies, name, id) is some(held) { held.due_visit() > visit }
     }
   }
 
   claim if result is some(id) {
-    state.copies.row((name, id)) is some(held) and held.due_visit() <= visit
+    queues.queued(state.copies, name, id) is some(held) and held.due_visit() <= visit
   }
 
   id = try queues.soonest_due(state.copies, name)
@@ -210,7 +248,7 @@ pub fn confirm_receipt(edit state: State, name: Name, id: TaskId) {
   task = open_task(state, name, id)
   if task.job is not :send { fail Rejection.stale }
   var custodian = state.active_custodian(name), held = state.copy_of(name, task.piece)
-  held.receive()
+  held.receive(custodian.visit_number())
   state.copies.put((name, task.piece), held)
   custodian.close_task()
   state.custodians.put(name, custodian)
@@ -317,19 +355,6 @@ pub fn record_answer(edit state: State, name: Name, verdict: Verdict) {
   state.custodians.put(name, custodian)
 }
 
-// Sets aside the custodian's open question, if it's about this piece, whose master is damaged.
-pub fn set_aside(edit state: State, name: Name, piece: PieceId) {
-  var custodian = state.custodian(name)
-  task = custodian.visit?.task else return
-  if task.piece != piece or task.job is :send { return }
-
-  var held = state.copy_of(name, piece)
-  held.set_aside()
-  state.copies.put((name, piece), held)
-  custodian.close_task()
-  state.custodians.put(name, custodian)
-}
-
 // Decay tends to take a run of pieces, so the neighbors are questioned in full, in this visit. Each
 // one that fails widens the search again.
 fn doubt_neighbors(edit state: State, name: Name, failed: PieceId) {
@@ -386,4 +411,23 @@ spec fn is_doubted(was: PieceCopy?, now: PieceCopy?) -> Bool {
     and later.visit == earlier.visit
     and later.checked_at == earlier.checked_at
     and later.open_since == earlier.open_since
+}
+
+// Marks a piece whose master was found damaged, and requests this custodian's copy, which sets
+// aside any task on it. Returns false if it makes no request, since another connection got there
+// first.
+pub fn request_piece(edit state: State, name: Name, piece: PieceId) -> Bool {
+  damage.set_mark(edit state, piece, true)
+  var custodian = state.custodian(name), held = state.copy_of(name, piece)
+  visit = custodian.visit_number()
+  if custodian.is_released or custodian.visit is none or held.requested_in == visit { return false }
+
+  held.request(visit)
+  state.copies.put((name, piece), held)
+  if custodian.visit?.task?.piece == piece {
+    custodian.close_task()
+    state.custodians.put(name, custodian)
+  }
+
+  true
 }

@@ -70,7 +70,7 @@ def refusal_of_visit():
 def check_master_is_mended(damage):
     with verified_copy():
         damage(master())
-        assert visit() == (0, 1, 0)
+        assert [visit(), visit()] == [(0, 0, 0), (0, 1, 0)]
         assert master().read_bytes() == PIECE
 
 
@@ -83,6 +83,7 @@ def check_lost_piece_is_named(damage):
 
         connect("staff").upload("acme", "archive", 1, 30)
         visit()
+        visit()
         assert STORED.read_bytes() == PIECE
 
 
@@ -91,7 +92,8 @@ def check_mending_is_tried_once():
     with verified_copy():
         master().unlink()
         with mock.patch.object(Connection, "put", side_effect=[None, AssertionError("sent again")]):
-            assert refusal_of_visit() == "damaged acme 0"
+            assert visit() == (0, 0, 0)
+        assert connect("staff").report()[-1] == "DAMAGED acme 0"
 
 
 for damage in [*DAMAGES, make_unreadable]:

@@ -99,10 +99,12 @@ def main():
         assert visit_together() == [(0, 3, 0), (1, 2, 1), (0, 3, 0)]
         assert refusal_of(staff, "RELEASE alpha") == "short acme 0"
 
-        # The custodians mend the server's own copies as they come to need them.
+        # A custodian mends the server's own copies as it comes to need them.
         for master in Path("data/pieces/acme").iterdir():
             master.write_bytes(b"rot")
-        assert visit_together() == [(0, 1, 0), (0, 2, 0), (0, 1, 0)]
+        visits = [tuple(connect("alpha").visit("alpha").values()) for _ in range(3)]
+        assert visits == [(0, 0, 0), (0, 1, 0), (0, 1, 0)]
+        assert visit_together() == [(0, 2, 0), (0, 2, 0), (0, 1, 0)]
         assert refusal_of(staff, "RELEASE alpha") is None
         assert staff.report()[0].startswith("MATTER acme verified=2 required=2 short=0 ")
         assert b"".join(map(Path.read_bytes, sorted(Path("bravo/acme").iterdir()))) == archive
