@@ -47,8 +47,7 @@
 - A custodian that gets `ERR damaged` has no more tasks on that piece in that visit, even if it's
   mended. The first later visit that finds it mended sends it or questions it in full.
 - A marked master stays marked until it can be read whole, whatever the reason that it can't be.
-- The example client answers `missing` for a piece that it can't read. It offers its copy for a
-  damaged master once in a visit, and stops with `damaged matter piece` if that doesn't mend it.
+- The example client answers `missing` for a piece that it can't read.
 - A spot check covers at least 32 bytes, or all of a smaller piece.
 - A custodian can't visit, and isn't in the report, until it has been assigned a matter.
 - Taking away a custodian's token doesn't release it. Its copies count until their passes are old.

@@ -19,10 +19,19 @@ import sys
 from pathlib import Path
 
 MAX_PIECES = 65_536
+MAX_PIECE_SIZE = 16 << 20
 
 
 class Refused(Exception):
     """The server replied with ERR. The arguments are the words after it."""
+
+
+class Unmended(Exception):
+    """A visit was completed, but our copies couldn't mend the masters of these pieces."""
+
+    def __init__(self, counts, pieces):
+        super().__init__(counts, pieces)
+        self.counts, self.pieces = counts, pieces
 
 
 def sha256(data):
@@ -72,24 +81,33 @@ class Connection:
     def visit(self, folder):
         """Makes one visit, and counts the pieces received and the right and wrong answers."""
         counts = collections.Counter(received=0, right=0, wrong=0)
-        mended = set()
+        unmended = []
         self.request("VISIT")
         while True:
             try:
                 task = self.request("NEXT")
                 if task[0] == "DONE":
-                    return counts
+                    break
                 counts[self.do_task(folder, *task)] += 1
             except Refused as refusal:
-                reason, piece = refusal.args[0], refusal.args[1:]
-                if reason != "damaged" or piece in mended or not self.mend(folder, *piece):
+                reason, *piece = refusal.args
+                if reason != "damaged":
                     raise
-                mended.add(piece)
+                if not self.mend(folder, *piece):
+                    unmended.append(piece)
+
+        if unmended:
+            raise Unmended(counts, unmended)
+        return counts
 
     def mend(self, folder, matter, number):
         """Offers our copy in place of a damaged master, and returns whether it was taken."""
+        path = piece_path(folder, matter, number)
         try:
-            self.put(matter, number, piece_path(folder, matter, number).read_bytes())
+            # The server would hang up on a size that no piece can have, and so end the visit.
+            if not 1 <= path.stat().st_size <= MAX_PIECE_SIZE:
+                return False
+            self.put(matter, number, path.read_bytes())
         except (Refused, OSError):
             return False
         return True
@@ -133,11 +151,14 @@ def piece_path(folder, matter, number):
     return Path(folder, matter, f"{int(number):05}")
 
 
+def print_counts(counts):
+    print(" ".join(f"{name}={count}" for name, count in counts.items()))
+
+
 def main(arguments, token):
     match arguments:
         case [address, "visit", folder]:
-            counts = Connection(address, "CUSTODIAN", token).visit(folder)
-            print(" ".join(f"{name}={count}" for name, count in counts.items()))
+            print_counts(Connection(address, "CUSTODIAN", token).visit(folder))
         case [address, "upload", matter, path, copies, days]:
             Connection(address, "STAFF", token).upload(matter, path, copies, days)
         case [address, "assign", matter, custodian]:
@@ -155,5 +176,8 @@ if __name__ == "__main__":
         main(sys.argv[1:], os.environ.get("TOKEN") or sys.exit(__doc__))
     except Refused as refusal:
         sys.exit("refused: " + " ".join(refusal.args))
+    except Unmended as visit:
+        print_counts(visit.counts)
+        sys.exit("\n".join(f"damaged {matter} {number}" for matter, number in visit.pieces))
     except OSError as error:
         sys.exit(f"failed: {error}")

@@ -1,18 +1,21 @@
 #!/usr/bin/env python3
 """Damages real files, and checks what the example client and the server make of them."""
 import contextlib
+import hashlib
 import os
+import subprocess
 import sys
 import tempfile
 from pathlib import Path
 from unittest import mock
 
 sys.dont_write_bytecode = True
-from run import LARGEST_PIECE, Connection, Refused, connect, running_server
+from run import ADDRESS, LARGEST_PIECE, Connection, connect, running_server, token_of
 
 PIECE = b"small enough to be asked whole"
 STORED = Path("alpha/acme/00000")
 TOP = Path.cwd()
+CLIENT = Path(__file__).resolve().parent.parent / "examples/client.py"
 
 
 def visit():
@@ -60,11 +63,12 @@ def master():
     return path
 
 
-def refusal_of_visit():
-    try:
-        visit()
-    except Refused as refusal:
-        return " ".join(refusal.args)
+def run_client(name):
+    """Makes a visit from the command line, and returns the exit code, the output and the errors."""
+    command = [sys.executable, CLIENT, ADDRESS, "visit", name]
+    environment = os.environ | {"TOKEN": token_of(name)}
+    run = subprocess.run(command, env=environment, capture_output=True, text=True, timeout=60)
+    return run.returncode, run.stdout, run.stderr
 
 
 def check_master_is_mended(damage):
@@ -78,12 +82,11 @@ def check_lost_piece_is_named(damage):
     with verified_copy():
         master().unlink()
         damage(STORED)
-        refusal = refusal_of_visit()
-        assert refusal == "damaged acme 0", refusal
+        wrong = 0 if STORED.is_file() else 1  # "missing" is wrong, even with no master.
+        assert run_client("alpha") == (1, f"received=0 right=0 wrong={wrong}\n", "damaged acme 0\n")
 
         connect("staff").upload("acme", "archive", 1, 30)
-        visit()
-        visit()
+        assert visit() == (1, 0, 1 - wrong)
         assert STORED.read_bytes() == PIECE
 
 
@@ -96,6 +99,34 @@ def check_mending_is_tried_once():
         assert connect("staff").report()[-1] == "DAMAGED acme 0"
 
 
+def check_client_carries_on():
+    """alpha and the server have both lost two pieces, which bravo has."""
+    os.chdir(tempfile.mkdtemp(dir=TOP))
+    archive = os.urandom(30 * 500)
+    Path("archive").write_bytes(archive)
+    with running_server():
+        staff = connect("staff")
+        staff.upload("m", "archive", 1, 30, 500)
+        for name in ["alpha", "bravo"]:
+            staff.request(f"ASSIGN m {name}")
+            assert run_client(name) == (0, "received=30 right=0 wrong=0\n", "")
+
+        assert run_client("bravo") == (0, "received=0 right=30 wrong=0\n", "")
+        for number in [20, 29]:
+            lost = Path(f"alpha/m/{number:05}")
+            Path("data/pieces/m", hashlib.sha256(lost.read_bytes()).hexdigest()).unlink()
+            lost.unlink()
+
+        errors = "damaged m 20\ndamaged m 29\n"
+        assert run_client("alpha") == (1, "received=0 right=32 wrong=2\n", errors)
+        assert run_client("alpha") == (1, "received=0 right=3 wrong=0\n", errors)
+        assert run_client("bravo") == (0, "received=0 right=3 wrong=0\n", "")
+        assert run_client("alpha") == (0, "received=2 right=3 wrong=0\n", "")
+        assert staff.report()[1].startswith("CUSTODIAN alpha verified=28 pieces=30 visits=4 ")
+        assert run_client("alpha") == (0, "received=0 right=5 wrong=0\n", "")
+        assert staff.report()[1].startswith("CUSTODIAN alpha verified=30 pieces=30 visits=5 ")
+
+
 for damage in [*DAMAGES, make_unreadable]:
     check_is_repaired(damage)
     check_lost_piece_is_named(damage)
@@ -105,3 +136,4 @@ for damage in DAMAGES:
     check_master_is_mended(damage)
 
 check_mending_is_tried_once()
+check_client_carries_on()
