@@ -14,7 +14,7 @@ const firms: List<Text> = ["alpha", "bravo", "cedar"]
 fn token_of(name: Str) -> Text { "{name}-0123456789abcdef" }
 
 fn with_server(scenario: fn()) {
-  custodians = firms.map(name => "{name}:{token_of(name)}").join(",")
+  custodians = (firms + ["delta"]).map(name => "{name}:{token_of(name)}").join(",")
   scenarios.run(
     main,
     settings: [
@@ -759,14 +759,47 @@ fn leave_one_good_copy() -> (Firm, Firm) {
   question = send("bravo", "NEXT")
   expect send("bravo", "ANSWER {id_of(question)} {bravo.checksum(question)}") == "ERR damaged a 0"
   expect put("bravo", "a", 0, zeros) == "ERR exists"
+  expect send("bravo", "NEXT") == "DONE 3"
   (alpha, bravo)
 }
 
 test "the last good copy of a piece isn't released while its master is damaged" {
   with_server(() => {
     _ = leave_one_good_copy()
-    if each(false, true) { restart_after_power_loss() }
+    match each("none", "kill", "power") {
+      "kill" => {
+        scenarios.kill()
+        start([])
+        reconnect_everyone()
+      }
+      "power" => restart_after_power_loss()
+      else => {}
+    }
+
     for name in ["alpha", "bravo"] { expect send("staff", "RELEASE {name}") == "ERR damaged a 0" }
+    expect send("staff", "REPORT").lines() == [
+      "OK 4",
+      "MATTER a verified=1 required=1 short=0 pieces=1 uploaded=1 custodians=alpha,bravo",
+      "CUSTODIAN alpha verified=1 pieces=1 visits=2 wrong=0 release=no damaged=a/0",
+      "CUSTODIAN bravo verified=0 pieces=1 visits=3 wrong=0 release=no damaged=a/0",
+      "DAMAGED a 0",
+    ]
+  })
+}
+
+test "the last good copy mends the master, and can go once another is repaired and verified" {
+  with_server(() => {
+    var (alpha, bravo) = leave_one_good_copy()
+    expect send("alpha", "VISIT") == "OK 3" and send("alpha", "NEXT") == "ERR damaged a 0"
+    expect put("alpha", "a", 0, alpha.shelf["a/0"]) == "OK" and send("alpha", "NEXT") == "DONE 3"
+    expect marks_in(send("staff", "REPORT")) == []
+    expect send("staff", "RELEASE alpha") == "ERR short a 0"
+
+    expect bravo.visit() == ["whole a/0 wrong", "got a/0"]
+    expect send("staff", "RELEASE alpha") == "ERR short a 0"
+    expect bravo.visit() == ["whole a/0 right"]
+    expect alpha.visit() == ["whole a/0 right"]
+    expect send("staff", "RELEASE alpha") == "OK"
   })
 }
 
@@ -836,6 +869,160 @@ test "another holder is asked for a lost piece at its next visit, and its copy m
   })
 }
 
+test "a delivery goes round a lost master, and is made once the file is put back" {
+  with_server(() => {
+    add_matter("n", 3, 1, ["alpha"])
+    scenarios.remove_file(master_path("n", 1))
+    var alpha = Firm { name: "alpha" }
+    expect alpha.visit() == ["got n/0", "damaged n/1", "got n/2"]
+    expect alpha.visit() == ["damaged n/1", "whole n/0 right", "whole n/2 right"]
+    expect send("staff", "REPORT").lines()[2]
+      == "CUSTODIAN alpha verified=2 pieces=3 visits=2 wrong=0 release=no damaged=n/1"
+
+    scenarios.write_file(master_path("n", 1), piece_bytes("n", 1))
+    expect alpha.visit() == ["got n/1", "spot n/0 right"]
+    expect marks_in(send("staff", "REPORT")) == [] and reported("alpha", "verified") == "2"
+    expect alpha.visit() == ["whole n/1 right", "spot n/2 right"]
+    expect reported("alpha", "verified") == "3"
+  })
+}
+
+test "marks are listed by name and number, and matter only to their holders" {
+  with_server(() => {
+    var alpha = Firm { name: "alpha" }
+    add_matter("n", 2, 1, ["alpha"])
+    scenarios.remove_file(master_path("n", 1))
+    expect alpha.visit().has("damaged n/1")
+    add_matter("m", 11, 1, ["alpha"])
+    for (number, event) in [(10, "damaged m/10"), (9, "unjudged m/9")] {
+      scenarios.remove_file(master_path("m", number))
+      expect alpha.visit().has(event)
+    }
+
+    expect send("staff", "REPORT").ends_with("\nDAMAGED m 9\nDAMAGED m 10\nDAMAGED n 1")
+    expect send("staff", "RELEASE alpha") == "ERR damaged m 9"
+
+    sign_in("delta", "delta")
+    add_matter("other", 1, 1, ["cedar", "delta"])
+    for name in ["cedar", "delta"] {
+      var firm = Firm { name }
+      expect firm.visit() + firm.visit() == ["got other/0", "whole other/0 right"]
+    }
+
+    expect send("staff", "RELEASE cedar") == "OK"
+  })
+}
+
+test "a custodian that's assigned a matter with a mark is told of it in each visit" {
+  with_server(() => {
+    _ = leave_one_good_copy()
+    expect send("staff", "ASSIGN a cedar") == "OK"
+    var cedar = Firm { name: "cedar" }
+    for _ in 0..12 { expect cedar.visit() == ["damaged a/0"] }
+    expect put("staff", "a", 0, piece_bytes("a", 0)) == "OK"
+    expect cedar.visit() == ["got a/0"] and cedar.visit() == ["whole a/0 right"]
+  })
+}
+
+// Leaves alpha with an open question on acme/0, which bravo then finds damaged.
+fn mark_under_open_question() -> (Firm, Text) {
+  add_matter("acme", 1, 1, ["alpha", "bravo"])
+  var alpha = settled_firm("alpha"), bravo = settled_firm("bravo")
+  expect send("alpha", "VISIT") == "OK 3"
+  question = send("alpha", "NEXT")
+  scenarios.remove_file(master_path("acme", 0))
+  expect bravo.visit() == ["unjudged acme/0"] and reported("alpha", "verified") == "1"
+  (alpha, question)
+}
+
+test "a question that was open when its piece was marked is set aside by either reply" {
+  with_server(() => {
+    (alpha, question) = mark_under_open_question()
+    answer = "ANSWER {id_of(question)} {alpha.checksum(question)}"
+    expect send("alpha", each("NEXT", answer)) == "ERR damaged acme 0"
+    expect send("alpha", answer) == "ERR stale" and send("alpha", "NEXT") == "DONE 3"
+    expect reported("alpha", "verified") == "0" and reported("alpha", "wrong") == "0"
+  })
+}
+
+test "a question that was open when its piece was marked stands if the master is mended first" {
+  with_server(() => {
+    var (alpha, question) = mark_under_open_question()
+    if each(false, true) {
+      expect put("staff", "acme", 0, piece_bytes("acme", 0)) == "OK"
+    } else {
+      scenarios.write_file(master_path("acme", 0), piece_bytes("acme", 0))
+    }
+
+    if each(false, true) { expect send("alpha", "NEXT") == question }
+    expect alpha.do_task(question) == "spot acme/0 right"
+    expect marks_in(send("staff", "REPORT")) == []
+  })
+}
+
+test "it's still wrong to have lost a piece that's marked" {
+  with_server(() => {
+    var (alpha, question) = mark_under_open_question()
+    alpha.shelf.clear()
+    expect alpha.do_task(question) == "spot acme/0 wrong" and alpha.visit() == ["damaged acme/0"]
+  })
+}
+
+test "a mark sets aside no task on another piece, and none that's done first" {
+  with_server(() => {
+    add_matter("acme", 2, 1, ["alpha", "bravo"])
+    var alpha = Firm { name: "alpha" }, bravo = Firm { name: "bravo" }
+    expect send("alpha", "VISIT") == "OK 1"
+    delivery = send("alpha", "NEXT")
+    number = each(0, 1)
+    scenarios.remove_file(master_path("acme", number))
+    expect bravo.visit().has("damaged acme/{number}")
+
+    if number == 1 { expect send("alpha", "NEXT") == delivery }
+    expect alpha.do_task(delivery) == "got acme/0"
+    expect send("alpha", "NEXT") == "ERR damaged acme {number}"
+  })
+}
+
+test "a marked master whose reads hang doesn't stop a visit" {
+  with_server(() => {
+    _ = leave_one_good_copy()
+    expect send("alpha", "VISIT") == "OK 3"
+    scenarios.write_file(master_path("a", 0), "rot")
+    Fs.read.answer_next(:timed_out)
+    expect send("alpha", "NEXT") == "ERR damaged a 0" and send("alpha", "NEXT") == "DONE 3"
+  })
+}
+
+test "when several connections find one damaged master at once, each custodian is told once" {
+  with_server(() => {
+    add_matter("acme", 1, 1, ["alpha", "bravo"])
+    scenarios.remove_file(master_path("acme", 0))
+    sign_in("twin", "alpha")
+    for name in ["alpha", "bravo"] { expect send(name, "VISIT") == "OK 1" }
+
+    replies =
+      simulate(only: [], () => tasks.map(["alpha", "twin", "bravo"], name => send(name, "NEXT")))
+    expect replies[..2].sorted() == ["DONE 1", "ERR damaged acme 0"]
+    expect replies[2] == "ERR damaged acme 0"
+  })
+}
+
+test "when a release races the finding of damage, it goes through only if it's first" {
+  with_server(() => {
+    add_matter("acme", 1, 1, ["alpha", "bravo"])
+    _ = settled_firm("bravo")
+    scenarios.remove_file(master_path("acme", 0))
+    expect send("alpha", "VISIT") == "OK 1"
+
+    replies = simulate(only: [], () => {
+      tasks.all(() => send("alpha", "NEXT"), () => send("staff", "RELEASE alpha"))
+    })
+
+    expect replies is ("ERR damaged acme 0", "ERR damaged acme 0") | ("ERR released", "OK")
+  })
+}
+
 test "when a PUT races the read that finds its master damaged, no mark is left" {
   with_server(() => {
     add_matter("acme", 1, 1, ["alpha"])
@@ -868,7 +1055,7 @@ test "a pass from a clock that ran ahead counts once its date comes" {
 
 // ## Confidentiality
 
-type SecretStage = absent | opened | uploaded | being_sent | failed | damaged
+type SecretStage = absent | opened | uploaded | being_sent | failed | damaged | marked
 
 // Takes a matter called "secret" this far with bravo, and returns the ID of bravo's task, if any.
 fn prepare_secret(stage: SecretStage) -> Text? {
@@ -885,7 +1072,12 @@ fn prepare_secret(stage: SecretStage) -> Text? {
     expect send("bravo", "ANSWER {id_of(send("bravo", "NEXT"))} missing") == "OK wrong"
   }
 
-  if stage is :damaged { scenarios.remove_file(master_path("secret", 0)) }
+  if stage is :damaged | :marked { scenarios.remove_file(master_path("secret", 0)) }
+  if stage is :marked {
+    expect send("bravo", "ANSWER {id_of(send("bravo", "NEXT"))} {hash("a guess")}")
+      == "ERR damaged secret 0"
+  }
+
   id_of(send("bravo", "NEXT"))
 }
 
