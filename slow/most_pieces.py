@@ -11,6 +11,7 @@ from pathlib import Path
 sys.dont_write_bytecode = True
 sys.path.insert(0, str(Path(__file__).resolve().parent.parent / "test"))
 from run import FIRMS, connect, refusal_of, running_server, visit_together
+from client import Unmended
 
 PIECES = 65_536
 PIECE_SIZE = 64
@@ -21,6 +22,13 @@ def timed(label, action):
     result = action()
     print(f"{label}: {time.monotonic() - start:.2f} s", flush=True)
     return result
+
+
+def unmended_count(name):
+    try:
+        connect(name).visit(name)
+    except Unmended as visit:
+        return len(visit.pieces)
 
 
 Path("archive").write_bytes(os.urandom(PIECES * PIECE_SIZE))
@@ -38,3 +46,19 @@ with running_server():
     assert timed("report", staff.report)[0].startswith("MATTER acme verified=3 ")
     assert timed("release", lambda: refusal_of(staff, "RELEASE alpha")) is None
     assert refusal_of(staff, "RELEASE bravo") == "short acme 0"
+
+    # A new holder finds every master lost, and then another finds every one put back.
+    staff.upload("zeta", "archive", 1, 30, PIECE_SIZE)
+    Path("data/pieces/zeta").rename("backup")
+    staff.request("ASSIGN zeta bravo")
+    assert timed("marking", lambda: unmended_count("bravo")) == PIECES
+    assert timed("requests", lambda: unmended_count("bravo")) == PIECES
+    timed("assign with marks", lambda: staff.request("ASSIGN zeta cedar"))
+    assert timed("report with marks", staff.report)[-1] == f"DAMAGED zeta {PIECES - 1}"
+    assert timed("refused release", lambda: refusal_of(staff, "RELEASE cedar")) == "damaged zeta 0"
+
+    Path("backup").rename("data/pieces/zeta")
+    cedar = connect("cedar")
+    cedar.request("VISIT")
+    timed("the NEXT that clears every mark", lambda: cedar.request("NEXT"))
+    assert staff.report()[-1].startswith("CUSTODIAN ")
