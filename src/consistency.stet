@@ -57,14 +57,14 @@ spec fn State.tasks_fit_copies(self) -> Bool {
   }
 }
 
-// Only a sound copy gets a spot check, of an eighth or more, and any other is asked for the whole
-// piece. Only a suspect one is asked in a visit that has already dealt with it.
+// Only a sound copy that wasn't requested gets a spot check, of an eighth or more, and any other is
+// asked for the whole piece. Only a suspect one is asked in a visit that has already dealt with it.
 spec fn suits(job: Job, held: PieceCopy, piece: Piece, completed_visits: Int) -> Bool {
   match job {
     :send => held.status is :unsent | :decayed
     :ask(question) => held.open_since is not none
       and question.offset + question.length <= piece.size <= 8 * question.length
-      and (held.status is :sound or question.length == piece.size)
+      and ((held.status is :sound and held.requested_in is none) or question.length == piece.size)
       and (held.status is :suspect or held.visit <= completed_visits)
   }
 }

@@ -129,7 +129,7 @@ pub fn PieceCopy.doubt(edit self) {
   if @status is :sound { @status = :suspect }
 }
 
-pub fn PieceCopy.set_mark(edit self, is_marked: Bool) { @is_marked = is_marked }
+pub fn PieceCopy.with_mark(self, is_marked: Bool) -> PieceCopy { PieceCopy { ..self, is_marked } }
 
 // Records that the custodian was asked to offer this copy for our damaged master. The answer to a
 // question that was open may have been wrong, so it then has to pass one on the whole piece.

@@ -178,6 +178,10 @@ pub fn release(edit state: State, name: Name, now: Moment) {
     == ((old state).custodians.has(name)
       and not damage.affects(old state, name)
       and can_spare(old state, name, now))
+  claim if (old state).custodians.has(name) and damage.first_mark(old state, name) is some(piece) {
+    fails Damaged(refusal) and refusal.piece == piece
+  }
+
   claim if succeeds { state.is_released(name) }
   claim every holder: Name, matter: Name {
     if succeeds {

@@ -5,6 +5,7 @@
 // Its own get the same reply in any two states that look the same, and leave them looking the same.
 import ./matters { Piece, PieceId, Terms }
 import ./custody
+import ./damage
 import ./names { Name, TaskId }
 import ./questions { Draw }
 import ./queues
@@ -13,8 +14,8 @@ import ./uploads
 import ./verdicts { Verdict }
 import ./visits
 
-// Whether they agree on all that this custodian may know: its record, its copies, and the terms and
-// the pieces of its matters.
+// Whether they agree on all that this custodian may know: its record, its copies, and the terms,
+// the pieces and the marks of its matters.
 spec fn look_alike(one: State, other: State, name: Name) -> Bool {
   one.custodians.row(name) == other.custodians.row(name)
     and one.copies.count_in(:under(name)) == other.copies.count_in(:under(name))
@@ -26,7 +27,9 @@ spec fn look_alike(one: State, other: State, name: Name) -> Bool {
       }
     })
     and (every id: PieceId {
-      if one.is_holder(name, id.matter) { one.pieces.row(id) == other.pieces.row(id) }
+      if one.is_holder(name, id.matter) {
+        one.pieces.row(id) == other.pieces.row(id) and one.is_marked(id) == other.is_marked(id)
+      }
     })
 }
 
@@ -128,6 +131,28 @@ pub fn put_reveals_nothing(
       == outcome(() => uploads.add_piece(edit other, id, piece))
 }
 
+// A NEXT or an ANSWER that reads a master may find it damaged, or find it restored.
+pub fn reading_reveals_nothing(
+  edit one: State,
+  edit other: State,
+  name: Name,
+  id: PieceId,
+  is_damaged: Bool,
+) -> Bool fails nothing {
+  proved require are_twins(one, other, name), one.is_holder(name, id.matter)
+
+  claim result
+  claim look_alike(one, other, name)
+
+  if is_damaged {
+    outcome(() => visits.request_piece(edit one, name, id))
+      == outcome(() => visits.request_piece(edit other, name, id))
+  } else {
+    outcome(() => damage.set_mark(edit one, id, false))
+      == outcome(() => damage.set_mark(edit other, id, false))
+  }
+}
+
 // ## Other people's commands
 // A change that fails isn't saved, so these are only about those that succeed.
 
@@ -137,6 +162,24 @@ pub fn upload_is_hidden(edit state: State, name: Name, id: PieceId, piece: Piece
   claim if succeeds { look_alike(old state, state, name) }
 
   uploads.add_piece(edit state, id, piece)
+}
+
+pub fn damage_is_hidden(
+  edit state: State,
+  name: Name,
+  finder: Name,
+  id: PieceId,
+  is_damaged: Bool,
+) {
+  proved require finder != name, not state.is_holder(name, id.matter)
+
+  claim if succeeds { look_alike(old state, state, name) }
+
+  if is_damaged {
+    _ = visits.request_piece(edit state, finder, id)
+  } else {
+    damage.set_mark(edit state, id, false)
+  }
 }
 
 pub fn opening_is_hidden(edit state: State, name: Name, matter: Name, terms: Terms) {

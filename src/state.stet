@@ -81,7 +81,7 @@ pub State is saved_state.Stored {
     proved require kept_enough_remain
 
     visits_are_true = after.copies.all_changes(before.copies, (key, was, now) => {
-      is_rightly_dated(was, now, after.custodians.get(key.0))
+      is_rightly_dated(was, now, after.custodians.get(key.0), after.marks.has(key.1))
     })
 
     kept_visits_are_true =
@@ -119,6 +119,7 @@ pub State is saved_state.Stored {
       proved require if before.is_consistent() { after.questions_have_tasks() }
       proved require if before.is_consistent() { after.copies_show_marks() }
       proved require if before.is_consistent() { keeps_open_questions(before, after) }
+      proved require if before.is_consistent() { leaves_requested_copies(before, after) }
       proved require if before.is_consistent() { progress.makes_progress(before, after) }
     }
   }
@@ -140,13 +141,13 @@ fn is_earned(was: PieceCopy?, now: PieceCopy?) -> Bool {
 // A copy is never removed. It takes the current visit's number only when it's assigned or
 // delivered, or when it closes a question. A request is dated by the current visit, and stands
 // until then.
-fn is_rightly_dated(was: PieceCopy?, now: PieceCopy?, holder: Custodian?) -> Bool {
+fn is_rightly_dated(was: PieceCopy?, now: PieceCopy?, holder: Custodian?, is_marked: Bool) -> Bool {
   later = now else return false
   is_current = holder is some(custodian) and later.visit - 1 == custodian.completed_visits
   earlier = was else return is_current and later.requested_in is none
 
   if later.requested_in is some(visit) and earlier.requested_in != visit {
-    return later.visit == earlier.visit and holder?.completed_visits == visit - 1
+    return is_marked and later.visit == earlier.visit and holder?.completed_visits == visit - 1
   }
 
   has_answered = earlier.open_since is not none and later.open_since is none
@@ -164,12 +165,9 @@ fn is_done(job: Job, row: PieceCopy?) -> Bool {
   }
 }
 
-// Whether the copy was requested, has no open question, and doesn't count.
+// Whether the copy was requested, and has no open question.
 fn is_set_aside(row: PieceCopy?) -> Bool {
-  row is some(held)
-    and held.requested_in is not none
-    and held.open_since is none
-    and held.status is not :sound
+  row is some(held) and held.requested_in is not none and held.open_since is none
 }
 
 // No custodian stops holding a matter that has a mark, even in the change that takes the mark away.
@@ -200,7 +198,17 @@ spec fn keeps_open_questions(before: State, after: State) -> Bool {
       after.copies.row(key) is some(held)
         and (held.open_since == asked
           or (held.open_since is none and held.checked_at == asked)
-          or (after.is_marked(key.1) and is_set_aside(held)))
+          or (after.is_marked(key.1) and is_set_aside(held) and held.status is not :sound))
+    }
+  }
+}
+
+// A request stands for the rest of its visit, which therefore can't make it again.
+spec fn leaves_requested_copies(before: State, after: State) -> Bool {
+  every name: Name, id: PieceId {
+    if before.copies.row((name, id))?.requested_in is some(visit)
+        and before.custodians.row(name)?.completed_visits == visit - 1 {
+      after.copies.row((name, id))?.requested_in == visit
     }
   }
 }

@@ -92,3 +92,27 @@ test "a delivery or a question can't be dropped, or swapped for another" {
     })
   })
 }
+
+test "a piece is requested, and a task on it set aside, only if it's marked" {
+  var before = assigned_state()
+  if each(false, true) { _ = set_task(edit before) } else { _ = visits.begin(edit before, "alpha") }
+
+  expect is_allowed_in(before, state => { _ = visits.request_piece(edit state, "alpha", piece) })
+  expect not is_allowed_in(before, state => {
+    _ = visits.request_piece(edit state, "alpha", piece)
+    damage.set_mark(edit state, piece, false)
+  })
+}
+
+test "a mark doesn't let a task be dropped without a request, or a request be dated ahead" {
+  var before = assigned_state()
+  _ = set_task(edit before)
+  damage.set_mark(edit before, piece, true)
+  expect not is_allowed_in(before, state => {
+    _ = state.custodians.update("alpha", custodian => custodian.close_task())
+  })
+
+  expect not is_allowed_in(before, state => {
+    _ = state.copies.update(("alpha", piece), held => held.request(2))
+  })
+}

@@ -45,6 +45,8 @@ pub fn handle_connection(edit connection: listener.Connection, service: Service)
   claim never uses send_task except [respond]
   claim never uses Masters.read except [read_master]
   claim never uses read_master except [try_next, take_answer]
+  claim never uses visits.request_piece except [read_master]
+  claim never uses damage.set_mark except [read_master, put_piece]
   claim before respond(_, _, caller, _) {
     any Accounts.sign_in returned signed_in { signed_in == caller }
   }
@@ -108,6 +110,7 @@ fn respond(
   }
 
   // A custodian acts only in its own name.
+  claim before visits.request_piece(_, visitor, _) { caller == :custodian(visitor) }
   claim before visits.begin(_, visitor) { caller == :custodian(visitor) }
   claim before visits.next_step(_, visitor, _, _) { caller == :custodian(visitor) }
   claim before visits.open_question(_, visitor, _) { caller == :custodian(visitor) }
@@ -138,6 +141,9 @@ fn respond(
 fn put_piece(masters: Masters, caller: Caller, id: PieceId, piece: Piece, bytes: [u8]) {
   // The hash on record is that of the bytes that were uploaded.
   claim before uploads.add_piece(_, added, record) { added == id and record.describes(bytes) }
+
+  // A mark goes only once the master has been saved.
+  claim before uploads.add_piece(_, _, _) { Masters.save returned _ }
 
   // A piece that's refused can't spoil a good master, or take up room on our disk.
   claim before Masters.save(_, matter, digest, saved) {
@@ -307,6 +313,22 @@ fn read_master(
   id: PieceId,
   piece: Piece,
 ) -> List<u8>? {
+  claim if succeeds and result is some(bytes) { piece.describes(bytes) }
+
+  // A piece is marked only if its master couldn't be read, and unmarked only if it could.
+  claim before visits.request_piece(_, holder, marked) {
+    holder == name and marked == id and Masters.read(id: id, piece: piece) failed _
+  }
+
+  claim before damage.set_mark(_, marked, is_marked) {
+    marked == id and (is_marked or Masters.read(id: id, piece: piece) returned _)
+  }
+
+  // The custodian hears of the damage only once the mark and the request are saved.
+  claim if fails Damaged(_) {
+    saved_state.Database.change returned _ and visits.request_piece returned true
+  }
+
   connection.reserve_memory(2 * piece.size)  // The caller copies the bytes once.
   with_master_locked(id, () => {
     is_marked = database.state().marks.has(id)

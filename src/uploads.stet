@@ -48,6 +48,10 @@ pub fn check_piece(state: State, id: PieceId, piece: Piece) {
 // Records a piece whose master has just been saved. If it's already on record, that mended it.
 pub fn add_piece(edit state: State, id: PieceId, piece: Piece) {
   claim if succeeds { state.pieces.row(id) == piece }
+  claim if succeeds and (old state).pieces.row(id) is not none { not state.is_marked(id) }
+  claim every other: PieceId {
+    if succeeds and other != id { state.is_marked(other) == (old state).is_marked(other) }
+  }
 
   check_piece(state, id, piece)
   if state.pieces.has(id) { return damage.set_mark(edit state, id, false) }

@@ -119,6 +119,17 @@ pub fn next_step(edit state: State, name: Name, draw: Draw, now: Moment) -> Step
       and held.visit <= custodian.completed_visits
   }
 
+  // So does the one after a request.
+  claim if (old state).is_consistent()
+      and succeeds
+      and result is :task(task)
+      and task.job is :ask(question)
+      and state.copies.row((name, task.piece))?.requested_in is some(requested) {
+    state.pieces.row(task.piece)?.size == question.length
+      and state.custodians.row(name) is some(custodian)
+      and requested <= custodian.completed_visits
+  }
+
   var custodian = state.active_custodian(name)
   var visit = custodian.visit else fail Rejection.away
   if visit.task is some(open) {
@@ -411,19 +422,73 @@ spec fn is_doubted(was: PieceCopy?, now: PieceCopy?) -> Bool {
     and later.visit == earlier.visit
     and later.checked_at == earlier.checked_at
     and later.open_since == earlier.open_since
+    and later.is_marked == earlier.is_marked
+    and later.requested_in == earlier.requested_in
 }
 
 // Marks a piece whose master was found damaged, and requests this custodian's copy, which sets
 // aside any task on it. Returns false if it makes no request, since another connection got there
 // first.
 pub fn request_piece(edit state: State, name: Name, piece: PieceId) -> Bool {
+  claim if succeeds { state.is_marked(piece) }
+
+  // A visit requests a piece just once.
+  claim if succeeds {
+    (old state).custodians.row(name) is some(custodian)
+      and (old state).copies.row((name, piece)) is some(was)
+      and result
+        == ((old state).is_visiting(name) and was.requested_in != custodian.completed_visits + 1)
+      and (if result {
+        state.copies.row((name, piece))?.requested_in == custodian.completed_visits + 1
+      })
+  }
+
+  // It sets aside a task on this piece, and no other.
+  claim if succeeds and result {
+    task = (old state).task_of(name)
+    state.is_visiting(name)
+      and state.task_of(name) == if task?.piece == piece { none } else { task }
+  }
+
+  // Nobody is blamed, and nothing passes. A copy stops counting just if its question was set aside.
+  claim every holder: Name {
+    state.custodians.row(holder)?.wrong_answers == (old state).custodians.row(holder)?.wrong_answers
+  }
+
+  claim every key: (Name, PieceId) {
+    if succeeds and (old state).copies.row(key) is some(was) {
+      is_set_aside = result and key == (name, piece) and was.open_since is not none
+      state.copies.row(key) is some(now)
+        and now.checked_at == was.checked_at
+        and now.open_since == (if is_set_aside { none } else { was.open_since })
+        and now.status
+          == if is_set_aside and was.status is :sound { Status.suspect } else { was.status }
+    }
+  }
+
+  claim if (old state).is_consistent() and succeeds { progress.makes_progress(old state, state) }
+
   damage.set_mark(edit state, piece, true)
   var custodian = state.custodian(name), held = state.copy_of(name, piece)
   visit = custodian.visit_number()
   if custodian.is_released or custodian.visit is none or held.requested_in == visit { return false }
 
+  spec saved_tasks = progress.allowance(held, visit)
+  prove if (old state).is_consistent() and custodian.visit?.task?.piece == piece {
+    saved_tasks >= 1
+  }
+
   held.request(visit)
   state.copies.put((name, piece), held)
+  prove progress.tasks_left(state.copies, name, visit)
+    == progress.tasks_left((old state).copies, name, visit) - saved_tasks
+  prove every holder: Name, during: Int {
+    progress.copy_count(state.copies, holder) == progress.copy_count((old state).copies, holder)
+      and (holder == name
+        or progress.tasks_left(state.copies, holder, during)
+          == progress.tasks_left((old state).copies, holder, during))
+  }
+
   if custodian.visit?.task?.piece == piece {
     custodian.close_task()
     state.custodians.put(name, custodian)
