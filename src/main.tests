@@ -1038,6 +1038,27 @@ test "when a PUT races the read that finds its master damaged, no mark is left" 
   })
 }
 
+test "a PUT doesn't take away the mark of damage that comes just after it writes the master" {
+  with_server(() => {
+    (alpha, question) = mark_under_open_question()
+    path = master_path("acme", 0)
+    replies = simulate(
+      only: [],
+      () => tasks.all(
+        () => put("staff", "acme", 0, piece_bytes("acme", 0)),
+        () => {
+          while scenarios.read_file_bytes(path) is none { _ = tasks.sleep(100us) }
+          scenarios.remove_file(path)
+          send("alpha", "ANSWER {id_of(question)} {alpha.checksum(question)}")
+        },
+      ),
+    )
+
+    expect replies == ("OK", "ERR damaged acme 0")
+    expect marks_in(send("staff", "REPORT")) == ["acme 0"]
+  })
+}
+
 // ## Open questions
 // These show what happens today in the cases that NOTES.md asks the owner about.
 
