@@ -337,8 +337,11 @@ fn read_master(
       if failure is io.Error(fault) and not is_marked { fail fault }
 
       Log.line("the master of piece {id.number} of {id.matter} is damaged: upload it again")
-      is_requested =
-        database.change(rules.no_caller(), (state, _) => visits.request_piece(edit state, name, id))
+      is_requested = database.change(rules.no_caller(), (state, tx) => {
+        tx.allow_when_full()  // Without the mark, a release could still go through.
+        visits.request_piece(edit state, name, id)
+      })
+
       if is_requested { fail Damaged { piece: id } }
       return none
     }
@@ -351,8 +354,8 @@ fn read_master(
   })
 }
 
-// A master's file and its mark change in two steps. Without the lock, a read that failed just
-// before a PUT could mark the piece just after it.
+// A master's file and its mark change in two steps. Without the lock, a PUT and a read that overlap
+// could leave a mark on a mended master, or take one off a damaged master.
 inline fn with_master_locked<R, E>(id: PieceId, work: fn() -> R fails E) -> R {
   slots.run_when_free("{id.matter}/{id.number}", () => 1, forever, work) else fail Rejection.busy
 }
