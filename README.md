@@ -28,14 +28,16 @@ each matter has, and whether a custodian can be released.
 
 Beyond this machine, add `--tls-chain FILE --tls-key FILE`, or tokens and archives travel in the
 clear. Tokens and certificates are read at startup. The data folder holds the store of records, and
-beside it, in pieces/, a master of every piece. A backup needs both.
+beside it, in pieces/, a master of every piece. A backup needs both. Data that this version has saved
+can't be opened by one from before there were marks.
 
 ## A visit
 The server sets a custodian one task at a time, in this order:
-1. Questions on the whole of each piece that an earlier visit delivered or repaired.
-2. Spot checks on a tenth of its pieces, taking those that have gone unchecked the longest. Each
+1. Pieces whose masters are damaged, or were when it last visited (see below).
+2. Questions on the whole of each piece that an earlier visit delivered or repaired.
+3. Spot checks on a tenth of its pieces, taking those that have gone unchecked the longest. Each
    covers a random eighth to a quarter of the piece.
-3. Repairs, and then the pieces of any new matter.
+4. Repairs, and then the pieces of any new matter.
 
 After a wrong answer, the two pieces on each side are questioned in full straight away, and each of
 those that fails widens the search again. A task stands until it's done, even across a reconnection
@@ -44,6 +46,34 @@ or a restart, so a visit can be resumed and a question can't be swapped for anot
 A copy is *verified* if it passed its latest question within the matter's days. It stops counting
 while a neighbor's failure has it in doubt, or once a question on it has gone unanswered for an hour.
 Choose days that cover ten visits, such as 90 for custodians that call weekly.
+
+## A damaged master
+When the server finds that its own master of a piece has decayed or can't be read, it *marks* the
+piece. The report lists the mark, and no holder of that matter can be released. The mark goes when
+staff or a holder `PUT` the original bytes, or when the file has been restored and a holder visits.
+
+A marked piece isn't sent or questioned. Instead, each holder gets `ERR damaged matter piece` once in
+each visit, in reply to a `NEXT` or to an `ANSWER` that can't be judged. That's a *request* for its
+copy, and it sets aside any task on the piece. The visit goes on with the other pieces, and leaves
+that one alone even if it's mended. The first later visit that finds the master whole sends the piece
+if it's owed, and otherwise questions it in full.
+
+A request is neither a pass nor a wrong answer. If it set a question aside, that copy stops counting
+until it passes one on the whole piece. Other copies count as before.
+
+The example client offers its copy and carries on. If a master is still unmended, it prints its
+counts, writes `damaged matter piece` to standard error for each one, and fails.
+
+## Limits
+- A pass shows only that the firm had the bytes when it answered. A firm that downloads, passes at a
+  second visit straight away and then deletes everything counts until it's next questioned, or its
+  passes are old.
+- A piece that has grown still passes, so whoever rebuilds an archive must cut each piece to its size.
+  It has to be cut before it can mend a master, too.
+- The server trusts its clock. A pass from a clock that ran ahead counts once its date comes.
+- A piece that's lost everywhere keeps its holders from being released.
+- Damage is found only when a master is read, to send it or to judge an answer. If the mark can't be
+  saved, the reply is `ERR down`, and the damage shows only in the log until it's found again.
 
 ## The protocol
 A request is a line of words. The first is `STAFF token` or `CUSTODIAN token`, which gets `OK`. Names
@@ -54,7 +84,7 @@ are 1 to 64 of `a-z 0-9 - _`, hashes are SHA-256 in lower-case hex, and pieces c
 | `OPEN matter size piece-size copies days` | `OK pieces uploaded`. Up to 65,536 pieces of up to 16 MiB |
 | `PUT matter piece size hash`, and then the bytes | `OK`. Pieces go up in order |
 | `ASSIGN matter custodian` | `OK`, once the whole matter is uploaded |
-| `RELEASE custodian` | `OK`, or `ERR short matter piece` |
+| `RELEASE custodian` | `OK`, `ERR damaged matter piece` for its first mark, or else `ERR short matter piece` |
 | `REPORT` | `OK n`, and then n lines |
 
     MATTER acme verified=1 required=1 short=0 pieces=3 uploaded=3 custodians=bravo
@@ -62,7 +92,9 @@ are 1 to 64 of `a-z 0-9 - _`, hashes are SHA-256 in lower-case hex, and pieces c
     CUSTODIAN bravo verified=3 pieces=3 visits=3 wrong=1 release=no short=acme/0
 
 A matter's `verified` is the number of verified copies of its weakest piece, and `short` is how many
-pieces have too few. A custodian's `release` is `yes`, `done`, or `no` with a piece that prevents it.
+pieces have too few. A custodian's `release` is `yes`, `done`, or `no` with a piece that prevents it,
+as in `short=acme/0` or `damaged=acme/0`. The report ends with a line `DAMAGED matter piece` for each
+mark, by matter name and then by piece number.
 
 | Custodians send | Reply |
 |-|-|
@@ -78,8 +110,7 @@ A refusal is `ERR word`, and src/rejection.stet explains the words. The connecti
 - `ERR down` means that the server's disk failed it, or that its memory is too full for more records.
   Every request is safe to send again, and gets `ERR stale` or `ERR away` if the first one had already
   ended its task or its visit.
-- `ERR damaged matter piece` means that the server's own master has decayed, or can't be read. The
-  visit can go on once staff, or any custodian of that matter, `PUT` the original bytes.
+- `ERR damaged matter piece` means that the piece is marked. A custodian goes on with `NEXT`.
 
 ## What's proved
 The proofs take the store library's word for its tables, indexes and changes, and are about requests
@@ -94,39 +125,54 @@ new server and of every change, but isn't checked when saved data is loaded.
   damaged, a checksum gets no verdict at all.
 - The question after a delivery or a repair covers the whole piece, and is set in a later visit. No
   time has to pass in between. A spot check stays inside its piece, and covers at least an eighth.
-- A task stands until it's done or its custodian is released. Asking again gets the same task, and
-  doesn't restart its hour.
+- A task stands until it's done, its piece is requested or its custodian is released. Unless the
+  piece is marked, asking again gets the same task. It never restarts the task's hour.
 - A new task's ID is drawn for that request. That IDs and stretches vary is only tested.
 
 **Visits**
 - A holder has a copy on record of each piece of its matters. None goes ten of its completed visits
-  without a question, counting from the last question or the delivery.
-- A visit isn't completed while a piece is unsent, a repair is owed or a neighbor is in doubt.
-- A spot check never passes over a sound copy that was last questioned in an earlier visit.
+  without a question or a request, counting from the last one or the delivery.
+- A visit isn't completed while a piece is unsent, a repair is owed or a neighbor is in doubt,
+  unless it has requested that piece.
+- A spot check never passes over a sound copy that was last questioned in an earlier visit, unless
+  it's marked or was requested.
 - A visit has at most seven tasks for each of the custodian's pieces, whatever the answers are.
 - A valid `VISIT`, `NEXT`, `GOT`, `ANSWER` or `ASSIGN` is accepted, so a custodian that does its tasks
-  reaches `DONE`. That's proved of the commands on the tables. A damaged master or a failing disk can
-  still stop a visit, and that talk.stet passes each request on is only tested.
+  reaches `DONE`. That's proved of the commands on the tables. A failing disk can still stop a visit.
+  That talk.stet passes each command on, and gets past each marked piece, is only tested.
+
+**Damaged masters**
+- No change takes a holder from a matter that has a mark. A release that's refused for one names the
+  first, even if a piece is short too.
+- A custodian gets `ERR damaged` only once the mark and the request are saved. A piece is marked only
+  after a read of its master has failed, and unmarked only after a good read or a saved `PUT`. That a
+  bad read does lead to a mark, and that a restored file loses it, are only tested.
+- No task is set or repeated on a marked piece. A visit isn't completed until it has requested each
+  one, and it never requests a piece twice. What a request put off is done or requested again by the
+  end of the next visit, and a question on it covers the whole piece.
+- A request sets aside no task on another piece, adds no wrong answer and gives no pass. It changes
+  whether a copy counts only if it closes a question on that copy, which then stops counting.
 
 **The report and releases**
 - A copy is counted exactly when it's sound, its pass is within the matter's days, and no question
   on it has been open for an hour. A pass or a question that's dated in the future stops it counting.
-- A release goes through exactly when every piece of the custodian's matters has enough such copies
-  among the other holders. No other command can drop a holder and leave too few. Staff get `OK` only
-  for a release that went through.
+- A release goes through exactly when none of the custodian's matters has a mark, and every piece of
+  them has enough such copies among the other holders. No other command can drop a holder and leave
+  too few. Staff get `OK` only for a release that went through.
 - A custodian's counts of visits and of wrong answers never go down.
-- The report has a line for each matter and custodian, and works out `verified`, `short` and `pieces`
-  correctly. It gives `release=yes` exactly when the custodian hasn't been released, and could be at
-  that moment. That it's given the current time, and prints each value under its own label, is only
-  tested.
+- The report has a line for each matter, custodian and mark, and works out `verified`, `short` and
+  `pieces` correctly. It gives `release=yes` exactly when the custodian hasn't been released, and
+  could be at that moment. That it's given the current time, and prints each value under its own
+  label, is only tested.
 
 **Confidentiality**
 - Only staff assign, release or see the report. A custodian's tasks are only about its own matters.
   A release is final, and all of that custodian's commands are refused from then on. That sign-in
   finds the right caller is only tested.
 - What a custodian's commands return or are refused with depends only on its own record and copies,
-  and the terms and pieces of its own matters. No upload of another matter, and no command by or about
-  another custodian, changes those. Turning the results into lines is only tested. This leaves out
+  and the terms, pieces and marks of its own matters. No upload of another matter or damage to one
+  changes those. Nor does a command by or about another custodian, unless it finds or mends damage
+  to a matter that they share. Turning the results into lines is only tested. This leaves out
   timing, `ERR busy` and `ERR down`, and what a custodian can infer from when staff release it.
 
 **Archives**
@@ -143,13 +189,14 @@ listed twice, and a piece matches its hash whenever it's uploaded, sent or used 
 **Only tested,** besides what's named above: parsing, which uploads are accepted, the order of a
 visit's tasks, its share of spot checks, races between clients, and recovery from crashes and disk
 faults. test/run.py tries TLS and the files' permissions, test/decay.py tries the example client on
-damaged files, and slow/most_pieces.py times a matter with the most pieces allowed.
+damaged files, test/upgrade.py opens data from before there were marks, and slow/most_pieces.py
+times a matter with the most pieces allowed.
 
 ## The code
 talk.stet handles a connection, with protocol.stet and access.stet. uploads.stet, custody.stet and
 visits.stet carry out the requests on the tables in state.stet, which also has the rules for every
 change. copies.stet has the life of one copy, queues.stet finds the next one, verdicts.stet judges an
-answer, and masters.stet has the files.
+answer, masters.stet has the files, and damage.stet has their marks.
 
 Four files hold only proofs: consistency.stet (the tables fit together), progress.stet (visits end),
 acceptance.stet (valid replies are taken) and privacy.stet. The first two cover any new command by

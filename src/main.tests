@@ -628,6 +628,18 @@ test "a pass from a clock that ran ahead doesn't count once the clock is put rig
   })
 }
 
+test "a pass from a clock that ran ahead counts once its date comes" {
+  with_server(() => {
+    add_matter("acme", 1, 1, ["alpha"])
+    move_clock(day * 365)
+    _ = settled_firm("alpha")
+    move_clock(day * -365)
+    expect reported("acme", "verified") == "0"
+    move_clock(day * 365)
+    expect reported("acme", "verified") == "1"
+  })
+}
+
 test "a copy stops counting when its question has gone unanswered for an hour" {
   with_server(() => {
     add_matter("acme", 1, 1, ["alpha"])
@@ -1056,21 +1068,6 @@ test "a PUT doesn't take away the mark of damage that comes just after it writes
 
     expect replies == ("OK", "ERR damaged acme 0")
     expect marks_in(send("staff", "REPORT")) == ["acme 0"]
-  })
-}
-
-// ## Open questions
-// These show what happens today in the cases that NOTES.md asks the owner about.
-
-test "a pass from a clock that ran ahead counts once its date comes" {
-  with_server(() => {
-    add_matter("acme", 1, 1, ["alpha"])
-    move_clock(day * 365)
-    _ = settled_firm("alpha")
-    move_clock(day * -365)
-    expect reported("acme", "verified") == "0"
-    move_clock(day * 365)
-    expect reported("acme", "verified") == "1"
   })
 }
 
