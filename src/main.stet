@@ -13,6 +13,7 @@ import server/saved_state
 import ./acceptance
 import ./access
 import ./copies
+import ./damage
 import ./masters { Masters }
 import ./privacy
 import ./state { database }
@@ -21,6 +22,9 @@ import ./visits
 
 // Nothing but a verdict settles a question.
 claim never uses copies.PieceCopy.record_answer except [visits.record_answer]
+
+// The holders' copies have to show each mark, so this leaves no other way to set or clear one.
+claim never uses copies.PieceCopy.with_mark except [damage.set_mark]
 
 data Options is cli.Cli {
   listen: net.Address,   // where staff and custodians connect

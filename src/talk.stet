@@ -208,6 +208,16 @@ fn respond_to_custodian(
   name: Name,
   request: CustodianRequest,
 ) {
+  // A new task's ID is drawn for this request, so no earlier answer fits it.
+  claim before visits.next_step(_, visitor, draw, _) {
+    visitor == name and any Draw.random returned drawn { drawn == draw }
+  }
+
+  // The custodian hears of damage only once the mark and the request are saved.
+  claim if fails Damaged(_) {
+    saved_state.Database.change returned _ and visits.request_piece returned true
+  }
+
   match request {
     :visit => {
       number = database.change(rules.no_caller(), (state, _) => visits.begin(edit state, name))
@@ -224,11 +234,6 @@ fn respond_to_custodian(
 
 // Returns false if it hasn't replied, because a mark came or went and the step has to be retaken.
 fn try_next(edit connection: listener.Connection, masters: Masters, name: Name) -> Bool {
-  // A new task's ID is drawn for this request, so no earlier answer fits it.
-  claim before visits.next_step(_, visitor, draw, _) {
-    visitor == name and any Draw.random returned drawn { drawn == draw }
-  }
-
   draw = Draw.random()
   match database.change(
     rules.no_caller(),
@@ -322,11 +327,6 @@ fn read_master(
 
   claim before damage.set_mark(_, marked, is_marked) {
     marked == id and (is_marked or Masters.read(id: id, piece: piece) returned _)
-  }
-
-  // The custodian hears of the damage only once the mark and the request are saved.
-  claim if fails Damaged(_) {
-    saved_state.Database.change returned _ and visits.request_piece returned true
   }
 
   connection.reserve_memory(2 * piece.size)  // The caller copies the bytes once.
