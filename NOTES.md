@@ -19,6 +19,10 @@ None.
 8. A custodian that does its tasks completes its visit, unless it gets `ERR down`.
 9. No custodian is released while a master of one of its matters is known to be damaged.
 10. A damaged master never stops another piece from being delivered, questioned or repaired.
+11. An audit clears a copy only when it passes a question on the whole piece, set after that audit
+    was ordered.
+12. No release rests on a copy that's still waiting.
+13. Ordering an audit never changes an open task or a count of verified copies.
 
 ## Other rules
 - Only the matters that a custodian was assigned can block its release. They do even if its own
@@ -35,7 +39,12 @@ None.
   `ERR damaged` for it.
 - If two connections of one custodian find the same damage at once, just one gets `ERR damaged`.
 - The example client answers `missing` for a piece that it can't read.
-- A spot check covers at least 32 bytes, or all of a smaller piece.
+- A spot check covers at least 32 bytes, or all of a smaller piece. One that covers a whole piece
+  clears a waiting copy, even in the visit that was under way at the order.
+- A wrong answer to a question that was open at the order makes that copy failed.
+- A waiting copy that the visit under way at the order has spot-checked still gets its question on
+  the whole piece in the next.
+- A firm that was released before an audit isn't in its findings.
 - A custodian can't visit, and isn't in the report, until it has been assigned a matter.
 - Taking away a custodian's token doesn't release it. Its copies count until their passes are old.
 - The server won't start if staff and a custodian share a token.
