@@ -15,6 +15,11 @@ pub type Status =
   | suspect   // It was sound, but a piece near it has failed since, or its question was set aside.
   | decayed   // It failed its latest question, and hasn't been repaired yet.
 
+// Where a copy stands in the latest audit that covered it.
+pub type AuditStatus =
+  | uncovered
+  | waiting(first_visit: Size)  // That's its custodian's first visit to begin after the order.
+
 pub type PieceCopy {
   pub readonly status: Status,
   // The custodian's visit that last assigned, delivered or questioned it.
@@ -24,6 +29,7 @@ pub type PieceCopy {
   pub readonly is_marked: Bool = false,     // Our master is damaged. It's here for the indexes.
   // The visit that requested it, until its next task is done.
   pub readonly requested_in: Size? = none,
+  pub readonly audit: AuditStatus = :uncovered,
 }
   // No question is open on a piece that's waiting to be sent, so any that's open is a fresh one.
   where open_since is none or status is not :unsent | :decayed
@@ -72,6 +78,8 @@ pub spec fn PieceCopy.is_on_schedule(self, completed_visits: Int) -> Bool {
 
 // Whether the piece has to be sent before it can be questioned.
 pub fn PieceCopy.is_owed(self) -> Bool { @status is :unsent | :decayed }
+
+pub fn PieceCopy.is_waiting(self) -> Bool { @audit is :waiting(_) }
 
 // What README.md means by a verified copy. Claims count with this, and not with `is_verified` or
 // its constants, so that a slip in the code can't change the rule too.
@@ -136,4 +144,8 @@ pub fn PieceCopy.with_mark(self, is_marked: Bool) -> PieceCopy { PieceCopy { ..s
 pub fn PieceCopy.request(edit self, visit: Size) {
   if @open_since.take() is not none { @doubt() }
   @requested_in = visit
+}
+
+pub fn PieceCopy.with_new_audit(self, first_visit: Size) -> PieceCopy {
+  PieceCopy { ..self, audit: :waiting(first_visit) }
 }

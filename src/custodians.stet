@@ -20,6 +20,11 @@ pub data Custodian {
 // The number of the visit that's under way, or else of the next one. The first is 1.
 pub fn Custodian.visit_number(self) -> Size { @completed_visits + 1 }
 
+// The number of the first visit that hasn't begun.
+pub fn Custodian.next_visit_number(self) -> Size {
+  if @visit is none { @visit_number() } else { @visit_number() + 1 }
+}
+
 pub fn Custodian.close_task(edit self) {
   if edit @visit is some(visit) { visit.task = none }
 }

@@ -3,6 +3,7 @@ import codec
 import random
 import sha256
 import tasks
+import time
 import server/scenarios {
   checkpoint, day, move_clock, power_loss, send_sigterm, start, write_bytes,
 }
@@ -1068,6 +1069,48 @@ test "a PUT doesn't take away the mark of damage that comes just after it writes
 
     expect replies == ("OK", "ERR damaged acme 0")
     expect marks_in(send("staff", "REPORT")) == ["acme 0"]
+  })
+}
+
+// ## Audits
+
+// Returns alpha and bravo, which have each completed two visits for a matter m of 20 pieces.
+fn settled_pair() -> (Firm, Firm) {
+  add_matter("m", 20, 1, ["alpha", "bravo"])
+  (settled_firm("alpha"), settled_firm("bravo"))
+}
+
+fn order_audit(matter: Str) { expect send("staff", "AUDIT {matter}") == "OK" }
+
+test "only staff order an audit, and only of a matter that has a holder" {
+  with_server(() => {
+    add_matter("m", 1, 1, ["alpha"])
+    add_matter("whole", 1, 1, [])
+    expect send("staff", "OPEN part 10 4 1 30") == "OK 3 0"
+
+    expect send("staff", "AUDIT nope") == "ERR missing"
+    for matter in ["whole", "part"] { expect send("staff", "AUDIT {matter}") == "ERR unheld" }
+    for matter in ["m", "nope"] { expect send("alpha", "AUDIT {matter}") == "ERR denied" }
+
+    expect not send("staff", "REPORT").contains("AUDIT")
+  })
+}
+
+test "the report lists audits by name, with the day of each order, before the marks" {
+  with_server(() => {
+    _ = leave_one_good_copy()
+    add_matter("z", 3, 1, ["cedar"])
+    first_day = time.date(Clock.now())
+    order_audit("z")
+    move_clock(day * 40)
+    order_audit("a")
+
+    restart_after_power_loss()
+    expect send("staff", "REPORT").lines()[6..] == [
+      "AUDIT a ordered={first_day.plus_days(40) else panic("too late")} waiting=2",
+      "AUDIT z ordered={first_day} waiting=3",
+      "DAMAGED a 0",
+    ]
   })
 }
 

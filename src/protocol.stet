@@ -15,6 +15,7 @@ pub type StaffRequest =
   | assign(matter: Name, custodian: Name)
   | report
   | release(custodian: Name)
+  | audit(matter: Name)
 
 pub type CustodianRequest =
   | visit
@@ -37,6 +38,7 @@ pub fn parse(line: [u8]) -> Request? {
     ["ASSIGN", matter, custodian] => :staff(:assign(try Name.of(matter), try Name.of(custodian)))
     ["REPORT"] => :staff(:report)
     ["RELEASE", custodian] => :staff(:release(try Name.of(custodian)))
+    ["AUDIT", matter] => :staff(:audit(try Name.of(matter)))
     ["VISIT"] => :custodian(:visit)
     ["NEXT"] => :custodian(:next)
     ["GOT", id] => :custodian(:got(try TaskId.of(id)))

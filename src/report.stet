@@ -1,4 +1,6 @@
-// The report, which has a line for each matter, then for each custodian, and then for each mark.
+// The report, which has a line for each matter, each custodian, each audit and each mark, in turn.
+import time
+import ./audits { Audit }
 import ./custodians { Custodian }
 import ./custody
 import ./damage
@@ -7,7 +9,8 @@ import ./names { Name }
 import ./state { State }
 
 pub fn lines(state: State, now: Moment) -> List<Text> {
-  claim result.size == state.matters.size() + state.custodians.size() + state.marks.size()
+  claim result.size
+    == state.matters.size() + state.custodians.size() + state.audits.size() + state.marks.size()
   claim every at, (name, matter) in state.matters.entries() {
     result[at] == matter_line(state, name, matter, now)
   }
@@ -16,15 +19,26 @@ pub fn lines(state: State, now: Moment) -> List<Text> {
     result[state.matters.size() + at] == custodian_line(state, name, custodian, now)
   }
 
+  claim every at, (name, audit) in state.audits.entries() {
+    result[state.matters.size() + state.custodians.size() + at] == audit_line(state, name, audit)
+  }
+
   claim every at, (id, _) in state.marks.entries() {
-    result[state.matters.size() + state.custodians.size() + at] == mark_line(id)
+    result[state.matters.size() + state.custodians.size() + state.audits.size() + at]
+      == mark_line(id)
   }
 
   state.matters.all().to_list().map(((name, matter)) => matter_line(state, name, matter, now))
     + state.custodians.all()
       .to_list()
       .map(((name, custodian)) => custodian_line(state, name, custodian, now))
+    + state.audits.all().to_list().map(((name, audit)) => audit_line(state, name, audit))
     + state.marks.all().to_list().map(((id, _)) => mark_line(id))
+}
+
+fn audit_line(state: State, name: Name, audit: Audit) -> Text {
+  found = audit.holders.map(holder => audits.findings(state, name, holder))
+  "AUDIT {name} ordered={time.date(audit.ordered_at)} waiting={found.sum(it => it.waiting)}"
 }
 
 fn mark_line(id: PieceId) -> Text { "DAMAGED {id.matter} {id.number}" }

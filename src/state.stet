@@ -3,6 +3,7 @@ part consistency
 
 import server/saved_state
 import server/store
+import ./audits { Audit }
 import ./copies { PieceCopy }
 import ./custodians { Custodian, Job, Task }
 import ./custody
@@ -39,6 +40,7 @@ pub type State {
   pub custodians: store.Table<Name, Custodian> = store.Table(),
   pub copies: Copies = store.Table(),
   pub marks: store.Table<PieceId, Mark> = store.Table(),
+  pub audits: store.Table<Name, Audit> = store.Table(),
 }
 
 pub State is store.Tables

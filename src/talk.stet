@@ -9,6 +9,7 @@ import server/rules
 import server/saved_state
 import server/slots
 import ./access { Accounts, Caller }
+import ./audits
 import ./custodians { Task }
 import ./custody { TooFewCopies }
 import ./damage
@@ -191,6 +192,10 @@ fn respond_to_staff(accounts: Accounts, request: StaffRequest) -> Text {
     }
     :release(name) => {
       database.change(rules.no_caller(), (state, tx) => custody.release(edit state, name, tx.now))
+      "OK"
+    }
+    :audit(matter) => {
+      database.change(rules.no_caller(), (state, tx) => audits.order(edit state, matter, tx.now))
       "OK"
     }
     :report => {
