@@ -26,6 +26,9 @@ claim never uses copies.PieceCopy.record_answer except [visits.record_answer]
 // The holders' copies have to show each mark, so this leaves no other way to set or clear one.
 claim never uses copies.PieceCopy.with_mark except [damage.set_mark]
 
+// An audit is ordered in one change, which writes every holder's copy of every piece.
+const store_options = saved_state.Options { max_change_bytes: system.no_limit }
+
 data Options is cli.Cli {
   listen: net.Address,   // where staff and custodians connect
   data: cli.File?,       // the folder that holds the archives and the records (data by default)
@@ -59,7 +62,7 @@ fn main() {
   accounts = access.accounts_from_env()
   identity = load_identity(options)
   data: Path = options.data?.path() else "data"
-  with saved_state.Store = database.open_in(data, saved_state.Options {}) {
+  with saved_state.Store = database.open_in(data, store_options) {
     service = talk.Service { accounts, identity, masters: Masters(data) }
     database.upkeep().run(() => run_listener(options.listen, service))
   }
