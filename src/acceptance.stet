@@ -16,7 +16,7 @@ pub fn next_is_accepted(edit state: State, name: Name, draw: Draw, now: Moment) 
   claim succeeds
   claim before State.copy_of(seen, holder, id) { seen.copies.row((holder, id)) is not none }
   claim before State.piece(seen, id) { seen.pieces.row(id) is not none }
-  claim before PieceCopy.ask(held, _) { not held.is_owed() }
+  claim before PieceCopy.ask(held, _, _) { not held.is_owed() }
 
   _ = visits.begin(edit state, name)
   _ = visits.next_step(edit state, name, draw, now)

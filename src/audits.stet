@@ -1,6 +1,6 @@
 // A full audit of a matter. Each copy records where it stands, so the findings are counted from
 // them.
-import ./matters { PieceId }
+import ./matters { PieceId, PieceNumber }
 import ./names { Name }
 import ./rejection { Rejection }
 import ./state { State }
@@ -27,7 +27,7 @@ pub fn order(edit state: State, matter_name: Name, now: Moment) {
 }
 
 // What an audit has found of one covered firm's copies.
-pub data Findings { waiting: Size = 0 }
+pub data Findings { cleared: Size = 0, waiting: Size = 0, failed: List<PieceNumber> = [] }
 
 pub fn findings(state: State, matter_name: Name, holder: Name) -> Findings {
   matter = state.matters.get(matter_name) else panic("a matter is never removed")
@@ -35,7 +35,9 @@ pub fn findings(state: State, matter_name: Name, holder: Name) -> Findings {
   is_released = not matter.holders.has(holder)
   for number in 0..matter.terms.piece_count() {
     held = state.copy_of(holder, PieceId { matter: matter_name, number })
+    if held.audit is :cleared { found.cleared += 1 }
     if held.is_waiting() and not is_released { found.waiting += 1 }
+    if held.has_failed_audit { found.failed.push(number) }
   }
 
   found

@@ -18,7 +18,10 @@ pub type Status =
 // Where a copy stands in the latest audit that covered it.
 pub type AuditStatus =
   | uncovered
-  | waiting(first_visit: Size)  // That's its custodian's first visit to begin after the order.
+  // `first_visit` is its custodian's first to begin after the order. `can_clear` says that it has
+  // a question on the whole piece, which was set after the order and hasn't been answered.
+  | waiting(first_visit: Size, can_clear: Bool)
+  | cleared
 
 pub type PieceCopy {
   pub readonly status: Status,
@@ -30,6 +33,7 @@ pub type PieceCopy {
   // The visit that requested it, until its next task is done.
   pub readonly requested_in: Size? = none,
   pub readonly audit: AuditStatus = :uncovered,
+  pub readonly has_failed_audit: Bool = false,  // It gave a wrong answer while it was waiting.
 }
   // No question is open on a piece that's waiting to be sent, so any that's open is a fresh one.
   where open_since is none or status is not :unsent | :decayed
@@ -79,7 +83,7 @@ pub spec fn PieceCopy.is_on_schedule(self, completed_visits: Int) -> Bool {
 // Whether the piece has to be sent before it can be questioned.
 pub fn PieceCopy.is_owed(self) -> Bool { @status is :unsent | :decayed }
 
-pub fn PieceCopy.is_waiting(self) -> Bool { @audit is :waiting(_) }
+pub fn PieceCopy.is_waiting(self) -> Bool { @audit is :waiting(_, _) }
 
 // What README.md means by a verified copy. Claims count with this, and not with `is_verified` or
 // its constants, so that a slip in the code can't change the rule too.
@@ -114,10 +118,11 @@ pub fn PieceCopy.receive(edit self, visit: Size) {
   @requested_in = none
 }
 
-pub fn PieceCopy.ask(edit self, now: Moment) {
+pub fn PieceCopy.ask(edit self, now: Moment, is_whole: Bool) {
   require not @is_owed()
 
   @open_since = now
+  if @audit is :waiting(first_visit, _) { @audit = :waiting(first_visit, can_clear: is_whole) }
 }
 
 pub fn PieceCopy.record_answer(edit self, is_right: Bool, visit: Size) {
@@ -129,6 +134,11 @@ pub fn PieceCopy.record_answer(edit self, is_right: Bool, visit: Size) {
   @status = if is_right { :sound } else { :decayed }
   @visit = visit
   @requested_in = none
+
+  if @audit is :waiting(first_visit, can_clear) {
+    @audit = if is_right and can_clear { :cleared } else { :waiting(first_visit, can_clear: false) }
+    if not is_right { @has_failed_audit = true }
+  }
 }
 
 // Records that a piece near this one has failed. A copy that isn't sound already has a repair or a
@@ -147,5 +157,5 @@ pub fn PieceCopy.request(edit self, visit: Size) {
 }
 
 pub fn PieceCopy.with_new_audit(self, first_visit: Size) -> PieceCopy {
-  PieceCopy { ..self, audit: :waiting(first_visit) }
+  PieceCopy { ..self, audit: :waiting(first_visit, can_clear: false), has_failed_audit: false }
 }

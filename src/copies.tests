@@ -4,7 +4,7 @@ const asked_at: Moment = Moment.from_seconds(1_800_000_000)
 fn passed_copy() -> PieceCopy {
   var held = PieceCopy(1)
   held.receive(1)
-  held.ask(asked_at)
+  held.ask(asked_at, is_whole: true)
   held.record_answer(true, 2)
   held
 }
@@ -16,7 +16,7 @@ test "a pass counts from the moment of its question until just before its days a
 
 test "a question that's dated in the future gives no extra time to answer" {
   var held = passed_copy()
-  held.ask(asked_at + 5h)
+  held.ask(asked_at + 5h, is_whole: false)
   (age, counts) = each((4h, false), (5h, true), (6h - 1ms, true), (6h, false))
   expect held.is_verified(1, asked_at + age) == counts
 }

@@ -1082,7 +1082,15 @@ fn settled_pair() -> (Firm, Firm) {
 
 fn order_audit(matter: Str) { expect send("staff", "AUDIT {matter}") == "OK" }
 
-test "only staff order an audit, and only of a matter that has a holder" {
+// Returns the lines after the reply's first, which has to count them.
+fn findings(matter: Str) -> List<Text> {
+  reply = send("staff", "FINDINGS {matter}")
+  lines = reply.lines()
+  expect lines[0] == "OK {lines.size - 1}"
+  lines[1..].map(line => "{line}")
+}
+
+test "only staff order an audit or see its findings, and only a matter with a holder has one" {
   with_server(() => {
     add_matter("m", 1, 1, ["alpha"])
     add_matter("whole", 1, 1, [])
@@ -1090,7 +1098,11 @@ test "only staff order an audit, and only of a matter that has a holder" {
 
     expect send("staff", "AUDIT nope") == "ERR missing"
     for matter in ["whole", "part"] { expect send("staff", "AUDIT {matter}") == "ERR unheld" }
-    for matter in ["m", "nope"] { expect send("alpha", "AUDIT {matter}") == "ERR denied" }
+    for matter in ["m", "nope"] {
+      expect send("alpha", "AUDIT {matter}") == "ERR denied"
+      expect send("alpha", "FINDINGS {matter}") == "ERR denied"
+      expect send("staff", "FINDINGS {matter}") == "ERR missing"
+    }
 
     expect not send("staff", "REPORT").contains("AUDIT")
   })
@@ -1107,10 +1119,74 @@ test "the report lists audits by name, with the day of each order, before the ma
 
     restart_after_power_loss()
     expect send("staff", "REPORT").lines()[6..] == [
-      "AUDIT a ordered={first_day.plus_days(40) else panic("too late")} waiting=2",
-      "AUDIT z ordered={first_day} waiting=3",
+      "AUDIT a ordered={first_day.plus_days(40) else panic("too late")} waiting=2 failed=0",
+      "AUDIT z ordered={first_day} waiting=3 failed=0",
       "DAMAGED a 0",
     ]
+  })
+}
+
+test "a copy that's owed waits until it passes, and is counted once however often it fails" {
+  with_server(() => {
+    add_matter("a", 1, 1, ["bravo", "alpha"])
+    order_audit("a")
+    var bravo = Firm { name: "bravo" }
+    expect bravo.visit() == ["got a/0"]
+    for _ in 0..2 {
+      bravo.shelf.clear()
+      expect bravo.visit() == ["whole a/0 wrong", "got a/0"]
+      expect findings("a")[1] == "HOLDER bravo cleared=0 waiting=1 failed=1"
+    }
+
+    expect bravo.visit() == ["whole a/0 right"]
+    expect findings("a") == [
+      "HOLDER alpha cleared=0 waiting=1 failed=0",
+      "HOLDER bravo cleared=1 waiting=0 failed=1",
+      "FAILED bravo 0",
+    ]
+  })
+}
+
+test "what happens to a cleared copy doesn't change the findings" {
+  with_server(() => {
+    add_matter("a", 1, 1, ["alpha"])
+    order_audit("a")
+    var alpha = settled_firm("alpha")
+    alpha.shelf.clear()
+    expect alpha.visit() == ["spot a/0 wrong", "got a/0"]
+    expect findings("a") == ["HOLDER alpha cleared=1 waiting=0 failed=0"]
+  })
+}
+
+test "a question that was open at the order clears nothing, but a wrong answer to it is a failure" {
+  with_server(() => {
+    add_matter("a", 1, 1, ["alpha"])
+    var alpha = Firm { name: "alpha" }
+    _ = alpha.visit()
+    if each(false, true) { order_audit("a") }
+    expect send("alpha", "VISIT") == "OK 2"
+    question = send("alpha", "NEXT")
+
+    order_audit("a")
+    (verdict, failed) = each(("right", 0), ("wrong", 1))
+    if verdict == "wrong" { alpha.flip_bit("a/0", 0) }
+    expect send("alpha", "NEXT") == question and alpha.do_task(question) == "whole a/0 {verdict}"
+    expect findings("a")[0] == "HOLDER alpha cleared=0 waiting=1 failed={failed}"
+  })
+}
+
+test "a spot check clears a copy only if it covers the whole piece" {
+  with_server(() => {
+    (size, counts) = each((32, "cleared=1 waiting=0"), (33, "cleared=0 waiting=1"))
+    expect send("staff", "OPEN a {size} 512 1 30") == "OK 1 0"
+    expect put("staff", "a", 0, "x".repeat(size)) == "OK"
+    expect send("staff", "ASSIGN a alpha") == "OK"
+    var alpha = settled_firm("alpha")
+    expect send("alpha", "VISIT") == "OK 3"
+
+    order_audit("a")
+    expect alpha.visit() == ["spot a/0 right"]
+    expect findings("a") == ["HOLDER alpha {counts} failed=0"]
   })
 }
 

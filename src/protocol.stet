@@ -16,6 +16,7 @@ pub type StaffRequest =
   | report
   | release(custodian: Name)
   | audit(matter: Name)
+  | findings(matter: Name)
 
 pub type CustodianRequest =
   | visit
@@ -39,6 +40,7 @@ pub fn parse(line: [u8]) -> Request? {
     ["REPORT"] => :staff(:report)
     ["RELEASE", custodian] => :staff(:release(try Name.of(custodian)))
     ["AUDIT", matter] => :staff(:audit(try Name.of(matter)))
+    ["FINDINGS", matter] => :staff(:findings(try Name.of(matter)))
     ["VISIT"] => :custodian(:visit)
     ["NEXT"] => :custodian(:next)
     ["GOT", id] => :custodian(:got(try TaskId.of(id)))

@@ -1,11 +1,13 @@
-// The report, which has a line for each matter, each custodian, each audit and each mark, in turn.
+// The report, which has a line for each matter, each custodian, each audit and each mark, in turn,
+// and the findings of one audit.
 import time
-import ./audits { Audit }
+import ./audits { Audit, Findings }
 import ./custodians { Custodian }
 import ./custody
 import ./damage
 import ./matters { Matter, PieceId }
 import ./names { Name }
+import ./rejection { Rejection }
 import ./state { State }
 
 pub fn lines(state: State, now: Moment) -> List<Text> {
@@ -39,6 +41,19 @@ pub fn lines(state: State, now: Moment) -> List<Text> {
 fn audit_line(state: State, name: Name, audit: Audit) -> Text {
   found = audit.holders.map(holder => audits.findings(state, name, holder))
   "AUDIT {name} ordered={time.date(audit.ordered_at)} waiting={found.sum(it => it.waiting)}"
+    + " failed={found.sum(it => it.failed.size)}"
+}
+
+pub fn findings_lines(state: State, name: Name) -> List<Text> {
+  audit = state.audits.get(name) else fail Rejection.missing
+  var holders = List<Text>(), failures = List<Text>()
+  for holder in audit.holders {
+    Findings { cleared, waiting, failed } = audits.findings(state, name, holder)
+    holders.push("HOLDER {holder} cleared={cleared} waiting={waiting} failed={failed.size}")
+    for number in failed { failures.push("FAILED {holder} {number}") }
+  }
+
+  holders + failures
 }
 
 fn mark_line(id: PieceId) -> Text { "DAMAGED {id.matter} {id.number}" }

@@ -45,7 +45,7 @@ test "a copy can't go from being sent to being sound in one change" {
   expect not is_allowed(state => {
     _ = state.copies.update(("alpha", piece), held => {
       held.receive(1)
-      held.ask(Moment.epoch())
+      held.ask(Moment.epoch(), is_whole: true)
       held.record_answer(true, 1)
     })
   })

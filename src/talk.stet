@@ -201,11 +201,16 @@ fn respond_to_staff(accounts: Accounts, request: StaffRequest) -> Text {
     :report => {
       // It reads every copy, so it works on a snapshot and lets other clients run meanwhile.
       (snapshot, now) = (database.state(), Clock.now())
-      lines = cores.compute(() => report.lines(snapshot, now)) else fail Rejection.busy
-      (["OK {lines.size}"] + lines).join("\n")
+      listing(cores.compute(() => report.lines(snapshot, now)) else fail Rejection.busy)
+    }
+    :findings(matter) => {
+      snapshot = database.state()
+      listing(cores.compute(() => report.findings_lines(snapshot, matter)) else fail Rejection.busy)
     }
   }
 }
+
+fn listing(take lines: List<Text>) -> Text { (["OK {lines.size}"] + lines).join("\n") }
 
 fn respond_to_custodian(
   edit connection: listener.Connection,

@@ -146,9 +146,10 @@ pub fn next_step(edit state: State, name: Name, draw: Draw, now: Moment) -> Step
 
   var held = state.copy_of(name, piece)
   if held.is_marked { return :marked(piece) }
-  job = job_for(held, state.piece(piece).size, draw)
-  if job is :ask(_) {
-    held.ask(now)
+  size = state.piece(piece).size
+  job = job_for(held, size, draw)
+  if job is :ask(question) {
+    held.ask(now, is_whole: question.length == size)
     state.copies.put((name, piece), held)
   }
 
