@@ -85,6 +85,16 @@ pub fn PieceCopy.is_owed(self) -> Bool { @status is :unsent | :decayed }
 
 pub fn PieceCopy.is_waiting(self) -> Bool { @audit is :waiting(_, _) }
 
+// The first visit that sets an audit's question on this copy. One that isn't sound needs none,
+// since it already has a repair or a question on the whole piece coming.
+pub fn PieceCopy.audit_visit(self) -> Int? {
+  if @status is :sound and @audit is :waiting(first_visit, _) { first_visit } else { none }
+}
+
+pub fn PieceCopy.is_audited_in(self, visit: Int) -> Bool {
+  @audit_visit() is some(first) and first <= visit
+}
+
 // What README.md means by a verified copy. Claims count with this, and not with `is_verified` or
 // its constants, so that a slip in the code can't change the rule too.
 pub spec fn PieceCopy.counts(self, recent_days: Int, now: Moment) -> Bool {

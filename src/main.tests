@@ -1190,6 +1190,79 @@ test "a spot check clears a copy only if it covers the whole piece" {
   })
 }
 
+fn whole_passes(matter: Str, pieces: Int) -> List<Text> {
+  List.filled_by(pieces, number => "whole {matter}/{number} right")
+}
+
+test "an audit's questions wait for a new visit, and leave it its share of spot checks" {
+  with_server(() => {
+    add_matter("other", 10, 1, ["alpha"])
+    var (alpha, _) = settled_pair()
+    expect send("alpha", "VISIT") == "OK 3"
+    order_audit("m")
+    if each(false, true) { restart_after_power_loss() }
+
+    expect alpha.visit() == List.filled_by(3, number => "spot m/{number} right")
+    expect findings("m")[0] == "HOLDER alpha cleared=0 waiting=20 failed=0"
+    expect alpha.visit()
+      == whole_passes("m", 20) + List.filled_by(3, number => "spot other/{number} right")
+  })
+}
+
+test "another order stops a visit's audit questions on that matter, and on no other" {
+  with_server(() => {
+    for matter in ["a", "z"] { add_matter(matter, 3, 1, ["alpha"]) }
+    var alpha = settled_firm("alpha")
+    for matter in ["a", "z"] { order_audit(matter) }
+    expect send("alpha", "VISIT") == "OK 3"
+    question = send("alpha", "NEXT")
+
+    order_audit("a")
+    expect alpha.do_task(question) == "whole a/0 right"
+    expect alpha.visit() == whole_passes("z", 3) + ["spot a/1 right"]
+    expect findings("a") == ["HOLDER alpha cleared=0 waiting=3 failed=0"]
+    expect alpha.visit() == whole_passes("a", 3) + ["spot z/0 right"]
+  })
+}
+
+test "an audit's questions come after those on new pieces, and before any sending" {
+  with_server(() => {
+    add_matter("m", 2, 1, ["alpha"])
+    var alpha = settled_firm("alpha")
+    add_matter("z", 1, 1, ["alpha"])
+    _ = alpha.visit()
+    add_matter("a", 1, 1, ["alpha"])
+    alpha.flip_bit("m/1", each(0, 511))
+
+    order_audit("m")
+    expect alpha.visit() == [
+      "whole z/0 right",
+      "whole m/0 right",
+      "whole m/1 wrong",
+      "whole m/0 right",
+      "got m/1",
+      "got a/0",
+    ]
+  })
+}
+
+test "when an order races an answer, that answer clears nothing" {
+  with_server(() => {
+    add_matter("a", 1, 1, ["alpha"])
+    var alpha = settled_firm("alpha")
+    order_audit("a")
+    expect send("alpha", "VISIT") == "OK 3"
+    question = send("alpha", "NEXT")
+
+    replies = simulate(only: [], () => {
+      tasks.all(() => alpha.do_task(question), () => send("staff", "AUDIT a"))
+    })
+
+    expect replies == ("whole a/0 right", "OK")
+    expect findings("a") == ["HOLDER alpha cleared=0 waiting=1 failed=0"]
+  })
+}
+
 // ## Confidentiality
 
 type SecretStage = absent | opened | uploaded | being_sent | failed | damaged | marked

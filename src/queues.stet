@@ -1,5 +1,5 @@
 // The front of a custodian's queues. The claims say what each index finds, in terms of the rows.
-// A copy that's held back is in a queue of its own, and in neither of the others.
+// A copy that's held back is in a queue of its own, and in none of the others.
 import ./copies { PieceCopy, Status }
 import ./matters { PieceId }
 import ./names { Name }
@@ -47,6 +47,28 @@ pub fn soonest_due(copies: Copies, name: Name) -> PieceId? {
   id
 }
 
+// Of the custodian's copies that need an audit's question, returns the one that can have it
+// soonest.
+pub fn first_waiting(copies: Copies, name: Name) -> PieceId? {
+  claim if result is some(id) {
+    queued(copies, name, id) is some(held) and held.audit_visit() is not none
+  }
+
+  claim every other: PieceId {
+    if queued(copies, name, other) is some(rival) and rival.audit_visit() is some(rival_visit) {
+      result is some(id)
+        and copies.row((name, id)) is some(held)
+        and held.audit_visit() is some(visit)
+        and (visit, id) <= (rival_visit, other)
+    }
+  }
+
+  keys = copies.all_by(it => it.waiting).under(name).limit(1).keys()
+  (holder, id) = try keys.first()
+  prove holder == name
+  id
+}
+
 // Of the custodian's copies that are held back, returns the one that was requested longest ago.
 pub fn first_held_back(copies: Copies, name: Name) -> PieceId? {
   claim if result is some(id) { copies.row((name, id)) is some(held) and held.is_held_back() }
@@ -72,5 +94,6 @@ pub proof fn other_custodians_are_ignored(one: Copies, other: Copies, name: Name
   }
 
   claim soonest_due(one, name) == soonest_due(other, name)
+  claim first_waiting(one, name) == first_waiting(other, name)
   claim first_held_back(one, name) == first_held_back(other, name)
 }

@@ -18,6 +18,7 @@ pub data CopyIndexes {
   // by status, then by how long it has waited
   queue: store.Index<(Name, Int, Int, Moment, PieceId)>,
   due: store.Index<(Name, Int, PieceId)>,        // by the visit that has to deal with it
+  waiting: store.Index<(Name, Int, PieceId)>,    // by the visit that sets its audit's question
   held_back: store.Index<(Name, Int, PieceId)>,  // the rest, by the visit that last requested it
 }
 
@@ -28,6 +29,7 @@ pub CopyIndexes is store.Indexes<(Name, PieceId), PieceCopy> {
     } else {
       @queue.add((key.0, Int(held.status), held.visit, held.checked_at else Moment.epoch(), key.1))
       @due.add((key.0, held.due_visit(), key.1))
+      if held.audit_visit() is some(visit) { @waiting.add((key.0, visit, key.1)) }
     }
   }
 }

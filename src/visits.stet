@@ -147,7 +147,7 @@ pub fn next_step(edit state: State, name: Name, draw: Draw, now: Moment) -> Step
   var held = state.copy_of(name, piece)
   if held.is_marked { return :marked(piece) }
   size = state.piece(piece).size
-  job = job_for(held, size, draw)
+  job = job_for(held, size, number, draw)
   if job is :ask(question) {
     held.ask(now, is_whole: question.length == size)
     state.copies.put((name, piece), held)
@@ -170,6 +170,8 @@ fn choose_piece(state: State, name: Name, visit: Size, edit spot_checks_left: Si
     else longest_waiting(state, name, :unproven, visit - 1)
   if doubtful is some(id) { return id }
 
+  if first_unaudited(state, name, visit) is some(id) { return id }
+
   if spot_checks_left > 0 and longest_waiting(state, name, :sound, visit - 1) is some(id) {
     spot_checks_left -= 1
     return id
@@ -178,10 +180,11 @@ fn choose_piece(state: State, name: Name, visit: Size, edit spot_checks_left: Si
   longest_waiting(state, name, :decayed, visit) else first_due(state, name, visit)
 }
 
-fn job_for(held: PieceCopy, size: PieceSize, draw: Draw) -> Job {
+fn job_for(held: PieceCopy, size: PieceSize, visit: Size, draw: Draw) -> Job {
   match held.status {
     :unsent | :decayed => :send
-    :sound if held.requested_in is none => :ask(questions.spot_check(size, draw))
+    :sound if held.requested_in is none and not held.is_audited_in(visit) =>
+      :ask(questions.spot_check(size, draw))
     :sound | :unproven | :suspect => :ask(questions.whole_piece(size))
   }
 }
@@ -191,6 +194,12 @@ fn job_for(held: PieceCopy, size: PieceSize, draw: Draw) -> Job {
 fn first_unrequested(state: State, name: Name, visit: Size) -> PieceId? {
   id = try queues.first_held_back(state.copies, name)
   if state.copy_of(name, id).requested_in == visit { none } else { id }
+}
+
+// Returns a copy on which this visit has yet to set an audit's question.
+fn first_unaudited(state: State, name: Name, visit: Size) -> PieceId? {
+  id = try queues.first_waiting(state.copies, name)
+  if state.copy_of(name, id).is_audited_in(visit) { id } else { none }
 }
 
 // Of the custodian's copies with this status that date from `last_visit` or earlier, returns the
