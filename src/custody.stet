@@ -9,8 +9,12 @@ import ./progress
 import ./rejection { Rejection }
 import ./state { Copies, State }
 
-// A release was refused, because this piece would have too few verified copies.
-pub data TooFewCopies { piece: PieceId }
+pub type Shortfall =
+  | short      // There are too few verified copies.
+  | unaudited  // There are enough, but not without some that are waiting in an audit.
+
+// A release was refused, because this piece would have too few copies.
+pub data TooFewCopies { reason: Shortfall, piece: PieceId }
 
 // Makes the custodian responsible for every piece of the matter. Doing it again changes nothing.
 pub fn assign(edit state: State, matter_name: Name, name: Name) {
@@ -84,18 +88,30 @@ pub spec fn verified_count(copies: Copies, matter: Matter, id: PieceId, now: Mom
   matter.holders.count(holder => has_verified_copy(copies, holder, matter, id, now))
 }
 
-// Whether every piece of the matter has enough verified copies among its holders.
+// The copies that a release may rest on are those that are verified, and aren't waiting in an
+// audit.
+spec fn dependable_count(copies: Copies, matter: Matter, id: PieceId, now: Moment) -> Int {
+  matter.holders.count(holder => {
+    copies.row((holder, id)) is some(held)
+      and held.counts(matter.terms.recent_days, now)
+      and held.audit is not :waiting(_, _)
+  })
+}
+
+// Whether every piece of the matter has enough dependable copies among its holders.
 spec fn is_covered(copies: Copies, name: Name, matter: Matter, now: Moment) -> Bool {
   every number in 0..matter.terms.piece_count() {
-    verified_count(copies, matter, PieceId { matter: name, number }, now)
+    dependable_count(copies, matter, PieceId { matter: name, number }, now)
       >= matter.terms.required_copies
   }
 }
 
-// Whether this is one of the matter's pieces, and has too few.
-spec fn is_short(copies: Copies, matter: Matter, id: PieceId, now: Moment) -> Bool {
-  id.number < matter.terms.piece_count()
-    and verified_count(copies, matter, id, now) < matter.terms.required_copies
+// Why this piece of the matter has too few copies, if it has.
+spec fn shortfall(copies: Copies, matter: Matter, id: PieceId, now: Moment) -> Shortfall? {
+  if id.number >= matter.terms.piece_count() { return none }
+  if verified_count(copies, matter, id, now) < matter.terms.required_copies { return :short }
+  if dependable_count(copies, matter, id, now) < matter.terms.required_copies { return :unaudited }
+  none
 }
 
 // Whether every matter that this custodian holds is covered without it.
@@ -123,7 +139,7 @@ pub proof fn release_leaves_a_sound_copy(
     other != leaver and state.copies.row((other, id))?.status == :sound
   }
 
-  prove verified_count(
+  prove dependable_count(
     state.copies,
     matter.without(leaver),
     PieceId { matter: id.matter, number: id.number },
@@ -140,35 +156,55 @@ pub fn verified_copies(state: State, matter: Matter, id: PieceId, now: Moment) -
   )
 }
 
-// Returns the first piece of the matter that has too few verified copies.
-pub fn first_short_piece(state: State, name: Name, matter: Matter, now: Moment) -> PieceId? {
-  claim (result is none) == is_covered(state.copies, name, matter, now)
-  claim if result is some(id) {
-    id.matter == name and is_short(state.copies, matter, id, now)
-  }
+fn dependable_copies(state: State, matter: Matter, id: PieceId, now: Moment) -> Size {
+  claim result == dependable_count(state.copies, matter, id, now)
 
-  for number in 0..matter.terms.piece_count() {
-    id = PieceId { matter: name, number }
-    if verified_copies(state, matter, id, now) < matter.terms.required_copies { return id }
-  }
-
-  none
+  matter.holders.count(holder => {
+    held = state.copy_of(holder, id)
+    held.is_verified(matter.terms.recent_days, now) and not held.is_waiting()
+  })
 }
 
-// Returns a piece that would have too few verified copies without this custodian.
-pub fn release_blocker(state: State, name: Name, now: Moment) -> PieceId? {
+// Returns the matter's first piece that's short, or else its first that's unaudited.
+pub fn matter_blocker(state: State, name: Name, matter: Matter, now: Moment) -> TooFewCopies? {
+  claim (result is none) == is_covered(state.copies, name, matter, now)
+  claim if result is some(blocker) {
+    blocker.piece.matter == name
+      and shortfall(state.copies, matter, blocker.piece, now) == blocker.reason
+  }
+
+  var unaudited: TooFewCopies? = none
+  for number in 0..matter.terms.piece_count() {
+    piece = PieceId { matter: name, number }
+    if dependable_copies(state, matter, piece, now) >= matter.terms.required_copies { continue }
+    if verified_copies(state, matter, piece, now) < matter.terms.required_copies {
+      return TooFewCopies { reason: :short, piece }
+    }
+
+    if unaudited is none { unaudited = TooFewCopies { reason: :unaudited, piece } }
+  }
+
+  unaudited
+}
+
+// Returns the first piece that would be short without this custodian, or else the first that would
+// be unaudited.
+pub fn release_blocker(state: State, name: Name, now: Moment) -> TooFewCopies? {
   claim (result is none) == can_spare(state, name, now)
-  claim if result is some(id) {
-    state.matters.row(id.matter) is some(matter)
+  claim if result is some(blocker) {
+    state.matters.row(blocker.piece.matter) is some(matter)
       and matter.holders.has(name)
-      and is_short(state.copies, matter.without(name), id, now)
+      and shortfall(state.copies, matter.without(name), blocker.piece, now) == blocker.reason
   }
 
+  var unaudited: TooFewCopies? = none
   for (matter_name, matter) in state.matters_held_by(name) {
-    if first_short_piece(state, matter_name, matter.without(name), now) is some(id) { return id }
+    blocker = matter_blocker(state, matter_name, matter.without(name), now) else continue
+    if blocker.reason is :short { return blocker }
+    if unaudited is none { unaudited = blocker }
   }
 
-  none
+  unaudited
 }
 
 // A release is final, and doing it again changes nothing. The rows about the custodian's copies
@@ -191,7 +227,7 @@ pub fn release(edit state: State, name: Name, now: Moment) {
 
   custodian = state.custodian(name)
   if damage.first_mark(state, name) is some(piece) { fail Damaged { piece } }
-  if release_blocker(state, name, now) is some(piece) { fail TooFewCopies { piece } }
+  if release_blocker(state, name, now) is some(blocker) { fail blocker }
 
   its_matters = state.matters_held_by(name)
   for done, (matter_name, matter) in its_matters {

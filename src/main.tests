@@ -1263,6 +1263,139 @@ test "when an order races an answer, that answer clears nothing" {
   })
 }
 
+test "an audit finds a flipped bit, and holds up releases until its repair has passed" {
+  with_server(() => {
+    var (_, bravo) = settled_pair()
+    bravo.flip_bit("m/7", 300)
+    order_audit("m")
+    today = time.date(Clock.now())
+    for _ in 0..2 {
+      expect send("staff", "RELEASE alpha") == "ERR unaudited m 0"
+      expect send("staff", "REPORT").lines() == [
+        "OK 4",
+        "MATTER m verified=2 required=1 short=0 pieces=20 uploaded=20 custodians=alpha,bravo",
+        "CUSTODIAN alpha verified=20 pieces=20 visits=2 wrong=0 release=no unaudited=m/0",
+        "CUSTODIAN bravo verified=20 pieces=20 visits=2 wrong=0 release=no unaudited=m/0",
+        "AUDIT m ordered={today} waiting=40 failed=0",
+      ]
+      scenarios.kill()
+      start([])
+      reconnect_everyone()
+    }
+
+    events = bravo.visit()
+    expect events.filter(event => not whole_passes("m", 20).has(event))
+      == ["whole m/7 wrong", "got m/7"]
+    expect send("staff", "RELEASE alpha") == "ERR short m 7"
+    expect send("staff", "RELEASE bravo") == "ERR unaudited m 0"
+    expect findings("m") == [
+      "HOLDER alpha cleared=0 waiting=20 failed=0",
+      "HOLDER bravo cleared=19 waiting=1 failed=1",
+      "FAILED bravo 7",
+    ]
+
+    _ = bravo.visit()
+    expect send("staff", "RELEASE alpha") == "OK"
+    expect findings("m") == [
+      "HOLDER alpha cleared=0 waiting=0 failed=0",
+      "HOLDER bravo cleared=20 waiting=0 failed=1",
+      "FAILED bravo 7",
+    ]
+    expect send("staff", "REPORT").ends_with(" waiting=0 failed=1")
+    expect bravo.visit() == ["spot m/2 right", "spot m/3 right"]
+  })
+}
+
+test "a release can't rest on a pass whose question was set before the order" {
+  with_server(() => {
+    add_matter("a", 1, 1, ["alpha", "bravo"])
+    _ = settled_firm("alpha")
+    var bravo = Firm { name: "bravo" }
+    _ = bravo.visit()
+    expect send("bravo", "VISIT") == "OK 2"
+    question = send("bravo", "NEXT")
+
+    order_audit("a")
+    expect send("bravo", "NEXT") == question and bravo.do_task(question) == "whole a/0 right"
+    expect send("bravo", "NEXT") == "DONE 2" and reported("bravo", "verified") == "1"
+    expect send("staff", "RELEASE alpha") == "ERR unaudited a 0"
+    expect bravo.visit() == ["whole a/0 right"] and send("staff", "RELEASE alpha") == "OK"
+  })
+}
+
+test "a copy whose master is damaged goes on waiting" {
+  with_server(() => {
+    var (_, bravo) = settled_pair()
+    scenarios.remove_file(master_path("m", 5))
+    order_audit("m")
+    var expected = whole_passes("m", 20)
+    expected[5] = "unjudged m/5"
+    expect bravo.visit() == expected
+    expect findings("m")[1] == "HOLDER bravo cleared=19 waiting=1 failed=0"
+    expect send("staff", "REPORT").ends_with(" waiting=21 failed=0\nDAMAGED m 5")
+
+    expect send("staff", "RELEASE alpha") == "ERR damaged m 5"
+    expect put("staff", "m", 5, piece_bytes("m", 5)) == "OK"
+    expect send("staff", "RELEASE alpha") == "ERR short m 5"
+    expect bravo.visit().has("whole m/5 right") and send("staff", "RELEASE alpha") == "OK"
+  })
+}
+
+test "a later holder isn't covered until another order starts everything again" {
+  with_server(() => {
+    var (_, bravo) = settled_pair()
+    order_audit("m")
+    expect send("staff", "ASSIGN m cedar") == "OK"
+    _ = settled_firm("cedar")
+    untouched = firms.map(name => "HOLDER {name} cleared=0 waiting=20 failed=0")
+    expect findings("m") == untouched[..2] and reported("alpha", "release") == "yes"
+
+    for piece in ["m/9", "m/10"] { bravo.shelf.swap_remove(piece) }
+    _ = bravo.visit()
+    expect findings("m")[2..] == ["FAILED bravo 9", "FAILED bravo 10"]
+    expect send("staff", "REPORT").ends_with(" waiting=22 failed=2")
+
+    order_audit("m")
+    expect send("staff", "REPORT").ends_with(" waiting=60 failed=0") and findings("m") == untouched
+    expect send("staff", "RELEASE alpha") == "ERR unaudited m 0"
+  })
+}
+
+test "a release needs as many cleared copies as the matter requires, and a short piece comes first" {
+  with_server(() => {
+    add_matter("two", 1, 2, firms)
+    _ = settled_firm("alpha")
+    var bravo = settled_firm("bravo"), cedar = settled_firm("cedar")
+    order_audit("two")
+    _ = bravo.visit()
+    expect send("staff", "RELEASE alpha") == "ERR unaudited two 0"
+
+    add_matter("z", 1, 1, ["bravo"])
+    expect send("staff", "RELEASE bravo") == "ERR short z 0"
+    _ = cedar.visit()
+    expect send("staff", "RELEASE alpha") == "OK"
+  })
+}
+
+test "a released firm keeps its findings until the next order, but has nothing waiting" {
+  with_server(() => {
+    var (alpha, bravo) = settled_pair()
+    order_audit("m")
+    alpha.flip_bit("m/19", 0)
+    _ = alpha.visit() + bravo.visit()
+    expect send("staff", "RELEASE alpha") == "OK"
+    expect findings("m") == [
+      "HOLDER alpha cleared=19 waiting=0 failed=1",
+      "HOLDER bravo cleared=20 waiting=0 failed=0",
+      "FAILED alpha 19",
+    ]
+    expect send("staff", "REPORT").ends_with(" waiting=0 failed=1")
+
+    order_audit("m")
+    expect findings("m") == ["HOLDER bravo cleared=0 waiting=20 failed=0"]
+  })
+}
+
 // ## Confidentiality
 
 type SecretStage = absent | opened | uploaded | being_sent | failed | damaged | marked
@@ -1402,6 +1535,20 @@ test "whatever fails, a release happens whole or not at all" {
       expect field_of(report, matter, "custodians")
         == if is_released { "bravo" } else { "alpha,bravo" }
     }
+  })
+}
+
+test "whatever fails, an audit is ordered whole or not at all" {
+  with_server(() => {
+    add_matter("acme", 2, 1, ["alpha", "bravo"])
+    _ = settled_firm("bravo")
+    reply = simulate(() => send("staff", "AUDIT acme"))
+
+    restart_after_power_loss()
+    is_ordered = send("staff", "FINDINGS acme") != "ERR missing"
+    expect is_ordered or reply != "OK"
+    expect send("staff", "REPORT").ends_with(" waiting=4 failed=0") == is_ordered
+    expect send("staff", "RELEASE alpha") == if is_ordered { "ERR unaudited acme 0" } else { "OK" }
   })
 }
 

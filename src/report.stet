@@ -152,5 +152,5 @@ fn release_verdict(state: State, name: Name, custodian: Custodian, now: Moment) 
   if custodian.is_released { return "done" }
   if damage.first_mark(state, name) is some(id) { return "no damaged={id.matter}/{id.number}" }
   blocker = custody.release_blocker(state, name, now) else return "yes"
-  "no short={blocker.matter}/{blocker.number}"
+  "no {blocker.reason.name}={blocker.piece.matter}/{blocker.piece.number}"
 }

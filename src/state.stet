@@ -74,14 +74,16 @@ pub State is saved_state.Stored {
       if was is some(earlier)
           and now is some(later)
           and earlier.holders.any(holder => not later.holders.has(holder)) {
-        custody.first_short_piece(after, name, later, tx.now) is none
+        custody.matter_blocker(after, name, later, tx.now) is none
       } else {
         true
       }
     })
 
-    kept_enough_remain =
-      tx.keeps_rule("a matter loses a holder only if enough verified copies remain", enough_remain)
+    kept_enough_remain = tx.keeps_rule(
+      "a matter loses a holder only if enough dependable copies remain",
+      enough_remain,
+    )
     proved require kept_enough_remain
 
     visits_are_true = after.copies.all_changes(before.copies, (key, was, now) => {

@@ -74,8 +74,8 @@ pub fn handle_connection(edit connection: listener.Connection, service: Service)
       match e {
         listener.EndReason(reason) => fail reason
         Rejection(reason) => reject(edit connection, reason)
-        TooFewCopies(TooFewCopies { piece }) =>
-          connection.send("ERR short {piece.matter} {piece.number}\n")
+        TooFewCopies(TooFewCopies { reason, piece }) =>
+          connection.send("ERR {reason.name} {piece.matter} {piece.number}\n")
         Damaged(Damaged { piece }) => connection.send("ERR damaged {piece.matter} {piece.number}\n")
         error.Error(failure) => report_fault(edit connection, "{failure}")
         io.Error(failure) => report_fault(edit connection, "{failure}")
