@@ -7,6 +7,8 @@ usage: client.py HOST:PORT upload MATTER FILE COPIES DAYS    (staff)
        client.py HOST:PORT assign MATTER CUSTODIAN           (staff)
        client.py HOST:PORT report                            (staff)
        client.py HOST:PORT release CUSTODIAN                 (staff)
+       client.py HOST:PORT audit MATTER                      (staff)
+       client.py HOST:PORT findings MATTER                   (staff)
        client.py HOST:PORT visit FOLDER                      (custodians)
 """
 import collections
@@ -74,9 +76,15 @@ class Connection:
             for number in range(int(count)):
                 self.put(matter, number, archive.read(piece_size))
 
-    def report(self):
-        _, count = self.request("REPORT")
+    def listing(self, line):
+        _, count = self.request(line)
         return [self.read_line() for _ in range(int(count))]
+
+    def report(self):
+        return self.listing("REPORT")
+
+    def findings(self, matter):
+        return self.listing(f"FINDINGS {matter}")
 
     def visit(self, folder):
         """Makes one visit, and counts the pieces received and the right and wrong answers."""
@@ -167,6 +175,10 @@ def main(arguments, token):
             Connection(address, "STAFF", token).request(f"RELEASE {custodian}")
         case [address, "report"]:
             print("\n".join(Connection(address, "STAFF", token).report()))
+        case [address, "audit", matter]:
+            Connection(address, "STAFF", token).request(f"AUDIT {matter}")
+        case [address, "findings", matter]:
+            print("\n".join(Connection(address, "STAFF", token).findings(matter)))
         case _:
             sys.exit(__doc__)
 

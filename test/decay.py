@@ -3,19 +3,17 @@
 import contextlib
 import hashlib
 import os
-import subprocess
 import sys
 import tempfile
 from pathlib import Path
 from unittest import mock
 
 sys.dont_write_bytecode = True
-from run import ADDRESS, LARGEST_PIECE, Connection, connect, running_server, token_of
+from run import LARGEST_PIECE, Connection, connect, run_as, running_server
 
 PIECE = b"small enough to be asked whole"
 STORED = Path("alpha/acme/00000")
 TOP = Path.cwd()
-CLIENT = Path(__file__).resolve().parent.parent / "examples/client.py"
 
 
 def visit():
@@ -64,11 +62,7 @@ def master():
 
 
 def run_client(name):
-    """Makes a visit from the command line, and returns the exit code, the output and the errors."""
-    command = [sys.executable, CLIENT, ADDRESS, "visit", name]
-    environment = os.environ | {"TOKEN": token_of(name)}
-    run = subprocess.run(command, env=environment, capture_output=True, text=True, timeout=60)
-    return run.returncode, run.stdout, run.stderr
+    return run_as(name, "visit", name)
 
 
 def check_master_is_mended(damage):

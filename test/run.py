@@ -15,6 +15,7 @@ sys.path.insert(0, str(Path(__file__).resolve().parent.parent / "examples"))
 from client import Connection, Refused
 
 ADDRESS = f"127.0.0.1:{os.environ['PORT']}"
+CLIENT = Path(__file__).resolve().parent.parent / "examples/client.py"
 FIRMS = ["alpha", "bravo", "cedar"]
 LARGEST_PIECE = 16 << 20
 
@@ -25,6 +26,14 @@ def token_of(name):
 
 def connect(name):
     return Connection(ADDRESS, "STAFF" if name == "staff" else "CUSTODIAN", token_of(name))
+
+
+def run_as(name, *arguments):
+    """Runs the client from the command line, and returns the exit code, the output and the errors."""
+    command = [sys.executable, CLIENT, ADDRESS, *arguments]
+    environment = os.environ | {"TOKEN": token_of(name)}
+    run = subprocess.run(command, env=environment, capture_output=True, text=True, timeout=60)
+    return run.returncode, run.stdout, run.stderr
 
 
 def start_server(*options):
