@@ -1,9 +1,13 @@
 #!/usr/bin/env python3
-"""Opens data that was saved before there were marks, with two visits stuck on a lost master.
+"""Opens data folders that earlier versions wrote. Each archive has both firms' folders too.
 
-stuck_visits.tar.gz has the data folder that the program wrote then, and both firms' folders. The
+stuck_visits.tar.gz is from before there were marks, with two visits stuck on a lost master. The
 master of acme/0 is gone. alpha is waiting for its repair, and bravo's answer couldn't be judged.
+
+before_audits.tar.gz is from before there were audits. alpha has completed two visits, and bravo is
+in its second, with a question open on the whole of acme/0.
 """
+import os
 import subprocess
 import sys
 from pathlib import Path
@@ -11,7 +15,17 @@ from pathlib import Path
 sys.dont_write_bytecode = True
 from run import connect, refusal_of, running_server
 
-subprocess.run(["tar", "-xzf", Path(__file__).with_name("stuck_visits.tar.gz")], check=True)
+ARCHIVES = Path(__file__).resolve().parent
+TOP = Path.cwd()
+
+
+def enter(name):
+    (TOP / name).mkdir()
+    os.chdir(TOP / name)
+    subprocess.run(["tar", "-xzf", ARCHIVES / f"{name}.tar.gz"], check=True)
+
+
+enter("stuck_visits")
 with running_server():
     staff, alpha, bravo = map(connect, ["staff", "alpha", "bravo"])
     assert refusal_of(alpha, "NEXT") == "damaged acme 0"
@@ -23,3 +37,14 @@ with running_server():
     assert tuple(alpha.visit("alpha").values()) == (1, 1, 0)
     assert tuple(bravo.visit("bravo").values()) == (1, 1, 1)
     assert Path("alpha/acme/00000").read_bytes() == Path("bravo/acme/00000").read_bytes()
+
+enter("before_audits")
+with running_server():
+    staff, alpha, bravo = map(connect, ["staff", "alpha", "bravo"])
+    assert len(staff.report()) == 3 and refusal_of(staff, "FINDINGS acme") == "missing"
+    staff.request("AUDIT acme")
+    assert tuple(alpha.visit("alpha").values()) == tuple(bravo.visit("bravo").values()) == (0, 2, 0)
+    assert staff.findings("acme") == [
+        "HOLDER alpha cleared=2 waiting=0 failed=0",
+        "HOLDER bravo cleared=1 waiting=1 failed=0",
+    ]
