@@ -1398,7 +1398,7 @@ test "a released firm keeps its findings until the next order, but has nothing w
 
 // ## Confidentiality
 
-type SecretStage = absent | opened | uploaded | being_sent | failed | damaged | marked
+type SecretStage = absent | opened | uploaded | being_sent | audited | failed | damaged | marked
 
 // Takes a matter called "secret" this far with bravo, and returns the ID of bravo's task, if any.
 fn prepare_secret(stage: SecretStage) -> Text? {
@@ -1410,6 +1410,7 @@ fn prepare_secret(stage: SecretStage) -> Text? {
 
   expect send("staff", "ASSIGN secret bravo") == "OK"
   if stage is not :being_sent { _ = settled_firm("bravo") }
+  if stage is :audited { order_audit("secret") }
   expect send("bravo", "VISIT").starts_with("OK ")
   if stage is :failed {
     expect send("bravo", "ANSWER {id_of(send("bravo", "NEXT"))} missing") == "OK wrong"
@@ -1439,7 +1440,14 @@ test "a custodian gets the same replies, whatever has become of a matter that is
         expect send(name, line) == refusal
       }
 
-      for line in ["OPEN secret 1 1 1 1", "ASSIGN secret {name}", "RELEASE bravo", "REPORT"] {
+      for line in [
+        "OPEN secret 1 1 1 1",
+        "ASSIGN secret {name}",
+        "RELEASE bravo",
+        "REPORT",
+        "AUDIT secret",
+        "FINDINGS secret",
+      ] {
         expect send(name, line) == "ERR denied"
       }
     }
@@ -1614,6 +1622,59 @@ type Watched {
   requested: Set<Text> = Set(),      // ERR damaged was its latest task on these.
   requested_now: Set<Text> = Set(),  // and for these, that was in this visit
   is_released: Bool = false,
+  is_visiting: Bool = false,
+  audit: WatchedAudit = WatchedAudit {},
+}
+
+// Where one firm's pieces stand in the latest audits of their matters.
+type WatchedAudit {
+  matters: Set<Text> = Set(),
+  waiting: Set<Text> = Set(),
+  due: Set<Text> = Set(),  // The visit that's under way has yet to deal with these.
+  cleared: Set<Text> = Set(),
+  failed: Set<Text> = Set(),
+}
+
+fn ModelMatter.piece_names(self) -> List<Text> {
+  List.filled_by(@pieces, number => "{@name}/{number}")
+}
+
+fn WatchedAudit.start_again(edit self, matter: ModelMatter, is_holder: Bool) {
+  pieces = Set.of(matter.piece_names())
+  @due = @due.difference(pieces)
+  @cleared = @cleared.difference(pieces)
+  @failed = @failed.difference(pieces)
+  if is_holder {
+    @matters.add(matter.name)
+    @waiting.add_all(pieces)
+  } else {
+    @matters.swap_remove(matter.name)
+  }
+}
+
+fn WatchedAudit.note_answer(edit self, piece: Str, is_whole: Bool, is_right: Bool) {
+  if not is_right and @waiting.has(piece) { @failed.add(piece) }
+  if is_right and is_whole and @waiting.swap_remove(piece) { @cleared.add(piece) }
+}
+
+fn expected_findings(watched: [Watched], matter: ModelMatter) -> Text {
+  covered = watched.filter(it => it.audit.matters.has(matter.name))
+  if covered.is_empty() { return "ERR missing" }
+
+  pieces = matter.piece_names()
+  var lines = covered.map(it => {
+    "HOLDER {it.firm.name} cleared={pieces.count(piece => it.audit.cleared.has(piece))}"
+      + " waiting={pieces.count(piece => it.audit.waiting.has(piece))}"
+      + " failed={pieces.count(piece => it.audit.failed.has(piece))}"
+  })
+
+  for it in covered {
+    for number, piece in pieces {
+      if it.audit.failed.has(piece) { lines.push("FAILED {it.firm.name} {number}") }
+    }
+  }
+
+  (["OK {lines.size}"] + lines).join("\n")
 }
 
 fn Watched.assign(edit self, matter: ModelMatter) {
@@ -1630,6 +1691,8 @@ fn Watched.assign(edit self, matter: ModelMatter) {
 fn Watched.take_step(edit self, edit masters: WatchedMasters, today: Int) {
   if @matters.is_empty() { return }
   expect send(@firm.name, "VISIT").starts_with("OK ")
+  if not @is_visiting { @audit.due = @audit.waiting }
+  @is_visiting = true
   task = send(@firm.name, "NEXT")
   masters.note_cleared_marks(@matters)
   if task.starts_with("DONE") { return @complete_visit(masters) }
@@ -1639,7 +1702,11 @@ fn Watched.take_step(edit self, edit masters: WatchedMasters, today: Int) {
   expect not @requested_now.has(piece)
   expect event == "damaged" or not masters.marked.has(piece)
   expect event != "spot" or not @requested.has(piece)
+  needs_whole = @audit.due.has(piece) or @requested.has(piece) or not @passed_on.has(piece)
+  expect event != if needs_whole { "spot" } else { "whole" }
+  expect event != "spot" or @owed.has_all(@audit.due)
   @requested.swap_remove(piece)
+  @audit.due.swap_remove(piece)
 
   match event {
     "got" => expect @owed.swap_remove(piece)
@@ -1654,6 +1721,7 @@ fn Watched.take_step(edit self, edit masters: WatchedMasters, today: Int) {
     else => {
       expect not @owed.has(piece)
       @visits_unquestioned[piece] = 0
+      @audit.note_answer(piece, is_whole: event == "whole", is_right: words[2] == "right")
       if words[2] == "right" { @passed_on[piece] = today } else { @note_wrong_answer(piece) }
     }
   }
@@ -1668,7 +1736,9 @@ fn Watched.complete_visit(edit self, masters: WatchedMasters) {
     expect @visits_unquestioned[piece] <= 10
   }
 
+  expect @audit.due.is_empty()
   @requested_now.clear()
+  @is_visiting = false
 }
 
 fn Watched.note_wrong_answer(edit self, piece: Str) {
@@ -1677,13 +1747,33 @@ fn Watched.note_wrong_answer(edit self, piece: Str) {
   for distance in -2..=2 { @passed_on.swap_remove("{matter}/{number + distance}") }
 }
 
-fn weakest_count(watched: [Watched], matter: ModelMatter, today: Int, without: Str = "") -> Int {
-  others = watched.filter(it => not it.is_released and it.firm.name != without)
+fn weakest_count(watched: [Watched], matter: ModelMatter, today: Int) -> Int {
+  holders = watched.filter(it => not it.is_released)
   counts = List.filled_by(matter.pieces, number => {
-    others.count(it => it.passed_on.get("{matter.name}/{number}") is some(on) and today - on < 30)
+    holders.count(it => it.passed_on.get("{matter.name}/{number}") is some(on) and today - on < 30)
   })
 
   counts.min() else panic("no pieces")
+}
+
+// Returns the reply to a release that no mark is in the way of.
+fn expected_release(watched: [Watched], leaver: Watched, today: Int) -> Text {
+  others = watched.filter(it => it.firm.name != leaver.firm.name)
+  for reason in ["short", "unaudited"] {
+    for matter in model_matters.filter(it => leaver.matters.has(it.name)) {
+      for number, piece in matter.piece_names() {
+        left = others.count(it => {
+          it.passed_on.get(piece) is some(on)
+            and today - on < 30
+            and (reason == "short" or not it.audit.waiting.has(piece))
+        })
+
+        if left < matter.required_copies { return "ERR {reason} {matter.name} {number}" }
+      }
+    }
+  }
+
+  "OK"
 }
 
 test "through months of decay, outages and releases, the server agrees with an auditor" {
@@ -1696,7 +1786,12 @@ test "the server agrees with an auditor while its own masters decay too" {
   check_against_auditor(each(1, 2, 3, 4), damages_masters: true)
 }
 
-fn check_against_auditor(seed: u64, damages_masters: Bool) {
+test "the server agrees with an auditor while staff order audits" {
+  set_time_limit(120s)
+  check_against_auditor(each(1, 2, 3, 4), damages_masters: each(false, true), orders_audits: true)
+}
+
+fn check_against_auditor(seed: u64, damages_masters: Bool, orders_audits: Bool = false) {
   var rng = random.new(seed), masters = WatchedMasters {}
   with_server(() => {
     for matter in model_matters {
@@ -1724,17 +1819,14 @@ fn check_against_auditor(seed: u64, damages_masters: Bool) {
           mark = masters.marks_in_order()
             .filter(((matter, _)) => watched[index].matters.has(matter))
             .first()
-          can_go = mark is none
-            and model_matters.all(
-              matter => not watched[index].matters.has(matter.name)
-                or weakest_count(watched, matter, today, without: name) >= matter.required_copies
-            )
+          expected = mark.map(((matter, number)) => "ERR damaged {matter} {number}")
+            else expected_release(watched, watched[index], today)
+          can_go = expected == "OK"
           expect reported(name, "release") == if can_go { "yes" } else { "no" }
-          reply = send("staff", "RELEASE {name}")
-          expect (reply == "OK") == can_go
-          if mark is some((matter, number)) { expect reply == "ERR damaged {matter} {number}" }
+          expect send("staff", "RELEASE {name}") == expected
           if can_go {
-            watched[index] = Watched { firm: Firm { name }, is_released: true }
+            audit = WatchedAudit { ..watched[index].audit, waiting: Set() }
+            watched[index] = Watched { firm: Firm { name }, is_released: true, audit }
           }
         }
         15..=24 => {
@@ -1744,6 +1836,7 @@ fn check_against_auditor(seed: u64, damages_masters: Bool) {
           for matter in model_matters {
             expect field_of(report, matter.name, "verified")
               == "{weakest_count(watched, matter, today)}"
+            expect send("staff", "FINDINGS {matter.name}") == expected_findings(watched, matter)
           }
         }
         25..=27 if damages_masters => {
@@ -1752,6 +1845,12 @@ fn check_against_auditor(seed: u64, damages_masters: Bool) {
         }
         28..=31 if damages_masters => if rng.choice(masters.damaged.keys()) is some(piece) {
           if rng.below(2) == 0 { masters.mend(piece) } else { masters.restore_file(piece) }
+        }
+        32 if orders_audits => {
+          matter = model_matters[rng.below(model_matters.size)]
+          is_held = watched.any(it => it.matters.has(matter.name))
+          expect send("staff", "AUDIT {matter.name}") == if is_held { "OK" } else { "ERR unheld" }
+          for edit it in watched { it.audit.start_again(matter, it.matters.has(matter.name)) }
         }
         else => watched[index].take_step(edit masters, today)
       }
