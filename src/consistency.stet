@@ -10,6 +10,8 @@ pub spec fn State.is_consistent(self) -> Bool {
     and @copies_fit_visits()
     and @questions_have_tasks()
     and @copies_show_marks()
+    and @passes_fit_visits()
+    and @waits_fit_visits()
 }
 
 pub proof fn new_state_is_consistent() { claim State {}.is_consistent() }
@@ -59,6 +61,8 @@ spec fn State.tasks_fit_copies(self) -> Bool {
 
 // Only a sound copy that wasn't requested gets a spot check, of an eighth or more, and any other is
 // asked for the whole piece. Only a suspect one is asked in a visit that has already dealt with it.
+// A question that can clear a copy is on the whole piece, as is any that a visit after the order
+// sets.
 spec fn suits(job: Job, held: PieceCopy, piece: Piece, completed_visits: Int) -> Bool {
   match job {
     :send => held.status is :unsent | :decayed
@@ -66,6 +70,9 @@ spec fn suits(job: Job, held: PieceCopy, piece: Piece, completed_visits: Int) ->
       and question.offset + question.length <= piece.size <= 8 * question.length
       and ((held.status is :sound and held.requested_in is none) or question.length == piece.size)
       and (held.status is :suspect or held.visit <= completed_visits)
+      and (if held.audit is :waiting(first_visit, can_clear) {
+        if can_clear { question.length == piece.size } else { first_visit > completed_visits + 1 }
+      })
   }
 }
 
@@ -95,6 +102,30 @@ spec fn State.copies_show_marks(self) -> Bool {
   every name: Name, id: PieceId {
     if @copies.row((name, id)) is some(held) and @is_holder(name, id.matter) {
       held.is_marked == @is_marked(id)
+    }
+  }
+}
+
+// No pass is dated by a visit that hasn't begun.
+spec fn State.passes_fit_visits(self) -> Bool {
+  every name: Name, id: PieceId {
+    if @copies.row((name, id)) is some(held)
+        and held.status is :sound | :suspect
+        and @custodians.row(name) is some(custodian) {
+      held.visit <= custodian.completed_visits
+        or custodian.visit is not none
+        or custodian.is_released
+    }
+  }
+}
+
+// A waiting copy hasn't passed in a visit that began after the order, and only an open question can
+// clear it.
+spec fn State.waits_fit_visits(self) -> Bool {
+  every key: (Name, PieceId) {
+    if @copies.row(key) is some(held) and held.audit is :waiting(first_visit, can_clear) {
+      (if held.status is :sound | :suspect { held.visit < first_visit })
+        and (if can_clear { held.open_since is not none })
     }
   }
 }

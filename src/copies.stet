@@ -19,7 +19,7 @@ pub type Status =
 pub type AuditStatus =
   | uncovered
   // `first_visit` is its custodian's first to begin after the order. `can_clear` says that it has
-  // a question on the whole piece, which was set after the order and hasn't been answered.
+  // an open question on the whole piece, which was set after the order.
   | waiting(first_visit: Size, can_clear: Bool)
   | cleared
 
@@ -46,6 +46,10 @@ pub type PieceCopy {
   // A question that's closed with no answer leaves the copy not counting.
   claim every method except [record_answer] {
     if old @open_since is not none { @open_since is not none or @status is not :sound }
+  }
+  // Only an answer or a new order changes what an audit has found.
+  claim every method except [record_answer] {
+    @has_failed_audit == old @has_failed_audit and (@audit is :cleared) == (old @audit is :cleared)
   }
 
 pub PieceCopy is store.Row
@@ -164,6 +168,7 @@ pub fn PieceCopy.with_mark(self, is_marked: Bool) -> PieceCopy { PieceCopy { ..s
 pub fn PieceCopy.request(edit self, visit: Size) {
   if @open_since.take() is not none { @doubt() }
   @requested_in = visit
+  if @audit is :waiting(first_visit, _) { @audit = :waiting(first_visit, can_clear: false) }
 }
 
 pub fn PieceCopy.with_new_audit(self, first_visit: Size) -> PieceCopy {

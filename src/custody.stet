@@ -123,7 +123,8 @@ pub spec fn can_spare(state: State, leaver: Name, now: Moment) -> Bool {
   }
 }
 
-// Whatever the counts and the terms say, a release never lets the last sound copy of a piece go.
+// Whatever the counts and the terms say, a release leaves a sound copy of each piece that isn't
+// waiting.
 pub proof fn release_leaves_a_sound_copy(
   state: State,
   leaver: Name,
@@ -136,7 +137,10 @@ pub proof fn release_leaves_a_sound_copy(
   require id.number < matter.terms.piece_count()
 
   claim any other in matter.holders {
-    other != leaver and state.copies.row((other, id))?.status == :sound
+    other != leaver
+      and state.copies.row((other, id)) is some(held)
+      and held.status is :sound
+      and held.audit is :uncovered | :cleared
   }
 
   prove dependable_count(
@@ -198,7 +202,12 @@ pub fn release_blocker(state: State, name: Name, now: Moment) -> TooFewCopies? {
   }
 
   var unaudited: TooFewCopies? = none
-  for (matter_name, matter) in state.matters_held_by(name) {
+  its_matters = state.matters_held_by(name)
+  for done, (matter_name, matter) in its_matters {
+    invariant (unaudited is none) == every at in 0..done {
+      is_covered(state.copies, its_matters[at].0, its_matters[at].1.without(name), now)
+    }
+
     blocker = matter_blocker(state, matter_name, matter.without(name), now) else continue
     if blocker.reason is :short { return blocker }
     if unaudited is none { unaudited = blocker }

@@ -56,12 +56,7 @@ spec fn is_mark_copied(
     } else {
       after.row((name, other)) == before.row((name, other))
     }
-  })
-    and (every name: Name, visit: Int {
-      after.count_in(:under(name)) == before.count_in(:under(name))
-        and progress.copy_count(after, name) == progress.copy_count(before, name)
-        and progress.tasks_left(after, name, visit) == progress.tasks_left(before, name, visit)
-    })
+  }) and progress.keeps_counts(before, after)
 }
 
 // Whether any of this custodian's matters has a mark.

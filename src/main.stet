@@ -12,6 +12,7 @@ import server/listener
 import server/saved_state
 import ./acceptance
 import ./access
+import ./audits
 import ./copies
 import ./damage
 import ./masters { Masters }
@@ -25,6 +26,9 @@ claim never uses copies.PieceCopy.record_answer except [visits.record_answer]
 
 // The holders' copies have to show each mark, so this leaves no other way to set or clear one.
 claim never uses copies.PieceCopy.with_mark except [damage.set_mark]
+
+// Nothing but a new order wipes a copy's findings.
+claim never uses copies.PieceCopy.with_new_audit except [audits.order]
 
 // An audit is ordered in one change, which writes every holder's copy of every piece.
 const store_options = saved_state.Options { max_change_bytes: system.no_limit }

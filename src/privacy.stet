@@ -4,6 +4,7 @@
 // There are two halves. Other people's commands leave the state looking the same to the custodian.
 // Its own get the same reply in any two states that look the same, and leave them looking the same.
 import ./matters { Piece, PieceId, Terms }
+import ./audits
 import ./custody
 import ./damage
 import ./names { Name, TaskId }
@@ -186,6 +187,14 @@ pub fn opening_is_hidden(edit state: State, name: Name, matter: Name, terms: Ter
   claim if succeeds { look_alike(old state, state, name) }
 
   _ = uploads.open_matter(edit state, matter, terms)
+}
+
+pub fn audit_is_hidden(edit state: State, name: Name, matter: Name, now: Moment) {
+  proved require not state.is_holder(name, matter)
+
+  claim if succeeds { look_alike(old state, state, name) }
+
+  audits.order(edit state, matter, now)
 }
 
 // A command by a custodian, or about one.

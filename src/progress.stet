@@ -50,3 +50,12 @@ pub spec fn adds_at_most(before: Copies, after: Copies, name: Name, tasks: Int) 
         <= tasks_left(before, holder, visit) + if holder == name { tasks } else { 0 }
   }
 }
+
+// Whether an edit added no copy, and changed no bound.
+pub spec fn keeps_counts(before: Copies, after: Copies) -> Bool {
+  every name: Name, visit: Int {
+    after.count_in(:under(name)) == before.count_in(:under(name))
+      and copy_count(after, name) == copy_count(before, name)
+      and tasks_left(after, name, visit) == tasks_left(before, name, visit)
+  }
+}

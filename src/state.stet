@@ -124,6 +124,10 @@ pub State is saved_state.Stored {
       proved require if before.is_consistent() { after.copies_fit_visits() }
       proved require if before.is_consistent() { after.questions_have_tasks() }
       proved require if before.is_consistent() { after.copies_show_marks() }
+      proved require if before.is_consistent() { after.passes_fit_visits() }
+      proved require if before.is_consistent() { after.waits_fit_visits() }
+      proved require if before.is_consistent() { clears_only_by_passing(before, after) }
+      proved require if before.is_consistent() { only_new_questions_clear(before, after) }
       proved require if before.is_consistent() { keeps_open_questions(before, after) }
       proved require if before.is_consistent() { leaves_requested_copies(before, after) }
       proved require if before.is_consistent() { progress.makes_progress(before, after) }
@@ -215,6 +219,42 @@ spec fn leaves_requested_copies(before: State, after: State) -> Bool {
     if before.copies.row((name, id))?.requested_in is some(visit)
         and before.custodians.row(name)?.completed_visits == visit - 1 {
       after.copies.row((name, id))?.requested_in == visit
+    }
+  }
+}
+
+// A copy waits until it's cleared. That takes a pass on its custodian's open question, which has to
+// be on the whole piece, and one that can clear it.
+spec fn clears_only_by_passing(before: State, after: State) -> Bool {
+  every name: Name, id: PieceId {
+    was = before.copies.row((name, id))
+    if after.copies.row((name, id)) is some(now) {
+      match now.audit {
+        :uncovered => was is none or was?.audit == :uncovered
+        :waiting(_, _) => true
+        :cleared => was?.audit == :cleared
+          or (was?.audit is some(:waiting(_, true))
+            and now.status is :sound
+            and now.open_since is none
+            and now.checked_at == was?.open_since
+            and before.task_of(name) is some(task)
+            and task.piece == id
+            and task.job is :ask(question)
+            and question.offset == 0
+            and before.pieces.row(id)?.size == question.length)
+      }
+    }
+  }
+}
+
+// An order leaves no question that can clear a copy. There's one only once it's set on a copy
+// that's already waiting.
+spec fn only_new_questions_clear(before: State, after: State) -> Bool {
+  every name: Name, id: PieceId {
+    if after.copies.row((name, id))?.audit is some(:waiting(_, true))
+        and not after.is_released(name) {
+      before.copies.row((name, id))?.audit is some(:waiting(_, could_clear))
+        and before.task_of(name) == if could_clear { after.task_of(name) } else { none }
     }
   }
 }

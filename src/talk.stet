@@ -41,6 +41,8 @@ pub fn handle_connection(edit connection: listener.Connection, service: Service)
   // There's no way round the claims below on who may do what.
   claim never uses custody.assign except [respond_to_staff]
   claim never uses custody.release except [respond_to_staff]
+  claim never uses audits.order except [respond_to_staff]
+  claim never uses audits.findings except [respond_to_staff]
   claim never uses report.lines except [respond_to_staff]
   claim never uses respond_to_staff except [respond]
   claim never uses send_task except [respond]
@@ -100,7 +102,7 @@ fn respond(
   caller: Caller,
   request: protocol.Request,
 ) {
-  // Only staff see the report or change who holds what.
+  // Only staff see the report, deal with audits or change who holds what.
   claim if caller is not :staff { respond_to_staff never called }
 
   // A custodian is sent only the task that was set for it.
@@ -171,6 +173,10 @@ fn respond_to_staff(accounts: Accounts, request: StaffRequest) -> Text {
   claim before uploads.open_matter(_, name, terms) { request == :open(name, terms) }
   claim before custody.assign(_, matter, name) { request == :assign(matter, name) }
   claim before custody.release(_, name, _) { request == :release(name) }
+  claim before audits.order(_, matter, _) { request == :audit(matter) }
+  claim if succeeds and request is :audit(_) {
+    saved_state.Database.change returned _ and audits.order returned _
+  }
 
   // Staff may tell a firm to delete its copies on the strength of this reply.
   claim if succeeds and request is :release(_) {

@@ -62,6 +62,17 @@ pub fn next_step(edit state: State, name: Name, draw: Draw, now: Moment) -> Step
     }
   }
 
+  // A visit that began after an order leaves a copy waiting only if it sent or requested it.
+  claim every id: PieceId {
+    if (old state).is_consistent()
+        and succeeds
+        and result is :done(number)
+        and state.copies.row((name, id)) is some(held)
+        and waits_in(held, number) {
+      held.requested_in == number or (held.status is :unproven and held.visit == number)
+    }
+  }
+
   // A marked piece is neither sent nor questioned, and no other is taken for one.
   claim if (old state).is_consistent() and succeeds {
     match result {
@@ -79,7 +90,9 @@ pub fn next_step(edit state: State, name: Name, draw: Draw, now: Moment) -> Step
         and queues.queued(state.copies, name, task.piece) is some(held)
         and queues.queued(state.copies, name, other) is some(rival)
         and held.status is :sound
-        and rival.status is :sound {
+        and rival.status is :sound
+        and state.custodians.row(name) is some(custodian)
+        and not waits_in(held, custodian.completed_visits + 1) {
       held.visit <= rival.visit
     }
   }
@@ -158,6 +171,11 @@ pub fn next_step(edit state: State, name: Name, draw: Draw, now: Moment) -> Step
   custodian.visit = visit
   state.custodians.put(name, custodian)
   :task(task)
+}
+
+// Whether the copy is waiting in an audit that was ordered before this visit began.
+spec fn waits_in(held: PieceCopy, visit: Int) -> Bool {
+  held.audit is :waiting(first_visit, _) and first_visit <= visit
 }
 
 // After the pieces that damage has held back, questions come before sending, so that a long
@@ -316,6 +334,16 @@ pub fn record_answer(edit state: State, name: Name, verdict: Verdict) {
     }
   }
 
+  // Any wrong answer fails a waiting copy, for good. Nothing more happens to one that's cleared.
+  claim if succeeds {
+    (old state).copies.row((name, verdict.task.piece)) is some(was)
+      and state.copies.row((name, verdict.task.piece)) is some(now)
+      and now.has_failed_audit
+        == (was.has_failed_audit or (was.audit is :waiting(_, _) and not verdict.is_right))
+      and (now.audit is :cleared)
+        == (was.audit is :cleared or (was.audit is :waiting(_, true) and verdict.is_right))
+  }
+
   // The report's count of wrong answers is all that gives away a custodian that stores nothing.
   claim if succeeds and (old state).custodians.row(name) is some(was) {
     state.custodians.row(name) is some(now)
@@ -434,6 +462,8 @@ spec fn is_doubted(was: PieceCopy?, now: PieceCopy?) -> Bool {
     and later.open_since == earlier.open_since
     and later.is_marked == earlier.is_marked
     and later.requested_in == earlier.requested_in
+    and later.audit == earlier.audit
+    and later.has_failed_audit == earlier.has_failed_audit
 }
 
 // Marks a piece whose master was found damaged, and requests this custodian's copy, which sets
