@@ -44,6 +44,16 @@ with running_server():
 with running_server():
     staff = connect("staff")
     assert timed("report", staff.report)[0].startswith("MATTER acme verified=3 ")
+
+    # An audit finds that alpha has lost every piece.
+    Path("alpha").rename("lost")
+    timed("audit", lambda: staff.request("AUDIT acme"))
+    assert timed("report in an audit", staff.report)[-1].endswith(f" waiting={3 * PIECES} failed=0")
+    assert timed("early release", lambda: refusal_of(staff, "RELEASE alpha")) == "unaudited acme 0"
+    assert timed("audit questions", visit_together) == [(PIECES, 0, PIECES)] + [(0, PIECES, 0)] * 2
+    staff = connect("staff")
+    assert len(timed("findings", lambda: staff.findings("acme"))) == 3 + PIECES
+
     assert timed("release", lambda: refusal_of(staff, "RELEASE alpha")) is None
     assert refusal_of(staff, "RELEASE bravo") == "short acme 0"
 
@@ -61,4 +71,4 @@ with running_server():
     cedar = connect("cedar")
     cedar.request("VISIT")
     timed("the NEXT that clears every mark", lambda: cedar.request("NEXT"))
-    assert staff.report()[-1].startswith("CUSTODIAN ")
+    assert staff.report()[-1].startswith("AUDIT acme ")
