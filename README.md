@@ -2,7 +2,8 @@
 
 A TCP server that hands legal archives to outside custodians in pieces, quizzes them on random
 stretches later, and resends whatever has decayed. Its report shows how many recently verified copies
-each matter has, and whether a custodian can be released.
+each matter has, and whether a custodian can be released. Staff can also order an audit, which checks
+every byte of a matter.
 
 ## Try it
 `stet build` writes the server to tmp/main. examples/client.py is a client for staff and custodians.
@@ -23,21 +24,25 @@ each matter has, and whether a custodian can be released.
     as $staff release alpha                       # refused: short acme 0
     as $bravo visit tmp/demo/bravo                # received=0 right=2 wrong=0
     as $staff release alpha
+    as $staff audit acme
+    as $bravo visit tmp/demo/bravo                # received=0 right=3 wrong=0
+    as $staff findings acme                       # HOLDER bravo cleared=3 waiting=0 failed=0
     as $staff report
     kill $!
 
 Beyond this machine, add `--tls-chain FILE --tls-key FILE`, or tokens and archives travel in the
 clear. Tokens and certificates are read at startup. The data folder holds the store of records, and
 beside it, in pieces/, a master of every piece. A backup needs both. Data that this version has saved
-can't be opened by one from before there were marks.
+can't be opened by one from before there were audits.
 
 ## A visit
 The server sets a custodian one task at a time, in this order:
 1. Pieces whose masters are damaged, or were when it last visited (see below).
 2. Questions on the whole of each piece that an earlier visit delivered or repaired.
-3. Spot checks on a tenth of its pieces, taking those that have gone unchecked the longest. Each
+3. Questions on the whole of each piece that's waiting in an audit (see below).
+4. Spot checks on a tenth of its pieces, taking those that have gone unchecked the longest. Each
    covers a random eighth to a quarter of the piece.
-4. Repairs, and then the pieces of any new matter.
+5. Repairs, and then the pieces of any new matter.
 
 After a wrong answer, the two pieces on each side are questioned in full straight away, and each of
 those that fails widens the search again. A task stands until it's done, even across a reconnection
@@ -64,7 +69,22 @@ until it passes one on the whole piece. Other copies count as before.
 The example client offers its copy and carries on. If a master is still unmended, it prints its
 counts, writes `damaged matter piece` to standard error for each one, and fails.
 
+## An audit
+A spot check can miss a flipped bit for hundreds of visits. `AUDIT matter` makes each of its holders'
+copies *waiting*, until it's *cleared* by passing a question on the whole piece that was set after the
+order. Every visit that begins after the order sets those questions, on top of its share of spot
+checks, which go to other pieces. A copy that's owed, was sent in that visit or has a damaged master
+follows the usual rules, and goes on waiting. One that gives a wrong answer while it's waiting has
+*failed*, and stays in the findings even after it's cleared.
+
+A waiting copy is still verified, but doesn't count toward anyone's release. A firm's own never hold
+it back, and stop waiting once it's released. A firm that's assigned after the order isn't covered.
+Another `AUDIT` replaces the last one and its findings, so save those first if you need them.
+
 ## Limits
+- An order is saved as one change to every copy that it covers, and other changes wait for it. For
+  65,536 pieces that takes half a second to a second for each holder. Meanwhile those copies need up
+  to three times their usual memory.
 - A pass shows only that the firm had the bytes when it answered. A firm that downloads, passes at a
   second visit straight away and then deletes everything counts until it's next questioned, or its
   passes are old.
@@ -84,7 +104,9 @@ are 1 to 64 of `a-z 0-9 - _`, hashes are SHA-256 in lower-case hex, and pieces c
 | `OPEN matter size piece-size copies days` | `OK pieces uploaded`. Up to 65,536 pieces of up to 16 MiB |
 | `PUT matter piece size hash`, and then the bytes | `OK`. Pieces go up in order |
 | `ASSIGN matter custodian` | `OK`, once the whole matter is uploaded |
-| `RELEASE custodian` | `OK`, `ERR damaged matter piece` for its first mark, or else `ERR short matter piece` |
+| `RELEASE custodian` | `OK`, `ERR damaged matter piece` for its first mark, or else `ERR short matter piece`, or else `ERR unaudited matter piece` |
+| `AUDIT matter` | `OK`, or `ERR unheld` if it has no holder |
+| `FINDINGS matter` | `OK n`, and then n lines, or `ERR missing` if it was never audited |
 | `REPORT` | `OK n`, and then n lines |
 
     MATTER acme verified=1 required=1 short=0 pieces=3 uploaded=3 custodians=bravo
@@ -93,8 +115,13 @@ are 1 to 64 of `a-z 0-9 - _`, hashes are SHA-256 in lower-case hex, and pieces c
 
 A matter's `verified` is the number of verified copies of its weakest piece, and `short` is how many
 pieces have too few. A custodian's `release` is `yes`, `done`, or `no` with a piece that prevents it,
-as in `short=acme/0` or `damaged=acme/0`. The report ends with a line `DAMAGED matter piece` for each
-mark, by matter name and then by piece number.
+as in `damaged=acme/0`, `short=acme/0` or `unaudited=acme/0`. Each audited matter then has a line
+`AUDIT matter ordered=YYYY-MM-DD waiting=W failed=F`, whose date is in UTC and whose numbers count
+copies. The report ends with a line `DAMAGED matter piece` for each mark, by matter name and then by
+piece number.
+
+The findings have a line `HOLDER name cleared=C waiting=W failed=F` for each covered firm, and then
+`FAILED name piece` for each failed copy, by name and then by number.
 
 | Custodians send | Reply |
 |-|-|
@@ -109,7 +136,7 @@ A refusal is `ERR word`, and src/rejection.stet explains the words. The connecti
 `ERR syntax` or a failed sign-in. There are two more:
 - `ERR down` means that the server's disk failed it, or that its memory is too full for more records.
   Every request is safe to send again, and gets `ERR stale` or `ERR away` if the first one had already
-  ended its task or its visit.
+  ended its task or its visit. A second `AUDIT` starts the audit again.
 - `ERR damaged matter piece` means that the piece is marked. A custodian goes on with `NEXT`.
 
 ## What's proved
@@ -153,26 +180,39 @@ new server and of every change, but isn't checked when saved data is loaded.
 - A request sets aside no task on another piece, adds no wrong answer and gives no pass. It changes
   whether a copy counts only if it closes a question on that copy, which then stops counting.
 
+**Audits**
+- An order goes through exactly when the matter has a holder, and staff get `OK` only once it's saved.
+  It makes each holder's copies of that matter wait afresh, and touches no other copy. It changes no
+  task, nor whether any copy is verified.
+- A copy is cleared only by passing its custodian's open question, on the whole piece, which was set
+  after the latest order that covered it. Until then a holder's copy goes on waiting. An answer makes
+  a copy failed exactly when it's wrong and the copy is waiting, and no answer undoes that.
+- A visit that began after the order leaves a copy waiting only if it sent or requested that piece.
+- A firm's numbers of cleared and waiting copies, and which ones failed, are worked out correctly.
+  Which firms are listed, the report's totals and the printed lines are only tested. So is that a
+  visit that was under way at the order sets no audit questions.
+
 **The report and releases**
 - A copy is counted exactly when it's sound, its pass is within the matter's days, and no question
   on it has been open for an hour. A pass or a question that's dated in the future stops it counting.
 - A release goes through exactly when none of the custodian's matters has a mark, and every piece of
-  them has enough such copies among the other holders. No other command can drop a holder and leave
-  too few. Staff get `OK` only for a release that went through.
+  them has enough such copies among the other holders, leaving out any that are waiting. No other
+  command can drop a holder and leave too few. Staff get `OK` only for a release that went through.
+  Whether a refusal says short or unaudited, and which piece it names, is only tested.
 - A custodian's counts of visits and of wrong answers never go down.
-- The report has a line for each matter, custodian and mark, and works out `verified`, `short` and
-  `pieces` correctly. It gives `release=yes` exactly when the custodian hasn't been released, and
+- The report has a line for each matter, custodian, audit and mark, and works out `verified`, `short`
+  and `pieces` correctly. It gives `release=yes` exactly when the custodian hasn't been released, and
   could be at that moment. That it's given the current time, and prints each value under its own
   label, is only tested.
 
 **Confidentiality**
-- Only staff assign, release or see the report. A custodian's tasks are only about its own matters.
-  A release is final, and all of that custodian's commands are refused from then on. That sign-in
-  finds the right caller is only tested.
+- Only staff assign, release, order an audit, or see the report or any findings. A custodian's tasks
+  are only about its own matters. A release is final, and all of that custodian's commands are
+  refused from then on. That sign-in finds the right caller is only tested.
 - What a custodian's commands return or are refused with depends only on its own record and copies,
-  and the terms, pieces and marks of its own matters. No upload of another matter or damage to one
-  changes those. Nor does a command by or about another custodian, unless it finds or mends damage
-  to a matter that they share. Turning the results into lines is only tested. This leaves out
+  and the terms, pieces and marks of its own matters. No upload or audit of another matter or damage
+  to one changes those. Nor does a command by or about another custodian, unless it finds or mends
+  damage to a matter that they share. Turning the results into lines is only tested. This leaves out
   timing, `ERR busy` and `ERR down`, and what a custodian can infer from when staff release it.
 
 **Archives**
@@ -189,14 +229,16 @@ listed twice, and a piece matches its hash whenever it's uploaded, sent or used 
 **Only tested,** besides what's named above: parsing, which uploads are accepted, the order of a
 visit's tasks, its share of spot checks, races between clients, and recovery from crashes and disk
 faults. test/run.py tries TLS and the files' permissions, test/decay.py tries the example client on
-damaged files, test/upgrade.py opens data from before there were marks, and slow/most_pieces.py
-times a matter with the most pieces allowed.
+damaged files, test/audit.py tries it on an audit, and test/upgrade.py opens data from earlier
+versions. slow/most_pieces.py times a matter with the most pieces allowed, and slow/large_audit.py
+audits one that has twelve holders.
 
 ## The code
 talk.stet handles a connection, with protocol.stet and access.stet. uploads.stet, custody.stet and
 visits.stet carry out the requests on the tables in state.stet, which also has the rules for every
 change. copies.stet has the life of one copy, queues.stet finds the next one, verdicts.stet judges an
-answer, masters.stet has the files, and damage.stet has their marks.
+answer, masters.stet has the files, and damage.stet has their marks. audits.stet orders an audit and
+counts its findings.
 
 Four files hold only proofs: consistency.stet (the tables fit together), progress.stet (visits end),
 acceptance.stet (valid replies are taken) and privacy.stet. The first two cover any new command by
