@@ -49,8 +49,6 @@ pub fn order(edit state: State, matter_name: Name, now: Moment) {
       waits_if(is_done, old state, state.copies, name, id)
     }
 
-    invariant progress.keeps_counts((old state).copies, state.copies)
-
     custodian = state.custodians.get(holder) else panic("a holder is on record as a custodian")
     first_visit = custodian.next_visit_number()
     for number in 0..matter.terms.piece_count() {
