@@ -1,17 +1,23 @@
 # Notes
 
 ## Open questions about the spec
-None.
+- May a holder fetch the very piece that its open question is about? The ticket for `GET` says "any
+  piece", but the holder could then answer from our bytes, against rules 1 and 5. So that one fetch
+  gets `ERR unanswered`, until the question is answered or set aside.
+- Is a holder's fetch a repair? It replaces a bad piece, so we take rule 1 to cover it, and the copy
+  stops counting until it passes a new question on the whole piece.
+- Should holders' fetches be reported or limited? They aren't, so a firm that keeps nothing, and
+  downloads the archive again ahead of its questions, can pass them with no wrong answer on record.
 
 ## Rules that must always hold
 1. A repaired piece counts as sound only after passing a fresh question.
 2. Every piece is questioned within ten of its custodian's completed visits. While a piece is
-   marked, `ERR damaged` is its question.
+   marked, a visit's `ERR damaged` is its question.
 3. A custodian is never released if that leaves a piece with too few verified copies.
 4. The report counts a copy only if its custodian recently answered a question on it correctly, and
    hasn't failed one since.
 5. A task stands until it's done, so a custodian can't dodge a question by hanging up or by asking
-   for the piece again. Only `ERR damaged` sets a task aside.
+   for the piece again. Only a visit's `ERR damaged` sets a task aside.
 6. An archive never changes once it's uploaded. Damage on our own disk is never sent to a custodian,
    is never blamed on one, and never earns one a pass.
 7. A custodian gets only the matters that were assigned to it, and nothing once it's released. No
@@ -23,11 +29,13 @@ None.
     was ordered.
 12. No release rests on a copy that's still waiting.
 13. Ordering an audit never changes an open task or a count of verified copies.
+14. A fetch gives exactly the bytes that were uploaded, or none.
+15. Only staff and a matter's holders can fetch its pieces.
 
 ## Other rules
 - Only the matters that a custodian was assigned can block its release. They do even if its own
   copies are already bad.
-- A `NEXT` that was accepted just before a release still gets its reply.
+- A `NEXT` or a `GET` that was accepted just before a release still gets its reply.
 - A question that's left unanswered stops only that copy counting.
 - A release is final. To take a firm back, give it a new name. Its copies no longer count, and
   nothing tells it to delete them.
@@ -35,9 +43,10 @@ None.
 - A matter may require 1 to 100 copies, and its passes may count for 1 to 36,500 days.
 - A pass dates from when its question was set.
 - A read that times out doesn't mark a master. If it's already marked, it counts as still damaged.
-- A restored file's mark goes at a `NEXT` or an `ANSWER`, and not in a visit that has already had
-  `ERR damaged` for it.
-- If two connections of one custodian find the same damage at once, just one gets `ERR damaged`.
+- A restored file's mark goes at a `GET`, or at a `NEXT` or an `ANSWER` in a visit that hasn't yet
+  requested the piece.
+- If two connections of one custodian find the same damage at once, just one gets the visit's request.
+- `ERR damaged` comes before `ERR unanswered`, and a `GET` that gets the latter still clears a mark.
 - The example client answers `missing` for a piece that it can't read.
 - A spot check covers at least 32 bytes, or all of a smaller piece. One that covers a whole piece
   clears a waiting copy, even in the visit that was under way at the order.
