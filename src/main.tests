@@ -173,6 +173,10 @@ test "a malformed line closes the connection" {
       "OPEN acme 10 4 2 99999999999999999999",
       "PUT acme 0 4 abcd",
       "PUT acme 0 16777217 {hash("")}",
+      "GET m",
+      "GET m -1",
+      "GET m 65536",
+      "GET ../m 0",
     )
     reply = write_bytes("staff", "{line}\nOPEN acme 1 1 1 1\n", 1s)
     expect reply.bytes() == "ERR syntax\n" and reply.is_closed()
@@ -1393,6 +1397,95 @@ test "a released firm keeps its findings until the next order, but has nothing w
 
     order_audit("m")
     expect findings("m") == ["HOLDER bravo cleared=0 waiting=20 failed=0"]
+  })
+}
+
+// ## Fetches
+
+// Returns "piece" if the reply is exactly the piece that was uploaded, and otherwise the reply.
+fn get(connection: Str, matter: Str, number: Int) -> Text {
+  bytes = piece_bytes(matter, number)
+  reply = write_bytes(connection, "GET {matter} {number}\n", 10s).bytes()
+  if reply == concat(["OK 512 {hash(bytes)}\n", bytes]) { return "piece" }
+  reply.utf8_lossy().trim_end()
+}
+
+test "staff fetch any piece that has been uploaded, and that changes nothing" {
+  with_server(() => {
+    _ = settled_pair()
+    expect send("staff", "OPEN half 1024 512 1 30") == "OK 2 0"
+    expect put("staff", "half", 0, piece_bytes("half", 0)) == "OK"
+    report = send("staff", "REPORT")
+
+    for (matter, number) in [("m", 0), ("m", 19), ("half", 0)] {
+      expect get("staff", matter, number) == "piece"
+    }
+
+    for (matter, number) in [("m", 20), ("m", 65_535), ("nope", 0), ("half", 1)] {
+      expect get("staff", matter, number) == "ERR missing"
+    }
+
+    expect send("staff", "REPORT") == report
+  })
+}
+
+test "a fetch marks a damaged master, and takes the mark away once it's whole" {
+  with_server(() => {
+    _ = settled_pair()
+    var bytes = piece_bytes("m", 5)
+    if each(false, true) { bytes[511] ^= 1 } else { bytes.push(0) }
+    scenarios.write_file(master_path("m", 5), bytes)
+    expect get("staff", "m", 5) == "ERR damaged m 5"
+
+    restart_after_power_loss()
+    expect send("staff", "REPORT").ends_with("\nDAMAGED m 5")
+    expect send("staff", "RELEASE alpha") == "ERR damaged m 5"
+
+    scenarios.write_file(master_path("m", 5), piece_bytes("m", 5))
+    expect get("staff", "m", 5) == "piece" and marks_in(send("staff", "REPORT")) == []
+    expect send("staff", "RELEASE alpha") == "OK"
+  })
+}
+
+test "a mark that a fetch sets partway through an upload stands until the piece is mended" {
+  with_server(() => {
+    expect send("staff", "OPEN half 1024 512 1 30") == "OK 2 0"
+    expect put("staff", "half", 0, piece_bytes("half", 0)) == "OK"
+    scenarios.remove_file(master_path("half", 0))
+    expect get("staff", "half", 0) == "ERR damaged half 0"
+
+    expect put("staff", "half", 1, piece_bytes("half", 1)) == "OK"
+    expect send("staff", "ASSIGN half alpha") == "OK"
+    expect marks_in(send("staff", "REPORT")) == ["half 0"]
+    expect put("staff", "half", 0, piece_bytes("half", 0)) == "OK"
+    expect marks_in(send("staff", "REPORT")) == []
+  })
+}
+
+test "a fetch whose read times out neither sets a mark nor takes one away" {
+  with_server(() => {
+    add_matter("a", 1, 1, [])
+    Fs.read.answer_next(:timed_out)
+    expect get("staff", "a", 0) == "ERR down" and marks_in(send("staff", "REPORT")) == []
+
+    Fs.read.answer_next(:failed(:other))
+    expect get("staff", "a", 0) == "ERR damaged a 0"
+    Fs.read.answer_next(:timed_out)
+    expect get("staff", "a", 0) == "ERR damaged a 0"
+    expect marks_in(send("staff", "REPORT")) == ["a 0"]
+  })
+}
+
+test "when a PUT races the fetch that finds its master damaged, no mark is left" {
+  with_server(() => {
+    add_matter("a", 1, 1, ["alpha"])
+    scenarios.remove_file(master_path("a", 0))
+    replies = simulate(only: [], () => {
+      tasks.all(() => get("staff", "a", 0), () => put("alpha", "a", 0, piece_bytes("a", 0)))
+    })
+
+    expect replies is ("ERR damaged a 0" | "piece", "OK")
+    expect marks_in(send("staff", "REPORT")) == []
   })
 }
 

@@ -9,6 +9,7 @@ pub type Request =
   | staff(StaffRequest)
   | custodian(CustodianRequest)
   | put(id: PieceId, piece: Piece)  // The piece's bytes follow the line.
+  | get(PieceId)
 
 pub type StaffRequest =
   | open(matter: Name, terms: Terms)
@@ -46,15 +47,17 @@ pub fn parse(line: [u8]) -> Request? {
     ["GOT", id] => :custodian(:got(try TaskId.of(id)))
     ["ANSWER", id, "missing"] => :custodian(:answer(try TaskId.of(id), none))
     ["ANSWER", id, checksum] => :custodian(:answer(try TaskId.of(id), try Digest.of(checksum)))
-    ["PUT", matter, number, size, digest] => :put(
-      PieceId {
-        matter: try Name.of(matter),
-        number: try PieceNumber.of(try number.parse_digits(10)),
-      },
-      Piece { size: try PieceSize.of(try size.parse_digits(10)), digest: try Digest.of(digest) },
-    )
+    ["PUT", matter, number, size, digest] => :put(try parse_piece_id(matter, number), Piece {
+      size: try PieceSize.of(try size.parse_digits(10)),
+      digest: try Digest.of(digest),
+    })
+    ["GET", matter, number] => :get(try parse_piece_id(matter, number))
     else => none
   }
+}
+
+fn parse_piece_id(matter: Str, number: Str) -> PieceId? {
+  PieceId { matter: try Name.of(matter), number: try PieceNumber.of(try number.parse_digits(10)) }
 }
 
 fn parse_terms(size_word: Str, piece_size_word: Str, copies: Str, days: Str) -> Terms? {

@@ -13,6 +13,7 @@ import ./audits
 import ./custodians { Task }
 import ./custody { TooFewCopies }
 import ./damage
+import ./fetches
 import ./masters { Damaged, Masters }
 import ./matters { Piece, PieceId }
 import ./names { Digest, Name, TaskId }
@@ -47,7 +48,7 @@ pub fn handle_connection(edit connection: listener.Connection, service: Service)
   claim never uses respond_to_staff except [respond]
   claim never uses send_task except [respond]
   claim never uses Masters.read except [read_master]
-  claim never uses read_master except [try_next, take_answer]
+  claim never uses read_master except [try_next, take_answer, get_piece]
   claim never uses visits.request_piece except [read_master]
   claim never uses damage.set_mark except [read_master, put_piece]
   claim before respond(_, _, caller, _) {
@@ -138,7 +139,14 @@ fn respond(
       put_piece(service.masters, caller, id, piece, bytes)
       connection.send("OK\n")
     }
+    (_, :get(id)) => get_piece(edit connection, service.masters, caller, id)
   }
+}
+
+fn get_piece(edit connection: listener.Connection, masters: Masters, caller: Caller, id: PieceId) {
+  piece = fetches.find_piece(database.state(), caller, id)
+  bytes = read_master(edit connection, masters, none, id, piece) else fail Damaged { piece: id }
+  connection.send(concat(["OK {piece.size} {piece.digest}\n", bytes]))
 }
 
 fn put_piece(masters: Masters, caller: Caller, id: PieceId, piece: Piece, bytes: [u8]) {
@@ -324,13 +332,13 @@ fn send_task(
   true
 }
 
-// Reads a master for this custodian, and marks or unmarks the piece by what it finds. If it's
-// damaged, this fails with the request for the custodian's copy, or returns none if no request is
-// due.
+// Reads a master, and marks or unmarks the piece by what it finds. If it's damaged, this fails with
+// the request for the visitor's copy, or returns none if no request is due. A fetch is no part of a
+// visit, so it has no visitor.
 fn read_master(
   edit connection: listener.Connection,
   masters: Masters,
-  name: Name,
+  visitor: Name?,
   id: PieceId,
   piece: Piece,
 ) -> List<u8>? {
@@ -338,7 +346,7 @@ fn read_master(
 
   // A piece is marked only if its master couldn't be read, and unmarked only if it could.
   claim before visits.request_piece(_, holder, marked) {
-    holder == name and marked == id and Masters.read(id: id, piece: piece) failed _
+    visitor == holder and marked == id and Masters.read(id: id, piece: piece) failed _
   }
 
   claim before damage.set_mark(_, marked, is_marked) {
@@ -355,7 +363,9 @@ fn read_master(
       Log.line("the master of piece {id.number} of {id.matter} is damaged: upload it again")
       is_requested = database.change(rules.no_caller(), (state, tx) => {
         tx.allow_when_full()  // Without the mark, a release could still go through.
-        visits.request_piece(edit state, name, id)
+        if visitor is some(name) { return visits.request_piece(edit state, name, id) }
+        damage.set_mark(edit state, id, true)
+        false
       })
 
       if is_requested { fail Damaged { piece: id } }
