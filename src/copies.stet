@@ -10,9 +10,9 @@ const time_to_answer = 1h
 
 pub type Status =
   | unsent    // The custodian hasn't received it yet.
-  | unproven  // It was delivered or repaired, and hasn't been questioned since.
+  | unproven  // It was delivered, repaired or fetched, and hasn't been questioned since.
   | sound     // It passed its latest question.
-  | suspect   // It was sound, but a piece near it has failed since, or its question was set aside.
+  | suspect   // It was sound, until a neighbor's failure, a fetch or a question that was set aside.
   | decayed   // It failed its latest question, and hasn't been repaired yet.
 
 // Where a copy stands in the latest audit that covered it.
@@ -130,6 +130,14 @@ pub fn PieceCopy.receive(edit self, visit: Size) {
   @status = :unproven
   @visit = visit
   @requested_in = none
+}
+
+// Records that the custodian has replaced a sound copy, in a visit that needn't question it.
+pub fn PieceCopy.fetch_during(edit self, visit: Size) {
+  require @status is :sound, @open_since is none, visit < @due_visit()
+
+  @status = :unproven
+  @visit = visit
 }
 
 pub fn PieceCopy.ask(edit self, now: Moment, is_whole: Bool) {

@@ -1435,14 +1435,15 @@ test "a fetch marks a damaged master, and takes the mark away once it's whole" {
     var bytes = piece_bytes("m", 5)
     if each(false, true) { bytes[511] ^= 1 } else { bytes.push(0) }
     scenarios.write_file(master_path("m", 5), bytes)
-    expect get("staff", "m", 5) == "ERR damaged m 5"
+    fetcher = each("staff", "alpha")
+    expect get(fetcher, "m", 5) == "ERR damaged m 5" and reported("alpha", "verified") == "20"
 
     restart_after_power_loss()
     expect send("staff", "REPORT").ends_with("\nDAMAGED m 5")
     expect send("staff", "RELEASE alpha") == "ERR damaged m 5"
 
     scenarios.write_file(master_path("m", 5), piece_bytes("m", 5))
-    expect get("staff", "m", 5) == "piece" and marks_in(send("staff", "REPORT")) == []
+    expect get(fetcher, "m", 5) == "piece" and marks_in(send("staff", "REPORT")) == []
     expect send("staff", "RELEASE alpha") == "OK"
   })
 }
@@ -1489,6 +1490,147 @@ test "when a PUT races the fetch that finds its master damaged, no mark is left"
   })
 }
 
+test "a custodian fetches only the pieces of matters that it still holds" {
+  with_server(() => {
+    _ = settled_pair()
+    add_matter("other", 1, 1, ["cedar"])
+    for (matter, number) in [("m", 0), ("m", 20), ("nope", 0)] {
+      expect get("cedar", matter, number) == "ERR denied"
+    }
+
+    expect get("alpha", "m", 0) == "piece" and get("alpha", "m", 20) == "ERR missing"
+    expect send("staff", "RELEASE alpha") == "OK" and get("alpha", "m", 0) == "ERR denied"
+  })
+}
+
+test "a holder replaces a lost piece, which counts again once it passes a question on all of it" {
+  with_server(() => {
+    var (_, bravo) = settled_pair()
+    expect get("bravo", "m", 7) == "piece" and reported("bravo", "verified") == "19"
+    expect send("staff", "RELEASE alpha") == "ERR short m 7"
+
+    expect bravo.visit() == ["whole m/7 right", "spot m/0 right", "spot m/1 right"]
+    for _ in 0..9 {
+      expect bravo.visit().all(event => event.starts_with("spot "))
+    }
+
+    expect send("staff", "REPORT").contains(" bravo verified=20 pieces=20 visits=12 wrong=0 ")
+  })
+}
+
+test "a fetch leaves the open task standing, and its question comes in the next visit" {
+  with_server(() => {
+    var (alpha, _) = settled_pair()
+    add_matter("other", 1, 1, ["alpha"])
+    expect send("alpha", "VISIT") == "OK 3"
+    for number in 0..3 {
+      expect alpha.do_task(send("alpha", "NEXT")) == "spot m/{number} right"
+    }
+
+    delivery = send("alpha", "NEXT")
+
+    for (matter, number) in [("m", 3), ("m", 0), ("other", 0)] {
+      expect get("alpha", matter, number) == "piece"
+    }
+
+    expect send("alpha", "NEXT") == delivery and alpha.visit() == ["got other/0"]
+    expect reported("alpha", "verified") == "18"
+    expect alpha.visit()[..3] == ["whole other/0 right", "whole m/3 right", "whole m/0 right"]
+  })
+}
+
+test "a holder can't fetch the answer to its open question, even on another connection" {
+  with_server(() => {
+    var (alpha, _) = settled_pair()
+    kind = each("spot", "whole")
+    if kind == "whole" { order_audit("m") }
+    alpha.shelf.clear()
+    expect send("alpha", "VISIT") == "OK 3"
+    question = send("alpha", "NEXT")
+
+    sign_in("twin", "alpha")
+    for connection in ["alpha", "twin"] { expect get(connection, "m", 0) == "ERR unanswered" }
+    for other in ["staff", "bravo"] { expect get(other, "m", 0) == "piece" }
+    expect get("alpha", "m", 1) == "piece"
+
+    expect send("alpha", "NEXT") == question and alpha.do_task(question) == "{kind} m/0 wrong"
+    expect get("alpha", "m", 0) == "piece" and alpha.visit().has("got m/0")
+  })
+}
+
+test "fetching a piece before every task neither puts off its questions nor stops a visit" {
+  with_server(() => {
+    add_matter("a", 1, 1, ["alpha"])
+    var alpha = settled_firm("alpha")
+    for visit in 3..=8 {
+      expect send("alpha", "VISIT") == "OK {visit}" and get("alpha", "a", 0) == "piece"
+      if visit > 3 {
+        expect alpha.do_task(send("alpha", "NEXT")) == "whole a/0 right"
+      }
+
+      expect get("alpha", "a", 0) == "piece" and send("alpha", "NEXT") == "DONE {visit}"
+    }
+  })
+}
+
+test "a piece that's fetched in its tenth visit without a question gets one in that visit" {
+  with_server(() => {
+    add_matter("a", 10, 1, ["alpha"])
+    var alpha = settled_firm("alpha")
+    for number in 0..9 { expect alpha.visit() == ["spot a/{number} right"] }
+    expect send("alpha", "VISIT") == "OK 12" and get("alpha", "a", 9) == "piece"
+    expect reported("alpha", "verified") == "9"
+    expect alpha.visit() == ["whole a/9 right", "spot a/0 right"]
+  })
+}
+
+test "a fetch's ERR damaged isn't a visit's request, and sets no task aside" {
+  with_server(() => {
+    var (_, bravo) = settled_pair()
+    number = each(5, 0)
+    damaged = "ERR damaged m {number}"
+    scenarios.remove_file(master_path("m", number))
+    expect send("bravo", "VISIT") == "OK 3"
+    if number == 0 { expect send("bravo", "NEXT").contains(" m 0 ") }
+
+    for _ in 0..2 { expect get("bravo", "m", number) == damaged }
+    expect reported("bravo", "verified") == "20" and send("bravo", "NEXT") == damaged
+    expect get("bravo", "m", number) == damaged
+    expect put("bravo", "m", number, bravo.shelf["m/{number}"]) == "OK"
+
+    // The request stands for the rest of the visit.
+    expect get("bravo", "m", number) == "piece"
+    expect not bravo.visit().any(event => event.contains(" m/{number} "))
+    expect bravo.visit().has("whole m/{number} right")
+  })
+}
+
+test "when a fetch races a NEXT, a question that was set first keeps the piece back" {
+  with_server(() => {
+    add_matter("a", 1, 1, ["alpha"])
+    _ = settled_firm("alpha")
+    sign_in("twin", "alpha")
+    expect send("alpha", "VISIT") == "OK 3"
+    (fetched, task) = simulate(only: [], () => {
+      tasks.all(() => get("twin", "a", 0), () => send("alpha", "NEXT"))
+    })
+
+    expect (fetched, task.cut(' ').0) is ("piece", "DONE") | ("ERR unanswered", "ASK")
+  })
+}
+
+test "when a fetch races a release, it's the last that the custodian can get" {
+  with_server(() => {
+    add_matter("a", 1, 1, ["alpha", "bravo"])
+    for name in ["alpha", "bravo"] { _ = settled_firm(name) }
+    replies = simulate(only: [], () => {
+      tasks.all(() => get("alpha", "a", 0), () => send("staff", "RELEASE alpha"))
+    })
+
+    expect replies is ("piece" | "ERR denied", "OK") and get("alpha", "a", 0) == "ERR denied"
+  })
+}
+
 // ## Confidentiality
 
 type SecretStage = absent | opened | uploaded | being_sent | audited | failed | damaged | marked
@@ -1526,6 +1668,7 @@ test "a custodian gets the same replies, whatever has become of a matter that is
     for (name, refusal) in [("alpha", "ERR stale"), ("cedar", "ERR missing")] {
       for number in [0, 1, 12] {
         expect put(name, "secret", number, piece_bytes("secret", 0)) == "ERR denied"
+        expect get(name, "secret", number) == "ERR denied"
       }
 
       expect send(name, "PUT secret 0 4 {hash("abcd")}\nabc") == "ERR denied"
@@ -1619,6 +1762,19 @@ test "whatever fails, a custodian hears of damage only once it's marked" {
     expect is_marked or reply != "ERR damaged acme 0"
     expect field_of(report, "bravo", "verified") == if is_marked { "0" } else { "1" }
     expect field_of(report, "bravo", "wrong") == "0"
+  })
+}
+
+test "whatever fails, a holder gets a piece only once its old pass has stopped counting" {
+  with_server(() => {
+    add_matter("acme", 1, 1, ["alpha"])
+    _ = settled_firm("alpha")
+    reply = simulate(() => get("alpha", "acme", 0))
+
+    restart_after_power_loss()
+    has_bytes = reply == "piece" or reply.starts_with("OK")
+    expect reported("alpha", "verified") == "0" or not has_bytes
+    expect marks_in(send("staff", "REPORT")) == ["acme 0"] or reply != "ERR damaged acme 0"
   })
 }
 

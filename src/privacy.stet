@@ -122,8 +122,8 @@ pub fn put_reveals_nothing(
   claim result
   claim look_alike(one, other, name)
 
-  may_put = uploads.may_put(one, :custodian(name), id.matter)
-  if may_put != uploads.may_put(other, :custodian(name), id.matter) { return false }
+  may_put = uploads.may_transfer(one, :custodian(name), id.matter)
+  if may_put != uploads.may_transfer(other, :custodian(name), id.matter) { return false }
   if not may_put { return true }
 
   outcome(() => uploads.check_piece(one, id, piece))

@@ -149,8 +149,8 @@ fn is_earned(was: PieceCopy?, now: PieceCopy?) -> Bool {
 }
 
 // A copy is never removed. It takes the current visit's number only when it's assigned or
-// delivered, or when it closes a question. A request is dated by the current visit, and stands
-// until then.
+// delivered, when it closes a question, or by a fetch that makes its next question due no later. A
+// request is dated by the current visit, and stands until a delivery or an answer.
 fn is_rightly_dated(was: PieceCopy?, now: PieceCopy?, holder: Custodian?, is_marked: Bool) -> Bool {
   later = now else return false
   is_current = holder is some(custodian) and later.visit - 1 == custodian.completed_visits
@@ -162,8 +162,12 @@ fn is_rightly_dated(was: PieceCopy?, now: PieceCopy?, holder: Custodian?, is_mar
 
   has_answered = earlier.open_since is not none and later.open_since is none
   has_received = earlier.is_owed() and later.status is :unproven
+  has_fetched = earlier.status is :sound
+    and earlier.requested_in is none
+    and later.status is :unproven
+    and later.due_visit() <= earlier.due_visit()
   (later.visit == earlier.visit and later.requested_in == earlier.requested_in)
-    or ((has_answered or has_received) and is_current)
+    or ((has_answered or has_received or has_fetched) and is_current)
 }
 
 // Whether the copy shows that its piece was received, or that its question was answered.

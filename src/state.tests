@@ -61,6 +61,17 @@ test "a copy can't be removed or redated to put off its question" {
   expect not is_allowed(state => state.copies.put(("alpha", piece), PieceCopy(2)))
 }
 
+test "a fetch can't redate a copy that has yet to pass" {
+  var before = assigned_state()
+  task = set_task(edit before)
+  visits.confirm_receipt(edit before, "alpha", task.id)
+  expect visits.next_step(edit before, "alpha", Draw.random(), Moment.epoch()) == :done(1)
+
+  var redated = PieceCopy(2)
+  redated.receive(2)
+  expect not is_allowed_in(before, state => state.copies.put(("alpha", piece), redated))
+}
+
 test "a release can't be undone" {
   var released = State {}
   released.custodians.put("alpha", Custodian { is_released: true })

@@ -146,6 +146,10 @@ fn respond(
 fn get_piece(edit connection: listener.Connection, masters: Masters, caller: Caller, id: PieceId) {
   piece = fetches.find_piece(database.state(), caller, id)
   bytes = read_master(edit connection, masters, none, id, piece) else fail Damaged { piece: id }
+  if caller is :custodian(name) {
+    database.change(rules.no_caller(), (state, _) => fetches.record(edit state, name, id))
+  }
+
   connection.send(concat(["OK {piece.size} {piece.digest}\n", bytes]))
 }
 
@@ -165,10 +169,10 @@ fn put_piece(masters: Masters, caller: Caller, id: PieceId, piece: Piece, bytes:
   }
 
   // Any refusal but `denied` would show whether the matter exists, or confirm a guess at its bytes.
-  claim uploads.may_put(caller: caller, matter_name: id.matter) returned true
+  claim uploads.may_transfer(caller: caller, matter_name: id.matter) returned true
     or fails Rejection.denied
 
-  if not uploads.may_put(database.state(), caller, id.matter) { fail Rejection.denied }
+  if not uploads.may_transfer(database.state(), caller, id.matter) { fail Rejection.denied }
   if names.digest_of(bytes) != piece.digest { fail Rejection.digest }
   uploads.check_piece(database.state(), id, piece)
   with_master_locked(id, () => {

@@ -21,7 +21,7 @@ pub fn open_matter(edit state: State, name: Name, terms: Terms) -> Matter {
 
 // A matter has all of its pieces before it has a holder, so all that a holder can do is to mend a
 // damaged master with the very bytes that were uploaded.
-pub fn may_put(state: State, caller: Caller, matter_name: Name) -> Bool {
+pub fn may_transfer(state: State, caller: Caller, matter_name: Name) -> Bool {
   claim if caller is :custodian(name) {
     result == state.is_holder(name, matter_name)
   } else {
