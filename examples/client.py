@@ -9,12 +9,16 @@ usage: client.py HOST:PORT upload MATTER FILE COPIES DAYS    (staff)
        client.py HOST:PORT release CUSTODIAN                 (staff)
        client.py HOST:PORT audit MATTER                      (staff)
        client.py HOST:PORT findings MATTER                   (staff)
+       client.py HOST:PORT restore MATTER FILE               (staff)
        client.py HOST:PORT visit FOLDER                      (custodians)
+       client.py HOST:PORT fetch MATTER PIECE FOLDER         (custodians)
 """
 import collections
+import contextlib
 import hashlib
 import os
 import re
+import shutil
 import socket
 import ssl
 import sys
@@ -67,6 +71,16 @@ class Connection:
     def put(self, matter, number, piece):
         self.request(f"PUT {matter} {number} {len(piece)} {sha256(piece)}", piece)
 
+    def read_piece(self, size, digest):
+        piece = self.input.read(int(size))
+        if sha256(piece) != digest:
+            raise ConnectionError("a piece was damaged on its way here")
+        return piece
+
+    def get(self, matter, number):
+        _, size, digest = self.request(f"GET {matter} {number}")
+        return self.read_piece(size, digest)
+
     def upload(self, matter, path, copies, days, piece_size=None):
         """Sends every piece, so that running it again also mends the server's masters."""
         size = os.path.getsize(path)
@@ -85,6 +99,30 @@ class Connection:
 
     def findings(self, matter):
         return self.listing(f"FINDINGS {matter}")
+
+    def piece_count(self, matter):
+        """This takes a report, since GET's "missing" could be the end or an unfinished upload."""
+        for kind, name, *fields in map(str.split, self.report()):
+            if (kind, name) == ("MATTER", matter):
+                return int(dict(field.split("=") for field in fields)["pieces"])
+        raise Refused("missing")
+
+    def restore(self, matter, path):
+        """Writes the whole archive, or else leaves the file as it was."""
+        count = self.piece_count(matter)
+        path = Path(os.path.realpath(path))
+        if path.exists() and not path.is_file():
+            raise OSError(f"{path} isn't a regular file")
+
+        with replacing(path) as archive:
+            if path.exists():
+                shutil.copymode(path, archive.name)
+            for number in range(count):
+                archive.write(self.get(matter, number))
+
+    def fetch(self, matter, number, folder):
+        piece = self.get(matter, number)
+        store(piece_path(folder, matter, number), piece)
 
     def visit(self, folder):
         """Makes one visit, and counts the pieces received and the right and wrong answers."""
@@ -123,11 +161,7 @@ class Connection:
     def do_task(self, folder, kind, task_id, matter, number, *rest):
         path = piece_path(folder, matter, number)
         if kind == "SEND":
-            size, digest = rest
-            piece = self.input.read(int(size))
-            if sha256(piece) != digest:
-                raise ConnectionError("a piece was damaged on its way here")
-            store(path, piece)
+            store(path, self.read_piece(*rest))
             self.request(f"GOT {task_id}")
             return "received"
 
@@ -141,15 +175,25 @@ class Connection:
         return self.request(f"ANSWER {task_id} {checksum}")[1]
 
 
+@contextlib.contextmanager
+def replacing(path):
+    """Gives a new file, which takes the path's place only if the `with` succeeds."""
+    new = path.with_name(f".{os.urandom(8).hex()}.part")  # A fetch may run beside a visit.
+    try:
+        with open(new, "xb") as file:
+            yield file
+            file.flush()
+            os.fsync(file.fileno())
+        new.replace(path)
+    finally:
+        new.unlink(missing_ok=True)
+
+
 def store(path, piece):
     """Writes a new file, since the old one may be on a bad part of the disk."""
     path.parent.mkdir(parents=True, exist_ok=True)
-    new = path.with_name(f".{path.name}")
-    with open(new, "wb") as file:
+    with replacing(path) as file:
         file.write(piece)
-        file.flush()
-        os.fsync(file.fileno())
-    new.replace(path)
 
 
 def piece_path(folder, matter, number):
@@ -167,6 +211,8 @@ def main(arguments, token):
     match arguments:
         case [address, "visit", folder]:
             print_counts(Connection(address, "CUSTODIAN", token).visit(folder))
+        case [address, "fetch", matter, number, folder]:
+            Connection(address, "CUSTODIAN", token).fetch(matter, number, folder)
         case [address, "upload", matter, path, copies, days]:
             Connection(address, "STAFF", token).upload(matter, path, copies, days)
         case [address, "assign", matter, custodian]:
@@ -179,6 +225,8 @@ def main(arguments, token):
             Connection(address, "STAFF", token).request(f"AUDIT {matter}")
         case [address, "findings", matter]:
             print("\n".join(Connection(address, "STAFF", token).findings(matter)))
+        case [address, "restore", matter, path]:
+            Connection(address, "STAFF", token).restore(matter, path)
         case _:
             sys.exit(__doc__)
 

@@ -118,6 +118,10 @@ def main():
         assert staff.report()[0].startswith("MATTER acme verified=2 required=2 short=0 ")
         assert b"".join(map(Path.read_bytes, sorted(Path("bravo/acme").iterdir()))) == archive
 
+        staff.restore("acme", "restored")
+        assert Path("restored").read_bytes() == archive
+        assert connect("bravo").get("acme", 0) == archive[:LARGEST_PIECE]
+
         server.terminate()
         assert server.wait(30) == 0
 

@@ -1,0 +1,125 @@
+#!/usr/bin/env python3
+"""Tries the example client's restore and fetch, on a matter whose last piece is short."""
+import contextlib
+import io
+import os
+import sys
+import tempfile
+from pathlib import Path
+from unittest import mock
+
+sys.dont_write_bytecode = True
+from run import connect, refusal_of, run_as, running_server
+from client import sha256
+
+ARCHIVE = os.urandom(9_700)
+PIECES = [ARCHIVE[start:start + 500] for start in range(0, len(ARCHIVE), 500)]
+MASTER_5 = Path("data/pieces/m", sha256(PIECES[5]))
+OUT = Path("restored/out")
+SILENT_SUCCESS = (0, "", "")
+TOP = Path.cwd()
+
+
+@contextlib.contextmanager
+def settled_pair():
+    """Runs a new server, where alpha and bravo have each completed two visits for m."""
+    os.chdir(tempfile.mkdtemp(dir=TOP))
+    OUT.parent.mkdir()
+    Path("archive").write_bytes(ARCHIVE)
+    with running_server():
+        staff = connect("staff")
+        staff.upload("m", "archive", 1, 30, 500)
+        for name in ["alpha", "bravo"]:
+            staff.request(f"ASSIGN m {name}")
+            for _ in range(2):
+                connect(name).visit(name)
+        yield staff
+
+
+def restore(matter, path=OUT):
+    return run_as("staff", "restore", matter, path)
+
+
+def restored_files():
+    return {path: path.read_bytes() for path in OUT.parent.iterdir()}
+
+
+def check_archive_is_restored(staff):
+    report = staff.report()
+    for number, size in [(0, "500"), (19, "200")]:
+        assert staff.request(f"GET m {number}") == ["OK", size, sha256(PIECES[number])]
+        assert staff.input.read(int(size)) == PIECES[number]
+    assert restore("m") == SILENT_SUCCESS and restored_files() == {OUT: ARCHIVE}
+    assert staff.report() == report
+
+
+def check_only_contents_are_replaced(_staff):
+    OUT.touch(0o600)
+    Path("link").symlink_to(OUT)
+    assert restore("m", "link") == SILENT_SUCCESS and restored_files() == {OUT: ARCHIVE}
+    assert OUT.stat().st_mode & 0o777 == 0o600
+
+    os.mkfifo("pipe")
+    assert restore("m", "pipe")[0] == 1 and Path("pipe").is_fifo()
+
+
+def check_unfinished_upload_is_refused(staff):
+    staff.request("OPEN half 1000 500 1 30")
+    staff.put("half", 0, PIECES[0])
+    assert staff.get("half", 0) == PIECES[0]
+    for matter in ["half", "nope", "alpha"]:
+        assert restore(matter) == (1, "", "refused: missing\n") and restored_files() == {}
+
+
+def check_damage_leaves_the_file(staff):
+    MASTER_5.write_bytes(bytes([PIECES[5][0] ^ 1]) + PIECES[5][1:])
+    OUT.write_bytes(b"old")
+    assert restore("m") == (1, "", "refused: damaged m 5\n") and restored_files() == {OUT: b"old"}
+    assert staff.report()[-1] == "DAMAGED m 5"
+
+
+def check_holder_mends_for_a_restore(_staff):
+    MASTER_5.unlink()
+    bravo = connect("bravo")
+    assert bravo.request("VISIT") == ["OK", "3"]
+    for _ in range(2):
+        assert run_as("bravo", "fetch", "m", "5", "bravo") == (1, "", "refused: damaged m 5\n")
+    assert refusal_of(bravo, "NEXT") == "damaged m 5" and bravo.mend("bravo", "m", 5)
+    assert restore("m") == SILENT_SUCCESS and restored_files() == {OUT: ARCHIVE}
+
+
+def check_lost_piece_is_fetched(staff):
+    stored = Path("bravo/m/00007")
+    stored.unlink()
+    assert run_as("bravo", "fetch", "m", "7", "bravo") == SILENT_SUCCESS
+    assert stored.read_bytes() == PIECES[7]
+    assert [connect("bravo").visit("bravo")["received"] for _ in range(10)] == [0] * 10
+    assert staff.report()[2].startswith("CUSTODIAN bravo verified=20 pieces=20 visits=12 wrong=0 ")
+    for number, reason in [("20", "missing"), ("seven", "syntax")]:
+        assert run_as("bravo", "fetch", "m", number, "bravo") == (1, "", f"refused: {reason}\n")
+
+
+def check_garbled_piece_is_not_kept(staff):
+    OUT.write_bytes(b"old")
+    staff.socket = mock.Mock()
+    staff.piece_count = lambda _: 1
+    for body in [b"abcX", b"abc"]:
+        for command in [lambda: staff.restore("m", OUT), lambda: staff.fetch("m", 0, OUT.parent)]:
+            staff.input = io.BytesIO(f"OK 4 {sha256(b'abcd')}\n".encode() + body)
+            with contextlib.suppress(ConnectionError):
+                command()
+                raise AssertionError("a garbled piece was accepted")
+            assert restored_files() == {OUT: b"old"}
+
+
+for check in [
+    check_archive_is_restored,
+    check_only_contents_are_replaced,
+    check_unfinished_upload_is_refused,
+    check_damage_leaves_the_file,
+    check_holder_mends_for_a_restore,
+    check_lost_piece_is_fetched,
+    check_garbled_piece_is_not_kept,
+]:
+    with settled_pair() as connection:
+        check(connection)
