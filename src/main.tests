@@ -1821,7 +1821,7 @@ const model_matters: List<ModelMatter> = [
 // The state of the server's own disk, by names such as "acme/0".
 type WatchedMasters {
   damaged: Set<Text> = Set(),
-  marked: Set<Text> = Set(),  // Some custodian has been told of these.
+  marked: Set<Text> = Set(),  // Somebody has been told of these.
 }
 
 fn WatchedMasters.damage(edit self, matter: Str, number: Int) {
@@ -1852,6 +1852,16 @@ fn WatchedMasters.mend(edit self, piece: Str) {
   @marked.swap_remove(piece)
 }
 
+// Returns whether it got the piece.
+fn WatchedMasters.fetch(edit self, connection: Str, piece: Str) -> Bool {
+  (matter, number) = parts_of(piece)
+  is_whole = not @damaged.has(piece)
+  expect get(connection, matter, number)
+    == if is_whole { "piece" } else { "ERR damaged {matter} {number}" }
+  if is_whole { @marked.swap_remove(piece) } else { @marked.add(piece) }
+  is_whole
+}
+
 fn WatchedMasters.marks_in_order(self) -> List<(Text, Int)> {
   @marked.keys().map(piece => parts_of(piece)).sorted()
 }
@@ -1870,6 +1880,7 @@ type Watched {
   owed: Set<Text> = Set(),
   requested: Set<Text> = Set(),      // ERR damaged was its latest task on these.
   requested_now: Set<Text> = Set(),  // and for these, that was in this visit
+  put_off: Set<Text> = Set(),        // It fetched these in this visit, which won't question them.
   is_released: Bool = false,
   is_visiting: Bool = false,
   audit: WatchedAudit = WatchedAudit {},
@@ -1936,6 +1947,25 @@ fn Watched.assign(edit self, matter: ModelMatter) {
   }
 }
 
+fn Watched.fetch(edit self, edit masters: WatchedMasters, piece: Str) {
+  (matter, number) = parts_of(piece)
+  if not @matters.has(matter) {
+    expect get(@firm.name, matter, number) == "ERR denied"
+    return
+  }
+
+  if not masters.fetch(@firm.name, piece) { return }
+  @firm.shelf[piece] = piece_bytes(matter, number)
+  had_passed = @passed_on.swap_remove(piece) is not none
+  if @is_visiting
+      and had_passed
+      and not @requested.has(piece)
+      and @visits_unquestioned[piece] < 10 {
+    @put_off.add(piece)
+    @audit.due.swap_remove(piece)
+  }
+}
+
 // Does one task, or completes the visit.
 fn Watched.take_step(edit self, edit masters: WatchedMasters, today: Int) {
   if @matters.is_empty() { return }
@@ -1949,6 +1979,7 @@ fn Watched.take_step(edit self, edit masters: WatchedMasters, today: Int) {
   words = @firm.do_task(task).split(' ').map(word => "{word}")
   (event, piece) = (words[0], words[1])
   expect not @requested_now.has(piece)
+  expect event == "damaged" or not @put_off.has(piece)
   expect event == "damaged" or not masters.marked.has(piece)
   expect event != "spot" or not @requested.has(piece)
   needs_whole = @audit.due.has(piece) or @requested.has(piece) or not @passed_on.has(piece)
@@ -1987,6 +2018,7 @@ fn Watched.complete_visit(edit self, masters: WatchedMasters) {
 
   expect @audit.due.is_empty()
   @requested_now.clear()
+  @put_off.clear()
   @is_visiting = false
 }
 
@@ -2040,7 +2072,22 @@ test "the server agrees with an auditor while staff order audits" {
   check_against_auditor(each(1, 2, 3, 4), damages_masters: each(false, true), orders_audits: true)
 }
 
-fn check_against_auditor(seed: u64, damages_masters: Bool, orders_audits: Bool = false) {
+test "the server agrees with an auditor while everyone fetches pieces" {
+  set_time_limit(120s)
+  check_against_auditor(
+    each(1, 2, 3, 4),
+    damages_masters: true,
+    orders_audits: true,
+    fetches_pieces: true,
+  )
+}
+
+fn check_against_auditor(
+  seed: u64,
+  damages_masters: Bool,
+  orders_audits: Bool = false,
+  fetches_pieces: Bool = false,
+) {
   var rng = random.new(seed), masters = WatchedMasters {}
   with_server(() => {
     for matter in model_matters {
@@ -2100,6 +2147,15 @@ fn check_against_auditor(seed: u64, damages_masters: Bool, orders_audits: Bool =
           is_held = watched.any(it => it.matters.has(matter.name))
           expect send("staff", "AUDIT {matter.name}") == if is_held { "OK" } else { "ERR unheld" }
           for edit it in watched { it.audit.start_again(matter, it.matters.has(matter.name)) }
+        }
+        33..=44 if fetches_pieces => {
+          matter = model_matters[rng.below(model_matters.size)]
+          piece = "{matter.name}/{rng.below(matter.pieces)}"
+          if rng.below(4) == 0 {
+            _ = masters.fetch("staff", piece)
+          } else {
+            watched[index].fetch(edit masters, piece)
+          }
         }
         else => watched[index].take_step(edit masters, today)
       }
