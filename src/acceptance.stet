@@ -4,6 +4,8 @@
 // passes. `never panics` would also take in the store's own checks, which can't be ruled out.
 import ./copies { PieceCopy }
 import ./custodians { Task }
+import ./fetches
+import ./matters { PieceId }
 import ./names { Digest, Name }
 import ./questions { Draw, Question }
 import ./state { State }
@@ -30,6 +32,21 @@ pub fn receipt_is_accepted(edit state: State, name: Name, task: Task) {
   claim before PieceCopy.receive(held, _) { held.is_owed() }
 
   visits.confirm_receipt(edit state, name, task.id)
+}
+
+pub fn fetch_is_accepted(edit state: State, name: Name, id: PieceId) {
+  proved require state.is_consistent(), state.is_holder(name, id.matter)
+  proved require state.matters.row(id.matter) is some(matter)
+    and id.number < matter.terms.piece_count()
+  proved require if state.task_of(name) is some(task) { task.piece != id or task.job is :send }
+
+  claim succeeds
+  claim before State.copy_of(seen, holder, piece) { seen.copies.row((holder, piece)) is not none }
+  claim before PieceCopy.fetch_during(held, visit) {
+    held.status is :sound and held.open_since is none and visit < held.due_visit()
+  }
+
+  fetches.record(edit state, name, id)
 }
 
 // This takes the steps of `talk.take_answer`, given an undamaged master.

@@ -2,18 +2,68 @@
 import ./access { Caller }
 import ./matters { Piece, PieceId }
 import ./names { Name }
+import ./progress
 import ./rejection { Rejection }
 import ./state { State }
 import ./uploads
 
+// Claims say who may fetch with this, and not with the code's own check.
+pub spec fn is_entitled(state: State, caller: Caller, matter: Name) -> Bool {
+  match caller {
+    :staff => true
+    :custodian(name) => state.is_holder(name, matter)
+  }
+}
+
 // Returns the record of a piece that this caller may fetch.
 pub fn find_piece(state: State, caller: Caller, id: PieceId) -> Piece {
+  claim if not is_entitled(state, caller, id.matter) {
+    fails :denied
+  } else if state.pieces.row(id) is some(piece) {
+    succeeds and result == piece
+  } else {
+    fails :missing
+  }
+
   if not uploads.may_transfer(state, caller, id.matter) { fail Rejection.denied }
   state.pieces.get(id) else fail Rejection.missing
 }
 
 // Records that the custodian is about to be given the piece.
 pub fn record(edit state: State, name: Name, id: PieceId) {
+  claim if succeeds { (old state).is_holder(name, id.matter) }
+  claim if (old state).is_consistent() and (old state).is_released(name) { fails :denied }
+
+  // A holder gets any piece of its matter but the one that its open question is about.
+  claim if (old state).is_consistent() {
+    succeeds
+      == ((old state).is_holder(name, id.matter)
+        and (old state).pieces.row(id) is not none
+        and not ((old state).task_of(name) is some(task)
+          and task.piece == id
+          and task.job is :ask(_)))
+  }
+
+  // No earlier pass or question vouches for the new copy, and a piece that's owed is still sent.
+  claim if succeeds {
+    (old state).copies.row((name, id)) is some(was)
+      and state.copies.row((name, id)) is some(now)
+      and now.status is not :sound
+      and now.open_since is none
+      and (was.status is :sound or now == was)
+      and (now.status is :unsent | :decayed) == (was.status is :unsent | :decayed)
+      and now.audit == was.audit
+      and now.has_failed_audit == was.has_failed_audit
+  }
+
+  // It changes no task, no count of wrong answers and no other copy.
+  claim identical(state, State { ..old state, copies: state.copies })
+  claim every key: (Name, PieceId) {
+    key == (name, id) or state.copies.row(key) == (old state).copies.row(key)
+  }
+
+  claim if (old state).is_consistent() and succeeds { progress.makes_progress(old state, state) }
+
   // It may have been released while the master was read.
   _ = find_piece(state, :custodian(name), id)
 
@@ -27,11 +77,15 @@ pub fn record(edit state: State, name: Name, id: PieceId) {
   // A visit leaves a repair's question to the next, unless the copy is due for one now.
   custodian = state.custodian(name)
   visit = custodian.visit_number()
-  if custodian.visit is not none and not held.is_held_back() and visit < held.due_visit() {
+  if custodian.visit is not none and held.requested_in is none and visit < held.due_visit() {
     held.fetch_during(visit)
   } else {
     held.doubt()
   }
 
   state.copies.put((name, id), held)
+  prove if (old state).is_consistent() and custodian.visit is not none {
+    progress.tasks_left(state.copies, name, visit)
+      <= progress.tasks_left((old state).copies, name, visit)
+  }
 }

@@ -7,6 +7,7 @@ import ./matters { Piece, PieceId, Terms }
 import ./audits
 import ./custody
 import ./damage
+import ./fetches
 import ./names { Name, TaskId }
 import ./questions { Draw }
 import ./queues
@@ -132,6 +133,36 @@ pub fn put_reveals_nothing(
       == outcome(() => uploads.add_piece(edit other, id, piece))
 }
 
+pub fn get_reveals_nothing(edit one: State, edit other: State, name: Name, id: PieceId) -> Bool
+    fails nothing {
+  proved require are_twins(one, other, name)
+
+  claim result
+  claim look_alike(one, other, name)
+
+  outcome(() => fetches.find_piece(one, :custodian(name), id))
+      == outcome(() => fetches.find_piece(other, :custodian(name), id))
+    and outcome(() => fetches.record(edit one, name, id))
+      == outcome(() => fetches.record(edit other, name, id))
+}
+
+// A GET sets or clears a mark, and makes no request.
+pub fn marking_reveals_nothing(
+  edit one: State,
+  edit other: State,
+  name: Name,
+  id: PieceId,
+  is_damaged: Bool,
+) -> Bool fails nothing {
+  proved require are_twins(one, other, name), one.is_holder(name, id.matter)
+
+  claim result
+  claim look_alike(one, other, name)
+
+  outcome(() => damage.set_mark(edit one, id, is_damaged))
+    == outcome(() => damage.set_mark(edit other, id, is_damaged))
+}
+
 // A NEXT or an ANSWER that reads a master may find it damaged, or find it restored.
 pub fn reading_reveals_nothing(
   edit one: State,
@@ -183,6 +214,14 @@ pub fn damage_is_hidden(
   }
 }
 
+pub fn marking_is_hidden(edit state: State, name: Name, id: PieceId, is_damaged: Bool) {
+  proved require not state.is_holder(name, id.matter)
+
+  claim if succeeds { look_alike(old state, state, name) }
+
+  damage.set_mark(edit state, id, is_damaged)
+}
+
 pub fn opening_is_hidden(edit state: State, name: Name, matter: Name, terms: Terms) {
   claim if succeeds { look_alike(old state, state, name) }
 
@@ -205,6 +244,7 @@ pub type Command =
   | next(Draw)
   | got(TaskId)
   | answer(Verdict)
+  | get(PieceId)
 
 pub fn other_custodian_is_hidden(
   edit state: State,
@@ -224,5 +264,6 @@ pub fn other_custodian_is_hidden(
     :next(draw) => _ = visits.next_step(edit state, other, draw, now)
     :got(id) => visits.confirm_receipt(edit state, other, id)
     :answer(verdict) => visits.record_answer(edit state, other, verdict)
+    :get(id) => fetches.record(edit state, other, id)
   }
 }

@@ -47,6 +47,7 @@ pub fn handle_connection(edit connection: listener.Connection, service: Service)
   claim never uses report.lines except [respond_to_staff]
   claim never uses respond_to_staff except [respond]
   claim never uses send_task except [respond]
+  claim never uses get_piece except [respond]
   claim never uses Masters.read except [read_master]
   claim never uses read_master except [try_next, take_answer, get_piece]
   claim never uses visits.request_piece except [read_master]
@@ -113,6 +114,9 @@ fn respond(
     }
   }
 
+  // A fetch is for the caller that sent it, and of the piece that it names.
+  claim before get_piece(_, _, fetcher, id) { fetcher == caller and request == :get(id) }
+
   // A custodian acts only in its own name.
   claim before visits.request_piece(_, visitor, _) { caller == :custodian(visitor) }
   claim before visits.begin(_, visitor) { caller == :custodian(visitor) }
@@ -144,13 +148,42 @@ fn respond(
 }
 
 fn get_piece(edit connection: listener.Connection, masters: Masters, caller: Caller, id: PieceId) {
-  piece = fetches.find_piece(database.state(), caller, id)
-  bytes = read_master(edit connection, masters, none, id, piece) else fail Damaged { piece: id }
-  if caller is :custodian(name) {
-    database.change(rules.no_caller(), (state, _) => fetches.record(edit state, name, id))
+  // All that it sends is the size and the hash on record for this piece, and bytes with that hash.
+  // They go only to staff or to a holder.
+  claim before listener.Connection.send(_, reply) {
+    any fetches.find_piece(state: seen) returned piece {
+      fetches.is_entitled(seen, caller, id.matter)
+        and seen.pieces.row(id) == piece
+        and any Masters.read returned bytes {
+          piece.describes(bytes) and reply == "OK {piece.size} {piece.digest}\n".bytes + bytes
+        }
+    }
   }
 
+  // Nobody else gets a master read, and so learns of its damage or changes its mark.
+  claim before Masters.read(_, _, _) { fetches.find_piece(caller: caller, id: id) returned _ }
+
+  // A holder gets the bytes only once its fetch is saved.
+  claim before listener.Connection.send(_, _) {
+    if caller is :custodian(name) { save_fetch(name, id) returned _ }
+  }
+
+  // Damage is reported only once it's marked, and isn't a visit's request.
+  claim visits.request_piece never called
+  claim if fails Damaged(_) { save_mark(id) returned _ }
+
+  piece = fetches.find_piece(database.state(), caller, id)
+  bytes = read_master(edit connection, masters, none, id, piece) else fail Damaged { piece: id }
+  if caller is :custodian(name) { save_fetch(name, id) }
   connection.send(concat(["OK {piece.size} {piece.digest}\n", bytes]))
+}
+
+fn save_fetch(name: Name, id: PieceId) {
+  claim if succeeds {
+    saved_state.Database.change returned _ and fetches.record(name: name, id: id) returned _
+  }
+
+  database.change(rules.no_caller(), (state, _) => fetches.record(edit state, name, id))
 }
 
 fn put_piece(masters: Masters, caller: Caller, id: PieceId, piece: Piece, bytes: [u8]) {
@@ -354,7 +387,12 @@ fn read_master(
   }
 
   claim before damage.set_mark(_, marked, is_marked) {
-    marked == id and (is_marked or Masters.read(id: id, piece: piece) returned _)
+    marked == id
+      and if is_marked {
+        Masters.read(id: id, piece: piece) failed _
+      } else {
+        Masters.read(id: id, piece: piece) returned _
+      }
   }
 
   connection.reserve_memory(2 * piece.size)  // The caller copies the bytes once.
@@ -365,11 +403,14 @@ fn read_master(
       if failure is io.Error(fault) and not is_marked { fail fault }
 
       Log.line("the master of piece {id.number} of {id.matter} is damaged: upload it again")
+      name = visitor else {
+        save_mark(id)
+        return none
+      }
+
       is_requested = database.change(rules.no_caller(), (state, tx) => {
         tx.allow_when_full()  // Without the mark, a release could still go through.
-        if visitor is some(name) { return visits.request_piece(edit state, name, id) }
-        damage.set_mark(edit state, id, true)
-        false
+        visits.request_piece(edit state, name, id)
       })
 
       if is_requested { fail Damaged { piece: id } }
@@ -381,6 +422,17 @@ fn read_master(
     }
 
     some(bytes)
+  })
+}
+
+fn save_mark(id: PieceId) {
+  claim if succeeds {
+    saved_state.Database.change returned _ and damage.set_mark(id: id, is_marked: true) returned _
+  }
+
+  database.change(rules.no_caller(), (state, tx) => {
+    tx.allow_when_full()
+    damage.set_mark(edit state, id, true)
   })
 }
 
