@@ -72,3 +72,10 @@ with running_server():
     cedar.request("VISIT")
     timed("the NEXT that clears every mark", lambda: cedar.request("NEXT"))
     assert staff.report()[-1].startswith("AUDIT acme ")
+
+    # Staff fetch every piece, and so does a holder.
+    timed("restore", lambda: staff.restore("acme", "restored"))
+    bravo = connect("bravo")
+    fetched = timed("fetches", lambda: [bravo.get("acme", number) for number in range(PIECES)])
+    assert b"".join(fetched) == Path("restored").read_bytes() == Path("archive").read_bytes()
+    assert staff.report()[0].startswith(f"MATTER acme verified=1 required=2 short={PIECES} ")
