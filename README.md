@@ -3,7 +3,7 @@
 A TCP server that hands legal archives to outside custodians in pieces, quizzes them on random
 stretches later, and resends whatever has decayed. Its report shows how many recently verified copies
 each matter has, and whether a custodian can be released. Staff can also order an audit, which checks
-every byte of a matter.
+every byte of a matter. Staff can get an archive back, and a custodian can fetch a piece that it has lost.
 
 ## Try it
 `stet build` writes the server to tmp/main. examples/client.py is a client for staff and custodians.
@@ -27,6 +27,8 @@ every byte of a matter.
     as $staff audit acme
     as $bravo visit tmp/demo/bravo                # received=0 right=3 wrong=0
     as $staff findings acme                       # HOLDER bravo cleared=3 waiting=0 failed=0
+    as $staff restore acme tmp/demo/back.tar
+    as $bravo fetch acme 1 tmp/demo/bravo
     as $staff report
     kill $!
 
@@ -38,7 +40,8 @@ can't be opened by one from before there were audits.
 ## A visit
 The server sets a custodian one task at a time, in this order:
 1. Pieces whose masters are damaged, or were when it last visited (see below).
-2. Questions on the whole of each piece that an earlier visit delivered or repaired.
+2. Questions on the whole of each piece that an earlier visit delivered or repaired, or that the
+   custodian has fetched (see below).
 3. Questions on the whole of each piece that's waiting in an audit (see below).
 4. Spot checks on a tenth of its pieces, taking those that have gone unchecked the longest. Each
    covers a random eighth to a quarter of the piece.
@@ -49,13 +52,15 @@ those that fails widens the search again. A task stands until it's done, even ac
 or a restart, so a visit can be resumed and a question can't be swapped for another.
 
 A copy is *verified* if it passed its latest question within the matter's days. It stops counting
-while a neighbor's failure has it in doubt, or once a question on it has gone unanswered for an hour.
-Choose days that cover ten visits, such as 90 for custodians that call weekly.
+while a neighbor's failure has it in doubt, once its custodian has fetched the piece, or once a question
+on it has gone unanswered for an hour. Choose days that cover ten visits, such as 90 for custodians
+that call weekly.
 
 ## A damaged master
 When the server finds that its own master of a piece has decayed or can't be read, it *marks* the
 piece. The report lists the mark, and no holder of that matter can be released. The mark goes when
-staff or a holder `PUT` the original bytes, or when the file has been restored and a holder visits.
+staff or a holder `PUT` the original bytes, or when the file has been restored and a holder visits or
+the piece is fetched.
 
 A marked piece isn't sent or questioned. Instead, each holder gets `ERR damaged matter piece` once in
 each visit, in reply to a `NEXT` or to an `ANSWER` that can't be judged. That's a *request* for its
@@ -73,13 +78,28 @@ counts, writes `damaged matter piece` to standard error for each one, and fails.
 A spot check can miss a flipped bit for hundreds of visits. `AUDIT matter` makes each of its holders'
 copies *waiting*, until it's *cleared* by passing a question on the whole piece that was set after the
 order. Every visit that begins after the order sets those questions, on top of its share of spot
-checks, which go to other pieces. A copy that's owed, was sent in that visit or has a damaged master
-follows the usual rules, and goes on waiting. One that gives a wrong answer while it's waiting has
-*failed*, and stays in the findings even after it's cleared.
+checks, which go to other pieces. A copy that's owed, was sent or fetched in that visit or has a damaged
+master follows the usual rules, and goes on waiting. One that gives a wrong answer while it's waiting
+has *failed*, and stays in the findings even after it's cleared.
 
 A waiting copy is still verified, but doesn't count toward anyone's release. A firm's own never hold
 it back, and stop waiting once it's released. A firm that's assigned after the order isn't covered.
 Another `AUDIT` replaces the last one and its findings, so save those first if you need them.
+
+## Fetching a piece
+With `GET`, staff can fetch any piece that has been uploaded, and a holder any piece of its matters,
+during a visit or outside one. If the master is damaged, the piece is marked and the reply is
+`ERR damaged matter piece`. That isn't a visit's request, and it sets no task aside.
+
+A holder's fetch isn't a wrong answer, but it is a repair, so:
+- While it has a question open on that piece, it gets `ERR unanswered`. It has to answer first.
+- Its copy stops counting until it passes a question on the whole piece, in the next visit that it
+  begins. If the visit under way is the copy's tenth without a question, or the copy was already
+  in line for one on the whole piece other than an audit's, its question comes when it would have anyway.
+- A piece that it's owed is still sent in a visit.
+
+The example client checks each piece against its hash. Its `restore` takes the number of pieces from
+the report, and builds the archive in a hidden `.part` file, which replaces FILE once it's whole.
 
 ## Limits
 - An order is saved as one change to every copy that it covers, and other changes wait for it. For
@@ -87,13 +107,15 @@ Another `AUDIT` replaces the last one and its findings, so save those first if y
   to three times their usual memory.
 - A pass shows only that the firm had the bytes when it answered. A firm that downloads, passes at a
   second visit straight away and then deletes everything counts until it's next questioned, or its
-  passes are old.
+  passes are old. One that fetches its pieces ahead of each question needn't keep them in between, and
+  the report doesn't list fetches.
 - A piece that has grown still passes, so whoever rebuilds an archive must cut each piece to its size.
   It has to be cut before it can mend a master, too.
 - The server trusts its clock. A pass from a clock that ran ahead counts once its date comes.
 - A piece that's lost everywhere keeps its holders from being released.
-- Damage is found only when a master is read, to send it or to judge an answer. If the mark can't be
-  saved, the reply is `ERR down`, and the damage shows only in the log until it's found again.
+- Damage is found only when a master is read, for a delivery, an answer or a fetch. If the mark can't
+  be saved, the reply is `ERR down`, and the damage shows only in the log until it's found again.
+- If the example client is killed while it writes, it leaves a `.part` file, which can be deleted.
 
 ## The protocol
 A request is a line of words. The first is `STAFF token` or `CUSTODIAN token`, which gets `OK`. Names
@@ -103,6 +125,7 @@ are 1 to 64 of `a-z 0-9 - _`, hashes are SHA-256 in lower-case hex, and pieces c
 |-|-|
 | `OPEN matter size piece-size copies days` | `OK pieces uploaded`. Up to 65,536 pieces of up to 16 MiB |
 | `PUT matter piece size hash`, and then the bytes | `OK`. Pieces go up in order |
+| `GET matter piece` | `OK size hash` and then the bytes, or `ERR missing` |
 | `ASSIGN matter custodian` | `OK`, once the whole matter is uploaded |
 | `RELEASE custodian` | `OK`, `ERR damaged matter piece` for its first mark, or else `ERR short matter piece`, or else `ERR unaudited matter piece` |
 | `AUDIT matter` | `OK`, or `ERR unheld` if it has no holder |
@@ -129,6 +152,7 @@ The findings have a line `HOLDER name cleared=C waiting=W failed=F` for each cov
 | `NEXT` | `SEND id matter piece size hash` and then the bytes, `ASK id matter piece offset length`, or `DONE number` |
 | `GOT id`, once a piece is stored | `OK` |
 | `ANSWER id hash`, or `ANSWER id missing` | `OK right` or `OK wrong` |
+| `GET matter piece` | As for staff, with no `GOT`. `ERR denied` unless it holds the matter |
 
 An answer is the hash of the id's 32 characters followed by the bytes that were asked about.
 
@@ -137,7 +161,7 @@ A refusal is `ERR word`, and src/rejection.stet explains the words. The connecti
 - `ERR down` means that the server's disk failed it, or that its memory is too full for more records.
   Every request is safe to send again, and gets `ERR stale` or `ERR away` if the first one had already
   ended its task or its visit. A second `AUDIT` starts the audit again.
-- `ERR damaged matter piece` means that the piece is marked. A custodian goes on with `NEXT`.
+- `ERR damaged matter piece` means that the piece is marked. In a visit, a custodian goes on with `NEXT`.
 
 ## What's proved
 The proofs take the store library's word for its tables, indexes and changes, and are about requests
@@ -150,8 +174,8 @@ new server and of every change, but isn't checked when saved data is loaded.
   hash that was uploaded. Any other answer marks it as decayed, and leaves the two pieces on each
   side no longer sound. The custodian is told the verdict only once it's saved. While the master is
   damaged, a checksum gets no verdict at all.
-- The question after a delivery or a repair covers the whole piece, and is set in a later visit. No
-  time has to pass in between. A spot check stays inside its piece, and covers at least an eighth.
+- The question after a `SEND` covers the whole piece, and is set in a later visit. No time has to
+  pass in between. A spot check stays inside its piece, and covers at least an eighth.
 - A task stands until it's done, its piece is requested or its custodian is released. Unless the
   piece is marked, asking again gets the same task. It never restarts the task's hour.
 - A new task's ID is drawn for that request. That IDs and stretches vary is only tested.
@@ -171,9 +195,9 @@ new server and of every change, but isn't checked when saved data is loaded.
 **Damaged masters**
 - No change takes a holder from a matter that has a mark. A release that's refused for one names the
   first, even if a piece is short too.
-- A custodian gets `ERR damaged` only once the mark and the request are saved. A piece is marked only
-  after a read of its master has failed, and unmarked only after a good read or a saved `PUT`. That a
-  bad read does lead to a mark, and that a restored file loses it, are only tested.
+- A `NEXT` or an `ANSWER` gets `ERR damaged` only once the mark and the request are saved. A piece is
+  marked only after a read of its master has failed, and unmarked only after a good read or a saved
+  `PUT`. That a bad read does lead to a mark, and that a restored file loses it, are only tested.
 - No task is set or repeated on a marked piece. A visit isn't completed until it has requested each
   one, and it never requests a piece twice. What a request put off is done or requested again by the
   end of the next visit, and a question on it covers the whole piece.
@@ -187,10 +211,22 @@ new server and of every change, but isn't checked when saved data is loaded.
 - A copy is cleared only by passing its custodian's open question, on the whole piece, which was set
   after the latest order that covered it. Until then a holder's copy goes on waiting. An answer makes
   a copy failed exactly when it's wrong and the copy is waiting, and no answer undoes that.
-- A visit that began after the order leaves a copy waiting only if it sent or requested that piece.
+- A visit that began after the order leaves a copy waiting only if that piece was sent, fetched or
+  requested in it.
 - A firm's numbers of cleared and waiting copies, and which ones failed, are worked out correctly.
   Which firms are listed, the report's totals and the printed lines are only tested. So is that a
   visit that was under way at the order sets no audit questions.
+
+**Fetches**
+- A `GET` that's answered with `OK` gives the size and the hash on record for the piece that was asked
+  for, and then bytes with that hash.
+- It goes only to staff or to a holder of the matter. Anyone else is denied before a master is read.
+- A holder gets the bytes only once its fetch is saved. Its copy then doesn't count, and has no
+  question open. A fetch changes no task, no count of wrong answers and no audit's findings, and
+  apart from a mark it changes no other copy. The bounds under Visits hold whatever is fetched.
+- The tables allow staff any uploaded piece, and a holder any of its matters' but the one that its open
+  question is about. That the bytes then go out, and which visit questions the copy, are only tested.
+- A `GET` gets `ERR damaged` only once the mark is saved, and never makes a request.
 
 **The report and releases**
 - A copy is counted exactly when it's sound, its pass is within the matter's days, and no question
@@ -224,21 +260,22 @@ new server and of every change, but isn't checked when saved data is loaded.
   master isn't called damaged is only tested.
 
 **Checked at run time:** no question is open on a piece that's waiting to be sent, no holder is
-listed twice, and a piece matches its hash whenever it's uploaded, sent or used to judge an answer.
+listed twice, and a piece matches its hash whenever it's uploaded, sent, fetched or used to judge an
+answer.
 
 **Only tested,** besides what's named above: parsing, which uploads are accepted, the order of a
 visit's tasks, its share of spot checks, races between clients, and recovery from crashes and disk
 faults. test/run.py tries TLS and the files' permissions, test/decay.py tries the example client on
-damaged files, test/audit.py tries it on an audit, and test/upgrade.py opens data from earlier
-versions. slow/most_pieces.py times a matter with the most pieces allowed, and slow/large_audit.py
-audits one that has twelve holders.
+damaged files, test/audit.py tries it on an audit, test/fetch.py tries its `restore` and `fetch`, and
+test/upgrade.py opens data from earlier versions. slow/most_pieces.py times a matter with the most
+pieces allowed, and slow/large_audit.py audits one that has twelve holders.
 
 ## The code
 talk.stet handles a connection, with protocol.stet and access.stet. uploads.stet, custody.stet and
 visits.stet carry out the requests on the tables in state.stet, which also has the rules for every
 change. copies.stet has the life of one copy, queues.stet finds the next one, verdicts.stet judges an
 answer, masters.stet has the files, and damage.stet has their marks. audits.stet orders an audit and
-counts its findings.
+counts its findings. fetches.stet says who may fetch a piece, and what that does to a holder's copy.
 
 Four files hold only proofs: consistency.stet (the tables fit together), progress.stet (visits end),
 acceptance.stet (valid replies are taken) and privacy.stet. The first two cover any new command by

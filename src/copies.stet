@@ -163,8 +163,8 @@ pub fn PieceCopy.record_answer(edit self, is_right: Bool, visit: Size) {
   }
 }
 
-// Records that a piece near this one has failed. A copy that isn't sound already has a repair or a
-// question on the whole piece coming.
+// Records that a piece near this one has failed, or that this one was fetched. A copy that isn't
+// sound already has a repair or a question on the whole piece coming.
 pub fn PieceCopy.doubt(edit self) {
   if @status is :sound { @status = :suspect }
 }

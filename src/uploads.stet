@@ -19,8 +19,8 @@ pub fn open_matter(edit state: State, name: Name, terms: Terms) -> Matter {
   matter
 }
 
-// A matter has all of its pieces before it has a holder, so all that a holder can do is to mend a
-// damaged master with the very bytes that were uploaded.
+// Whether the caller may PUT and GET the matter's pieces. A matter has all of them before it has a
+// holder, so a holder's PUT can only mend a damaged master with the very bytes that were uploaded.
 pub fn may_transfer(state: State, caller: Caller, matter_name: Name) -> Bool {
   claim if caller is :custodian(name) {
     result == state.is_holder(name, matter_name)

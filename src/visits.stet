@@ -62,7 +62,8 @@ pub fn next_step(edit state: State, name: Name, draw: Draw, now: Moment) -> Step
     }
   }
 
-  // A visit that began after an order leaves a copy waiting only if it sent or requested it.
+  // A visit that began after an order leaves a copy waiting only if that piece was sent, fetched
+  // or requested in it.
   claim every id: PieceId {
     if (old state).is_consistent()
         and succeeds
