@@ -94,8 +94,8 @@ during a visit or outside one. If the master is damaged, the piece is marked and
 A holder's fetch isn't a wrong answer, but it is a repair, so:
 - While it has a question open on that piece, it gets `ERR unanswered`. It has to answer first.
 - Its copy stops counting until it passes a question on the whole piece, in the next visit that it
-  begins. If the visit under way is the copy's tenth without a question, or the copy was already
-  in line for one on the whole piece other than an audit's, its question comes when it would have anyway.
+  begins. But a fetch never puts off a question that's due: in the copy's tenth visit without one, or
+  after a delivery, an earlier fetch, a neighbor's failure or a request.
 - A piece that it's owed is still sent in a visit.
 
 The example client checks each piece against its hash. Its `restore` takes the number of pieces from
