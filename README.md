@@ -164,33 +164,38 @@ A refusal is `ERR word`, and src/rejection.stet explains the words. The connecti
 - `ERR damaged matter piece` means that the piece is marked. In a visit, a custodian goes on with `NEXT`.
 
 ## What's proved
-The proofs take the store library's word for its tables, indexes and changes, and are about requests
-that don't panic or run out of memory. Many rely on the tables fitting together, which is proved of a
-new server and of every change, but isn't checked when saved data is loaded.
+A copy is *sound* if it passed its latest question, and hasn't since been put in doubt or fetched by
+its holder. A *request* is a visit's `ERR damaged`, as above. These gaps apply to all of the rules:
+- The proofs are about the server's records. They don't show that a firm keeps its pieces, since it can
+  answer from bytes that it has just fetched, or that a master is still whole since it was last read.
+- Parsing commands, the wording of most replies, and the example client are only tested. So is that
+  questions, audits and the report are given the current time.
+- The proofs trust the store library, and leave out commands that panic or run out of memory.
+- Many rely on the records agreeing with each other. That's proved of a new server and of every change,
+  but isn't checked when saved data is loaded.
 
 **Answers and repairs**
-- A copy becomes sound only by answering its custodian's open question. It does so exactly when the
-  checksum that was sent is the hash of that task's ID and stretch, taken from bytes that have the
-  hash that was uploaded. Any other answer marks it as decayed, and leaves the two pieces on each
-  side no longer sound. The custodian is told the verdict only once it's saved. While the master is
-  damaged, a checksum gets no verdict at all.
+- A copy becomes sound exactly when its custodian gives the right checksum for the open question on it.
+  After any other answer it's owed a repair, and the two pieces on each side are no longer sound.
+- A checksum is judged only against bytes with the uploaded hash, so never against a damaged master.
+  The custodian is told the verdict only once it's saved.
 - The question after a `SEND` covers the whole piece, and is set in a later visit. No time has to
   pass in between. A spot check stays inside its piece, and covers at least an eighth.
 - A task stands until it's done, its piece is requested or its custodian is released. Unless the
-  piece is marked, asking again gets the same task. It never restarts the task's hour.
-- A new task's ID is drawn for that request. That IDs and stretches vary is only tested.
+  piece is marked, asking again gets the same task. That never restarts the hour to answer.
+- A new task's ID is drawn afresh for that `NEXT`. That IDs and stretches vary is only tested.
 
 **Visits**
 - A holder has a copy on record of each piece of its matters. None goes ten of its completed visits
   without a question or a request, counting from the last one or the delivery.
 - A visit isn't completed while a piece is unsent, a repair is owed or a neighbor is in doubt,
   unless it has requested that piece.
-- A spot check never passes over a sound copy that was last questioned in an earlier visit, unless
-  it's marked or was requested.
+- A spot check takes a sound copy that has gone the most visits without a question, leaving aside any
+  that are marked or were requested.
 - A visit has at most seven tasks for each of the custodian's pieces, whatever the answers are.
 - A valid `VISIT`, `NEXT`, `GOT`, `ANSWER` or `ASSIGN` is accepted, so a custodian that does its tasks
-  reaches `DONE`. That's proved of the commands on the tables. A failing disk can still stop a visit.
-  That talk.stet passes each command on, and gets past each marked piece, is only tested.
+  reaches `DONE`. That's proved of the changes to the records, and a failing disk can still stop a
+  visit. That a connection passes each command on, and gets past each marked piece, is only tested.
 
 **Damaged masters**
 - No change takes a holder from a matter that has a mark. A release that's refused for one names the
@@ -208,7 +213,7 @@ new server and of every change, but isn't checked when saved data is loaded.
 - An order goes through exactly when the matter has a holder, and staff get `OK` only once it's saved.
   It makes each holder's copies of that matter wait afresh, and touches no other copy. It changes no
   task, nor whether any copy is verified.
-- A copy is cleared only by passing its custodian's open question, on the whole piece, which was set
+- A copy is cleared only by passing a question on the whole piece, and only one that was set
   after the latest order that covered it. Until then a holder's copy goes on waiting. An answer makes
   a copy failed exactly when it's wrong and the copy is waiting, and no answer undoes that.
 - A visit that began after the order leaves a copy waiting only if that piece was sent, fetched or
@@ -219,13 +224,16 @@ new server and of every change, but isn't checked when saved data is loaded.
 
 **Fetches**
 - A `GET` that's answered with `OK` gives the size and the hash on record for the piece that was asked
-  for, and then bytes with that hash.
+  for, and then bytes with that hash. The hash is checked on every `GET`.
 - It goes only to staff or to a holder of the matter. Anyone else is denied before a master is read.
-- A holder gets the bytes only once its fetch is saved. Its copy then doesn't count, and has no
-  question open. A fetch changes no task, no count of wrong answers and no audit's findings, and
-  apart from a mark it changes no other copy. The bounds under Visits hold whatever is fetched.
-- The tables allow staff any uploaded piece, and a holder any of its matters' but the one that its open
-  question is about. That the bytes then go out, and which visit questions the copy, are only tested.
+- Staff are allowed any uploaded piece, and a holder any piece of its matters but the one that its open
+  question is about. That goes by matter and number, so it can still fetch another piece that has the
+  same bytes, and answer from those. That an allowed piece does go out is only tested.
+- A holder gets the bytes only once its fetch is saved. Its copy then doesn't count until it passes a
+  new question on the whole piece. Which visit sets that question is only tested.
+- Saving a holder's fetch changes no task, count of wrong answers, audit's findings or other copy. The
+  bounds under Visits hold whatever is fetched. That staff's fetch changes nothing but a mark is only
+  tested.
 - A `GET` gets `ERR damaged` only once the mark is saved, and never makes a request.
 
 **The report and releases**
@@ -238,32 +246,31 @@ new server and of every change, but isn't checked when saved data is loaded.
 - A custodian's counts of visits and of wrong answers never go down.
 - The report has a line for each matter, custodian, audit and mark, and works out `verified`, `short`
   and `pieces` correctly. It gives `release=yes` exactly when the custodian hasn't been released, and
-  could be at that moment. That it's given the current time, and prints each value under its own
-  label, is only tested.
+  could be at that moment. That it prints each value under its own label is only tested.
 
 **Confidentiality**
 - Only staff assign, release, order an audit, or see the report or any findings. A custodian's tasks
-  are only about its own matters. A release is final, and all of that custodian's commands are
-  refused from then on. That sign-in finds the right caller is only tested.
-- What a custodian's commands return or are refused with depends only on its own record and copies,
-  and the terms, pieces and marks of its own matters. No upload or audit of another matter or damage
-  to one changes those. Nor does a command by or about another custodian, unless it finds or mends
-  damage to a matter that they share. Turning the results into lines is only tested. This leaves out
-  timing, `ERR busy` and `ERR down`, and what a custodian can infer from when staff release it.
+  are only about its own matters. A release is final, and that custodian's later commands are all
+  refused, though one that was under way may finish. That sign-in finds the right caller is only tested.
+- A custodian's replies depend only on its own record and copies, and on the terms, pieces and marks of
+  its own matters. Uploads, audits and damage in other matters don't change them. Nor does a command by
+  or about another custodian, unless it finds or mends damage to a matter that they share. This leaves
+  out timing, `ERR busy` and `ERR down`, and what a custodian can infer from when staff release it.
 
 **Archives**
 - The record of a piece's size and hash, and a matter's terms, never change. The terms are those of
   the `OPEN` that was parsed.
 - A `PUT` writes a master only if its bytes have its hash, and match the piece on record at that time,
   if there is one.
-- A read of a master fails as damaged, unless it's for a reason that can pass by itself. That a good
-  master isn't called damaged is only tested.
+- If a master can't be read, it's called damaged, unless the fault can pass by itself, as a timeout
+  can. It isn't proved that a good master is never called damaged. That does happen if it's behind a
+  symbolic link that leads out of the data folder.
 
 **Checked at run time:** no question is open on a piece that's waiting to be sent, no holder is
 listed twice, and a piece matches its hash whenever it's uploaded, sent, fetched or used to judge an
 answer.
 
-**Only tested,** besides what's named above: parsing, which uploads are accepted, the order of a
+**Only tested,** besides what's named above: which uploads are accepted, the order of a
 visit's tasks, its share of spot checks, races between clients, and recovery from crashes and disk
 faults. test/run.py tries TLS and the files' permissions, test/decay.py tries the example client on
 damaged files, test/audit.py tries it on an audit, test/fetch.py tries its `restore` and `fetch`, and
