@@ -59,3 +59,54 @@ I saw each of these. README.md or NOTES.md names all but the last two.
   That's the store library's recovery. It does refuse a file that's empty or missing.
 - **`upload` doesn't notice that its file is still being written.** A 200 MiB file grew by 1 MiB on its
   way up. The command succeeded with the first 200, and running it again got `refused: exists`.
+
+## 2027-01-08, at 98de708
+A second review of the same code, which looked where the first didn't. I found two more bugs. `m`,
+alpha and bravo are as above.
+
+**Tried:** TLS, with bad keys, broken handshakes, pipelined 16 MiB fetches and a slow reader; writes
+that fail as on a full disk, syncs that fail, and running out of open files, each followed by recovery;
+audits under memory limits; one `NEXT` that clears marks on 960 MiB of masters; 700 silent strangers,
+and 80 stalled `PUT`s; 30,000 matters among 30 firms (`REPORT` took 0.3 s); 400 visits with new matters,
+audits and fetches of the oldest piece (none waited more than ten visits); two visits at once by one
+firm; odd tokens, matter names and `--data` paths; and what `restore` does to a file that's already
+there. I set the clock back only in the simulator. The disk faults were injected into the built server.
+
+### Bugs
+1. **An audit needs far more memory than README.md says, and gets no reply if it's short.**
+   - Input: upload `big`, of 65,536 pieces of 64 bytes. Assign it to three firms, and have each visit
+     twice. Restart with `STET_MEMORY=160M`. The log says `Data and code now use 19 MB`. Run `audit big`.
+   - Right: `OK`. README.md says that the copies need "up to three times their usual memory", which is
+     under 60 MB. It also says that the reply is `ERR down` when memory is too full for more records.
+   - Seen: `failed: [Errno 104] Connection reset by peer`, again on a second try, and `findings big`
+     gets `refused: missing`. It's the same at 64M, 100M and 128M, and it works at 200M, which is ten
+     times the usual memory. With no limit, the process grows from 25 MB to 132 MB. The server stays
+     up, and nothing is lost, but on a server that's sized by README.md the matter can't be audited.
+2. **`restore` over an existing file changes who can read it.** This is minor.
+   - Input: `out` has mode 640, and its group isn't the caller's main one, as after `chgrp legal out`.
+     Run `restore m out`.
+   - Right: the same people can read `out` as before, or else the command fails. It's a confidential
+     archive, and the file had been restricted to one group.
+   - Seen: it succeeds, and `out` has mode 640 with the caller's main group. So that group can read the
+     archive, and the intended one can't. Likewise, a file whose ACL let one user read it, and its
+     group nothing, loses the ACL and becomes readable by the group.
+
+### Gaps for the owner to decide
+I saw each of these. README.md or NOTES.md gives the rules behind the first four.
+- **An `ASSIGN` to the wrong firm can't be taken back.** Straight after `ASSIGN secret cedar`, before
+  cedar had a byte, `RELEASE cedar` got `ERR short secret 0`. cedar then downloaded the matter. Until
+  another firm has verified copies, only a restart without its token stops it.
+- **Mistyped terms can hold a firm for good.** After `upload x FILE 30 1`, with copies and days swapped,
+  and `ASSIGN x alpha`, `RELEASE alpha` got `ERR short x 0`. It now takes 30 other firms to release it.
+- **A release can rest on a firm that's locked out.** With bravo's token taken away, the report still
+  said `verified=2`, with no sign of that, and `RELEASE alpha` got `OK`.
+- **A clock that's set back revives old passes.** bravo's were 100 days old, and `RELEASE alpha` was
+  refused. After a restart with the clock 80 days behind it got `OK`, though the store held later dates.
+  Also, just after a step back of 30 s, the report said `release=no` and the release went through.
+- **One firm, even a released one, can shut everyone out.** With `ulimit -n 1024`, the released alpha
+  signed in 448 times and stayed idle. Staff and bravo then got `ERR busy`. Strangers couldn't do that.
+  This was on loopback. The listener's guide says that an Internet address gets only half of the slots.
+- **`restore` fails when memory is too full for a report.** With 143,000 matters filling a 100 MB limit,
+  `REPORT` and `restore m out` had their connections reset, though a holder's `fetch` from `m` worked.
+- **The server starts with a token that can never sign in.** One with a space in it, or of 1,020
+  characters, always gets `ERR syntax`.
