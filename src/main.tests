@@ -1518,6 +1518,62 @@ test "a holder replaces a lost piece, which counts again once it passes a questi
   })
 }
 
+test "the report counts the fetches that a custodian was given, for good" {
+  with_server(() => {
+    _ = settled_pair()
+    for _ in 0..2 { expect get("bravo", "m", 7) == "piece" }
+    expect get("bravo", "m", 20) == "ERR missing" and get("staff", "m", 7) == "piece"
+
+    if each(false, true) { restart_after_power_loss() }
+    expect send("staff", "REPORT").lines()[2..] == [
+      "CUSTODIAN alpha verified=20 pieces=20 visits=2 wrong=0 release=no short=m/7",
+      "CUSTODIAN bravo verified=19 pieces=20 visits=2 wrong=0 fetched=2 release=yes",
+    ]
+  })
+}
+
+test "a firm that fetches its way through an audit has failed every copy" {
+  with_server(() => {
+    var (_, bravo) = settled_pair()
+    order_audit("m")
+    for number in 0..20 { expect get("bravo", "m", number) == "piece" }
+    expect findings("m")[1] == "HOLDER bravo cleared=0 waiting=20 failed=20"
+
+    expect bravo.visit() == whole_passes("m", 20)
+    report = send("staff", "REPORT")
+    expect report.contains(" bravo verified=20 pieces=20 visits=3 wrong=0 fetched=20 ")
+    expect report.ends_with(" waiting=20 failed=20")
+    holders: List<Text> = [
+      "HOLDER alpha cleared=0 waiting=20 failed=0",
+      "HOLDER bravo cleared=20 waiting=0 failed=20",
+    ]
+    expect findings("m") == holders + List.filled_by(20, number => "FAILED bravo {number}")
+  })
+}
+
+test "a fetch fails no copy that's unsent or cleared, and its count outlasts a release" {
+  with_server(() => {
+    var (alpha, bravo) = settled_pair()
+    expect send("staff", "ASSIGN m cedar") == "OK"
+    order_audit("m")
+    expect get("cedar", "m", 3) == "piece"
+    _ = alpha.visit()
+    _ = bravo.visit()
+    expect get("bravo", "m", 8) == "piece"
+
+    expect findings("m") == [
+      "HOLDER alpha cleared=20 waiting=0 failed=0",
+      "HOLDER bravo cleared=20 waiting=0 failed=0",
+      "HOLDER cedar cleared=0 waiting=20 failed=0",
+    ]
+    expect send("staff", "RELEASE bravo") == "OK"
+    expect send("staff", "REPORT").lines()[3..5] == [
+      "CUSTODIAN bravo verified=0 pieces=0 visits=3 wrong=0 fetched=1 release=done",
+      "CUSTODIAN cedar verified=0 pieces=20 visits=0 wrong=0 fetched=1 release=yes",
+    ]
+  })
+}
+
 test "a fetch leaves the open task standing, and its question comes in the next visit" {
   with_server(() => {
     var (alpha, _) = settled_pair()
