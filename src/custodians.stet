@@ -15,6 +15,7 @@ pub data Custodian {
   visit: Visit? = none,
   wrong_answers: Size = 0,
   is_released: Bool = false,
+  fetches: Size = 0,
 }
 
 // The number of the visit that's under way, or else of the next one. The first is 1.

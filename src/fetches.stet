@@ -1,5 +1,6 @@
 // Fetching a piece by its number. A holder's fetch is a repair, so it has to be recorded.
 import ./access { Caller }
+import ./custodians { Custodian }
 import ./matters { Piece, PieceId }
 import ./names { Name }
 import ./progress
@@ -52,12 +53,32 @@ pub fn record(edit state: State, name: Name, id: PieceId) {
       and now.open_since is none
       and (was.status is :sound or now == was)
       and (now.status is :unsent | :decayed) == (was.status is :unsent | :decayed)
-      and now.audit == was.audit
-      and now.has_failed_audit == was.has_failed_audit
   }
 
-  // It changes no task, no count of wrong answers and no other copy.
-  claim identical(state, State { ..old state, copies: state.copies })
+  // A firm can't pass an audit on our bytes unnoticed, if it should have had its own.
+  claim if succeeds {
+    (old state).copies.row((name, id)) is some(was)
+      and state.copies.row((name, id)) is some(now)
+      and now.audit == was.audit
+      and now.has_failed_audit
+        == (was.has_failed_audit
+          or (was.audit is :waiting(_, _) and was.status is not :unsent | :decayed))
+  }
+
+  // Every fetch is counted, and changes no task or count of wrong answers.
+  claim if succeeds {
+    (old state).custodians.row(name) is some(was)
+      and state.custodians.row(name) is some(now)
+      and now.fetches == was.fetches + 1
+      and now == Custodian { ..was, fetches: now.fetches }
+  }
+
+  // It changes no other custodian or copy.
+  claim identical(state, State { ..old state, custodians: state.custodians, copies: state.copies })
+  claim every other: Name {
+    other == name or state.custodians.row(other) == (old state).custodians.row(other)
+  }
+
   claim every key: (Name, PieceId) {
     key == (name, id) or state.copies.row(key) == (old state).copies.row(key)
   }

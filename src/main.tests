@@ -1821,7 +1821,7 @@ test "whatever fails, a custodian hears of damage only once it's marked" {
   })
 }
 
-test "whatever fails, a holder gets a piece only once its old pass has stopped counting" {
+test "whatever fails, a holder gets a piece only once it's counted, and its old pass isn't" {
   with_server(() => {
     add_matter("acme", 1, 1, ["alpha"])
     _ = settled_firm("alpha")
@@ -1830,6 +1830,7 @@ test "whatever fails, a holder gets a piece only once its old pass has stopped c
     restart_after_power_loss()
     has_bytes = reply == "piece" or reply.starts_with("OK")
     expect reported("alpha", "verified") == "0" or not has_bytes
+    expect reported("alpha", "fetched") == "1" or not has_bytes
     expect marks_in(send("staff", "REPORT")) == ["acme 0"] or reply != "ERR damaged acme 0"
   })
 }
@@ -1937,6 +1938,7 @@ type Watched {
   requested: Set<Text> = Set(),      // ERR damaged was its latest task on these.
   requested_now: Set<Text> = Set(),  // and for these, that was in this visit
   put_off: Set<Text> = Set(),        // It fetched these in this visit, which won't question them.
+  fetches: Int = 0,
   is_released: Bool = false,
   is_visiting: Bool = false,
   audit: WatchedAudit = WatchedAudit {},
@@ -2011,6 +2013,8 @@ fn Watched.fetch(edit self, edit masters: WatchedMasters, piece: Str) {
   }
 
   if not masters.fetch(@firm.name, piece) { return }
+  @fetches += 1
+  if @audit.waiting.has(piece) and not @owed.has(piece) { @audit.failed.add(piece) }
   @firm.shelf[piece] = piece_bytes(matter, number)
   had_passed = @passed_on.swap_remove(piece) is not none
   if @is_visiting
@@ -2178,7 +2182,8 @@ fn check_against_auditor(
           expect send("staff", "RELEASE {name}") == expected
           if can_go {
             audit = WatchedAudit { ..watched[index].audit, waiting: Set() }
-            watched[index] = Watched { firm: Firm { name }, is_released: true, audit }
+            fetches = watched[index].fetches
+            watched[index] = Watched { firm: Firm { name }, fetches, is_released: true, audit }
           }
         }
         15..=24 => {
@@ -2189,6 +2194,11 @@ fn check_against_auditor(
             expect field_of(report, matter.name, "verified")
               == "{weakest_count(watched, matter, today)}"
             expect send("staff", "FINDINGS {matter.name}") == expected_findings(watched, matter)
+          }
+
+          for it in watched.filter(it => it.is_released or not it.matters.is_empty()) {
+            expect field_of(report, it.firm.name, "fetched")
+              == if it.fetches == 0 { "" } else { "{it.fetches}" }
           }
         }
         25..=27 if damages_masters => {

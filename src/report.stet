@@ -95,6 +95,9 @@ fn count_matter(state: State, name: Name, matter: Matter, now: Moment) -> Matter
 }
 
 fn custodian_line(state: State, name: Name, custodian: Custodian, now: Moment) -> Text {
+  // Staff see every count of fetches, even a released firm's.
+  claim if custodian.fetches > 0 { result.contains(" fetched={custodian.fetches}") }
+
   CustodianCounts { verified, pieces } = count_custodian(state, name, now)
   "CUSTODIAN {name} verified={verified} pieces={pieces} visits={custodian.completed_visits}"
     + " wrong={custodian.wrong_answers} release={release_verdict(state, name, custodian, now)}"

@@ -193,12 +193,13 @@ spec fn keeps_holders_of_damage(before: State, after: State) -> Bool {
   }
 }
 
-// Nothing wipes a custodian's wrong answers off its record, or winds its visits back.
+// Nothing wipes a custodian's wrong answers or fetches off its record, or winds its visits back.
 spec fn keeps_tallies(before: State, after: State) -> Bool {
   every name: Name {
     if before.custodians.row(name) is some(was) {
       after.custodians.row(name) is some(now)
         and now.wrong_answers >= was.wrong_answers
+        and now.fetches >= was.fetches
         and now.completed_visits >= was.completed_visits
     }
   }
