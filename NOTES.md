@@ -4,10 +4,6 @@
 - May a holder fetch the very piece that its open question is about? The ticket for `GET` says "any
   piece", but the holder could then answer from our bytes, against rules 1 and 5. So that one fetch
   gets `ERR unanswered`, until the question is answered or set aside.
-- Is a holder's fetch a repair? It replaces a bad piece, so we take rule 1 to cover it, and the copy
-  stops counting until it passes a new question on the whole piece.
-- Should holders' fetches be reported or limited? They aren't, so a firm that keeps nothing, and
-  downloads the archive again ahead of its questions, can pass them with no wrong answer on record.
 
 ## Rules that must always hold
 1. A repaired piece counts as sound only after passing a fresh question.
@@ -31,6 +27,7 @@
 13. Ordering an audit never changes an open task or a count of verified copies.
 14. A fetch gives exactly the bytes that were uploaded, or none.
 15. Only staff and a matter's holders can fetch its pieces.
+16. No holder fetches a piece without staff being able to see that it fetched.
 
 ## Other rules
 - Only the matters that a custodian was assigned can block its release. They do even if its own
@@ -47,6 +44,7 @@
   requested the piece.
 - If two connections of one custodian find the same damage at once, just one gets the visit's request.
 - `ERR damaged` comes before `ERR unanswered`, and a `GET` that gets the latter still clears a mark.
+- A fetch that was saved counts even if its reply is lost or is `ERR down`. Sent again, it counts again.
 - The example client answers `missing` for a piece that it can't read.
 - A spot check covers at least 32 bytes, or all of a smaller piece. One that covers a whole piece
   clears a waiting copy, even in the visit that was under way at the order.

@@ -35,7 +35,7 @@ every byte of a matter. Staff can get an archive back, and a custodian can fetch
 Beyond this machine, add `--tls-chain FILE --tls-key FILE`, or tokens and archives travel in the
 clear. Tokens and certificates are read at startup. The data folder holds the store of records, and
 beside it, in pieces/, a master of every piece. A backup needs both. Data that this version has saved
-can't be opened by one from before there were audits.
+can't be opened by one from before fetches were counted.
 
 ## A visit
 The server sets a custodian one task at a time, in this order:
@@ -79,8 +79,9 @@ A spot check can miss a flipped bit for hundreds of visits. `AUDIT matter` makes
 copies *waiting*, until it's *cleared* by passing a question on the whole piece that was set after the
 order. Every visit that begins after the order sets those questions, on top of its share of spot
 checks, which go to other pieces. A copy that's owed, was sent or fetched in that visit or has a damaged
-master follows the usual rules, and goes on waiting. One that gives a wrong answer while it's waiting
-has *failed*, and stays in the findings even after it's cleared.
+master follows the usual rules, and goes on waiting. A waiting copy has *failed* if it gives a wrong
+answer, or if its holder fetches the piece when it isn't owed as a delivery or a repair. It then stays in
+the findings even after it's cleared.
 
 A waiting copy is still verified, but doesn't count toward anyone's release. A firm's own never hold
 it back, and stop waiting once it's released. A firm that's assigned after the order isn't covered.
@@ -98,6 +99,12 @@ A holder's fetch isn't a wrong answer, but it is a repair, so:
   after a delivery, an earlier fetch, a neighbor's failure or a request.
 - A piece that it's owed is still sent in a visit.
 
+Fetches aren't limited, but each one that a holder is given is counted for good, and the report shows
+the count as `fetched=N`. A firm needs to fetch only what it has lost. So a high count, near its number
+of pieces or growing with each visit, means that it's losing pieces or isn't keeping them. It may be
+answering from bytes that it has just fetched, even with `wrong=0`. Neither the count nor a failed copy
+that has been cleared stops a release, so look at both before you let another holder go.
+
 The example client checks each piece against its hash. Its `restore` takes the number of pieces from
 the report, and builds the archive in a hidden `.part` file, which replaces FILE once it's whole.
 
@@ -107,8 +114,8 @@ the report, and builds the archive in a hidden `.part` file, which replaces FILE
   to three times their usual memory.
 - A pass shows only that the firm had the bytes when it answered. A firm that downloads, passes at a
   second visit straight away and then deletes everything counts until it's next questioned, or its
-  passes are old. One that fetches its pieces ahead of each question needn't keep them in between, and
-  the report doesn't list fetches.
+  passes are old. One that fetches its pieces ahead of each question needn't keep them in between. Its
+  `fetched` shows that, but an audit fails only the very copies that it fetched after the order.
 - A piece that has grown still passes, so whoever rebuilds an archive must cut each piece to its size.
   It has to be cut before it can mend a master, too.
 - The server trusts its clock. A pass from a clock that ran ahead counts once its date comes.
@@ -134,10 +141,11 @@ are 1 to 64 of `a-z 0-9 - _`, hashes are SHA-256 in lower-case hex, and pieces c
 
     MATTER acme verified=1 required=1 short=0 pieces=3 uploaded=3 custodians=bravo
     CUSTODIAN alpha verified=0 pieces=0 visits=0 wrong=0 release=done
-    CUSTODIAN bravo verified=3 pieces=3 visits=3 wrong=1 release=no short=acme/0
+    CUSTODIAN bravo verified=3 pieces=3 visits=3 wrong=1 fetched=1 release=no short=acme/0
 
 A matter's `verified` is the number of verified copies of its weakest piece, and `short` is how many
-pieces have too few. A custodian's `release` is `yes`, `done`, or `no` with a piece that prevents it,
+pieces have too few. A custodian's `fetched` is left out while it's 0.
+Its `release` is `yes`, `done`, or `no` with a piece that prevents it,
 as in `damaged=acme/0`, `short=acme/0` or `unaudited=acme/0`. Each audited matter then has a line
 `AUDIT matter ordered=YYYY-MM-DD waiting=W failed=F`, whose date is in UTC and whose numbers count
 copies. The report ends with a line `DAMAGED matter piece` for each mark, by matter name and then by

@@ -33,7 +33,8 @@ pub type PieceCopy {
   // The visit that requested it, until its next task is done.
   pub readonly requested_in: Size? = none,
   pub readonly audit: AuditStatus = :uncovered,
-  pub readonly has_failed_audit: Bool = false,  // It gave a wrong answer while it was waiting.
+  // While it was waiting, it gave a wrong answer, or was fetched without being owed.
+  pub readonly has_failed_audit: Bool = false,
 }
   // No question is open on a piece that's waiting to be sent, so any that's open is a fresh one.
   where open_since is none or status is not :unsent | :decayed
@@ -47,9 +48,10 @@ pub type PieceCopy {
   claim every method except [record_answer] {
     if old @open_since is not none { @open_since is not none or @status is not :sound }
   }
-  // Only an answer or a new order changes what an audit has found.
-  claim every method except [record_answer] {
-    @has_failed_audit == old @has_failed_audit and (@audit is :cleared) == (old @audit is :cleared)
+  // Only an answer or a new order changes what an audit has found, but a fetch can fail a copy.
+  claim every method except [record_answer] { (@audit is :cleared) == (old @audit is :cleared) }
+  claim every method except [record_answer, fail_audit] {
+    @has_failed_audit == old @has_failed_audit
   }
 
 pub PieceCopy is store.Row
@@ -88,6 +90,10 @@ pub spec fn PieceCopy.is_on_schedule(self, completed_visits: Int) -> Bool {
 pub fn PieceCopy.is_owed(self) -> Bool { @status is :unsent | :decayed }
 
 pub fn PieceCopy.is_waiting(self) -> Bool { @audit is :waiting(_, _) }
+
+pub spec fn PieceCopy.without_failure(self) -> PieceCopy {
+  PieceCopy { ..self, has_failed_audit: false }
+}
 
 // The first visit that sets an audit's question on this copy. One that isn't sound needs none,
 // since it already has a repair or a question on the whole piece coming.
@@ -139,6 +145,8 @@ pub fn PieceCopy.fetch_during(edit self, visit: Size) {
   @status = :unproven
   @visit = visit
 }
+
+pub fn PieceCopy.fail_audit(edit self) { @has_failed_audit = true }
 
 pub fn PieceCopy.ask(edit self, now: Moment, is_whole: Bool) {
   require not @is_owed()

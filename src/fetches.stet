@@ -1,4 +1,4 @@
-// Fetching a piece by its number. A holder's fetch is a repair, so it has to be recorded.
+// Fetching a piece by its number. A holder's fetch is counted, and is a repair.
 import ./access { Caller }
 import ./custodians { Custodian }
 import ./matters { Piece, PieceId }
@@ -51,7 +51,7 @@ pub fn record(edit state: State, name: Name, id: PieceId) {
       and state.copies.row((name, id)) is some(now)
       and now.status is not :sound
       and now.open_since is none
-      and (was.status is :sound or now == was)
+      and (was.status is :sound or now.without_failure() == was.without_failure())
       and (now.status is :unsent | :decayed) == (was.status is :unsent | :decayed)
   }
 
@@ -92,17 +92,15 @@ pub fn record(edit state: State, name: Name, id: PieceId) {
   var held = state.copy_of(name, id)
   if held.open_since is not none { fail Rejection.unanswered }
 
-  // Any other copy already has a repair or a question on the whole piece coming.
-  if held.status is not :sound { return }
+  var custodian = state.custodian(name)
+  custodian.fetches += 1
+  state.custodians.put(name, custodian)
+  if held.is_waiting() and not held.is_owed() { held.fail_audit() }
 
   // A visit leaves a repair's question to the next, unless the copy is due for one now.
-  custodian = state.custodian(name)
   visit = custodian.visit_number()
-  if custodian.visit is not none and held.requested_in is none and visit < held.due_visit() {
-    held.fetch_during(visit)
-  } else {
-    held.doubt()
-  }
+  can_wait = held.status is :sound and held.requested_in is none and visit < held.due_visit()
+  if custodian.visit is not none and can_wait { held.fetch_during(visit) } else { held.doubt() }
 
   state.copies.put((name, id), held)
   prove if (old state).is_consistent() and custodian.visit is not none {

@@ -15,6 +15,7 @@ import ./access
 import ./audits
 import ./copies
 import ./damage
+import ./fetches
 import ./masters { Masters }
 import ./privacy
 import ./state { database }
@@ -29,6 +30,9 @@ claim never uses copies.PieceCopy.with_mark except [damage.set_mark]
 
 // Nothing but a new order wipes a copy's findings.
 claim never uses copies.PieceCopy.with_new_audit except [audits.order]
+
+// Besides a wrong answer, nothing but its holder's fetch fails a copy.
+claim never uses copies.PieceCopy.fail_audit except [fetches.record]
 
 // An audit is ordered in one change, which writes every holder's copy of every piece.
 const store_options = saved_state.Options { max_change_bytes: system.no_limit }

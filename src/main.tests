@@ -1675,6 +1675,19 @@ test "when a fetch races a NEXT, a question that was set first keeps the piece b
   })
 }
 
+test "when two connections of one holder fetch at once, both fetches are counted" {
+  with_server(() => {
+    add_matter("a", 2, 1, ["alpha"])
+    sign_in("twin", "alpha")
+    number = each(0, 1)
+    replies = simulate(only: [], () => {
+      tasks.all(() => get("alpha", "a", 0), () => get("twin", "a", number))
+    })
+
+    expect replies is ("piece", "piece") and reported("alpha", "fetched") == "2"
+  })
+}
+
 test "when a fetch races a release, it's the last that the custodian can get" {
   with_server(() => {
     add_matter("a", 1, 1, ["alpha", "bravo"])

@@ -99,8 +99,10 @@ fn custodian_line(state: State, name: Name, custodian: Custodian, now: Moment) -
   claim if custodian.fetches > 0 { result.contains(" fetched={custodian.fetches}") }
 
   CustodianCounts { verified, pieces } = count_custodian(state, name, now)
+  fetched = if custodian.fetches == 0 { "" } else { " fetched={custodian.fetches}" }
   "CUSTODIAN {name} verified={verified} pieces={pieces} visits={custodian.completed_visits}"
-    + " wrong={custodian.wrong_answers} release={release_verdict(state, name, custodian, now)}"
+    + " wrong={custodian.wrong_answers}{fetched}"
+    + " release={release_verdict(state, name, custodian, now)}"
 }
 
 data CustodianCounts { verified: Int, pieces: Int }

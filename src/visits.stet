@@ -345,7 +345,7 @@ pub fn record_answer(edit state: State, name: Name, verdict: Verdict) {
         == (was.audit is :cleared or (was.audit is :waiting(_, true) and verdict.is_right))
   }
 
-  // The report's count of wrong answers is all that gives away a custodian that stores nothing.
+  // The report's count of wrong answers gives away a custodian that neither stores nor fetches.
   claim if succeeds and (old state).custodians.row(name) is some(was) {
     state.custodians.row(name) is some(now)
       and now.wrong_answers == was.wrong_answers + if verdict.is_right { 0 } else { 1 }

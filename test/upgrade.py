@@ -6,6 +6,9 @@ master of acme/0 is gone. alpha is waiting for its repair, and bravo's answer co
 
 before_audits.tar.gz is from before there were audits. alpha has completed two visits, and bravo is
 in its second, with a question open on the whole of acme/0.
+
+before_fetch_counts.tar.gz is from before fetches were counted. Each firm has completed two visits,
+an audit has been ordered, and bravo has then fetched acme/0.
 """
 import os
 import subprocess
@@ -48,3 +51,13 @@ with running_server():
         "HOLDER alpha cleared=2 waiting=0 failed=0",
         "HOLDER bravo cleared=1 waiting=1 failed=0",
     ]
+
+enter("before_fetch_counts")
+with running_server():
+    assert not any("fetched=" in line for line in connect("staff").report())
+    connect("bravo").fetch("acme", 1, "bravo")
+
+with running_server():
+    staff = connect("staff")
+    assert " bravo verified=0 pieces=2 visits=2 wrong=0 fetched=1 " in staff.report()[2]
+    assert staff.findings("acme")[1:] == ["HOLDER bravo cleared=0 waiting=2 failed=1", "FAILED bravo 1"]
