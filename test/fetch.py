@@ -112,6 +112,41 @@ def check_garbled_piece_is_not_kept(staff):
             assert restored_files() == {OUT: b"old"}
 
 
+def check_answer_cannot_be_fetched():
+    """bravo holds the same bytes three times over."""
+    os.chdir(tempfile.mkdtemp(dir=TOP))
+    Path("archive").write_bytes(ARCHIVE)
+
+    def check_refusals(*connections):
+        for connection in connections:
+            for piece in ["a 0", "a 9", "b 0", "c 0"]:
+                assert refusal_of(connection, f"GET {piece}") == "unanswered", piece
+            assert refusal_of(connection, "GET c 10") == "missing"
+            assert refusal_of(connection, "GET nope 0") == "denied"
+
+    with running_server():
+        staff, bravo = connect("staff"), connect("bravo")
+        for matter, piece_size in [("a", 500), ("b", 500), ("c", 1_000)]:
+            staff.upload(matter, "archive", 1, 30, piece_size)
+            staff.request(f"ASSIGN {matter} bravo")
+        for _ in range(2):
+            bravo.visit("bravo")
+        staff.request("AUDIT a")
+        bravo.request("VISIT")
+        kind, task_id, *question = bravo.request("NEXT")
+        assert (kind, question) == ("ASK", ["a", "0", "0", "500"])
+        check_refusals(bravo, connect("bravo"))
+
+    with running_server():
+        staff, bravo = connect("staff"), connect("bravo")
+        check_refusals(bravo)
+        assert staff.get("a", 0) == PIECES[0]
+        assert " bravo verified=50 pieces=50 visits=2 wrong=0 release=" in staff.report()[3]
+        assert bravo.request(f"ANSWER {task_id} missing") == ["OK", "wrong"]
+        assert bravo.get("b", 0) == PIECES[0]
+        assert " wrong=1 fetched=1 " in staff.report()[3]
+
+
 for check in [
     check_archive_is_restored,
     check_only_contents_are_replaced,
@@ -123,3 +158,5 @@ for check in [
 ]:
     with settled_pair() as connection:
         check(connection)
+
+check_answer_cannot_be_fetched()
