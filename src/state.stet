@@ -129,6 +129,7 @@ pub State is saved_state.Stored {
       proved require if before.is_consistent() { clears_only_by_passing(before, after) }
       proved require if before.is_consistent() { only_new_questions_clear(before, after) }
       proved require if before.is_consistent() { keeps_open_questions(before, after) }
+      proved require if before.is_consistent() { fetches_wait_for_answers(before, after) }
       proved require if before.is_consistent() { leaves_requested_copies(before, after) }
       proved require if before.is_consistent() { progress.makes_progress(before, after) }
     }
@@ -214,6 +215,16 @@ spec fn keeps_open_questions(before: State, after: State) -> Bool {
         and (held.open_since == asked
           or (held.open_since is none and held.checked_at == asked)
           or (after.is_marked(key.1) and is_set_aside(held) and held.status is not :sound))
+    }
+  }
+}
+
+// Any piece might hold an answer, so no fetch is counted, and hence none goes out, while a question
+// is open on any of that custodian's copies.
+spec fn fetches_wait_for_answers(before: State, after: State) -> Bool {
+  every name: Name, id: PieceId {
+    if before.copies.row((name, id))?.open_since is not none {
+      after.custodians.row(name)?.fetches == before.custodians.row(name)?.fetches
     }
   }
 }
