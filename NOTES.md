@@ -1,10 +1,5 @@
 # Notes
 
-## Open questions about the spec
-- May a holder fetch the very piece that its open question is about? The ticket for `GET` says "any
-  piece", but the holder could then answer from our bytes, against rules 1 and 5. So that one fetch
-  gets `ERR unanswered`, until the question is answered or set aside.
-
 ## Rules that must always hold
 1. A repaired piece counts as sound only after passing a fresh question.
 2. Every piece is questioned within ten of its custodian's completed visits. While a piece is
@@ -28,6 +23,8 @@
 14. A fetch gives exactly the bytes that were uploaded, or none.
 15. Only staff and a matter's holders can fetch its pieces.
 16. No holder fetches a piece without staff being able to see that it fetched.
+17. No holder can fetch anything between seeing a question and answering it, unless that question is
+    set aside.
 
 ## Other rules
 - Only the matters that a custodian was assigned can block its release. They do even if its own
@@ -43,7 +40,8 @@
 - A restored file's mark goes at a `GET`, or at a `NEXT` or an `ANSWER` in a visit that hasn't yet
   requested the piece.
 - If two connections of one custodian find the same damage at once, just one gets the visit's request.
-- `ERR damaged` comes before `ERR unanswered`, and a `GET` that gets the latter still clears a mark.
+- A `GET` that gets `ERR unanswered` still clears a mark.
+- A `GET` that was accepted just before a question was set still gets its piece.
 - A fetch that was saved counts even if its reply is lost or is `ERR down`. Sent again, it counts again.
 - The example client answers `missing` for a piece that it can't read.
 - A spot check covers at least 32 bytes, or all of a smaller piece. One that covers a whole piece

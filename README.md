@@ -92,8 +92,10 @@ With `GET`, staff can fetch any piece that has been uploaded, and a holder any p
 during a visit or outside one. If the master is damaged, the piece is marked and the reply is
 `ERR damaged matter piece`. That isn't a visit's request, and it sets no task aside.
 
-A holder's fetch isn't a wrong answer, but it is a repair, so:
-- While it has a question open on that piece, it gets `ERR unanswered`. It has to answer first.
+While a holder has any question open, its `GET` of any piece gets `ERR unanswered`, on every connection.
+`ERR denied`, `ERR missing` and `ERR damaged` come first. An open `SEND` stops no fetch.
+
+A holder's fetch isn't a wrong answer, and puts no neighbor in doubt. But it is a repair, so:
 - Its copy stops counting until it passes a question on the whole piece, in the next visit that it
   begins. But a fetch never puts off a question that's due: in the copy's tenth visit without one, or
   after a delivery, an earlier fetch, a neighbor's failure or a request.

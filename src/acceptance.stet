@@ -38,7 +38,7 @@ pub fn fetch_is_accepted(edit state: State, name: Name, id: PieceId) {
   proved require state.is_consistent(), state.is_holder(name, id.matter)
   proved require state.matters.row(id.matter) is some(matter)
     and id.number < matter.terms.piece_count()
-  proved require if state.task_of(name) is some(task) { task.piece != id or task.job is :send }
+  proved require if state.task_of(name) is some(task) { task.job is :send }
 
   claim succeeds
   claim before State.copy_of(seen, holder, piece) { seen.copies.row((holder, piece)) is not none }

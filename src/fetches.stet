@@ -35,14 +35,12 @@ pub fn record(edit state: State, name: Name, id: PieceId) {
   claim if succeeds { (old state).is_holder(name, id.matter) }
   claim if (old state).is_consistent() and (old state).is_released(name) { fails :denied }
 
-  // A holder gets any piece of its matter but the one that its open question is about.
+  // A holder gets any piece of its matter, unless it has a question open.
   claim if (old state).is_consistent() {
     succeeds
       == ((old state).is_holder(name, id.matter)
         and (old state).pieces.row(id) is not none
-        and not ((old state).task_of(name) is some(task)
-          and task.piece == id
-          and task.job is :ask(_)))
+        and not ((old state).task_of(name) is some(task) and task.job is :ask(_)))
   }
 
   // No earlier pass or question vouches for the new copy, and a piece that's owed is still sent.
@@ -50,7 +48,7 @@ pub fn record(edit state: State, name: Name, id: PieceId) {
     (old state).copies.row((name, id)) is some(was)
       and state.copies.row((name, id)) is some(now)
       and now.status is not :sound
-      and now.open_since is none
+      and (if (old state).is_consistent() { now.open_since is none })
       and (was.status is :sound or now.without_failure() == was.without_failure())
       and (now.status is :unsent | :decayed) == (was.status is :unsent | :decayed)
   }
@@ -88,11 +86,10 @@ pub fn record(edit state: State, name: Name, id: PieceId) {
   // It may have been released while the master was read.
   _ = find_piece(state, :custodian(name), id)
 
-  // It could answer from our bytes, and so hide that it had lost its own.
-  var held = state.copy_of(name, id)
-  if held.open_since is not none { fail Rejection.unanswered }
+  // Any piece may have the bytes that it was asked about, and so hide that it had lost its own.
+  var custodian = state.custodian(name), held = state.copy_of(name, id)
+  if custodian.visit?.task?.job is some(:ask(_)) { fail Rejection.unanswered }
 
-  var custodian = state.custodian(name)
   custodian.fetches += 1
   state.custodians.put(name, custodian)
   if held.is_waiting() and not held.is_owed() { held.fail_audit() }

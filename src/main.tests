@@ -1607,7 +1607,7 @@ test "a holder can't fetch the answer to its open question, even on another conn
     sign_in("twin", "alpha")
     for connection in ["alpha", "twin"] { expect get(connection, "m", 0) == "ERR unanswered" }
     for other in ["staff", "bravo"] { expect get(other, "m", 0) == "piece" }
-    expect get("alpha", "m", 1) == "piece"
+    expect get("alpha", "m", 1) == "ERR unanswered" and reported("alpha", "fetched") == ""
 
     expect send("alpha", "NEXT") == question and alpha.do_task(question) == "{kind} m/0 wrong"
     expect get("alpha", "m", 0) == "piece" and alpha.visit().has("got m/0")
@@ -1672,6 +1672,42 @@ test "when a fetch races a NEXT, a question that was set first keeps the piece b
     })
 
     expect (fetched, task.cut(' ').0) is ("piece", "DONE") | ("ERR unanswered", "ASK")
+  })
+}
+
+test "when a fetch of another piece races a NEXT, it's counted or else refused" {
+  with_server(() => {
+    add_matter("a", 2, 1, ["alpha"])
+    _ = settled_firm("alpha")
+    sign_in("twin", "alpha")
+    expect send("alpha", "VISIT") == "OK 3"
+    (racing, later) = simulate(only: [], () => {
+      tasks.all(
+        () => get("twin", "a", 1),
+        () => {
+          expect send("alpha", "NEXT").starts_with("ASK ")
+          get("alpha", "a", 1)
+        },
+      )
+    })
+
+    expect later == "ERR unanswered"
+    expect (racing, reported("alpha", "fetched")) is ("piece", "1") | ("ERR unanswered", "")
+  })
+}
+
+test "damage comes before an open question, and a question that's set aside stops no fetch" {
+  with_server(() => {
+    _ = settled_pair()
+    expect send("alpha", "VISIT") == "OK 3" and send("alpha", "NEXT").contains(" m 0 ")
+    for number in [5, 0] {
+      scenarios.remove_file(master_path("m", number))
+      expect get("alpha", "m", number) == "ERR damaged m {number}"
+    }
+
+    expect get("alpha", "m", 1) == "ERR unanswered"
+    expect send("alpha", "NEXT") == "ERR damaged m 0"
+    expect get("alpha", "m", 1) == "piece" and reported("alpha", "fetched") == "1"
   })
 }
 

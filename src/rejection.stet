@@ -13,5 +13,5 @@ pub type Rejection =
   | unheld      // The matter can't be audited, since it has no holder.
   | away        // The custodian has no visit under way.
   | stale       // That isn't the custodian's open task.
-  | unanswered  // The custodian can't fetch a piece while its question on that piece is open.
+  | unanswered  // The custodian can't fetch any piece while it has a question open.
   | released    // The custodian has been released.
