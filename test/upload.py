@@ -1,7 +1,9 @@
 #!/usr/bin/env python3
 """Tries the example client's upload on files that it can't read, or that change under it."""
+import contextlib
 import os
 import sys
+import time
 from pathlib import Path
 from unittest import mock
 
@@ -25,10 +27,42 @@ def overwrite(path):
         file.write(b"!")
 
 
+def overwrite_and_backdate(path):
+    time.sleep(0.05)  # Only the ctime is left to show it, so the disk's clock has to tick.
+    overwrite(path)
+    os.utime(path, (0, 0))
+
+
+def shrink(path):
+    os.truncate(path, path.stat().st_size - 1)
+
+
+def empty(path):
+    os.truncate(path, 0)
+
+
+def replace(path):
+    Path("other").write_bytes(b"!" * path.stat().st_size)
+    os.utime("other", (0, 0))
+    os.replace("other", path)
+
+
 def check_name_stays_free(name, path):
     code, _, errors = run_as("staff", "upload", name, path, "1", "30")
     assert code == 1 and errors.startswith("failed: ") and matter_lines(name) == [], path
     assert run_as("staff", "upload", name, "case.tar", "1", "30") == (0, "", "")
+
+
+def check_unreadable_file_opens_nothing():
+    """The faults are injected, since root can read any file."""
+    staff = connect("staff")
+    bad_disk = mock.mock_open()
+    bad_disk().read.side_effect = OSError
+    for opener in [mock.Mock(side_effect=PermissionError), bad_disk]:
+        with mock.patch("client.open", opener), contextlib.suppress(OSError):
+            staff.upload("unread", "case.tar", 1, 30)
+            raise AssertionError("an unreadable file was uploaded")
+        assert matter_lines("unread") == []
 
 
 def check_change_is_noticed(name, change, pieces, taken, piece_size):
@@ -63,3 +97,15 @@ with running_server():
     check_name_stays_free("acme", "case")
     check_change_is_noticed("big", grow, pieces=3, taken=1, piece_size=MIB)
     check_change_is_noticed("big2", overwrite, pieces=3, taken=1, piece_size=MIB)
+
+    os.mkfifo("pipe")
+    os.symlink("case", "link")
+    for number, path in enumerate(["pipe", "link", "absent", "/dev/zero"]):
+        check_name_stays_free(f"odd{number}", path)
+    check_unreadable_file_opens_nothing()
+
+    for change in [grow, overwrite, overwrite_and_backdate, shrink, empty, replace, os.remove]:
+        for pieces in [1, 3]:
+            for taken in range(pieces):
+                name = f"{change.__name__}-{pieces}-{taken}"
+                check_change_is_noticed(name, change, pieces, taken, piece_size=500)
