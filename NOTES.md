@@ -43,6 +43,8 @@
 - A `GET` that gets `ERR unanswered` still clears a mark.
 - A `GET` that was accepted just before a question was set still gets its piece.
 - A fetch that was saved counts even if its reply is lost or is `ERR down`. Sent again, it counts again.
+- `upload` also says that FILE changed if it's replaced or removed, or if just its ctime moves, as after
+  a `chmod`.
 - The example client answers `missing` for a piece that it can't read.
 - A spot check covers at least 32 bytes, or all of a smaller piece. One that covers a whole piece
   clears a waiting copy, even in the visit that was under way at the order.

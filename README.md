@@ -37,6 +37,13 @@ clear. Tokens and certificates are read at startup. The data folder holds the st
 beside it, in pieces/, a master of every piece. A backup needs both. Data that this version has saved
 can't be opened by one from before fetches were counted.
 
+## An upload
+The example client's `upload` fails before it opens the matter, unless FILE is a regular file that it can
+read. If FILE's size or time of last change differs once a piece has been read, it says that the file
+changed, and fails without sending that piece. The unfinished matter can't be assigned, and its name
+stays taken. Only a file of the first size, which begins with the pieces that were sent, can finish it.
+A writer that has paused can't be noticed, so make sure that FILE is finished first.
+
 ## A visit
 The server sets a custodian one task at a time, in this order:
 1. Pieces whose masters are damaged, or were when it last visited (see below).

@@ -21,6 +21,7 @@ import re
 import shutil
 import socket
 import ssl
+import stat
 import sys
 from pathlib import Path
 
@@ -83,12 +84,21 @@ class Connection:
 
     def upload(self, matter, path, copies, days, piece_size=None):
         """Sends every piece, so that running it again also mends the server's masters."""
-        size = os.path.getsize(path)
+        before = os.stat(path)
+        if not stat.S_ISREG(before.st_mode):
+            raise OSError(f"{path} isn't a regular file")
+
+        size = before.st_size
         piece_size = piece_size or max(1 << 20, -(-size // MAX_PIECES))
-        _, count, _ = self.request(f"OPEN {matter} {size} {piece_size} {copies} {days}")
         with open(path, "rb") as archive:
+            archive.read(1)  # OPEN takes the name for good, so first see that reading works.
+            archive.seek(0)
+            _, count, _ = self.request(f"OPEN {matter} {size} {piece_size} {copies} {days}")
             for number in range(int(count)):
-                self.put(matter, number, archive.read(piece_size))
+                piece = archive.read(piece_size)
+                if has_changed(path, before):
+                    raise OSError(f"the file changed during the upload: {path}")
+                self.put(matter, number, piece)
 
     def listing(self, line):
         _, count = self.request(line)
@@ -173,6 +183,16 @@ class Connection:
         except OSError:  # A piece that can't be read needs a repair as much as one that's gone.
             checksum = "missing"
         return self.request(f"ANSWER {task_id} {checksum}")[1]
+
+
+def has_changed(path, before):
+    """The ctime gives away a writer that puts the mtime back, as `cp -p` does."""
+    try:
+        now = os.stat(path)
+    except FileNotFoundError:
+        return True
+    fields = ["st_dev", "st_ino", "st_size", "st_mtime_ns", "st_ctime_ns"]
+    return any(getattr(now, field) != getattr(before, field) for field in fields)
 
 
 @contextlib.contextmanager
