@@ -36,13 +36,13 @@ def run_as(name, *arguments):
     return run.returncode, run.stdout, run.stderr
 
 
-def start_server(*options):
+def start_server(*options, stderr=None):
     tokens = {
         "STAFF_TOKENS": f"staff:{token_of('staff')}",
         "CUSTODIAN_TOKENS": ",".join(f"{name}:{token_of(name)}" for name in FIRMS),
     }
     command = [os.environ["PROGRAM"], "--listen", ADDRESS, *options]
-    return subprocess.Popen(command, env=os.environ | tokens, stdout=subprocess.PIPE)
+    return subprocess.Popen(command, env=os.environ | tokens, stdout=subprocess.PIPE, stderr=stderr)
 
 
 def exit_code_with(*options):
