@@ -7,7 +7,7 @@ import sys
 from pathlib import Path
 
 sys.dont_write_bytecode = True
-from run import connect, run_as, running_server, start_server
+from run import connect, refusal_of, run_as, running_server, start_server
 from client import sha256
 
 ARCHIVE = os.urandom(9_700)
@@ -16,10 +16,30 @@ MATTER = PIECES / "m"
 MASTER_5 = MATTER / sha256(ARCHIVE[2_500:3_000])
 
 
+def absolute(link, place):
+    link.symlink_to(place.absolute())
+
+
+def relative(link, place):
+    link.symlink_to(os.path.relpath(place, link.parent))
+
+
+def dangling(link, place):
+    """This is a link to a disk that isn't mounted."""
+    absolute(link, place.with_name("unmounted") / "pieces")
+
+
+def chained(link, place):
+    hop = link.with_name("hop")
+    hop.unlink(missing_ok=True)
+    absolute(hop, place)
+    relative(link, hop)
+
+
 @contextlib.contextmanager
-def moved(path, place):
+def moved(path, place, make_link=absolute):
     path.rename(place)
-    path.symlink_to(place.absolute())
+    make_link(path, place)
     yield
     path.unlink()
     place.rename(path)
@@ -53,8 +73,28 @@ with running_server():
             connect(name).visit(name)
 
 for link in [PIECES, MATTER, MASTER_5]:
-    with moved(link, Path("disk")):
+    for make_link in [absolute, relative, chained, dangling]:
+        with moved(link, Path("data2"), make_link):
+            check_is_refused(link)
+
+    for make_link in [absolute, relative, chained]:
+        with moved(link, link.with_name("beside"), make_link):
+            check_masters_are_good()
+
+# These stay in the data folder, but the server can't follow them either.
+for link, place in [(MATTER, "data/above"), (MASTER_5, "data/above"), (MASTER_5, "data/pieces/above")]:
+    with moved(link, Path(place)):
         check_is_refused(link)
 
-with moved(Path("data"), Path("disk")):
-    check_masters_are_good()
+# A link that works hides none behind it.
+for folder in [Path("data"), PIECES, MATTER]:
+    with moved(folder, folder.with_name("beside")):
+        check_masters_are_good()
+        with moved(MASTER_5, Path("disk")):
+            check_is_refused(MASTER_5)
+
+# Real damage doesn't stop the server, even where it stops the search for links.
+for damage in [lambda path, _: path.touch(), lambda path, _: path.symlink_to(path.name)]:
+    for path in [PIECES, MATTER, MASTER_5]:
+        with moved(path, Path("disk"), damage), running_server():
+            assert refusal_of(connect("staff"), "GET m 5") == "damaged m 5"
