@@ -54,5 +54,6 @@
 - A firm that was released before an audit isn't in its findings.
 - A custodian can't visit, and isn't in the report, until it has been assigned a matter.
 - Taking away a custodian's token doesn't release it. Its copies count until their passes are old.
+- The check on links covers only the matters and pieces that are on record, and names just one link.
 - The server won't start if staff and a custodian share a token.
 - A connection is closed after five idle minutes, or if one request takes ten minutes to arrive.

@@ -37,6 +37,11 @@ clear. Tokens and certificates are read at startup. The data folder holds the st
 beside it, in pieces/, a master of every piece. A backup needs both. Data that this version has saved
 can't be opened by one from before fetches were counted.
 
+To change disks, stop the server, move the whole data folder, and leave a symbolic link to it. The server
+won't start if pieces/, a matter's folder or a master is a link that leads out of the data folder, or even
+out of the folder that it's in. It exits with status 2, names the link on standard error, and marks
+nothing. Links are checked only at startup.
+
 ## An upload
 The example client's `upload` fails before it opens the matter, unless FILE is a regular file that it can
 read. If FILE's size or time of last change differs once a piece has been read, it says that the file
@@ -280,8 +285,8 @@ its holder. A *request* is a visit's `ERR damaged`, as above. These gaps apply t
 - A `PUT` writes a master only if its bytes have its hash, and match the piece on record at that time,
   if there is one.
 - If a master can't be read, it's called damaged, unless the fault can pass by itself, as a timeout
-  can. It isn't proved that a good master is never called damaged. That does happen if it's behind a
-  symbolic link that leads out of the data folder.
+  can. It isn't proved that a good master is never called damaged. That does happen if it's moved behind
+  a symbolic link while the server runs. The check on links at startup is only tested.
 
 **Checked at run time:** no question is open on a piece that's waiting to be sent, no holder is
 listed twice, and a piece matches its hash whenever it's uploaded, sent, fetched or used to judge an

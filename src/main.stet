@@ -52,6 +52,14 @@ fn load_identity(options: Options) -> tls.Identity? {
   }
 }
 
+fn check_links(masters: Masters) {
+  link = masters.find_refused_link(database.state()) else return
+  fail config.exit_error(
+    2,
+    "{link} is a symbolic link that leads out of its folder: link the whole data folder instead",
+  )
+}
+
 fn run_listener(address: net.Address, service: talk.Service) {
   has_listened = listener.serve(
     address.host,
@@ -72,6 +80,7 @@ fn main() {
   data: Path = options.data?.path() else "data"
   with saved_state.Store = database.open_in(data, store_options) {
     service = talk.Service { accounts, identity, masters: Masters(data) }
+    check_links(service.masters)
     database.upkeep().run(() => run_listener(options.listen, service))
   }
 }

@@ -5,6 +5,7 @@
 import io
 import ./matters { Piece, PieceId }
 import ./names { Digest, Name }
+import ./state { State }
 
 pub type Masters { folder: Path }
 
@@ -35,4 +36,28 @@ pub fn Masters.read(self, id: PieceId, piece: Piece) -> List<u8> {
 
   if names.digest_of(bytes) != piece.digest { fail Damaged { piece: id } }
   bytes
+}
+
+// Returns a symbolic link that the server may not follow, so that any master behind it would look
+// damaged. The runtime refuses one that leads out of the folder that it's in.
+pub fn Masters.find_refused_link(self, state: State) -> Text? {
+  if is_refused_link(@folder) { return "{@folder}" }
+  for matter in state.matters.all().keys() {
+    if is_refused_link("{@folder}/{matter}") { return "{@folder}/{matter}" }
+  }
+
+  for row in state.pieces.all() {
+    (matter, digest) = (row.key().matter, row.value().digest)
+    if is_refused_link("{@folder}/{matter}/{digest}") { return "{@folder}/{matter}/{digest}" }
+  }
+
+  none
+}
+
+// Any other fault is left for a read to find, since a damaged master mustn't stop the server.
+fn is_refused_link(path: Path) -> Bool {
+  entry = io.stat_no_follow(path) catch _ { return false }
+  if entry?.kind != :link { return false }
+  _ = io.stat(path) catch failure { return failure.reason is :denied }
+  false
 }
