@@ -51,6 +51,34 @@ def check_permissions_are_kept(path):
     check_folder(path, ARCHIVE, before)
 
 
+def check_nobody_gains_access(path, change=lambda: None):
+    """Looks at the hidden file after every call into the system. `change` comes partway through."""
+    staff = connect("staff")
+    get = staff.get
+    expected = permissions(path)
+    looks = []
+
+    def get_and_change(matter, number):
+        nonlocal expected
+        if number == 10:
+            change()
+            expected = permissions(path)
+        return get(matter, number)
+
+    def look(_frame, event, _function):
+        for hidden in path.parent.glob(".*") if event == "c_return" else []:
+            owner, _, mode, _ = permissions(hidden)
+            is_private = mode & (0o044 if owner == os.geteuid() else 0o444) == 0
+            looks.append(is_private or permissions(hidden) == expected)
+
+    staff.get = get_and_change
+    sys.setprofile(look)
+    staff.restore("m", path)
+    sys.setprofile(None)
+    assert looks and all(looks), f"others could read the hidden file for {expected}"
+    check_folder(path, ARCHIVE, expected)
+
+
 def check_file_is_left(path, call, effect):
     """The refusal is injected, since root may give a file to anyone."""
     before = permissions(path)
@@ -77,3 +105,23 @@ with running_server():
     check_permissions_are_kept(old_file())
     check_permissions_are_kept(old_file(access_list=list_with_reader(4003)))
     check_file_is_left(old_file(OTHER_USER), "os.fchown", PermissionError)
+
+    os.umask(0)
+    kinds = [{"mode": mode} for mode in [0, 0o040, 0o400, 0o604, 0o640, 0o666, 0o6750]]
+    for kind in [*kinds, {"access_list": list_with_reader(4003)}]:
+        for owner in [-1, OTHER_USER]:
+            path = old_file(owner, **kind)
+            check_nobody_gains_access(path)
+            os.setxattr(path.parent, "system.posix_acl_default", list_with_reader(4004))
+            check_nobody_gains_access(path)
+            check_nobody_gains_access(path, lambda: path.chmod(0o600))
+
+    # Some disks refuse a change, and some ignore it.
+    for call in ["os.fchown", "os.fchmod", "os.setxattr"]:
+        for effect in [PermissionError, None]:
+            access_list = list_with_reader(4003) if call == "os.setxattr" else None
+            check_file_is_left(old_file(access_list=access_list), call, effect)
+
+    os.umask(0o027)
+    connect("staff").restore("m", "new")
+    assert permissions(Path("new"))[2] == 0o640
