@@ -25,6 +25,7 @@
 16. No holder fetches a piece without staff being able to see that it fetched.
 17. No holder can fetch anything between seeing a question and answering it, unless that question is
     set aside.
+18. A restore never changes who can read an existing file.
 
 ## Other rules
 - Only the matters that a custodian was assigned can block its release. They do even if its own
@@ -45,6 +46,9 @@
 - A fetch that was saved counts even if its reply is lost or is `ERR down`. Sent again, it counts again.
 - `upload` also says that FILE changed if it's replaced or removed, or if just its ctime moves, as after
   a `chmod`.
+- `restore` keeps the permissions that FILE has once the last piece has arrived.
+- A piece that `visit` or `fetch` stores gets a new file's permissions, since the old ones may be why
+  it couldn't be read. A firm restricts its pieces by their folder.
 - The example client answers `missing` for a piece that it can't read.
 - A spot check covers at least 32 bytes, or all of a smaller piece. One that covers a whole piece
   clears a waiting copy, even in the visit that was under way at the order.

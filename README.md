@@ -120,7 +120,10 @@ answering from bytes that it has just fetched, even with `wrong=0`. Neither the 
 that has been cleared stops a release, so look at both before you let another holder go.
 
 The example client checks each piece against its hash. Its `restore` takes the number of pieces from
-the report, and builds the archive in a hidden `.part` file, which replaces FILE once it's whole.
+the report, and builds the archive in a hidden `.part` file, which replaces FILE once it's whole. An
+existing FILE keeps its owner, group, mode and access list, and meanwhile nobody else who can't read it
+can read the hidden file. If they can't be kept, the command fails, and leaves FILE as it was. The client
+can read access lists only on Linux, so elsewhere, restore to a new name.
 
 ## Limits
 - An order is saved as one change to every copy that it covers, and other changes wait for it. For

@@ -15,10 +15,10 @@ usage: client.py HOST:PORT upload MATTER FILE COPIES DAYS    (staff)
 """
 import collections
 import contextlib
+import errno
 import hashlib
 import os
 import re
-import shutil
 import socket
 import ssl
 import stat
@@ -27,6 +27,9 @@ from pathlib import Path
 
 MAX_PIECES = 65_536
 MAX_PIECE_SIZE = 16 << 20
+ACCESS_LISTS = {"system.posix_acl_access", "system.nfs4_acl"}
+
+Permissions = collections.namedtuple("Permissions", "owner group mode access_lists")
 
 
 class Refused(Exception):
@@ -124,11 +127,16 @@ class Connection:
         if path.exists() and not path.is_file():
             raise OSError(f"{path} isn't a regular file")
 
-        with replacing(path) as archive:
-            if path.exists():
-                shutil.copymode(path, archive.name)
+        kept = permissions_of(path)
+        with replacing(path, mode=0 if kept else 0o666) as archive:
+            if kept:
+                set_owners(archive.fileno(), kept)  # If this will fail, don't download first.
             for number in range(count):
                 archive.write(self.get(matter, number))
+
+            archive.flush()  # A later write could clear the set-ID bits.
+            if kept := permissions_of(path) or kept:  # They may have changed meanwhile.
+                set_permissions(archive.fileno(), kept)
 
     def fetch(self, matter, number, folder):
         piece = self.get(matter, number)
@@ -195,12 +203,53 @@ def has_changed(path, before):
     return any(getattr(now, field) != getattr(before, field) for field in fields)
 
 
+def permissions_of(file):
+    """Takes a path or a descriptor, and returns None if there's no such file."""
+    try:
+        status = os.stat(file)
+    except FileNotFoundError:
+        return None
+    mode = stat.S_IMODE(status.st_mode)
+    return Permissions(status.st_uid, status.st_gid, mode, access_lists_of(file))
+
+
+def access_lists_of(file):
+    if not hasattr(os, "listxattr"):
+        raise OSError("can't keep the file's access list on this system")
+    try:
+        names = os.listxattr(file)
+    except OSError as error:
+        if error.errno != errno.ENOTSUP:
+            raise
+        return {}
+    return {name: os.getxattr(file, name) for name in names if name in ACCESS_LISTS}
+
+
+def set_owners(descriptor, permissions):
+    try:
+        os.fchown(descriptor, permissions.owner, permissions.group)
+    except OSError as error:
+        raise OSError(f"can't keep the file's owner and group: {error}") from error
+
+
+def set_permissions(descriptor, permissions):
+    """The mode comes last, or it would let in the wrong group, or a list from the folder."""
+    set_owners(descriptor, permissions)
+    for name in access_lists_of(descriptor).keys() - permissions.access_lists.keys():
+        os.removexattr(descriptor, name)
+    for name, entries in permissions.access_lists.items():
+        os.setxattr(descriptor, name, entries)
+    os.fchmod(descriptor, permissions.mode)
+    if permissions_of(descriptor) != permissions:  # Some disks ignore such changes.
+        raise OSError("can't keep the file's owner, group, mode and access list")
+
+
 @contextlib.contextmanager
-def replacing(path):
+def replacing(path, mode=0o666):
     """Gives a new file, which takes the path's place only if the `with` succeeds."""
     new = path.with_name(f".{os.urandom(8).hex()}.part")  # A fetch may run beside a visit.
     try:
-        with open(new, "xb") as file:
+        with open(new, "xb", opener=lambda name, flags: os.open(name, flags, mode)) as file:
             yield file
             file.flush()
             os.fsync(file.fileno())
