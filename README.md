@@ -161,9 +161,10 @@ are 1 to 64 of `a-z 0-9 - _`, hashes are SHA-256 in lower-case hex, and pieces c
     CUSTODIAN bravo verified=3 pieces=3 visits=3 wrong=1 fetched=1 release=no short=acme/0
 
 A matter's `verified` is the number of verified copies of its weakest piece, and `short` is how many
-pieces have too few. A custodian's `fetched` is left out while it's 0.
-Its `release` is `yes`, `done`, or `no` with a piece that prevents it,
-as in `damaged=acme/0`, `short=acme/0` or `unaudited=acme/0`. Each audited matter then has a line
+pieces have too few. A custodian's `fetched` is left out while it's 0. Its `release` is `yes`, `done`, or
+`no` with a piece that prevents it, as in `damaged=acme/0`, `short=acme/0` or `unaudited=acme/0`.
+
+Each audited matter then has a line
 `AUDIT matter ordered=YYYY-MM-DD waiting=W failed=F`, whose date is in UTC and whose numbers count
 copies. The report ends with a line `DAMAGED matter piece` for each mark, by matter name and then by
 piece number.
@@ -240,7 +241,8 @@ its holder. A *request* is a visit's `ERR damaged`, as above. These gaps apply t
   task, nor whether any copy is verified.
 - A copy is cleared only by passing a question on the whole piece, and only one that was set
   after the latest order that covered it. Until then a holder's copy goes on waiting. An answer makes
-  a copy failed exactly when it's wrong and the copy is waiting, and no answer undoes that.
+  a copy failed exactly when it's wrong and the copy is waiting, and a holder's fetch exactly when the
+  copy is waiting and isn't owed. No answer or fetch undoes that.
 - A visit that began after the order leaves a copy waiting only if that piece was sent, fetched or
   requested in it.
 - A firm's numbers of cleared and waiting copies, and which ones failed, are worked out correctly.
@@ -251,12 +253,13 @@ its holder. A *request* is a visit's `ERR damaged`, as above. These gaps apply t
 - A `GET` that's answered with `OK` gives the size and the hash on record for the piece that was asked
   for, and then bytes with that hash. The hash is checked on every `GET`.
 - It goes only to staff or to a holder of the matter. Anyone else is denied before a master is read.
-- Staff are allowed any uploaded piece, and a holder any piece of its matters but the one that its open
-  question is about. That goes by matter and number, so it can still fetch another piece that has the
-  same bytes, and answer from those. That an allowed piece does go out is only tested.
-- A holder gets the bytes only once its fetch is saved. Its copy then doesn't count until it passes a
-  new question on the whole piece. Which visit sets that question is only tested.
-- Saving a holder's fetch changes no task, count of wrong answers, audit's findings or other copy. The
+- Staff are allowed any uploaded piece, and a holder any piece of its matters unless it has a question
+  open. No fetch is saved while it has one, though the bytes of an earlier fetch may still be on their
+  way. That an allowed piece does go out, and which refusal comes first, are only tested.
+- A holder gets the bytes only once its fetch is saved, which adds one to its count of fetches. Its copy
+  then doesn't count until it passes a new question on the whole piece. Which visit sets that question is
+  only tested.
+- Saving a holder's fetch changes no task, count of wrong answers or other copy, and clears no copy. The
   bounds under Visits hold whatever is fetched. That staff's fetch changes nothing but a mark is only
   tested.
 - A `GET` gets `ERR damaged` only once the mark is saved, and never makes a request.
@@ -268,7 +271,8 @@ its holder. A *request* is a visit's `ERR damaged`, as above. These gaps apply t
   them has enough such copies among the other holders, leaving out any that are waiting. No other
   command can drop a holder and leave too few. Staff get `OK` only for a release that went through.
   Whether a refusal says short or unaudited, and which piece it names, is only tested.
-- A custodian's counts of visits and of wrong answers never go down.
+- A custodian's counts of visits, of wrong answers and of fetches never go down. Its line in the report
+  shows its count of fetches whenever that isn't 0.
 - The report has a line for each matter, custodian, audit and mark, and works out `verified`, `short`
   and `pieces` correctly. It gives `release=yes` exactly when the custodian hasn't been released, and
   could be at that moment. That it prints each value under its own label is only tested.
@@ -298,9 +302,11 @@ answer.
 **Only tested,** besides what's named above: which uploads are accepted, the order of a
 visit's tasks, its share of spot checks, races between clients, and recovery from crashes and disk
 faults. test/run.py tries TLS and the files' permissions, test/decay.py tries the example client on
-damaged files, test/audit.py tries it on an audit, test/fetch.py tries its `restore` and `fetch`, and
-test/upgrade.py opens data from earlier versions. slow/most_pieces.py times a matter with the most
-pieces allowed, and slow/large_audit.py audits one that has twelve holders.
+damaged files, test/audit.py tries it on an audit, test/fetch.py tries its `restore` and `fetch`,
+test/restore.py checks who can read a restored file, and test/upload.py uploads files that change.
+test/links.py puts links in the data folder, and test/upgrade.py opens data from earlier versions.
+slow/most_pieces.py times a matter with the most pieces allowed, and
+slow/large_audit.py audits one that has twelve holders.
 
 ## The code
 talk.stet handles a connection, with protocol.stet and access.stet. uploads.stet, custody.stet and
