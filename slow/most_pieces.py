@@ -41,7 +41,9 @@ with running_server():
     assert timed("first questions", visit_together) == [(0, PIECES, 0)] * 3
     assert timed("spot checks", visit_together) == [(0, 6_554, 0)] * 3
 
+start = time.monotonic()
 with running_server():
+    print(f"restart: {time.monotonic() - start:.2f} s", flush=True)
     staff = connect("staff")
     assert timed("report", staff.report)[0].startswith("MATTER acme verified=3 ")
 
@@ -79,3 +81,4 @@ with running_server():
     fetched = timed("fetches", lambda: [bravo.get("acme", number) for number in range(PIECES)])
     assert b"".join(fetched) == Path("restored").read_bytes() == Path("archive").read_bytes()
     assert staff.report()[0].startswith(f"MATTER acme verified=1 required=2 short={PIECES} ")
+    assert f" fetched={PIECES} " in staff.report()[3]
