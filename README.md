@@ -127,8 +127,9 @@ can read access lists only on Linux, so elsewhere, restore to a new name.
 
 ## Limits
 - An order is saved as one change to every copy that it covers, and other changes wait for it. For
-  65,536 pieces that takes half a second to a second for each holder. Meanwhile those copies need up
-  to three times their usual memory.
+  65,536 pieces that takes half a second to a second for each holder. Meanwhile the server can need
+  ten times its usual memory, such as 200 MB for three holders. If that's short, the connection is reset
+  with no reply, and the audit isn't ordered.
 - A pass shows only that the firm had the bytes when it answered. A firm that downloads, passes at a
   second visit straight away and then deletes everything counts until it's next questioned, or its
   passes are old. One that fetches its pieces ahead of each question needn't keep them in between. Its
@@ -164,10 +165,9 @@ A matter's `verified` is the number of verified copies of its weakest piece, and
 pieces have too few. A custodian's `fetched` is left out while it's 0. Its `release` is `yes`, `done`, or
 `no` with a piece that prevents it, as in `damaged=acme/0`, `short=acme/0` or `unaudited=acme/0`.
 
-Each audited matter then has a line
-`AUDIT matter ordered=YYYY-MM-DD waiting=W failed=F`, whose date is in UTC and whose numbers count
-copies. The report ends with a line `DAMAGED matter piece` for each mark, by matter name and then by
-piece number.
+Each audited matter then has a line `AUDIT matter ordered=YYYY-MM-DD waiting=W failed=F`, whose date is
+in UTC and whose numbers count copies. The report ends with a line `DAMAGED matter piece` for each mark,
+by matter name and then by piece number.
 
 The findings have a line `HOLDER name cleared=C waiting=W failed=F` for each covered firm, and then
 `FAILED name piece` for each failed copy, by name and then by number.
