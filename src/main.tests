@@ -81,9 +81,29 @@ fn add_matter(matter: Str, pieces: Int, required_copies: Int, holders: [Str]) {
   for name in holders { expect send("staff", "ASSIGN {matter} {name}") == "OK" }
 }
 
-fn master_path(matter: Str, number: Int) -> Text {
-  "data/pieces/{matter}/{hash(piece_bytes(matter, number))}"
+// Returns an archive of this many bytes, cut into pieces of 500 that all differ.
+fn archive_of(size: Int) -> List<List<u8>> {
+  List.filled_by(size.ceil_div(500), number => {
+    copy piece_bytes("archive", number)[..min(500, size - 500 * number)]
+  })
 }
+
+// Like `add_matter`, for a test that chooses the bytes. The matter needs one copy.
+fn add_archive(matter: Str, pieces: [List<u8>], holders: [Str]) {
+  size = pieces.sum(piece => piece.size)
+  expect send("staff", "OPEN {matter} {size} {pieces[0].size} 1 30") == "OK {pieces.size} 0"
+  for number, piece in pieces { expect put("staff", matter, number, piece) == "OK" }
+  for name in holders { expect send("staff", "ASSIGN {matter} {name}") == "OK" }
+}
+
+fn master_path(matter: Str, number: Int) -> Text {
+  master_path_of(matter, piece_bytes(matter, number))
+}
+
+fn master_path_of(matter: Str, piece: [u8]) -> Text { "data/pieces/{matter}/{hash(piece)}" }
+
+// Returns the reply to a GET that gives this piece.
+fn piece_reply(piece: [u8]) -> Text { "OK {piece.size} {hash(piece)}\n{piece.utf8_lossy()}" }
 
 // A custodian's client, with the pieces that it has stored under names such as "acme/0".
 type Firm { name: Text, shelf: Map<Text, List<u8>> = Map() }
@@ -180,6 +200,41 @@ test "a malformed line closes the connection" {
     )
     reply = write_bytes("staff", "{line}\nOPEN acme 1 1 1 1\n", 1s)
     expect reply.bytes() == "ERR syntax\n" and reply.is_closed()
+  })
+}
+
+test "an OPEN may reach each limit, and one that goes past a limit opens nothing" {
+  with_server(() => {
+    expect send("staff", "OPEN {"n".repeat(64)} 1 1 100 36500") == "OK 1 0"
+    report = send("staff", "REPORT")
+
+    line = each(
+      "OPEN {"n".repeat(65)} 1 1 1 1",
+      "OPEN b 1 1 101 1",
+      "OPEN b 1 1 1 36501",
+      "OPEN b 1 1 1 0",
+      "OPEN b 1 1 1 {"0".repeat(2_000)}1",
+    )
+    sign_in("clerk", "staff")
+    reply = write_bytes("clerk", "{line}\n", 1s)
+    expect reply.bytes() == "ERR syntax\n" and reply.is_closed()
+    expect send("staff", "REPORT") == report
+  })
+}
+
+test "a connection is closed after five idle minutes, and each command starts them again" {
+  with_server(() => {
+    for connection in ["silent", "active"] { sign_in(connection, "staff") }
+    scenarios.wait(4m)
+    expect send("active", "REPORT") == "OK 0"
+
+    early = write_bytes("silent", "", 58s)
+    expect early.bytes() == "" and not early.is_closed()
+    late = write_bytes("silent", "", 4s)
+    expect late.bytes() == "" and late.is_closed()
+
+    scenarios.wait(1m)
+    expect send("active", "REPORT") == "OK 0"
   })
 }
 
@@ -728,6 +783,24 @@ test "a released custodian gets nothing more, even partway through a visit" {
 
     expect put("alpha", "acme", 0, piece_bytes("acme", 0)) == "ERR denied"
     expect send("staff", "ASSIGN acme alpha") == "ERR released"
+  })
+}
+
+test "a custodian whose token is taken away is locked out, but counts until it's released" {
+  with_server(() => {
+    add_archive("m", archive_of(9_700), ["alpha", "bravo"])
+    for name in ["alpha", "bravo"] { _ = settled_firm(name) }
+    send_sigterm()
+    start(["CUSTODIAN_TOKENS=alpha:{token_of("alpha")}"])
+
+    expect send("locked-out", "CUSTODIAN {token_of("bravo")}") == "ERR token"
+    sign_in("clerk", "staff")
+    expect send("clerk", "ASSIGN m bravo") == "ERR missing"
+    expect send("clerk", "REPORT").lines()[3]
+      == "CUSTODIAN bravo verified=20 pieces=20 visits=2 wrong=0 release=yes"
+    expect send("clerk", "RELEASE bravo") == "OK"
+    expect send("clerk", "REPORT").lines()[1]
+      == "MATTER m verified=1 required=1 short=0 pieces=20 uploaded=20 custodians=alpha"
   })
 }
 
@@ -1463,6 +1536,21 @@ test "a mark that a fetch sets partway through an upload stands until the piece 
   })
 }
 
+test "equal pieces share one master, but each has its own mark" {
+  with_server(() => {
+    piece = archive_of(500)[0]
+    add_archive("t", [piece, piece], [])
+    scenarios.remove_file(master_path_of("t", piece))
+    for number in 0..2 {
+      expect send("staff", "GET t {number}") == "ERR damaged t {number}"
+    }
+
+    expect put("staff", "t", 0, piece) == "OK" and marks_in(send("staff", "REPORT")) == ["t 1"]
+    expect send("staff", "GET t 1") == piece_reply(piece)
+    expect marks_in(send("staff", "REPORT")) == []
+  })
+}
+
 test "a fetch whose read times out neither sets a mark nor takes one away" {
   with_server(() => {
     add_matter("a", 1, 1, [])
@@ -1571,6 +1659,24 @@ test "a fetch fails no copy that's unsent or cleared, and its count outlasts a r
       "CUSTODIAN bravo verified=0 pieces=0 visits=3 wrong=0 fetched=1 release=done",
       "CUSTODIAN cedar verified=0 pieces=20 visits=0 wrong=0 fetched=1 release=yes",
     ]
+  })
+}
+
+test "a fetch doesn't fail a waiting copy that's owed a repair, and the repair is still sent" {
+  with_server(() => {
+    pieces = archive_of(500)
+    add_archive("a", pieces, ["bravo"])
+    var bravo = settled_firm("bravo")
+    expect send("bravo", "VISIT") == "OK 3"
+    expect send("bravo", "ANSWER {id_of(send("bravo", "NEXT"))} missing") == "OK wrong"
+    order_audit("a")
+
+    expect send("bravo", "GET a 0") == piece_reply(pieces[0])
+    expect findings("a") == ["HOLDER bravo cleared=0 waiting=1 failed=0"]
+    expect bravo.visit() == ["got a/0"]
+    expect bravo.visit()[..] is [answer] and answer.ends_with(" a/0 right")
+    expect findings("a") == ["HOLDER bravo cleared=1 waiting=0 failed=0"]
+    expect send("staff", "REPORT").contains(" verified=1 pieces=1 visits=4 wrong=1 fetched=1 ")
   })
 }
 
@@ -1708,6 +1814,26 @@ test "damage comes before an open question, and a question that's set aside stop
     expect get("alpha", "m", 1) == "ERR unanswered"
     expect send("alpha", "NEXT") == "ERR damaged m 0"
     expect get("alpha", "m", 1) == "piece" and reported("alpha", "fetched") == "1"
+  })
+}
+
+test "a fetch that's refused for an open question still clears the mark of a restored master" {
+  with_server(() => {
+    pieces = archive_of(9_700)
+    add_archive("m", pieces, ["alpha", "bravo"])
+    for name in ["alpha", "bravo"] { _ = settled_firm(name) }
+    expect send("bravo", "VISIT") == "OK 3"
+    question = send("bravo", "NEXT")
+    expect question.starts_with("ASK {id_of(question)} m 0 ")
+
+    scenarios.remove_file(master_path_of("m", pieces[5]))
+    expect send("staff", "GET m 5") == "ERR damaged m 5"
+    scenarios.write_file(master_path_of("m", pieces[5]), pieces[5])
+
+    expect send("bravo", "GET m 5") == "ERR unanswered"
+    expect send("staff", "REPORT")
+      .ends_with("\nCUSTODIAN bravo verified=20 pieces=20 visits=2 wrong=0 release=yes")
+    expect send("bravo", "NEXT") == question
   })
 }
 

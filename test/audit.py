@@ -5,7 +5,8 @@ import sys
 from pathlib import Path
 
 sys.dont_write_bytecode = True
-from run import connect, run_as, running_server
+from run import connect, refusal_of, run_as, running_server
+from client import sha256
 
 Path("archive").write_bytes(os.urandom(20 * 500))
 with running_server():
@@ -33,3 +34,24 @@ with running_server():
         "FAILED bravo 7\n"
     )
     assert run_as("staff", "findings", "m") == (0, findings, "")
+
+# A piece that has grown passes, but has to be cut before the server takes it back.
+os.mkdir("grown")
+os.chdir("grown")
+Path("archive").write_bytes(os.urandom(9_700))
+with running_server():
+    staff, bravo = connect("staff"), connect("bravo")
+    staff.upload("m", "archive", 1, 30, 500)
+    for name in ["alpha", "bravo"]:
+        staff.request(f"ASSIGN m {name}")
+        for _ in range(2):
+            connect(name).visit(name)
+
+    stored = Path("bravo/m/00005")
+    grown = stored.read_bytes() + b"!!"
+    stored.write_bytes(grown)
+    staff.request("AUDIT m")
+    assert run_as("bravo", "visit", "bravo") == (0, "received=0 right=20 wrong=0\n", "")
+    assert staff.findings("m")[1] == "HOLDER bravo cleared=20 waiting=0 failed=0"
+    assert refusal_of(bravo, f"PUT m 5 502 {sha256(grown)}", grown) == "size"
+    bravo.put("m", 5, grown[:500])

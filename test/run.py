@@ -70,9 +70,9 @@ def visit_together():
         return list(pool.map(lambda name: tuple(connect(name).visit(name).values()), FIRMS))
 
 
-def refusal_of(connection, line):
+def refusal_of(connection, line, body=b""):
     try:
-        connection.request(line)
+        connection.request(line, body)
     except Refused as refusal:
         return " ".join(refusal.args)
 
