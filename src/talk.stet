@@ -7,13 +7,13 @@ import tls
 import server/listener
 import server/rules
 import server/saved_state
-import server/slots
 import ./access { Accounts, Caller }
 import ./audits
 import ./custodians { Task }
 import ./custody { TooFewCopies }
 import ./damage
 import ./fetches
+import ./master_io
 import ./masters { Damaged, Masters }
 import ./matters { Piece, PieceId }
 import ./names { Digest, Name, TaskId }
@@ -48,10 +48,15 @@ pub fn handle_connection(edit connection: listener.Connection, service: Service)
   claim never uses respond_to_staff except [respond]
   claim never uses send_task except [respond]
   claim never uses get_piece except [respond]
-  claim never uses Masters.read except [read_master]
-  claim never uses read_master except [try_next, take_answer, get_piece]
-  claim never uses visits.request_piece except [read_master]
-  claim never uses damage.set_mark except [read_master, put_piece]
+  claim never uses Masters.read except [master_io.read_for_fetch, master_io.read_for_visit]
+  claim never uses master_io.read_for_fetch except [get_piece]
+  claim never uses master_io.read_for_visit except [send_next_step, take_answer]
+  claim never uses visits.request_piece except [master_io.read_for_visit]
+  claim never uses damage.set_mark except [
+    master_io.read_for_fetch,
+    master_io.read_for_visit,
+    put_piece,
+  ]
   claim before respond(_, _, caller, _) {
     any Accounts.sign_in returned signed_in { signed_in == caller }
   }
@@ -170,10 +175,10 @@ fn get_piece(edit connection: listener.Connection, masters: Masters, caller: Cal
 
   // Damage is reported only once it's marked, and isn't a visit's request.
   claim visits.request_piece never called
-  claim if fails Damaged(_) { save_mark(id) returned _ }
+  claim if fails Damaged(_) { master_io.save_mark(id) returned _ }
 
   piece = fetches.find_piece(database.state(), caller, id)
-  bytes = read_master(edit connection, masters, none, id, piece) else fail Damaged { piece: id }
+  bytes = master_io.read_for_fetch(edit connection, masters, id, piece)
   if caller is :custodian(name) { save_fetch(name, id) }
   connection.send(concat(["OK {piece.size} {piece.digest}\n", bytes]))
 }
@@ -208,10 +213,7 @@ fn put_piece(masters: Masters, caller: Caller, id: PieceId, piece: Piece, bytes:
   if not uploads.may_transfer(database.state(), caller, id.matter) { fail Rejection.denied }
   if names.digest_of(bytes) != piece.digest { fail Rejection.digest }
   uploads.check_piece(database.state(), id, piece)
-  with_master_locked(id, () => {
-    masters.save(id.matter, piece.digest, bytes)
-    database.change(rules.no_caller(), (state, _) => uploads.add_piece(edit state, id, piece))
-  })
+  master_io.save(masters, id, piece, bytes)
 }
 
 fn respond_to_staff(accounts: Accounts, request: StaffRequest) -> Text {
@@ -284,7 +286,7 @@ fn respond_to_custodian(
       number = database.change(rules.no_caller(), (state, _) => visits.begin(edit state, name))
       connection.send("OK {number}\n")
     }
-    :next => while not try_next(edit connection, masters, name) {}
+    :next => send_next_step(edit connection, masters, name)
     :got(id) => {
       database.change(rules.no_caller(), (state, _) => visits.confirm_receipt(edit state, name, id))
       connection.send("OK\n")
@@ -293,21 +295,25 @@ fn respond_to_custodian(
   }
 }
 
-// Returns false if it hasn't replied, because a mark came or went and the step has to be retaken.
-fn try_next(edit connection: listener.Connection, masters: Masters, name: Name) -> Bool {
-  draw = Draw.random()
-  match database.change(
-    rules.no_caller(),
-    (state, tx) => visits.next_step(edit state, name, draw, tx.now),
-  ) {
-    :task(task) => send_task(edit connection, masters, name, task)
-    :marked(id) => {
-      _ = read_master(edit connection, masters, name, id, database.state().piece(id))
-      false
-    }
-    :done(number) => {
-      connection.send("DONE {number}\n")
-      true
+// Takes steps until one has a reply.
+fn send_next_step(edit connection: listener.Connection, masters: Masters, name: Name) {
+  loop {
+    draw = Draw.random()
+    step = database.change(
+      rules.no_caller(),
+      (state, tx) => visits.next_step(edit state, name, draw, tx.now),
+    )
+
+    {
+      match step {
+        :task(task) => return send_task(edit connection, masters, name, task)
+        :done(number) => return connection.send("DONE {number}\n")
+        // This fails with the request, unless the master has been restored and loses its mark.
+        :marked(id) => _ =
+          master_io.read_for_visit(edit connection, masters, name, id, database.state().piece(id))
+      }
+    } catch Rejection.stale {
+      continue  // Another connection has moved the visit on.
     }
   }
 }
@@ -330,8 +336,7 @@ fn take_answer(
   (task, piece) = visits.open_question(database.state(), name, id)
   verdict = match checksum {
     some(given) => {
-      master =
-        read_master(edit connection, masters, name, task.piece, piece) else fail Rejection.stale
+      master = master_io.read_for_visit(edit connection, masters, name, task.piece, piece)
       verdicts.judge(task, piece, master, given)
     }
     none => verdicts.lost(task, piece)
@@ -341,12 +346,7 @@ fn take_answer(
   connection.send(if verdict.is_right { "OK right\n" } else { "OK wrong\n" })
 }
 
-fn send_task(
-  edit connection: listener.Connection,
-  masters: Masters,
-  name: Name,
-  task: Task,
-) -> Bool {
+fn send_task(edit connection: listener.Connection, masters: Masters, name: Name, task: Task) {
   claim before Masters.read(_, id, _) { task.job is :send and id == task.piece }
 
   // A piece goes out whole, just as it was read and checked against its hash.
@@ -360,86 +360,11 @@ fn send_task(
   match task.job {
     :send => {
       piece = database.state().piece(task.piece)
-      bytes = read_master(edit connection, masters, name, task.piece, piece) else return false
+      bytes = master_io.read_for_visit(edit connection, masters, name, task.piece, piece)
       connection.send(concat(["SEND {subject} {piece.size} {piece.digest}\n", bytes]))
     }
     :ask(question) => connection.send("ASK {subject} {question.offset} {question.length}\n")
   }
-
-  true
-}
-
-// Reads a master, and marks or unmarks the piece by what it finds. If it's damaged, this fails with
-// the request for the visitor's copy, or returns none if no request is due. A fetch is no part of a
-// visit, so it has no visitor.
-fn read_master(
-  edit connection: listener.Connection,
-  masters: Masters,
-  visitor: Name?,
-  id: PieceId,
-  piece: Piece,
-) -> List<u8>? {
-  claim if succeeds and result is some(bytes) { piece.describes(bytes) }
-
-  // A piece is marked only if its master couldn't be read, and unmarked only if it could.
-  claim before visits.request_piece(_, holder, marked) {
-    visitor == holder and marked == id and Masters.read(id: id, piece: piece) failed _
-  }
-
-  claim before damage.set_mark(_, marked, is_marked) {
-    marked == id
-      and if is_marked {
-        Masters.read(id: id, piece: piece) failed _
-      } else {
-        Masters.read(id: id, piece: piece) returned _
-      }
-  }
-
-  connection.reserve_memory(2 * piece.size)  // The caller copies the bytes once.
-  with_master_locked(id, () => {
-    is_marked = database.state().marks.has(id)
-    bytes = masters.read(id, piece) catch failure {
-      // Every visit tries a marked master, so one whose reads hang mustn't stop them with ERR down.
-      if failure is io.Error(fault) and not is_marked { fail fault }
-
-      Log.line("the master of piece {id.number} of {id.matter} is damaged: upload it again")
-      name = visitor else {
-        save_mark(id)
-        return none
-      }
-
-      is_requested = database.change(rules.no_caller(), (state, tx) => {
-        tx.allow_when_full()  // Without the mark, a release could still go through.
-        visits.request_piece(edit state, name, id)
-      })
-
-      if is_requested { fail Damaged { piece: id } }
-      return none
-    }
-
-    if is_marked {
-      database.change(rules.no_caller(), (state, _) => damage.set_mark(edit state, id, false))
-    }
-
-    some(bytes)
-  })
-}
-
-fn save_mark(id: PieceId) {
-  claim if succeeds {
-    saved_state.Database.change returned _ and damage.set_mark(id: id, is_marked: true) returned _
-  }
-
-  database.change(rules.no_caller(), (state, tx) => {
-    tx.allow_when_full()
-    damage.set_mark(edit state, id, true)
-  })
-}
-
-// A master's file and its mark change in two steps. Without the lock, a PUT and a read that overlap
-// could leave a mark on a mended master, or take one off a damaged master.
-inline fn with_master_locked<R, E>(id: PieceId, work: fn() -> R fails E) -> R {
-  slots.run_when_free("{id.matter}/{id.number}", () => 1, forever, work) else fail Rejection.busy
 }
 
 pub fn send_goodbye(socket: net.Conn, reason: listener.EndReason) {
