@@ -1,18 +1,17 @@
 // These tests run the real main on a simulated network, disk and clock.
-import codec
 import random
-import sha256
 import tasks
 import time
-import server/scenarios {
-  checkpoint, day, move_clock, power_loss, send_sigterm, start, write_bytes,
+import server/scenarios { checkpoint, day, move_clock, send_sigterm, start, write_bytes }
+import ./scenes/firm { Firm, leave_one_good_copy, settled_firm, settled_pair, whole_passes }
+import ./scenes/helpers {
+  add_archive, add_matter, archive_of, field_of, findings, firms, get, hash, id_of, marks_in,
+  master_path, master_path_of, number_in, order_audit, piece_bytes, piece_reply, put,
+  reconnect_everyone, reported, restart_after_kill, restart_after_power_loss, send, sign_in,
+  sign_in_everyone, token_of,
 }
 
 with scenarios
-
-const firms: List<Text> = ["alpha", "bravo", "cedar"]
-
-fn token_of(name: Str) -> Text { "{name}-0123456789abcdef" }
 
 fn with_server(scenario: fn()) {
   custodians = (firms + ["delta"]).map(name => "{name}:{token_of(name)}").join(",")
@@ -30,136 +29,6 @@ fn with_server(scenario: fn()) {
     },
   )
 }
-
-// Sends a line on the named connection, which stays open. The reply is empty if there wasn't one.
-fn send(connection: Str, line: Str) -> Text {
-  write_bytes(connection, "{line}\n", 10s).bytes().utf8_lossy().trim_end()
-}
-
-fn sign_in(connection: Str, name: Str) {
-  role = if name == "staff" { "STAFF" } else { "CUSTODIAN" }
-  expect send(connection, "{role} {token_of(name)}") == "OK"
-}
-
-// Gives staff and each firm a connection under its own name.
-fn sign_in_everyone() {
-  sign_in("staff", "staff")
-  for name in firms { sign_in(name, name) }
-}
-
-fn reconnect_everyone() {
-  scenarios.close("staff")
-  for name in firms { scenarios.close(name) }
-  sign_in_everyone()
-}
-
-fn restart_after_power_loss() {
-  power_loss()
-  start([])
-  reconnect_everyone()
-}
-
-fn hash(bytes: [u8]) -> Text { codec.hex(sha256.sha256(bytes)) }
-
-fn put(connection: Str, matter: Str, number: Int, bytes: [u8]) -> Text {
-  request = concat(["PUT {matter} {number} {bytes.size} {hash(bytes)}\n", bytes])
-  write_bytes(connection, request, 10s).bytes().utf8_lossy().trim_end()
-}
-
-// Returns bytes that differ from one piece to another, and along each piece.
-fn piece_bytes(matter: Str, number: Int) -> List<u8> {
-  List.filled_by(8, part => hash("{matter} {number} {part}")).join("").into_bytes()
-}
-
-// Uploads a matter whose passed questions count for 30 days, and assigns it to `holders`.
-fn add_matter(matter: Str, pieces: Int, required_copies: Int, holders: [Str]) {
-  expect send("staff", "OPEN {matter} {pieces * 512} 512 {required_copies} 30") == "OK {pieces} 0"
-  for number in 0..pieces {
-    expect put("staff", matter, number, piece_bytes(matter, number)) == "OK"
-  }
-
-  for name in holders { expect send("staff", "ASSIGN {matter} {name}") == "OK" }
-}
-
-// Returns an archive of this many bytes, cut into pieces of 500 that all differ.
-fn archive_of(size: Int) -> List<List<u8>> {
-  List.filled_by(size.ceil_div(500), number => {
-    copy piece_bytes("archive", number)[..min(500, size - 500 * number)]
-  })
-}
-
-// Like `add_matter`, for a test that chooses the bytes. The matter needs one copy.
-fn add_archive(matter: Str, pieces: [List<u8>], holders: [Str]) {
-  size = pieces.sum(piece => piece.size)
-  expect send("staff", "OPEN {matter} {size} {pieces[0].size} 1 30") == "OK {pieces.size} 0"
-  for number, piece in pieces { expect put("staff", matter, number, piece) == "OK" }
-  for name in holders { expect send("staff", "ASSIGN {matter} {name}") == "OK" }
-}
-
-fn master_path(matter: Str, number: Int) -> Text {
-  master_path_of(matter, piece_bytes(matter, number))
-}
-
-fn master_path_of(matter: Str, piece: [u8]) -> Text { "data/pieces/{matter}/{hash(piece)}" }
-
-// Returns the reply to a GET that gives this piece.
-fn piece_reply(piece: [u8]) -> Text { "OK {piece.size} {hash(piece)}\n{piece.utf8_lossy()}" }
-
-// A custodian's client, with the pieces that it has stored under names such as "acme/0".
-type Firm { name: Text, shelf: Map<Text, List<u8>> = Map() }
-
-// Does the task in a reply to NEXT, and returns what happened, such as "got acme/0".
-fn Firm.do_task(edit self, task: Str) -> Text {
-  (line, body) = task.cut('\n')
-  match line.split(' ').list()[..] {
-    ["SEND", id, matter, number, size, digest] => {
-      bytes = body else panic("no piece")
-      expect "{bytes.size}" == size and hash(bytes) == digest
-      @shelf["{matter}/{number}"] = copy bytes.bytes
-      expect send(@name, "GOT {id}") == "OK"
-      "got {matter}/{number}"
-    }
-    ["ASK", id, matter, number, offset, length] => {
-      reply = send(@name, "ANSWER {id} {@checksum(line)}")
-      if reply == "ERR damaged {matter} {number}" { return "unjudged {matter}/{number}" }
-      verdict = reply.strip_prefix("OK ") else panic("the answer was refused")
-      is_whole = offset == "0" and length == "512"
-      "{if is_whole { "whole" } else { "spot" }} {matter}/{number} {verdict}"
-    }
-    ["ERR", "damaged", matter, number] => "damaged {matter}/{number}"
-    else => panic("not a task: {line}")
-  }
-}
-
-fn Firm.checksum(self, question: Str) -> Text {
-  ["ASK", id, matter, number, offset, length] =
-    question.split(' ').list()[..] else panic("not a question: {question}")
-  bytes = @shelf.get("{matter}/{number}") else return "missing"
-  hash(concat([id, bytes[number_in(offset)..][..number_in(length)]]))
-}
-
-// Changes one bit of a stored piece.
-fn Firm.flip_bit(edit self, piece: Str, at: Int) {
-  edit bytes = @shelf.get(piece) else panic("no such piece")
-  bytes[at] ^= 1
-}
-
-// Makes a whole visit, and returns what happened in it.
-fn Firm.visit(edit self) -> List<Text> {
-  expect send(@name, "VISIT").starts_with("OK ")
-  var events = List<Text>()
-  loop {
-    task = send(@name, "NEXT")
-    if task.starts_with("DONE ") { return events }
-    event = @do_task(task)
-    expect not (event.starts_with("damaged ") and events.has(event))  // or it would never end
-    events.push(event)
-  }
-}
-
-fn number_in(word: Str) -> Int { word.to_int() else panic("not a number: {word}") }
-
-fn id_of(task: Str) -> Text { task.split(' ').get(1) else panic("not a task: {task}") }
 
 // ## Connections
 
@@ -501,14 +370,6 @@ test "a piece that's refused isn't written, over a master or beside it" {
 
 // ## The schedule
 
-// Returns a firm that has downloaded its pieces and passed a question on each.
-fn settled_firm(name: Str) -> Firm {
-  var firm = Firm { name }
-  _ = firm.visit()
-  expect firm.visit().all(event => event.ends_with(" right"))
-  firm
-}
-
 test "each visit spot-checks a tenth of the pieces, taking those that have waited longest" {
   with_server(() => {
     add_matter("zeta", 11, 1, ["alpha"])
@@ -581,20 +442,6 @@ test "a custodian that has lost a matter gets all of it back in one visit, and n
 }
 
 // ## The report
-
-fn reported(subject: Str, field: Str) -> Text { field_of(send("staff", "REPORT"), subject, field) }
-
-// Returns one field from a report's line about a matter or a custodian.
-fn field_of(report: Str, subject: Str, field: Str) -> Text {
-  line = report.lines().first_where(line => line.split(' ').get(1) == subject)
-    else panic("{subject} isn't in the report")
-  line.split(' ').filter_map(word => word.strip_prefix("{field}=")).join("")
-}
-
-// Returns what follows each DAMAGED, such as "acme 0".
-fn marks_in(report: Str) -> List<Text> {
-  report.lines().filter_map(line => line.strip_prefix("DAMAGED ")).map(mark => "{mark}")
-}
 
 test "the report gives each matter the count of its weakest piece" {
   with_server(() => {
@@ -836,32 +683,11 @@ test "when a release races a NEXT, that piece is the last that the custodian can
 
 // ## Damaged masters
 
-// Loses the master of a one-piece matter, and has bravo find that out with a copy that has rotted.
-// Returns alpha, which has the last good copy, and bravo.
-fn leave_one_good_copy() -> (Firm, Firm) {
-  add_matter("a", 1, 1, ["alpha", "bravo"])
-  var alpha = settled_firm("alpha"), bravo = settled_firm("bravo")
-  scenarios.remove_file(master_path("a", 0))
-  zeros = List.filled(512, u8(0))
-  bravo.shelf["a/0"] = zeros
-
-  expect send("bravo", "VISIT") == "OK 3"
-  question = send("bravo", "NEXT")
-  expect send("bravo", "ANSWER {id_of(question)} {bravo.checksum(question)}") == "ERR damaged a 0"
-  expect put("bravo", "a", 0, zeros) == "ERR exists"
-  expect send("bravo", "NEXT") == "DONE 3"
-  (alpha, bravo)
-}
-
 test "the last good copy of a piece isn't released while its master is damaged" {
   with_server(() => {
     _ = leave_one_good_copy()
     match each("none", "kill", "power") {
-      "kill" => {
-        scenarios.kill()
-        start([])
-        reconnect_everyone()
-      }
+      "kill" => restart_after_kill()
       "power" => restart_after_power_loss()
       else => {}
     }
@@ -1151,22 +977,6 @@ test "a PUT doesn't take away the mark of damage that comes just after it writes
 
 // ## Audits
 
-// Returns alpha and bravo, which have each completed two visits for a matter m of 20 pieces.
-fn settled_pair() -> (Firm, Firm) {
-  add_matter("m", 20, 1, ["alpha", "bravo"])
-  (settled_firm("alpha"), settled_firm("bravo"))
-}
-
-fn order_audit(matter: Str) { expect send("staff", "AUDIT {matter}") == "OK" }
-
-// Returns the lines after the reply's first, which has to count them.
-fn findings(matter: Str) -> List<Text> {
-  reply = send("staff", "FINDINGS {matter}")
-  lines = reply.lines()
-  expect lines[0] == "OK {lines.size - 1}"
-  lines[1..].map(line => "{line}")
-}
-
 test "only staff order an audit or see its findings, and only a matter with a holder has one" {
   with_server(() => {
     add_matter("m", 1, 1, ["alpha"])
@@ -1267,10 +1077,6 @@ test "a spot check clears a copy only if it covers the whole piece" {
   })
 }
 
-fn whole_passes(matter: Str, pieces: Int) -> List<Text> {
-  List.filled_by(pieces, number => "whole {matter}/{number} right")
-}
-
 test "an audit's questions wait for a new visit, and leave it its share of spot checks" {
   with_server(() => {
     add_matter("other", 10, 1, ["alpha"])
@@ -1355,9 +1161,7 @@ test "an audit finds a flipped bit, and holds up releases until its repair has p
         "CUSTODIAN bravo verified=20 pieces=20 visits=2 wrong=0 release=no unaudited=m/0",
         "AUDIT m ordered={today} waiting=40 failed=0",
       ]
-      scenarios.kill()
-      start([])
-      reconnect_everyone()
+      restart_after_kill()
     }
 
     events = bravo.visit()
@@ -1474,14 +1278,6 @@ test "a released firm keeps its findings until the next order, but has nothing w
 }
 
 // ## Fetches
-
-// Returns "piece" if the reply is exactly the piece that was uploaded, and otherwise the reply.
-fn get(connection: Str, matter: Str, number: Int) -> Text {
-  bytes = piece_bytes(matter, number)
-  reply = write_bytes(connection, "GET {matter} {number}\n", 10s).bytes()
-  if reply == concat(["OK 512 {hash(bytes)}\n", bytes]) { return "piece" }
-  reply.utf8_lossy().trim_end()
-}
 
 test "staff fetch any piece that has been uploaded, and that changes nothing" {
   with_server(() => {
