@@ -1,374 +1,131 @@
-// Months of random events, in which the server has to agree with an auditor's model.
+// Months of random events, in which the server has to agree with the model in auditor.tests.
 import random
-import server/scenarios { day, move_clock }
+import server/scenarios
 import ../main { with_server }
+import ./auditor { Auditor, ModelMatter, WatchedMasters, model_matters }
 import ./firm { Firm }
-import ./helpers {
-  add_matter, field_of, firms, get, marks_in, master_path, number_in, piece_bytes, put, reported,
-  restart_after_power_loss, send,
-}
+import ./helpers { add_matter, restart_after_power_loss }
 
 with scenarios
 
-data ModelMatter { name: Text, pieces: Int, required_copies: Int }
+type Event =
+  | assignment
+  | flipped_bit
+  | lost_piece
+  | idle_week
+  | outage
+  | release
+  | report
+  | damaged_master
+  | mended_master
+  | audit
+  | fetch
+  | visit_step
 
-const model_matters: List<ModelMatter> = [
-  ModelMatter { name: "acme", pieces: 11, required_copies: 1 },
-  ModelMatter { name: "zeta", pieces: 3, required_copies: 2 },
-]
-
-// The state of the server's own disk, by names such as "acme/0".
-type WatchedMasters {
-  damaged: Set<Text> = Set(),
-  marked: Set<Text> = Set(),  // Somebody has been told of these.
-}
-
-fn WatchedMasters.damage(edit self, matter: Str, number: Int) {
-  scenarios.write_file(master_path(matter, number), "rot")
-  @damaged.add("{matter}/{number}")
-}
-
-fn WatchedMasters.restore_file(edit self, piece: Str) {
-  (matter, number) = parts_of(piece)
-  scenarios.write_file(master_path(matter, number), piece_bytes(matter, number))
-  @damaged.swap_remove(piece)
-}
-
-// The mark of a restored file may go at any step of a holder's visit, so this has to ask.
-fn WatchedMasters.note_cleared_marks(edit self, matters: Set<Text>) {
-  for piece in @marked.difference(@damaged) {
-    (matter, number) = parts_of(piece)
-    if matters.has(matter) and not marks_in(send("staff", "REPORT")).has("{matter} {number}") {
-      @marked.swap_remove(piece)
-    }
-  }
-}
-
-fn WatchedMasters.mend(edit self, piece: Str) {
-  (matter, number) = parts_of(piece)
-  expect put("staff", matter, number, piece_bytes(matter, number)) == "OK"
-  @damaged.swap_remove(piece)
-  @marked.swap_remove(piece)
-}
-
-// Returns whether it got the piece.
-fn WatchedMasters.fetch(edit self, connection: Str, piece: Str) -> Bool {
-  (matter, number) = parts_of(piece)
-  is_whole = not @damaged.has(piece)
-  expect get(connection, matter, number)
-    == if is_whole { "piece" } else { "ERR damaged {matter} {number}" }
-  if is_whole { @marked.swap_remove(piece) } else { @marked.add(piece) }
-  is_whole
-}
-
-fn WatchedMasters.marks_in_order(self) -> List<(Text, Int)> {
-  @marked.keys().map(piece => parts_of(piece)).sorted()
-}
-
-fn parts_of(piece: Str) -> (Text, Int) {
-  (matter, number) = piece.cut('/')
-  (matter, number_in(number else ""))
-}
-
-// What an auditor could work out about one firm just by watching its connection.
-type Watched {
-  firm: Firm,
-  matters: Set<Text> = Set(),
-  visits_unquestioned: Map<Text, Int> = Map(),  // for each piece that it was assigned
-  passed_on: Map<Text, Int> = Map(),            // the day of each pass that still stands
-  owed: Set<Text> = Set(),
-  requested: Set<Text> = Set(),      // ERR damaged was its latest task on these.
-  requested_now: Set<Text> = Set(),  // and for these, that was in this visit
-  put_off: Set<Text> = Set(),        // It fetched these in this visit, which won't question them.
-  fetches: Int = 0,
-  is_released: Bool = false,
-  is_visiting: Bool = false,
-  audit: WatchedAudit = WatchedAudit {},
-}
-
-// Where one firm's pieces stand in the latest audits of their matters.
-type WatchedAudit {
-  matters: Set<Text> = Set(),
-  waiting: Set<Text> = Set(),
-  due: Set<Text> = Set(),  // The visit that's under way has yet to deal with these.
-  cleared: Set<Text> = Set(),
-  failed: Set<Text> = Set(),
-}
-
-fn ModelMatter.piece_names(self) -> List<Text> {
-  List.filled_by(@pieces, number => "{@name}/{number}")
-}
-
-fn WatchedAudit.start_again(edit self, matter: ModelMatter, is_holder: Bool) {
-  pieces = Set.of(matter.piece_names())
-  @due = @due.difference(pieces)
-  @cleared = @cleared.difference(pieces)
-  @failed = @failed.difference(pieces)
-  if is_holder {
-    @matters.add(matter.name)
-    @waiting.add_all(pieces)
-  } else {
-    @matters.swap_remove(matter.name)
-  }
-}
-
-fn WatchedAudit.note_answer(edit self, piece: Str, is_whole: Bool, is_right: Bool) {
-  if not is_right and @waiting.has(piece) { @failed.add(piece) }
-  if is_right and is_whole and @waiting.swap_remove(piece) { @cleared.add(piece) }
-}
-
-fn expected_findings(watched: [Watched], matter: ModelMatter) -> Text {
-  covered = watched.filter(it => it.audit.matters.has(matter.name))
-  if covered.is_empty() { return "ERR missing" }
-
-  pieces = matter.piece_names()
-  var lines = covered.map(it => {
-    "HOLDER {it.firm.name} cleared={pieces.count(piece => it.audit.cleared.has(piece))}"
-      + " waiting={pieces.count(piece => it.audit.waiting.has(piece))}"
-      + " failed={pieces.count(piece => it.audit.failed.has(piece))}"
-  })
-
-  for it in covered {
-    for number, piece in pieces {
-      if it.audit.failed.has(piece) { lines.push("FAILED {it.firm.name} {number}") }
-    }
-  }
-
-  (["OK {lines.size}"] + lines).join("\n")
-}
-
-fn Watched.assign(edit self, matter: ModelMatter) {
-  reply = send("staff", "ASSIGN {matter.name} {@firm.name}")
-  expect reply == if @is_released { "ERR released" } else { "OK" }
-  if @is_released or not @matters.add(matter.name) { return }
-  for number in 0..matter.pieces {
-    @visits_unquestioned["{matter.name}/{number}"] = 0
-    @owed.add("{matter.name}/{number}")
-  }
-}
-
-fn Watched.fetch(edit self, edit masters: WatchedMasters, piece: Str) {
-  (matter, number) = parts_of(piece)
-  if not @matters.has(matter) {
-    expect get(@firm.name, matter, number) == "ERR denied"
-    return
-  }
-
-  if not masters.fetch(@firm.name, piece) { return }
-  @fetches += 1
-  if @audit.waiting.has(piece) and not @owed.has(piece) { @audit.failed.add(piece) }
-  @firm.shelf[piece] = piece_bytes(matter, number)
-  had_passed = @passed_on.swap_remove(piece) is not none
-  if @is_visiting
-      and had_passed
-      and not @requested.has(piece)
-      and @visits_unquestioned[piece] < 10 {
-    @put_off.add(piece)
-    @audit.due.swap_remove(piece)
-  }
-}
-
-// Does one task, or completes the visit.
-fn Watched.take_step(edit self, edit masters: WatchedMasters, today: Int) {
-  if @matters.is_empty() { return }
-  expect send(@firm.name, "VISIT").starts_with("OK ")
-  if not @is_visiting { @audit.due = @audit.waiting }
-  @is_visiting = true
-  task = send(@firm.name, "NEXT")
-  masters.note_cleared_marks(@matters)
-  if task.starts_with("DONE") { return @complete_visit(masters) }
-
-  words = @firm.do_task(task).split(' ').map(word => "{word}")
-  (event, piece) = (words[0], words[1])
-  expect not @requested_now.has(piece)
-  expect event == "damaged" or not @put_off.has(piece)
-  expect event == "damaged" or not masters.marked.has(piece)
-  expect event != "spot" or not @requested.has(piece)
-  needs_whole = @audit.due.has(piece) or @requested.has(piece) or not @passed_on.has(piece)
-  expect event != if needs_whole { "spot" } else { "whole" }
-  expect event != "spot" or @owed.has_all(@audit.due)
-  @requested.swap_remove(piece)
-  @audit.due.swap_remove(piece)
-
-  match event {
-    "got" => expect @owed.swap_remove(piece)
-    "damaged" | "unjudged" => {
-      expect masters.damaged.has(piece)
-      masters.marked.add(piece)
-      @requested.add(piece)
-      @requested_now.add(piece)
-      @visits_unquestioned[piece] = 0
-      if event == "unjudged" { @passed_on.swap_remove(piece) }
-    }
-    else => {
-      expect not @owed.has(piece)
-      @visits_unquestioned[piece] = 0
-      @audit.note_answer(piece, is_whole: event == "whole", is_right: words[2] == "right")
-      if words[2] == "right" { @passed_on[piece] = today } else { @note_wrong_answer(piece) }
-    }
-  }
-}
-
-// A visit leaves a piece undone only if it requested it, and it requests every one that's marked.
-fn Watched.complete_visit(edit self, masters: WatchedMasters) {
-  expect @requested_now.has_all(@owed) and @requested_now.has_all(@requested)
-  for piece in @visits_unquestioned.keys() {
-    expect @requested_now.has(piece) or not masters.marked.has(piece)
-    @visits_unquestioned.increment(piece)
-    expect @visits_unquestioned[piece] <= 10
-  }
-
-  expect @audit.due.is_empty()
-  @requested_now.clear()
-  @put_off.clear()
-  @is_visiting = false
-}
-
-fn Watched.note_wrong_answer(edit self, piece: Str) {
-  @owed.add(piece)
-  (matter, number) = parts_of(piece)
-  for distance in -2..=2 { @passed_on.swap_remove("{matter}/{number + distance}") }
-}
-
-fn weakest_count(watched: [Watched], matter: ModelMatter, today: Int) -> Int {
-  holders = watched.filter(it => not it.is_released)
-  counts = List.filled_by(matter.pieces, number => {
-    holders.count(it => it.passed_on.get("{matter.name}/{number}") is some(on) and today - on < 30)
-  })
-
-  counts.min() else panic("no pieces")
-}
-
-// Returns the reply to a release that no mark is in the way of.
-fn expected_release(watched: [Watched], leaver: Watched, today: Int) -> Text {
-  others = watched.filter(it => it.firm.name != leaver.firm.name)
-  for reason in ["short", "unaudited"] {
-    for matter in model_matters.filter(it => leaver.matters.has(it.name)) {
-      for number, piece in matter.piece_names() {
-        left = others.count(it => {
-          it.passed_on.get(piece) is some(on)
-            and today - on < 30
-            and (reason == "short" or not it.audit.waiting.has(piece))
-        })
-
-        if left < matter.required_copies { return "ERR {reason} {matter.name} {number}" }
-      }
-    }
-  }
-
-  "OK"
+// The roll is from 0 to 99, so each range is that event's chance in percent.
+table event_for(roll: Int) -> Event {
+  0..=3   => :assignment
+  4..=5   => :flipped_bit
+  6       => :lost_piece
+  7..=8   => :idle_week
+  9       => :outage
+  10..=14 => :release
+  15..=24 => :report
+  25..=27 => :damaged_master
+  28..=31 => :mended_master
+  32      => :audit
+  33..=44 => :fetch
+  else    => :visit_step
 }
 
 test "through months of decay, outages and releases, the server agrees with an auditor" {
   set_time_limit(120s)
-  check_against_auditor(each(1, 2, 3), damages_masters: false)
+  auditor =
+    check_against_auditor(each(1, 2, 3), without: [:damaged_master, :mended_master, :audit, :fetch])
+  expect auditor.watched.any(it => it.is_released)
 }
 
 test "the server agrees with an auditor while its own masters decay too" {
   set_time_limit(120s)
-  check_against_auditor(each(1, 2, 3, 4), damages_masters: true)
+  _ = check_against_auditor(each(1, 2, 3, 4), without: [:audit, :fetch])
 }
 
 test "the server agrees with an auditor while staff order audits" {
   set_time_limit(120s)
-  check_against_auditor(each(1, 2, 3, 4), damages_masters: each(false, true), orders_audits: true)
+  without: List<Event> = each([:damaged_master, :mended_master, :fetch], [:fetch])
+  _ = check_against_auditor(each(1, 2, 3, 4), without)
 }
 
 test "the server agrees with an auditor while everyone fetches pieces" {
   set_time_limit(120s)
-  check_against_auditor(
-    each(1, 2, 3, 4),
-    damages_masters: true,
-    orders_audits: true,
-    fetches_pieces: true,
-  )
+  _ = check_against_auditor(each(1, 2, 3, 4), without: [])
 }
 
-fn check_against_auditor(
-  seed: u64,
-  damages_masters: Bool,
-  orders_audits: Bool = false,
-  fetches_pieces: Bool = false,
-) {
-  var rng = random.new(seed), masters = WatchedMasters {}
+// Returns the model as the run leaves it. A step of a visit replaces any event that's left out.
+fn check_against_auditor(seed: u64, without: [Event]) -> Auditor {
+  var rng = random.new(seed), auditor = Auditor()
   with_server(() => {
     for matter in model_matters {
       add_matter(matter.name, matter.pieces, matter.required_copies, [])
     }
 
-    var watched = firms.map(name => Watched { firm: Firm { name } }), today = 0
     for step in 0..900 {
-      index = rng.below(watched.size)
-      name = watched[index].firm.name
-      match rng.below(100) {
-        0..=3 => watched[index].assign(model_matters[rng.below(model_matters.size)])
-        4..=5 => if rng.choice(watched[index].firm.shelf.keys()) is some(piece) {
-          watched[index].firm.flip_bit(piece, rng.below(512))
-        }
-        6 => if rng.choice(watched[index].firm.shelf.keys()) is some(piece) {
-          watched[index].firm.shelf.swap_remove(piece)
-        }
-        7..=8 => {
-          move_clock(day * 7)
-          today += 7
-        }
-        9 => restart_after_power_loss()
-        10..=14 => if step > 600 and not watched[index].matters.is_empty() {
-          mark = masters.marks_in_order()
-            .filter(((matter, _)) => watched[index].matters.has(matter))
-            .first()
-          expected = mark.map(((matter, number)) => "ERR damaged {matter} {number}")
-            else expected_release(watched, watched[index], today)
-          can_go = expected == "OK"
-          expect reported(name, "release") == if can_go { "yes" } else { "no" }
-          expect send("staff", "RELEASE {name}") == expected
-          if can_go {
-            audit = WatchedAudit { ..watched[index].audit, waiting: Set() }
-            fetches = watched[index].fetches
-            watched[index] = Watched { firm: Firm { name }, fetches, is_released: true, audit }
-          }
-        }
-        15..=24 => {
-          report = send("staff", "REPORT")
-          expect marks_in(report)
-            == masters.marks_in_order().map(((matter, number)) => "{matter} {number}")
-          for matter in model_matters {
-            expect field_of(report, matter.name, "verified")
-              == "{weakest_count(watched, matter, today)}"
-            expect send("staff", "FINDINGS {matter.name}") == expected_findings(watched, matter)
-          }
-
-          for it in watched.filter(it => it.is_released or not it.matters.is_empty()) {
-            expect field_of(report, it.firm.name, "fetched")
-              == if it.fetches == 0 { "" } else { "{it.fetches}" }
-          }
-        }
-        25..=27 if damages_masters => {
-          matter = model_matters[rng.below(model_matters.size)]
-          masters.damage(matter.name, rng.below(matter.pieces))
-        }
-        28..=31 if damages_masters => if rng.choice(masters.damaged.keys()) is some(piece) {
-          if rng.below(2) == 0 { masters.mend(piece) } else { masters.restore_file(piece) }
-        }
-        32 if orders_audits => {
-          matter = model_matters[rng.below(model_matters.size)]
-          is_held = watched.any(it => it.matters.has(matter.name))
-          expect send("staff", "AUDIT {matter.name}") == if is_held { "OK" } else { "ERR unheld" }
-          for edit it in watched { it.audit.start_again(matter, it.matters.has(matter.name)) }
-        }
-        33..=44 if fetches_pieces => {
-          matter = model_matters[rng.below(model_matters.size)]
-          piece = "{matter.name}/{rng.below(matter.pieces)}"
-          if rng.below(4) == 0 {
-            _ = masters.fetch("staff", piece)
-          } else {
-            watched[index].fetch(edit masters, piece)
-          }
-        }
-        else => watched[index].take_step(edit masters, today)
-      }
+      index = rng.below(auditor.watched.size)
+      event = event_for(rng.below(100))
+      if event is :release and step <= 600 { continue }  // A released firm has nothing left to do.
+      play(edit auditor, if without.has(event) { :visit_step } else { event }, index, edit rng)
     }
-
-    expect damages_masters or watched.any(it => it.is_released)
   })
+
+  auditor
+}
+
+// An event that's about one firm happens to the one at `index`.
+fn play(edit auditor: Auditor, event: Event, index: Int, edit rng: random.Rng) {
+  match event {
+    :assignment => auditor.watched[index].assign(any_matter(edit rng))
+    :flipped_bit => flip_any_bit(edit auditor.watched[index].firm, edit rng)
+    :lost_piece => lose_any_piece(edit auditor.watched[index].firm, edit rng)
+    :idle_week => auditor.pass_week()
+    :outage => restart_after_power_loss()
+    :release => auditor.try_release(index)
+    :report => auditor.check_report_and_findings()
+    :damaged_master => damage_any_master(edit auditor.masters, edit rng)
+    :mended_master => mend_any_master(edit auditor.masters, edit rng)
+    :audit => auditor.try_audit(any_matter(edit rng))
+    :fetch => fetch_any_piece(edit auditor, index, edit rng)
+    :visit_step => auditor.watched[index].take_step(edit auditor.masters, auditor.today)
+  }
+}
+
+fn any_matter(edit rng: random.Rng) -> ModelMatter { model_matters[rng.below(model_matters.size)] }
+
+fn flip_any_bit(edit firm: Firm, edit rng: random.Rng) {
+  piece = rng.choice(firm.shelf.keys()) else return
+  firm.flip_bit(piece, rng.below(512))
+}
+
+fn lose_any_piece(edit firm: Firm, edit rng: random.Rng) {
+  piece = rng.choice(firm.shelf.keys()) else return
+  firm.shelf.swap_remove(piece)
+}
+
+fn damage_any_master(edit masters: WatchedMasters, edit rng: random.Rng) {
+  matter = any_matter(edit rng)
+  masters.damage(matter.name, rng.below(matter.pieces))
+}
+
+fn mend_any_master(edit masters: WatchedMasters, edit rng: random.Rng) {
+  piece = rng.choice(masters.damaged.keys()) else return
+  if rng.below(2) == 0 { masters.mend(piece) } else { masters.restore_file(piece) }
+}
+
+fn fetch_any_piece(edit auditor: Auditor, index: Int, edit rng: random.Rng) {
+  matter = any_matter(edit rng)
+  piece = "{matter.name}/{rng.below(matter.pieces)}"
+  if rng.below(4) == 0 {
+    _ = auditor.masters.fetch("staff", piece)
+  } else {
+    auditor.watched[index].fetch(edit auditor.masters, piece)
+  }
 }
