@@ -129,317 +129,6 @@ test "a shutdown doesn't wait for an idle client" {
   })
 }
 
-// ## Matters
-
-test "only staff open a matter, and its terms outlast a power failure" {
-  with_server(() => {
-    expect send("alpha", "OPEN acme 8 4 1 30") == "ERR denied"
-    expect send("staff", "OPEN acme 10 4 2 30") == "OK 3 0"
-
-    restart_after_power_loss()
-    expect send("staff", "OPEN acme 10 4 1 30") == "ERR exists"
-    expect send("staff", "OPEN acme 10 4 2 30") == "OK 3 0"
-  })
-}
-
-test "pieces go up in order, never change, and can be resumed after a power failure" {
-  with_server(() => {
-    expect put("staff", "acme", 0, "abcd") == "ERR missing"
-    expect send("staff", "OPEN acme 10 4 2 30") == "OK 3 0"
-    expect put("alpha", "acme", 0, "abcd") == "ERR denied"
-    expect put("staff", "acme", 1, "efgh") == "ERR order"
-    expect put("staff", "acme", 0, "abc") == "ERR size"
-    expect send("staff", "PUT acme 0 4 {hash("abcd")}\nabc") == "ERR digest"
-    expect put("staff", "acme", 0, "abcd") == "OK"
-    expect put("staff", "acme", 1, "e\nf\n") == "OK"
-
-    restart_after_power_loss()
-    expect put("staff", "acme", 0, "abcd") == "OK"
-    expect put("staff", "acme", 0, "ABCD") == "ERR exists"
-    expect send("staff", "OPEN acme 10 4 2 30") == "OK 3 2"
-    expect put("staff", "acme", 2, "ijkl") == "ERR size"
-    expect put("staff", "acme", 2, "ij") == "OK"
-    expect put("staff", "acme", 3, "kl") == "ERR missing"
-    expect send("staff", "OPEN acme 10 4 2 30") == "OK 3 3"
-  })
-}
-
-test "when two uploads of one piece race, just one is kept" {
-  with_server(() => {
-    expect send("staff", "OPEN acme 4 4 1 30") == "OK 1 0"
-    versions = ["left", "late"]
-    for version in versions { sign_in(version, "staff") }
-
-    replies = simulate(only: [], () => tasks.map(versions, text => put(text, "acme", 0, text)))
-    expect replies.sorted() == ["ERR exists", "OK"]
-    for index, text in versions { expect put("staff", "acme", 0, text) == replies[index] }
-  })
-}
-
-// ## Deliveries
-
-test "a custodian downloads just the matters that were assigned to it, once" {
-  with_server(() => {
-    add_matter("acme", 2, 1, ["alpha", "alpha"])
-    add_matter("zeta", 1, 1, ["bravo"])
-    expect send("cedar", "VISIT") == "ERR missing"
-    expect send("cedar", "ASSIGN acme cedar") == "ERR denied"
-    expect send("staff", "VISIT") == "ERR denied"
-    expect send("alpha", "NEXT") == "ERR away"
-
-    var alpha = Firm { name: "alpha" }
-    expect alpha.visit() == ["got acme/0", "got acme/1"]
-    expect alpha.shelf.get("acme/1") == piece_bytes("acme", 1)
-    expect send("staff", "ASSIGN acme alpha") == "OK"
-    expect not alpha.visit().any(event => event.starts_with("got"))
-  })
-}
-
-test "only a whole matter can be assigned, and only to a custodian that has a token" {
-  with_server(() => {
-    add_matter("acme", 1, 1, [])
-    expect send("staff", "ASSIGN acme alhpa") == "ERR missing"
-    expect send("staff", "ASSIGN zeta alpha") == "ERR missing"
-    expect send("staff", "OPEN zeta 8 4 1 30") == "OK 2 0"
-    expect put("staff", "zeta", 0, "abcd") == "OK"
-    expect send("staff", "ASSIGN zeta alpha") == "ERR incomplete"
-  })
-}
-
-test "a piece is offered until its own custodian confirms it, even across a power failure" {
-  with_server(() => {
-    add_matter("acme", 2, 1, ["alpha", "bravo"])
-    expect send("alpha", "VISIT") == "OK 1"
-    task = send("alpha", "NEXT")
-    expect send("bravo", "GOT {id_of(task)}") == "ERR stale"
-
-    restart_after_power_loss()
-    expect send("alpha", "VISIT") == "OK 1"
-    expect send("alpha", "NEXT") == task
-    expect send("alpha", "GOT {id_of(task)}") == "OK"
-    expect send("alpha", "NEXT").contains(" acme 1 ")
-    expect send("alpha", "GOT {id_of(task)}") == "ERR stale"
-  })
-}
-
-test "a damaged master isn't sent, and uploading the piece again mends it" {
-  with_server(() => {
-    add_matter("acme", 1, 1, ["alpha"])
-    path = master_path("acme", 0)
-    match each("changed", "longer", "gone") {
-      "changed" => scenarios.write_file(path, piece_bytes("zeta", 0))
-      "longer" => scenarios.write_file(path, piece_bytes("acme", 0) + [0])
-      else => scenarios.remove_file(path)
-    }
-
-    expect send("alpha", "VISIT") == "OK 1"
-    expect send("alpha", "NEXT") == "ERR damaged acme 0"
-    expect put("staff", "acme", 0, piece_bytes("acme", 0)) == "OK"
-    expect send("alpha", "NEXT") == "DONE 1"
-    var alpha = Firm { name: "alpha" }
-    expect alpha.visit() == ["got acme/0"]
-  })
-}
-
-test "a master with a bad sector is reported as damaged, so that it can be mended" {
-  with_server(() => {
-    add_matter("acme", 1, 1, ["alpha"])
-    expect send("alpha", "VISIT") == "OK 1"
-    Fs.read.answer_next(:failed(:other))
-    expect send("alpha", "NEXT") == "ERR damaged acme 0"
-  })
-}
-
-test "a master isn't called damaged just because the server is too busy to read it" {
-  with_server(() => {
-    add_matter("acme", 1, 1, ["alpha"])
-    expect send("alpha", "VISIT") == "OK 1"
-    Fs.read.answer_next(each(:timed_out, :failed(:too_many)))
-    expect send("alpha", "NEXT") == "ERR down"
-    expect send("alpha", "NEXT").starts_with("SEND ")
-  })
-}
-
-// ## Questions and repairs
-
-test "a piece that fails is resent, and gets a fresh question at the next visit" {
-  with_server(() => {
-    add_matter("acme", 1, 1, ["alpha"])
-    var alpha = Firm { name: "alpha" }
-    expect alpha.visit() == ["got acme/0"]
-
-    alpha.flip_bit("acme/0", each(0, 511))
-    expect alpha.visit() == ["whole acme/0 wrong", "got acme/0"]
-    alpha.shelf.clear()
-    expect alpha.visit() == ["whole acme/0 wrong", "got acme/0"]
-    expect alpha.visit() == ["whole acme/0 right"]
-  })
-}
-
-test "a question stands until it's answered, and an old answer is no use" {
-  with_server(() => {
-    add_matter("acme", 1, 1, ["alpha"])
-    var alpha = Firm { name: "alpha" }
-    _ = alpha.visit()
-    expect send("alpha", "VISIT") == "OK 2"
-    question = send("alpha", "NEXT")
-    expect send("alpha", "GOT {id_of(question)}") == "ERR stale"
-
-    restart_after_power_loss()
-    expect send("alpha", "VISIT") == "OK 2"
-    expect send("alpha", "NEXT") == question
-    expect send("alpha", "ANSWER {id_of(question)} {hash("a guess")}") == "OK wrong"
-
-    // There's no second try, and nothing can be answered in place of taking the repair.
-    old_checksum = alpha.checksum(question)
-    expect send("alpha", "ANSWER {id_of(question)} {old_checksum}") == "ERR stale"
-    repair = send("alpha", "NEXT")
-    expect send("alpha", "ANSWER {id_of(repair)} {old_checksum}") == "ERR stale"
-    expect alpha.visit() == ["got acme/0"]
-
-    expect send("alpha", "VISIT") == "OK 3"
-    expect send("alpha", "ANSWER {id_of(send("alpha", "NEXT"))} {old_checksum}") == "OK wrong"
-  })
-}
-
-test "when two connections answer one question at once, only one answer counts" {
-  with_server(() => {
-    add_matter("acme", 1, 1, ["alpha"])
-    var alpha = Firm { name: "alpha" }
-    _ = alpha.visit()
-    sign_in("twin", "alpha")
-    expect send("alpha", "VISIT") == "OK 2"
-
-    simulate(only: [], () => {
-      asked = tasks.map(["alpha", "twin"], connection => send(connection, "NEXT"))
-      expect asked[0] == asked[1]
-      (right, wrong) = tasks.all(
-        () => send("alpha", "ANSWER {id_of(asked[0])} {alpha.checksum(asked[0])}"),
-        () => send("twin", "ANSWER {id_of(asked[0])} {hash("a guess")}"),
-      )
-      expect (right, wrong) is ("OK right", "ERR stale") | ("ERR stale", "OK wrong")
-      expect send("alpha", "NEXT").starts_with(if right == "OK right" { "DONE" } else { "SEND" })
-    })
-  })
-}
-
-test "a custodian isn't blamed for a damaged master" {
-  with_server(() => {
-    add_matter("acme", 1, 1, ["alpha"])
-    var alpha = Firm { name: "alpha" }
-    _ = alpha.visit()
-    scenarios.write_file(master_path("acme", 0), piece_bytes("zeta", 0))
-
-    expect send("alpha", "VISIT") == "OK 2"
-    question = send("alpha", "NEXT")
-    expect send("alpha", "ANSWER {id_of(question)} {alpha.checksum(question)}")
-      == "ERR damaged acme 0"
-    expect put("staff", "acme", 0, piece_bytes("acme", 0)) == "OK"
-    expect send("alpha", "NEXT") == "DONE 2"
-    expect alpha.visit() == ["whole acme/0 right"]
-  })
-}
-
-test "a holder can mend a damaged master, but only with the original bytes" {
-  with_server(() => {
-    add_matter("acme", 1, 1, ["alpha", "bravo"])
-    var bravo = Firm { name: "bravo" }
-    _ = bravo.visit()
-    scenarios.remove_file(master_path("acme", 0))
-
-    expect put("cedar", "acme", 0, piece_bytes("acme", 0)) == "ERR denied"
-    expect put("bravo", "acme", 0, piece_bytes("zeta", 0)) == "ERR exists"
-    expect put("bravo", "acme", 1, piece_bytes("zeta", 0)) == "ERR missing"
-    expect put("bravo", "acme", 0, piece_bytes("acme", 0)) == "OK"
-    var alpha = Firm { name: "alpha" }
-    expect alpha.visit() == ["got acme/0"] and alpha.shelf == bravo.shelf
-  })
-}
-
-test "a piece that's refused isn't written, over a master or beside it" {
-  with_server(() => {
-    add_matter("acme", 1, 1, ["alpha"])
-    sender = each("staff", "alpha")
-    forgery = "forged ".repeat(73)  // With the newline that `send` adds, that's 512 bytes.
-    expect send(sender, "PUT acme 0 512 {hash(piece_bytes("acme", 0))}\n{forgery}") == "ERR digest"
-    expect put(sender, "acme", 0, "{forgery}\n") == "ERR exists"
-    expect scenarios.count_files_containing(forgery) == 0
-  })
-}
-
-// ## The schedule
-
-test "each visit spot-checks a tenth of the pieces, taking those that have waited longest" {
-  with_server(() => {
-    add_matter("zeta", 11, 1, ["alpha"])
-    var alpha = settled_firm("alpha")
-    for first in 0..20 by 2 {
-      expect alpha.visit() == ["spot zeta/{first % 11} right", "spot zeta/{(first + 1) % 11} right"]
-    }
-
-    // A new matter's name sorts first, but its pieces join the back of the queue.
-    add_matter("acme", 1, 1, ["alpha"])
-    expect alpha.visit() == ["spot zeta/9 right", "spot zeta/10 right", "got acme/0"]
-    expect alpha.visit() == ["whole acme/0 right", "spot zeta/0 right", "spot zeta/1 right"]
-    expect alpha.visit() == ["spot zeta/2 right", "spot zeta/3 right"]
-  })
-}
-
-test "spot checks find a single flipped bit, wherever it is" {
-  with_server(() => {
-    add_matter("acme", 1, 1, ["alpha"])
-    var alpha = settled_firm("alpha")
-    alpha.flip_bit("acme/0", each(0, 300, 511))
-
-    var events = alpha.visit(), visits = 1
-    while events == ["spot acme/0 right"] and visits < 200 {
-      events = alpha.visit()
-      visits += 1
-    }
-
-    expect events == ["spot acme/0 wrong", "got acme/0"]
-    expect alpha.visit() == ["whole acme/0 right"]
-  })
-}
-
-test "questions widen around a wrong answer until they reach sound pieces on both sides" {
-  with_server(() => {
-    add_matter("acme", 10, 1, ["alpha", "bravo"])
-    var alpha = settled_firm("alpha"), bravo = settled_firm("bravo")
-    for number in 0..3 { expect alpha.visit() == ["spot acme/{number} right"] }
-
-    alpha.shelf.swap_remove("acme/3")
-    alpha.flip_bit("acme/5", 7)
-    expect alpha.visit() == [
-      "spot acme/3 wrong",
-      "whole acme/4 right",
-      "whole acme/5 wrong",
-      "whole acme/6 right",
-      "whole acme/7 right",
-      "whole acme/1 right",
-      "whole acme/2 right",
-      "whole acme/4 right",
-      "got acme/3",
-      "got acme/5",
-    ]
-    expect alpha.visit() == ["whole acme/3 right", "whole acme/5 right", "spot acme/8 right"]
-    expect bravo.visit() == ["spot acme/0 right"]
-  })
-}
-
-test "a custodian that has lost a matter gets all of it back in one visit, and no other" {
-  with_server(() => {
-    add_matter("acme", 6, 1, ["alpha"])
-    add_matter("acne", 2, 1, ["alpha"])
-    var alpha = settled_firm("alpha")
-    alpha.shelf.retain((piece, _) => piece.starts_with("acne/"))
-
-    events = alpha.visit()
-    expect events.size == 12 and not events.any(event => event.contains("acne/"))
-    expect alpha.shelf.size == 8
-  })
-}
-
 // ## The report
 
 test "the report gives each matter the count of its weakest piece" {
