@@ -125,7 +125,7 @@ for damage in [*DAMAGES, make_unreadable]:
     check_is_repaired(damage)
     check_lost_piece_is_named(damage)
 
-# The server won't save through a link, so src/main.tests has the unreadable master.
+# The server won't save through a link, so src/scenes/ has the unreadable master.
 for damage in DAMAGES:
     check_master_is_mended(damage)
 
