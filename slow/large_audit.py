@@ -8,19 +8,19 @@ from pathlib import Path
 
 sys.dont_write_bytecode = True
 sys.path.insert(0, str(Path(__file__).resolve().parent.parent / "test"))
-from run import FIRMS, connect, running_server
+from harness import connect, running_server
 
-PIECES = 65_536
+COUNT = 65_536  # the most pieces that a matter can have
 MATTER = "m" * 64
-FIRMS[:] = [f"{number:064}" for number in range(12)]
+FIRMS = [f"{number:064}" for number in range(12)]
 
-Path("archive").write_bytes(bytes(PIECES))
-with running_server():
+Path("archive").write_bytes(bytes(COUNT))
+with running_server(firms=FIRMS):
     staff = connect("staff")
     staff.upload(MATTER, "archive", 1, 30, 1)
     for name in FIRMS:
         staff.request(f"ASSIGN {MATTER} {name}")
     staff.request(f"AUDIT {MATTER}")
 
-with running_server():
-    assert f"waiting={len(FIRMS) * PIECES}" in connect("staff").report()[-1].split()
+with running_server(firms=FIRMS):
+    assert f"waiting={len(FIRMS) * COUNT}" in connect("staff").report()[-1].split()

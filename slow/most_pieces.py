@@ -10,10 +10,10 @@ from pathlib import Path
 
 sys.dont_write_bytecode = True
 sys.path.insert(0, str(Path(__file__).resolve().parent.parent / "test"))
-from run import FIRMS, connect, refusal_of, running_server, visit_together
+from harness import FIRMS, connect, refusal_of, running_server, visit, visit_together
 from client import Unmended
 
-PIECES = 65_536
+COUNT = 65_536  # the most pieces that a matter can have
 PIECE_SIZE = 64
 
 
@@ -26,19 +26,19 @@ def timed(label, action):
 
 def unmended_count(name):
     try:
-        connect(name).visit(name)
+        visit(name)
     except Unmended as visit:
         return len(visit.pieces)
 
 
-Path("archive").write_bytes(os.urandom(PIECES * PIECE_SIZE))
+Path("archive").write_bytes(os.urandom(COUNT * PIECE_SIZE))
 with running_server():
     staff = connect("staff")
     timed("upload", lambda: staff.upload("acme", "archive", 2, 30, PIECE_SIZE))
     for name in FIRMS:
         timed("assign", lambda: staff.request(f"ASSIGN acme {name}"))
-    assert timed("downloads", visit_together) == [(PIECES, 0, 0)] * 3
-    assert timed("first questions", visit_together) == [(0, PIECES, 0)] * 3
+    assert timed("downloads", visit_together) == [(COUNT, 0, 0)] * 3
+    assert timed("first questions", visit_together) == [(0, COUNT, 0)] * 3
     assert timed("spot checks", visit_together) == [(0, 6_554, 0)] * 3
 
 start = time.monotonic()
@@ -50,11 +50,11 @@ with running_server():
     # An audit finds that alpha has lost every piece.
     Path("alpha").rename("lost")
     timed("audit", lambda: staff.request("AUDIT acme"))
-    assert timed("report in an audit", staff.report)[-1].endswith(f" waiting={3 * PIECES} failed=0")
+    assert timed("report in an audit", staff.report)[-1].endswith(f" waiting={3 * COUNT} failed=0")
     assert timed("early release", lambda: refusal_of(staff, "RELEASE alpha")) == "unaudited acme 0"
-    assert timed("audit questions", visit_together) == [(PIECES, 0, PIECES)] + [(0, PIECES, 0)] * 2
+    assert timed("audit questions", visit_together) == [(COUNT, 0, COUNT)] + [(0, COUNT, 0)] * 2
     staff = connect("staff")
-    assert len(timed("findings", lambda: staff.findings("acme"))) == 3 + PIECES
+    assert len(timed("findings", lambda: staff.findings("acme"))) == 3 + COUNT
 
     assert timed("release", lambda: refusal_of(staff, "RELEASE alpha")) is None
     assert refusal_of(staff, "RELEASE bravo") == "short acme 0"
@@ -63,10 +63,10 @@ with running_server():
     staff.upload("zeta", "archive", 1, 30, PIECE_SIZE)
     Path("data/pieces/zeta").rename("backup")
     staff.request("ASSIGN zeta bravo")
-    assert timed("marking", lambda: unmended_count("bravo")) == PIECES
-    assert timed("requests", lambda: unmended_count("bravo")) == PIECES
+    assert timed("marking", lambda: unmended_count("bravo")) == COUNT
+    assert timed("requests", lambda: unmended_count("bravo")) == COUNT
     timed("assign with marks", lambda: staff.request("ASSIGN zeta cedar"))
-    assert timed("report with marks", staff.report)[-1] == f"DAMAGED zeta {PIECES - 1}"
+    assert timed("report with marks", staff.report)[-1] == f"DAMAGED zeta {COUNT - 1}"
     assert timed("refused release", lambda: refusal_of(staff, "RELEASE cedar")) == "damaged zeta 0"
 
     Path("backup").rename("data/pieces/zeta")
@@ -78,7 +78,7 @@ with running_server():
     # Staff fetch every piece, and so does a holder.
     timed("restore", lambda: staff.restore("acme", "restored"))
     bravo = connect("bravo")
-    fetched = timed("fetches", lambda: [bravo.get("acme", number) for number in range(PIECES)])
+    fetched = timed("fetches", lambda: [bravo.get("acme", number) for number in range(COUNT)])
     assert b"".join(fetched) == Path("restored").read_bytes() == Path("archive").read_bytes()
-    assert staff.report()[0].startswith(f"MATTER acme verified=1 required=2 short={PIECES} ")
-    assert f" fetched={PIECES} " in staff.report()[3]
+    assert staff.report()[0].startswith(f"MATTER acme verified=1 required=2 short={COUNT} ")
+    assert f" fetched={COUNT} " in staff.report()[3]

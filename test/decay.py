@@ -1,36 +1,29 @@
 #!/usr/bin/env python3
 """Damages real files, and checks what the example client and the server make of them."""
 import contextlib
-import hashlib
 import os
 import sys
-import tempfile
 from pathlib import Path
 from unittest import mock
 
 sys.dont_write_bytecode = True
-from run import LARGEST_PIECE, Connection, connect, run_as, running_server
+from harness import (
+    LARGEST_PIECE, PIECE_SIZE, connect, fresh_server, master_path, run_as, upload_m, visit,
+)
+import client
 
 PIECE = b"small enough to be asked whole"
 STORED = Path("alpha/acme/00000")
-TOP = Path.cwd()
-
-
-def visit():
-    """Returns alpha's counts of pieces received, right answers and wrong answers."""
-    return tuple(connect("alpha").visit("alpha").values())
 
 
 @contextlib.contextmanager
 def verified_copy():
     """Runs a new server, whose only piece alpha has stored and passed a question on."""
-    os.chdir(tempfile.mkdtemp(dir=TOP))
-    Path("archive").write_bytes(PIECE)
-    with running_server():
-        staff = connect("staff")
+    with fresh_server() as staff:
+        Path("archive").write_bytes(PIECE)
         staff.upload("acme", "archive", 1, 30)
         staff.request("ASSIGN acme alpha")
-        assert [visit(), visit()] == [(1, 0, 0), (0, 1, 0)]
+        assert [visit("alpha"), visit("alpha")] == [(1, 0, 0), (0, 1, 0)]
         yield
 
 
@@ -52,7 +45,7 @@ DAMAGES = [
 def check_is_repaired(damage):
     with verified_copy():
         damage(STORED)
-        assert [visit(), visit()] == [(1, 0, 1), (0, 1, 0)]
+        assert [visit("alpha"), visit("alpha")] == [(1, 0, 1), (0, 1, 0)]
         assert [path.read_bytes() for path in STORED.parent.iterdir()] == [PIECE]
 
 
@@ -68,7 +61,7 @@ def run_client(name):
 def check_master_is_mended(damage):
     with verified_copy():
         damage(master())
-        assert [visit(), visit()] == [(0, 0, 0), (0, 1, 0)]
+        assert [visit("alpha"), visit("alpha")] == [(0, 0, 0), (0, 1, 0)]
         assert master().read_bytes() == PIECE
 
 
@@ -80,7 +73,7 @@ def check_lost_piece_is_named(damage):
         assert run_client("alpha") == (1, f"received=0 right=0 wrong={wrong}\n", "damaged acme 0\n")
 
         connect("staff").upload("acme", "archive", 1, 30)
-        assert visit() == (1, 0, 1 - wrong)
+        assert visit("alpha") == (1, 0, 1 - wrong)
         assert STORED.read_bytes() == PIECE
 
 
@@ -88,19 +81,16 @@ def check_mending_is_tried_once():
     """The PUT does nothing here, as on a disk that loses whatever is written to it."""
     with verified_copy():
         master().unlink()
-        with mock.patch.object(Connection, "put", side_effect=[None, AssertionError("sent again")]):
-            assert visit() == (0, 0, 0)
+        effects = [None, AssertionError("sent again")]
+        with mock.patch.object(client.Connection, "put", side_effect=effects):
+            assert visit("alpha") == (0, 0, 0)
         assert connect("staff").report()[-1] == "DAMAGED acme 0"
 
 
 def check_client_carries_on():
     """alpha and the server have both lost two pieces, which bravo has."""
-    os.chdir(tempfile.mkdtemp(dir=TOP))
-    archive = os.urandom(30 * 500)
-    Path("archive").write_bytes(archive)
-    with running_server():
-        staff = connect("staff")
-        staff.upload("m", "archive", 1, 30, 500)
+    with fresh_server() as staff:
+        upload_m(staff, os.urandom(30 * PIECE_SIZE))
         for name in ["alpha", "bravo"]:
             staff.request(f"ASSIGN m {name}")
             assert run_client(name) == (0, "received=30 right=0 wrong=0\n", "")
@@ -108,7 +98,7 @@ def check_client_carries_on():
         assert run_client("bravo") == (0, "received=0 right=30 wrong=0\n", "")
         for number in [20, 29]:
             lost = Path(f"alpha/m/{number:05}")
-            Path("data/pieces/m", hashlib.sha256(lost.read_bytes()).hexdigest()).unlink()
+            master_path("m", lost.read_bytes()).unlink()
             lost.unlink()
 
         errors = "damaged m 20\ndamaged m 29\n"

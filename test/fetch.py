@@ -4,36 +4,18 @@ import contextlib
 import io
 import os
 import sys
-import tempfile
 from pathlib import Path
 from unittest import mock
 
 sys.dont_write_bytecode = True
-from run import connect, refusal_of, run_as, running_server
+from harness import (
+    ARCHIVE, PIECES, SILENT_SUCCESS, connect, fresh_server, master_path, refusal_of, run_as,
+    running_server, settled_pair, visit,
+)
 from client import sha256
 
-ARCHIVE = os.urandom(9_700)
-PIECES = [ARCHIVE[start:start + 500] for start in range(0, len(ARCHIVE), 500)]
-MASTER_5 = Path("data/pieces/m", sha256(PIECES[5]))
+MASTER_5 = master_path("m", PIECES[5])
 OUT = Path("restored/out")
-SILENT_SUCCESS = (0, "", "")
-TOP = Path.cwd()
-
-
-@contextlib.contextmanager
-def settled_pair():
-    """Runs a new server, where alpha and bravo have each completed two visits for m."""
-    os.chdir(tempfile.mkdtemp(dir=TOP))
-    OUT.parent.mkdir()
-    Path("archive").write_bytes(ARCHIVE)
-    with running_server():
-        staff = connect("staff")
-        staff.upload("m", "archive", 1, 30, 500)
-        for name in ["alpha", "bravo"]:
-            staff.request(f"ASSIGN m {name}")
-            for _ in range(2):
-                connect(name).visit(name)
-        yield staff
 
 
 def restore(matter, path=OUT):
@@ -93,7 +75,7 @@ def check_lost_piece_is_fetched(staff):
     stored.unlink()
     assert run_as("bravo", "fetch", "m", "7", "bravo") == SILENT_SUCCESS
     assert stored.read_bytes() == PIECES[7]
-    assert [connect("bravo").visit("bravo")["received"] for _ in range(10)] == [0] * 10
+    assert [visit("bravo")[0] for _ in range(10)] == [0] * 10
     assert staff.report()[2].startswith("CUSTODIAN bravo verified=20 pieces=20 visits=12 wrong=0 ")
     for number, reason in [("20", "missing"), ("seven", "syntax")]:
         assert run_as("bravo", "fetch", "m", number, "bravo") == (1, "", f"refused: {reason}\n")
@@ -114,8 +96,6 @@ def check_garbled_piece_is_not_kept(staff):
 
 def check_answer_cannot_be_fetched():
     """bravo holds the same bytes three times over."""
-    os.chdir(tempfile.mkdtemp(dir=TOP))
-    Path("archive").write_bytes(ARCHIVE)
 
     def check_refusals(*connections):
         for connection in connections:
@@ -124,13 +104,14 @@ def check_answer_cannot_be_fetched():
             assert refusal_of(connection, "GET c 10") == "missing"
             assert refusal_of(connection, "GET nope 0") == "denied"
 
-    with running_server():
-        staff, bravo = connect("staff"), connect("bravo")
+    with fresh_server() as staff:
+        Path("archive").write_bytes(ARCHIVE)
+        bravo = connect("bravo")
         for matter, piece_size in [("a", 500), ("b", 500), ("c", 1_000)]:
             staff.upload(matter, "archive", 1, 30, piece_size)
             staff.request(f"ASSIGN {matter} bravo")
         for _ in range(2):
-            bravo.visit("bravo")
+            visit("bravo")
         staff.request("AUDIT a")
         bravo.request("VISIT")
         kind, task_id, *question = bravo.request("NEXT")
@@ -157,6 +138,7 @@ for check in [
     check_garbled_piece_is_not_kept,
 ]:
     with settled_pair() as connection:
+        OUT.parent.mkdir()
         check(connection)
 
 check_answer_cannot_be_fetched()

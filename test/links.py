@@ -7,13 +7,14 @@ import sys
 from pathlib import Path
 
 sys.dont_write_bytecode = True
-from run import connect, refusal_of, run_as, running_server, start_server
-from client import sha256
+from harness import (
+    ARCHIVE, PIECES, SILENT_SUCCESS, connect, master_path, refusal_of, run_as, running_server,
+    settled_pair, start_server,
+)
 
-ARCHIVE = os.urandom(9_700)
-PIECES = Path("data/pieces")
-MATTER = PIECES / "m"
-MASTER_5 = MATTER / sha256(ARCHIVE[2_500:3_000])
+MASTER_5 = master_path("m", PIECES[5])
+MATTER = MASTER_5.parent
+MASTERS = MATTER.parent
 
 
 def absolute(link, place):
@@ -59,20 +60,14 @@ def check_masters_are_good():
     with running_server():
         # The report comes first, since a restore would clear any marks.
         assert not any(line.startswith("DAMAGED") for line in connect("staff").report())
-        assert run_as("staff", "restore", "m", "out") == (0, "", "")
+        assert run_as("staff", "restore", "m", "out") == SILENT_SUCCESS
         assert Path("out").read_bytes() == ARCHIVE
 
 
-Path("archive").write_bytes(ARCHIVE)
-with running_server():
-    staff = connect("staff")
-    staff.upload("m", "archive", 1, 30, 500)
-    for name in ["alpha", "bravo"]:
-        staff.request(f"ASSIGN m {name}")
-        for _ in range(2):
-            connect(name).visit(name)
+with settled_pair():
+    pass  # It leaves the data folder that the rest of this script moves about.
 
-for link in [PIECES, MATTER, MASTER_5]:
+for link in [MASTERS, MATTER, MASTER_5]:
     for make_link in [absolute, relative, chained, dangling]:
         with moved(link, Path("data2"), make_link):
             check_is_refused(link)
@@ -87,7 +82,7 @@ for link, place in [(MATTER, "data/above"), (MASTER_5, "data/above"), (MASTER_5,
         check_is_refused(link)
 
 # A link that works hides none behind it.
-for folder in [Path("data"), PIECES, MATTER]:
+for folder in [Path("data"), MASTERS, MATTER]:
     with moved(folder, folder.with_name("beside")):
         check_masters_are_good()
         with moved(MASTER_5, Path("disk")):
@@ -95,6 +90,6 @@ for folder in [Path("data"), PIECES, MATTER]:
 
 # Real damage doesn't stop the server, even where it stops the search for links.
 for damage in [lambda path, _: path.touch(), lambda path, _: path.symlink_to(path.name)]:
-    for path in [PIECES, MATTER, MASTER_5]:
+    for path in [MASTERS, MATTER, MASTER_5]:
         with moved(path, Path("disk"), damage), running_server():
             assert refusal_of(connect("staff"), "GET m 5") == "damaged m 5"

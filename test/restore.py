@@ -10,9 +10,8 @@ from pathlib import Path
 from unittest import mock
 
 sys.dont_write_bytecode = True
-from run import connect, run_as, running_server
+from harness import ARCHIVE, SILENT_SUCCESS, connect, fresh_server, run_as, upload_m
 
-ARCHIVE = os.urandom(9_700)
 ACCESS_LIST = "system.posix_acl_access"
 OTHER_USER, LEGAL_GROUP = 4001, 4002
 
@@ -47,7 +46,7 @@ def check_folder(path, contents, expected):
 
 def check_permissions_are_kept(path):
     before = permissions(path)
-    assert run_as("staff", "restore", "m", path) == (0, "", "")
+    assert run_as("staff", "restore", "m", path) == SILENT_SUCCESS
     check_folder(path, ARCHIVE, before)
 
 
@@ -99,9 +98,8 @@ except OSError as error:
     Path(os.environ["SKIP_FILE"]).write_text("it needs root, and a disk that has access lists")
     sys.exit()
 
-Path("archive").write_bytes(ARCHIVE)
-with running_server():
-    connect("staff").upload("m", "archive", 1, 30, 500)
+with fresh_server() as connection:
+    upload_m(connection)
     check_permissions_are_kept(old_file())
     check_permissions_are_kept(old_file(access_list=list_with_reader(4003)))
     check_file_is_left(old_file(OTHER_USER), "os.fchown", PermissionError)

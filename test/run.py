@@ -1,48 +1,15 @@
 #!/usr/bin/env python3
-"""Runs the built server with the example client, on real sockets and files.
-
-The test runner starts this in an empty folder, and sets PROGRAM and PORT.
-"""
+"""Takes the largest pieces through three holders at once, and tries TLS and the data's permissions."""
 import contextlib
 import os
 import subprocess
 import sys
-from concurrent.futures import ThreadPoolExecutor
 from pathlib import Path
 
 sys.dont_write_bytecode = True
-sys.path.insert(0, str(Path(__file__).resolve().parent.parent / "examples"))
-from client import Connection, Refused
-
-ADDRESS = f"127.0.0.1:{os.environ['PORT']}"
-CLIENT = Path(__file__).resolve().parent.parent / "examples/client.py"
-FIRMS = ["alpha", "bravo", "cedar"]
-LARGEST_PIECE = 16 << 20
-
-
-def token_of(name):
-    return f"{name}-0123456789abcdef"
-
-
-def connect(name):
-    return Connection(ADDRESS, "STAFF" if name == "staff" else "CUSTODIAN", token_of(name))
-
-
-def run_as(name, *arguments):
-    """Runs the client from the command line, and returns the exit code, the output and the errors."""
-    command = [sys.executable, CLIENT, ADDRESS, *arguments]
-    environment = os.environ | {"TOKEN": token_of(name)}
-    run = subprocess.run(command, env=environment, capture_output=True, text=True, timeout=60)
-    return run.returncode, run.stdout, run.stderr
-
-
-def start_server(*options, stderr=None):
-    tokens = {
-        "STAFF_TOKENS": f"staff:{token_of('staff')}",
-        "CUSTODIAN_TOKENS": ",".join(f"{name}:{token_of(name)}" for name in FIRMS),
-    }
-    command = [os.environ["PROGRAM"], "--listen", ADDRESS, *options]
-    return subprocess.Popen(command, env=os.environ | tokens, stdout=subprocess.PIPE, stderr=stderr)
+from harness import (
+    FIRMS, LARGEST_PIECE, connect, refusal_of, running_server, start_server, visit, visit_together,
+)
 
 
 def exit_code_with(*options):
@@ -51,30 +18,6 @@ def exit_code_with(*options):
             return server.wait(30)
         finally:
             server.kill()
-
-
-@contextlib.contextmanager
-def running_server(*options):
-    """Runs the server for the length of a `with`, and then kills it."""
-    with start_server(*options) as server:
-        try:
-            assert server.stdout.readline().startswith(b"listening")
-            yield server
-        finally:
-            server.kill()
-
-
-def visit_together():
-    """Returns each firm's counts of pieces received, right answers and wrong answers."""
-    with ThreadPoolExecutor() as pool:
-        return list(pool.map(lambda name: tuple(connect(name).visit(name).values()), FIRMS))
-
-
-def refusal_of(connection, line, body=b""):
-    try:
-        connection.request(line, body)
-    except Refused as refusal:
-        return " ".join(refusal.args)
 
 
 def make_certificate():
@@ -111,8 +54,7 @@ def main():
         # A custodian mends the server's own copies as it comes to need them.
         for master in Path("data/pieces/acme").iterdir():
             master.write_bytes(b"rot")
-        visits = [tuple(connect("alpha").visit("alpha").values()) for _ in range(3)]
-        assert visits == [(0, 0, 0), (0, 1, 0), (0, 1, 0)]
+        assert [visit("alpha") for _ in range(3)] == [(0, 0, 0), (0, 1, 0), (0, 1, 0)]
         assert visit_together() == [(0, 2, 0), (0, 2, 0), (0, 1, 0)]
         assert refusal_of(staff, "RELEASE alpha") is None
         assert staff.report()[0].startswith("MATTER acme verified=2 required=2 short=0 ")
@@ -126,5 +68,4 @@ def main():
         assert server.wait(30) == 0
 
 
-if __name__ == "__main__":
-    main()
+main()

@@ -10,25 +10,22 @@ in its second, with a question open on the whole of acme/0.
 before_fetch_counts.tar.gz is from before fetches were counted. Each firm has completed two visits,
 an audit has been ordered, and bravo has then fetched acme/0.
 """
-import os
 import subprocess
 import sys
 from pathlib import Path
 
 sys.dont_write_bytecode = True
-from run import connect, refusal_of, running_server
+from harness import connect, enter_fresh_folder, refusal_of, running_server, visit
 
 ARCHIVES = Path(__file__).resolve().parent
-TOP = Path.cwd()
 
 
-def enter(name):
-    (TOP / name).mkdir()
-    os.chdir(TOP / name)
+def unpack(name):
+    enter_fresh_folder()
     subprocess.run(["tar", "-xzf", ARCHIVES / f"{name}.tar.gz"], check=True)
 
 
-enter("stuck_visits")
+unpack("stuck_visits")
 with running_server():
     staff, alpha, bravo = map(connect, ["staff", "alpha", "bravo"])
     assert refusal_of(alpha, "NEXT") == "damaged acme 0"
@@ -37,22 +34,22 @@ with running_server():
     assert refusal_of(staff, "RELEASE alpha") == "damaged acme 0"
 
     staff.put("acme", 0, b"first piece ")
-    assert tuple(alpha.visit("alpha").values()) == (1, 1, 0)
-    assert tuple(bravo.visit("bravo").values()) == (1, 1, 1)
+    assert visit("alpha") == (1, 1, 0)
+    assert visit("bravo") == (1, 1, 1)
     assert Path("alpha/acme/00000").read_bytes() == Path("bravo/acme/00000").read_bytes()
 
-enter("before_audits")
+unpack("before_audits")
 with running_server():
     staff, alpha, bravo = map(connect, ["staff", "alpha", "bravo"])
     assert len(staff.report()) == 3 and refusal_of(staff, "FINDINGS acme") == "missing"
     staff.request("AUDIT acme")
-    assert tuple(alpha.visit("alpha").values()) == tuple(bravo.visit("bravo").values()) == (0, 2, 0)
+    assert visit("alpha") == visit("bravo") == (0, 2, 0)
     assert staff.findings("acme") == [
         "HOLDER alpha cleared=2 waiting=0 failed=0",
         "HOLDER bravo cleared=1 waiting=1 failed=0",
     ]
 
-enter("before_fetch_counts")
+unpack("before_fetch_counts")
 with running_server():
     assert not any("fetched=" in line for line in connect("staff").report())
     connect("bravo").fetch("acme", 1, "bravo")

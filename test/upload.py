@@ -8,7 +8,7 @@ from pathlib import Path
 from unittest import mock
 
 sys.dont_write_bytecode = True
-from run import connect, refusal_of, run_as, running_server
+from harness import SILENT_SUCCESS, connect, refusal_of, run_as, running_server
 
 MIB = 1 << 20
 
@@ -50,7 +50,7 @@ def replace(path):
 def check_name_stays_free(name, path):
     code, _, errors = run_as("staff", "upload", name, path, "1", "30")
     assert code == 1 and errors.startswith("failed: ") and matter_lines(name) == [], path
-    assert run_as("staff", "upload", name, "case.tar", "1", "30") == (0, "", "")
+    assert run_as("staff", "upload", name, "case.tar", "1", "30") == SILENT_SUCCESS
 
 
 def check_unreadable_file_opens_nothing():
