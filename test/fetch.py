@@ -1,73 +1,13 @@
 #!/usr/bin/env python3
-"""Tries the example client's restore and fetch, on a matter whose last piece is short."""
-import contextlib
-import io
-import os
+"""Tries a holder's fetches, with the example client and on plain connections."""
 import sys
 from pathlib import Path
-from unittest import mock
 
 sys.dont_write_bytecode = True
 from harness import (
-    ARCHIVE, PIECES, SILENT_SUCCESS, connect, fresh_server, master_path, refusal_of, run_as,
-    running_server, settled_pair, visit,
+    ARCHIVE, GARBLED_REPLIES, PIECES, SILENT_SUCCESS, check_reply_is_rejected, connect, fresh_server,
+    refusal_of, run_as, running_server, settled_pair, visit,
 )
-from client import sha256
-
-MASTER_5 = master_path("m", PIECES[5])
-OUT = Path("restored/out")
-
-
-def restore(matter, path=OUT):
-    return run_as("staff", "restore", matter, path)
-
-
-def restored_files():
-    return {path: path.read_bytes() for path in OUT.parent.iterdir()}
-
-
-def check_archive_is_restored(staff):
-    report = staff.report()
-    for number, size in [(0, "500"), (19, "200")]:
-        assert staff.request(f"GET m {number}") == ["OK", size, sha256(PIECES[number])]
-        assert staff.input.read(int(size)) == PIECES[number]
-    assert restore("m") == SILENT_SUCCESS and restored_files() == {OUT: ARCHIVE}
-    assert staff.report() == report
-
-
-def check_only_contents_are_replaced(_staff):
-    OUT.touch(0o600)
-    Path("link").symlink_to(OUT)
-    assert restore("m", "link") == SILENT_SUCCESS and restored_files() == {OUT: ARCHIVE}
-    assert OUT.stat().st_mode & 0o777 == 0o600
-
-    os.mkfifo("pipe")
-    assert restore("m", "pipe")[0] == 1 and Path("pipe").is_fifo()
-
-
-def check_unfinished_upload_is_refused(staff):
-    staff.request("OPEN half 1000 500 1 30")
-    staff.put("half", 0, PIECES[0])
-    assert staff.get("half", 0) == PIECES[0]
-    for matter in ["half", "nope", "alpha"]:
-        assert restore(matter) == (1, "", "refused: missing\n") and restored_files() == {}
-
-
-def check_damage_leaves_the_file(staff):
-    MASTER_5.write_bytes(bytes([PIECES[5][0] ^ 1]) + PIECES[5][1:])
-    OUT.write_bytes(b"old")
-    assert restore("m") == (1, "", "refused: damaged m 5\n") and restored_files() == {OUT: b"old"}
-    assert staff.report()[-1] == "DAMAGED m 5"
-
-
-def check_holder_mends_for_a_restore(_staff):
-    MASTER_5.unlink()
-    bravo = connect("bravo")
-    assert bravo.request("VISIT") == ["OK", "3"]
-    for _ in range(2):
-        assert run_as("bravo", "fetch", "m", "5", "bravo") == (1, "", "refused: damaged m 5\n")
-    assert refusal_of(bravo, "NEXT") == "damaged m 5" and bravo.mend("bravo", "m", 5)
-    assert restore("m") == SILENT_SUCCESS and restored_files() == {OUT: ARCHIVE}
 
 
 def check_lost_piece_is_fetched(staff):
@@ -81,17 +21,12 @@ def check_lost_piece_is_fetched(staff):
         assert run_as("bravo", "fetch", "m", number, "bravo") == (1, "", f"refused: {reason}\n")
 
 
-def check_garbled_piece_is_not_kept(staff):
-    OUT.write_bytes(b"old")
-    staff.socket = mock.Mock()
-    staff.piece_count = lambda _: 1
-    for body in [b"abcX", b"abc"]:
-        for command in [lambda: staff.restore("m", OUT), lambda: staff.fetch("m", 0, OUT.parent)]:
-            staff.input = io.BytesIO(f"OK 4 {sha256(b'abcd')}\n".encode() + body)
-            with contextlib.suppress(ConnectionError):
-                command()
-                raise AssertionError("a garbled piece was accepted")
-            assert restored_files() == {OUT: b"old"}
+def check_garbled_piece_is_not_kept():
+    bravo, folder = connect("bravo"), Path("garbled")
+    folder.mkdir()
+    for reply in GARBLED_REPLIES:
+        check_reply_is_rejected(bravo, reply, lambda: bravo.fetch("m", 0, folder))
+        assert list(folder.iterdir()) == []
 
 
 def check_answer_cannot_be_fetched():
@@ -128,17 +63,8 @@ def check_answer_cannot_be_fetched():
         assert " wrong=1 fetched=1 " in staff.report()[3]
 
 
-for check in [
-    check_archive_is_restored,
-    check_only_contents_are_replaced,
-    check_unfinished_upload_is_refused,
-    check_damage_leaves_the_file,
-    check_holder_mends_for_a_restore,
-    check_lost_piece_is_fetched,
-    check_garbled_piece_is_not_kept,
-]:
-    with settled_pair() as connection:
-        OUT.parent.mkdir()
-        check(connection)
+with settled_pair() as connection:
+    check_lost_piece_is_fetched(connection)
+    check_garbled_piece_is_not_kept()
 
 check_answer_cannot_be_fetched()

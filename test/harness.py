@@ -5,12 +5,14 @@ this file, which has no #! line.
 """
 import contextlib
 import hashlib
+import io
 import os
 import subprocess
 import sys
 import tempfile
 from concurrent.futures import ThreadPoolExecutor
 from pathlib import Path
+from unittest import mock
 
 sys.path.insert(0, str(Path(__file__).resolve().parent.parent / "examples"))
 import client
@@ -25,6 +27,9 @@ TOP = Path.cwd()
 ARCHIVE = os.urandom(9_700)
 PIECE_SIZE = 500
 PIECES = [ARCHIVE[start:start + PIECE_SIZE] for start in range(0, len(ARCHIVE), PIECE_SIZE)]
+
+# Replies to a GET whose bytes were changed on their way, or cut short.
+GARBLED_REPLIES = [f"OK 4 {client.sha256(b'abcd')}\n{body}".encode() for body in ["abcX", "abc"]]
 
 
 def enter_fresh_folder():
@@ -82,6 +87,14 @@ def refusal_of(connection, line, body=b""):
         connection.request(line, body)
     except client.Refused as refusal:
         return " ".join(refusal.args)
+
+
+def check_reply_is_rejected(connection, reply, command):
+    """Gives the command this reply in place of the server's."""
+    with mock.patch.multiple(connection, socket=mock.Mock(), input=io.BytesIO(reply)):
+        with contextlib.suppress(ConnectionError):
+            command()
+            raise AssertionError("a garbled piece was accepted")
 
 
 def master_path(matter, piece):

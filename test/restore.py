@@ -1,5 +1,5 @@
 #!/usr/bin/env python3
-"""Checks that the example client's restore never changes who can read an existing file."""
+"""Tries the example client's restore: what it writes, and who can read that."""
 import errno
 import os
 import stat
@@ -10,10 +10,76 @@ from pathlib import Path
 from unittest import mock
 
 sys.dont_write_bytecode = True
-from harness import ARCHIVE, SILENT_SUCCESS, connect, fresh_server, run_as, upload_m
+from harness import (
+    ARCHIVE, GARBLED_REPLIES, PIECES, SILENT_SUCCESS, check_reply_is_rejected, connect, fresh_server,
+    master_path, refusal_of, run_as, settled_pair, upload_m,
+)
+import client
 
+MASTER_5 = master_path("m", PIECES[5])
+OUT = Path("restored/out")
 ACCESS_LIST = "system.posix_acl_access"
 OTHER_USER, LEGAL_GROUP = 4001, 4002
+
+
+def restore(matter, path=OUT):
+    return run_as("staff", "restore", matter, path)
+
+
+def restored_files():
+    return {path: path.read_bytes() for path in OUT.parent.iterdir()}
+
+
+def check_archive_is_restored(staff):
+    report = staff.report()
+    for number, size in [(0, "500"), (19, "200")]:
+        assert staff.request(f"GET m {number}") == ["OK", size, client.sha256(PIECES[number])]
+        assert staff.input.read(int(size)) == PIECES[number]
+    assert restore("m") == SILENT_SUCCESS and restored_files() == {OUT: ARCHIVE}
+    assert staff.report() == report
+
+
+def check_only_contents_are_replaced(_staff):
+    OUT.touch(0o600)
+    Path("link").symlink_to(OUT)
+    assert restore("m", "link") == SILENT_SUCCESS and restored_files() == {OUT: ARCHIVE}
+    assert OUT.stat().st_mode & 0o777 == 0o600
+
+    os.mkfifo("pipe")
+    assert restore("m", "pipe")[0] == 1 and Path("pipe").is_fifo()
+
+
+def check_unfinished_upload_is_refused(staff):
+    staff.request("OPEN half 1000 500 1 30")
+    staff.put("half", 0, PIECES[0])
+    assert staff.get("half", 0) == PIECES[0]
+    for matter in ["half", "nope", "alpha"]:
+        assert restore(matter) == (1, "", "refused: missing\n") and restored_files() == {}
+
+
+def check_damage_leaves_the_file(staff):
+    MASTER_5.write_bytes(bytes([PIECES[5][0] ^ 1]) + PIECES[5][1:])
+    OUT.write_bytes(b"old")
+    assert restore("m") == (1, "", "refused: damaged m 5\n") and restored_files() == {OUT: b"old"}
+    assert staff.report()[-1] == "DAMAGED m 5"
+
+
+def check_holder_mends_for_a_restore(_staff):
+    MASTER_5.unlink()
+    bravo = connect("bravo")
+    assert bravo.request("VISIT") == ["OK", "3"]
+    for _ in range(2):
+        assert run_as("bravo", "fetch", "m", "5", "bravo") == (1, "", "refused: damaged m 5\n")
+    assert refusal_of(bravo, "NEXT") == "damaged m 5" and bravo.mend("bravo", "m", 5)
+    assert restore("m") == SILENT_SUCCESS and restored_files() == {OUT: ARCHIVE}
+
+
+def check_garbled_piece_leaves_the_file(staff):
+    OUT.write_bytes(b"old")
+    with mock.patch.object(staff, "piece_count", return_value=1):
+        for reply in GARBLED_REPLIES:
+            check_reply_is_rejected(staff, reply, lambda: staff.restore("m", OUT))
+            assert restored_files() == {OUT: b"old"}
 
 
 def list_with_reader(user):
@@ -46,7 +112,7 @@ def check_folder(path, contents, expected):
 
 def check_permissions_are_kept(path):
     before = permissions(path)
-    assert run_as("staff", "restore", "m", path) == SILENT_SUCCESS
+    assert restore("m", path) == SILENT_SUCCESS
     check_folder(path, ARCHIVE, before)
 
 
@@ -90,12 +156,26 @@ def check_file_is_left(path, call, effect):
         raise AssertionError(f"the restore succeeded without {call}")
 
 
+for check in [
+    check_archive_is_restored,
+    check_only_contents_are_replaced,
+    check_unfinished_upload_is_refused,
+    check_damage_leaves_the_file,
+    check_holder_mends_for_a_restore,
+    check_garbled_piece_leaves_the_file,
+]:
+    with settled_pair() as connection:
+        OUT.parent.mkdir()
+        check(connection)
+
+# The checks of who can read the file come last, since not every machine can run them.
 try:
     old_file(OTHER_USER, access_list=list_with_reader(4003))
 except OSError as error:
     if error.errno not in [errno.EPERM, errno.EINVAL, errno.ENOTSUP]:
         raise
-    Path(os.environ["SKIP_FILE"]).write_text("it needs root, and a disk that has access lists")
+    reason = "its checks of permissions need root, and a disk that has access lists"
+    Path(os.environ["SKIP_FILE"]).write_text(reason)
     sys.exit()
 
 with fresh_server() as connection:
