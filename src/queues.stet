@@ -14,7 +14,7 @@ spec fn place(held: PieceCopy, id: PieceId) -> (Int, Moment, PieceId) {
   (held.visit, held.checked_at else Moment.epoch(), id)
 }
 
-// Of the custodian's copies with this status, returns the one that has waited longest.
+// Of the custodian's copies with this status, returns the one that has gone unchecked the longest.
 pub fn first_with_status(copies: Copies, name: Name, status: Status) -> PieceId? {
   claim if result is some(id) { queued(copies, name, id)?.status == status }
   claim every other: PieceId {

@@ -15,7 +15,7 @@ import ./rejection { Rejection }
 
 // The store would break ties by the piece anyway, but a proof only knows that if it's in the key.
 pub data CopyIndexes {
-  // by status, then by how long it has waited
+  // by status, then by how long it has gone unchecked
   queue: store.Index<(Name, Int, Int, Moment, PieceId)>,
   due: store.Index<(Name, Int, PieceId)>,        // by the visit that has to deal with it
   waiting: store.Index<(Name, Int, PieceId)>,    // by the visit that sets its audit's question

@@ -1,13 +1,14 @@
 // A custodian's visit. The server sets one task after another, until it has none left to set.
 import ./copies { PieceCopy, Status }
-import ./custodians { Job, Task, Visit }
+import ./custodians { Task, Visit }
 import ./damage
-import ./matters { Piece, PieceId, PieceSize }
+import ./matters { Piece, PieceId }
 import ./names { Name, TaskId }
 import ./progress
 import ./questions { Draw }
 import ./queues
 import ./rejection { Rejection }
+import ./schedule
 import ./state { State }
 import ./verdicts { Verdict }
 
@@ -151,7 +152,7 @@ pub fn next_step(edit state: State, name: Name, draw: Draw, now: Moment) -> Step
   }
 
   number = custodian.visit_number()
-  piece = choose_piece(state, name, number, edit visit.spot_checks_left) else {
+  piece = schedule.choose_piece(state, name, number, edit visit.spot_checks_left) else {
     custodian.completed_visits = number
     custodian.visit = none
     state.custodians.put(name, custodian)
@@ -161,7 +162,7 @@ pub fn next_step(edit state: State, name: Name, draw: Draw, now: Moment) -> Step
   var held = state.copy_of(name, piece)
   if held.is_marked { return :marked(piece) }
   size = state.piece(piece).size
-  job = job_for(held, size, number, draw)
+  job = schedule.job_for(held, size, number, draw)
   if job is :ask(question) {
     held.ask(now, is_whole: question.length == size)
     state.copies.put((name, piece), held)
@@ -177,88 +178,6 @@ pub fn next_step(edit state: State, name: Name, draw: Draw, now: Moment) -> Step
 // Whether the copy is waiting in an audit that was ordered before this visit began.
 spec fn waits_in(held: PieceCopy, visit: Int) -> Bool {
   held.audit is :waiting(first_visit, _) and first_visit <= visit
-}
-
-// After the pieces that damage has held back, questions come before sending, so that a long
-// download doesn't hold them up.
-fn choose_piece(state: State, name: Name, visit: Size, edit spot_checks_left: Size) -> PieceId? {
-  if first_unrequested(state, name, visit) is some(id) { return id }
-
-  // A piece isn't questioned in the visit that sent it, when it may not have reached a disk yet.
-  doubtful = longest_waiting(state, name, :suspect, visit)
-    else longest_waiting(state, name, :unproven, visit - 1)
-  if doubtful is some(id) { return id }
-
-  if first_unaudited(state, name, visit) is some(id) { return id }
-
-  if spot_checks_left > 0 and longest_waiting(state, name, :sound, visit - 1) is some(id) {
-    spot_checks_left -= 1
-    return id
-  }
-
-  longest_waiting(state, name, :decayed, visit) else first_due(state, name, visit)
-}
-
-fn job_for(held: PieceCopy, size: PieceSize, visit: Size, draw: Draw) -> Job {
-  match held.status {
-    :unsent | :decayed => :send
-    :sound if held.requested_in is none and not held.is_audited_in(visit) =>
-      :ask(questions.spot_check(size, draw))
-    :sound | :unproven | :suspect => :ask(questions.whole_piece(size))
-  }
-}
-
-// Returns a copy that's held back, and that this visit hasn't requested. One that it has is left
-// until the next visit even if its master is mended, so a disk that loses the mend can't trap it.
-fn first_unrequested(state: State, name: Name, visit: Size) -> PieceId? {
-  id = try queues.first_held_back(state.copies, name)
-  if state.copy_of(name, id).requested_in == visit { none } else { id }
-}
-
-// Returns a copy on which this visit has yet to set an audit's question.
-fn first_unaudited(state: State, name: Name, visit: Size) -> PieceId? {
-  id = try queues.first_waiting(state.copies, name)
-  if state.copy_of(name, id).is_audited_in(visit) { id } else { none }
-}
-
-// Of the custodian's copies with this status that date from `last_visit` or earlier, returns the
-// one that has waited longest.
-fn longest_waiting(state: State, name: Name, status: Status, last_visit: Int) -> PieceId? {
-  claim if result is some(id) {
-    queues.queued(state.copies, name, id) is some(held)
-      and held.status == status
-      and held.visit <= last_visit
-  }
-
-  claim every other: PieceId {
-    if queues.queued(state.copies, name, other) is some(rival)
-        and rival.status == status
-        and rival.visit <= last_visit {
-      result is some(id)
-        and state.copies.row((name, id)) is some(held)
-        and held.visit <= rival.visit
-    }
-  }
-
-  id = try queues.first_with_status(state.copies, name, status)
-  if state.copy_of(name, id).visit <= last_visit { id } else { none }
-}
-
-// Returns a copy that can't wait for a later visit. A visit doesn't end while there is one, so the
-// schedule is kept whichever pieces `choose_piece` prefers.
-fn first_due(state: State, name: Name, visit: Size) -> PieceId? {
-  claim if result is none {
-    every id: PieceId {
-      if queues.queued(state.copies, name, id) is some(held) { held.due_visit() > visit }
-    }
-  }
-
-  claim if result is some(id) {
-    queues.queued(state.copies, name, id) is some(held) and held.due_visit() <= visit
-  }
-
-  id = try queues.soonest_due(state.copies, name)
-  if state.copy_of(name, id).due_visit() <= visit { id } else { none }
 }
 
 // Returns the open task, provided that it's the one that the custodian is replying to.

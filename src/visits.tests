@@ -1,5 +1,5 @@
 import ./custody
-import ./matters { Piece, Terms }
+import ./matters { Piece, PieceSize, Terms }
 import ./uploads
 
 // Makes a visit with no share of spot checks, and returns how many questions it had. The answers
