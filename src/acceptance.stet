@@ -8,6 +8,7 @@ import ./fetches
 import ./matters { PieceId }
 import ./names { Digest, Name }
 import ./questions { Draw, Question }
+import ./replies
 import ./state { State }
 import ./verdicts
 import ./visits
@@ -31,7 +32,7 @@ pub fn receipt_is_accepted(edit state: State, name: Name, task: Task) {
   claim before State.copy_of(seen, holder, id) { seen.copies.row((holder, id)) is not none }
   claim before PieceCopy.receive(held, _) { held.is_owed() }
 
-  visits.confirm_receipt(edit state, name, task.id)
+  replies.confirm_receipt(edit state, name, task.id)
 }
 
 pub fn fetch_is_accepted(edit state: State, name: Name, id: PieceId) {
@@ -71,6 +72,6 @@ pub fn answer_is_accepted(
     question.offset + question.length <= bytes.size
   }
 
-  (asked, piece) = visits.open_question(state, name, task.id)
-  visits.record_answer(edit state, name, verdicts.judge(asked, piece, master, checksum))
+  (asked, piece) = replies.open_question(state, name, task.id)
+  replies.record_answer(edit state, name, verdicts.judge(asked, piece, master, checksum))
 }

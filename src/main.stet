@@ -18,12 +18,12 @@ import ./damage
 import ./fetches
 import ./masters { Masters }
 import ./privacy
+import ./replies
 import ./state { database }
 import ./talk
-import ./visits
 
 // Nothing but a verdict settles a question.
-claim never uses copies.PieceCopy.record_answer except [visits.record_answer]
+claim never uses copies.PieceCopy.record_answer except [replies.record_answer]
 
 // The holders' copies have to show each mark, so this leaves no other way to set or clear one.
 claim never uses copies.PieceCopy.with_mark except [damage.set_mark]

@@ -9,9 +9,9 @@ import ./masters { Damaged, Masters }
 import ./matters { Piece, PieceId }
 import ./names { Name }
 import ./rejection { Rejection }
+import ./requests
 import ./state { State, database }
 import ./uploads
-import ./visits
 
 // If the master is damaged, this marks the piece and fails with `Damaged`.
 pub fn read_for_fetch(
@@ -49,7 +49,7 @@ pub fn read_for_visit(
     marked == id and was_found(id, piece, is_marked)
   }
 
-  claim before visits.request_piece(_, holder, requested) {
+  claim before requests.request_piece(_, holder, requested) {
     holder == visitor and requested == id and was_found(id, piece, is_damaged: true)
   }
 
@@ -112,10 +112,10 @@ fn save_mark(id: PieceId) {
 // The mark is saved in the same change, whether or not a request is due.
 fn save_request(visitor: Name, id: PieceId) {
   claim if succeeds {
-    saved_state.Database.change returned _ and visits.request_piece returned true
+    saved_state.Database.change returned _ and requests.request_piece returned true
   }
 
-  is_requested = save_damage(state => visits.request_piece(edit state, visitor, id))
+  is_requested = save_damage(state => requests.request_piece(edit state, visitor, id))
   if not is_requested { fail Rejection.stale }
 }
 

@@ -11,6 +11,8 @@ import ./fetches
 import ./names { Name, TaskId }
 import ./questions { Draw }
 import ./queues
+import ./replies
+import ./requests
 import ./state { State }
 import ./uploads
 import ./verdicts { Verdict }
@@ -81,8 +83,8 @@ pub fn got_reveals_nothing(edit one: State, edit other: State, name: Name, id: T
   claim result
   claim look_alike(one, other, name)
 
-  outcome(() => visits.confirm_receipt(edit one, name, id))
-    == outcome(() => visits.confirm_receipt(edit other, name, id))
+  outcome(() => replies.confirm_receipt(edit one, name, id))
+    == outcome(() => replies.confirm_receipt(edit other, name, id))
 }
 
 // An ANSWER reads the state twice, with a wait in between, and so does a PUT.
@@ -92,8 +94,8 @@ pub fn judging_reveals_nothing(one: State, other: State, name: Name, id: TaskId)
 
   claim result
 
-  outcome(() => visits.open_question(one, name, id))
-    == outcome(() => visits.open_question(other, name, id))
+  outcome(() => replies.open_question(one, name, id))
+    == outcome(() => replies.open_question(other, name, id))
 }
 
 pub fn answer_reveals_nothing(
@@ -107,8 +109,8 @@ pub fn answer_reveals_nothing(
   claim result
   claim look_alike(one, other, name)
 
-  outcome(() => visits.record_answer(edit one, name, verdict))
-    == outcome(() => visits.record_answer(edit other, name, verdict))
+  outcome(() => replies.record_answer(edit one, name, verdict))
+    == outcome(() => replies.record_answer(edit other, name, verdict))
 }
 
 pub fn put_reveals_nothing(
@@ -177,8 +179,8 @@ pub fn reading_reveals_nothing(
   claim look_alike(one, other, name)
 
   if is_damaged {
-    outcome(() => visits.request_piece(edit one, name, id))
-      == outcome(() => visits.request_piece(edit other, name, id))
+    outcome(() => requests.request_piece(edit one, name, id))
+      == outcome(() => requests.request_piece(edit other, name, id))
   } else {
     outcome(() => damage.set_mark(edit one, id, false))
       == outcome(() => damage.set_mark(edit other, id, false))
@@ -208,7 +210,7 @@ pub fn damage_is_hidden(
   claim if succeeds { look_alike(old state, state, name) }
 
   if is_damaged {
-    _ = visits.request_piece(edit state, finder, id)
+    _ = requests.request_piece(edit state, finder, id)
   } else {
     damage.set_mark(edit state, id, false)
   }
@@ -262,8 +264,8 @@ pub fn other_custodian_is_hidden(
     :release => custody.release(edit state, other, now)
     :visit => _ = visits.begin(edit state, other)
     :next(draw) => _ = visits.next_step(edit state, other, draw, now)
-    :got(id) => visits.confirm_receipt(edit state, other, id)
-    :answer(verdict) => visits.record_answer(edit state, other, verdict)
+    :got(id) => replies.confirm_receipt(edit state, other, id)
+    :answer(verdict) => replies.record_answer(edit state, other, verdict)
     :get(id) => fetches.record(edit state, other, id)
   }
 }

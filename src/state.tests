@@ -2,6 +2,8 @@
 import ./matters { Terms }
 import ./names
 import ./questions { Draw }
+import ./replies
+import ./requests
 import ./uploads
 import ./visits
 
@@ -64,7 +66,7 @@ test "a copy can't be removed or redated to put off its question" {
 test "a fetch can't redate a copy that has yet to pass" {
   var before = assigned_state()
   task = set_task(edit before)
-  visits.confirm_receipt(edit before, "alpha", task.id)
+  replies.confirm_receipt(edit before, "alpha", task.id)
   expect visits.next_step(edit before, "alpha", Draw.random(), Moment.epoch()) == :done(1)
 
   var redated = PieceCopy(2)
@@ -91,8 +93,8 @@ fn set_task(edit state: State) -> Task {
 test "a delivery or a question can't be dropped, or swapped for another" {
   var before = assigned_state(), task = set_task(edit before)
   if each(false, true) {
-    expect is_allowed_in(before, state => visits.confirm_receipt(edit state, "alpha", task.id))
-    visits.confirm_receipt(edit before, "alpha", task.id)
+    expect is_allowed_in(before, state => replies.confirm_receipt(edit state, "alpha", task.id))
+    replies.confirm_receipt(edit before, "alpha", task.id)
     task = set_task(edit before)
   }
 
@@ -108,9 +110,9 @@ test "a piece is requested, and a task on it set aside, only if it's marked" {
   var before = assigned_state()
   if each(false, true) { _ = set_task(edit before) } else { _ = visits.begin(edit before, "alpha") }
 
-  expect is_allowed_in(before, state => { _ = visits.request_piece(edit state, "alpha", piece) })
+  expect is_allowed_in(before, state => { _ = requests.request_piece(edit state, "alpha", piece) })
   expect not is_allowed_in(before, state => {
-    _ = visits.request_piece(edit state, "alpha", piece)
+    _ = requests.request_piece(edit state, "alpha", piece)
     damage.set_mark(edit state, piece, false)
   })
 }

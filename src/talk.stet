@@ -20,7 +20,9 @@ import ./names { Digest, Name, TaskId }
 import ./protocol { CustodianRequest, StaffRequest }
 import ./questions { Draw }
 import ./rejection { Rejection }
+import ./replies
 import ./report
+import ./requests
 import ./state { database }
 import ./uploads
 import ./verdicts
@@ -51,7 +53,7 @@ pub fn handle_connection(edit connection: listener.Connection, service: Service)
   claim never uses Masters.read except [master_io.read_for_fetch, master_io.read_for_visit]
   claim never uses master_io.read_for_fetch except [get_piece]
   claim never uses master_io.read_for_visit except [send_next_step, take_answer]
-  claim never uses visits.request_piece except [master_io.read_for_visit]
+  claim never uses requests.request_piece except [master_io.read_for_visit]
   claim never uses damage.set_mark except [
     master_io.read_for_fetch,
     master_io.read_for_visit,
@@ -123,16 +125,16 @@ fn respond(
   claim before get_piece(_, _, fetcher, id) { fetcher == caller and request == :get(id) }
 
   // A custodian acts only in its own name.
-  claim before visits.request_piece(_, visitor, _) { caller == :custodian(visitor) }
+  claim before requests.request_piece(_, visitor, _) { caller == :custodian(visitor) }
   claim before visits.begin(_, visitor) { caller == :custodian(visitor) }
   claim before visits.next_step(_, visitor, _, _) { caller == :custodian(visitor) }
-  claim before visits.open_question(_, visitor, _) { caller == :custodian(visitor) }
-  claim before visits.confirm_receipt(_, receiver, id) {
+  claim before replies.open_question(_, visitor, _) { caller == :custodian(visitor) }
+  claim before replies.confirm_receipt(_, receiver, id) {
     caller == :custodian(receiver) and request == :custodian(:got(id))
   }
 
   // What's recorded is the verdict on the very answer that this custodian sent.
-  claim before visits.record_answer(_, answerer, verdict) {
+  claim before replies.record_answer(_, answerer, verdict) {
     caller == :custodian(answerer)
       and request == :custodian(:answer(verdict.task.id, verdict.checksum))
   }
@@ -174,7 +176,7 @@ fn get_piece(edit connection: listener.Connection, masters: Masters, caller: Cal
   }
 
   // Damage is reported only once it's marked, and isn't a visit's request.
-  claim visits.request_piece never called
+  claim requests.request_piece never called
   claim if fails Damaged(_) { master_io.save_mark(id) returned _ }
 
   piece = fetches.find_piece(database.state(), caller, id)
@@ -278,7 +280,7 @@ fn respond_to_custodian(
 
   // The custodian hears of damage only once the mark and the request are saved.
   claim if fails Damaged(_) {
-    saved_state.Database.change returned _ and visits.request_piece returned true
+    saved_state.Database.change returned _ and requests.request_piece returned true
   }
 
   match request {
@@ -288,7 +290,10 @@ fn respond_to_custodian(
     }
     :next => send_next_step(edit connection, masters, name)
     :got(id) => {
-      database.change(rules.no_caller(), (state, _) => visits.confirm_receipt(edit state, name, id))
+      database.change(
+        rules.no_caller(),
+        (state, _) => replies.confirm_receipt(edit state, name, id),
+      )
       connection.send("OK\n")
     }
     :answer(id, checksum) => take_answer(edit connection, masters, name, id, checksum)
@@ -328,12 +333,12 @@ fn take_answer(
   // The custodian is told the verdict only once it's saved, or it could try again.
   claim before listener.Connection.send(_, reply) {
     saved_state.Database.change returned _
-      and any visits.record_answer(verdict: verdict) returned _ {
+      and any replies.record_answer(verdict: verdict) returned _ {
         reply == if verdict.is_right { "OK right\n" } else { "OK wrong\n" }
       }
   }
 
-  (task, piece) = visits.open_question(database.state(), name, id)
+  (task, piece) = replies.open_question(database.state(), name, id)
   verdict = match checksum {
     some(given) => {
       master = master_io.read_for_visit(edit connection, masters, name, task.piece, piece)
@@ -342,7 +347,7 @@ fn take_answer(
     none => verdicts.lost(task, piece)
   }
 
-  database.change(rules.no_caller(), (state, _) => visits.record_answer(edit state, name, verdict))
+  database.change(rules.no_caller(), (state, _) => replies.record_answer(edit state, name, verdict))
   connection.send(if verdict.is_right { "OK right\n" } else { "OK wrong\n" })
 }
 

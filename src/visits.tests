@@ -1,6 +1,8 @@
 import ./custody
 import ./matters { Piece, PieceSize, Terms }
+import ./replies
 import ./uploads
+import ./verdicts
 
 // Makes a visit with no share of spot checks, and returns how many questions it had. The answers
 // are right or wrong as `pattern` says, over and over.
@@ -10,10 +12,10 @@ fn visit_without_share(edit state: State, pattern: [Bool] = [true]) -> Int {
   loop {
     :task(task) = next_step(edit state, "alpha", Draw.random(), Moment.epoch()) else return asked
     match task.job {
-      :send => confirm_receipt(edit state, "alpha", task.id)
+      :send => replies.confirm_receipt(edit state, "alpha", task.id)
       :ask(_) => {
         checksum = names.digest_of(if pattern[asked % pattern.size] { "{task.id}a" } else { "" })
-        record_answer(
+        replies.record_answer(
           edit state,
           "alpha",
           verdicts.judge(task, state.piece(task.piece), "a", checksum),
@@ -57,7 +59,7 @@ test "a verdict on another stretch or on other bytes isn't recorded, even under 
     verdicts.lost(other_stretch, state.piece(task.piece)),
     verdicts.judge(task, other_bytes, "b", names.digest_of("{task.id}b")),
   )
-  expect record_answer(edit state, "alpha", verdict) fails :stale
+  expect replies.record_answer(edit state, "alpha", verdict) fails :stale
 }
 
 test "whatever the answers are, a visit ends with nothing owed or in doubt" (pattern: [Bool; 7]) {
