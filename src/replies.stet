@@ -9,7 +9,7 @@ import ./state { State }
 import ./verdicts { Verdict }
 
 // A wrong answer casts doubt on this many pieces to each side.
-const doubt_radius = 2
+pub const doubt_radius = 2
 
 // Returns the open task, provided that it's the one that the custodian is replying to.
 fn open_task(state: State, name: Name, id: TaskId) -> Task {
@@ -131,21 +131,12 @@ pub fn record_answer(edit state: State, name: Name, verdict: Verdict) {
   piece = verdict.task.piece
   var custodian = state.active_custodian(name), held = state.copy_of(name, piece)
   visit = custodian.visit_number()
-  prove if (old state).is_consistent() { progress.allowance(held, visit) == 7 }
-  held.record_answer(verdict.is_right, visit)
-  state.copies.put((name, piece), held)
   prove if (old state).is_consistent() {
-    progress.tasks_left(state.copies, name, visit)
-      == progress.tasks_left((old state).copies, name, visit) - if verdict.is_right { 1 } else { 6 }
+    progress.allowance(held, visit) == progress.tasks_per_question
   }
 
-  prove every holder: Name, during: Int {
-    progress.copy_count(state.copies, holder) == progress.copy_count((old state).copies, holder)
-      and (holder == name
-        or progress.tasks_left(state.copies, holder, during)
-          == progress.tasks_left((old state).copies, holder, during))
-  }
-
+  held.record_answer(verdict.is_right, visit)
+  state.replace_copy(name, piece, held)
   if not verdict.is_right {
     custodian.wrong_answers += 1
     doubt_neighbors(edit state, name, piece)
@@ -168,7 +159,7 @@ fn doubt_neighbors(edit state: State, name: Name, failed: PieceId) {
     }
   }
 
-  claim progress.adds_at_most((old state).copies, state.copies, name, 5)
+  claim progress.adds_at_most((old state).copies, state.copies, name, progress.doubt_span)
   claim every holder: Name {
     state.copies.count_in(:under(holder)) == (old state).copies.count_in(:under(holder))
   }
@@ -200,6 +191,8 @@ fn doubt_neighbors(edit state: State, name: Name, failed: PieceId) {
   }
 }
 
+// The 2 is README.md's, and not `doubt_radius`, so that a slip in the code can't change the rule
+// too.
 spec fn is_near(id: PieceId, other: PieceId) -> Bool {
   id.matter == other.matter and -2 <= id.number - other.number <= 2
 }

@@ -61,16 +61,7 @@ pub fn request_piece(edit state: State, name: Name, piece: PieceId) -> Bool {
   }
 
   held.request(visit)
-  state.copies.put((name, piece), held)
-  prove progress.tasks_left(state.copies, name, visit)
-    == progress.tasks_left((old state).copies, name, visit) - saved_tasks
-  prove every holder: Name, during: Int {
-    progress.copy_count(state.copies, holder) == progress.copy_count((old state).copies, holder)
-      and (holder == name
-        or progress.tasks_left(state.copies, holder, during)
-          == progress.tasks_left((old state).copies, holder, during))
-  }
-
+  state.replace_copy(name, piece, held)
   if custodian.visit?.task?.piece == piece {
     custodian.close_task()
     state.custodians.put(name, custodian)

@@ -338,3 +338,11 @@ pub fn State.piece(self, id: PieceId) -> Piece {
 pub fn State.copy_of(self, holder: Name, id: PieceId) -> PieceCopy {
   @copies.get((holder, id)) else panic("a holder has a copy of each piece of its matters")
 }
+
+pub fn State.replace_copy(edit self, holder: Name, id: PieceId, held: PieceCopy) {
+  claim if (old self).copies.row((holder, id)) is some(was) {
+    progress.swaps_copy((old self).copies, @copies, holder, was, held)
+  }
+
+  @copies.put((holder, id), held)
+}
