@@ -43,9 +43,7 @@ pub fn fetch_is_accepted(edit state: State, name: Name, id: PieceId) {
 
   claim succeeds
   claim before State.copy_of(seen, holder, piece) { seen.copies.row((holder, piece)) is not none }
-  claim before PieceCopy.fetch_during(held, visit) {
-    held.status is :sound and held.open_since is none and visit < held.due_visit()
-  }
+  claim before PieceCopy.record_fetch(held, _) { held.open_since is none }
 
   fetches.record(edit state, name, id)
 }

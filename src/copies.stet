@@ -25,7 +25,8 @@ pub type AuditStatus =
 
 pub type PieceCopy {
   pub readonly status: Status,
-  // The custodian's visit that last assigned, delivered or questioned it.
+  // The custodian's visit that last assigned, delivered or questioned it, or in which a fetch left
+  // it unproven.
   pub readonly visit: Size,
   pub readonly checked_at: Moment? = none,  // When the latest question that it answered was set.
   pub readonly open_since: Moment? = none,  // When the question that it has yet to answer was set.
@@ -50,7 +51,7 @@ pub type PieceCopy {
   }
   // Only an answer or a new order changes what an audit has found, but a fetch can fail a copy.
   claim every method except [record_answer] { (@audit is :cleared) == (old @audit is :cleared) }
-  claim every method except [record_answer, fail_audit] {
+  claim every method except [record_answer, record_fetch] {
     @has_failed_audit == old @has_failed_audit
   }
 
@@ -138,15 +139,23 @@ pub fn PieceCopy.receive(edit self, visit: Size) {
   @requested_in = none
 }
 
-// Records that the custodian has replaced a sound copy, in a visit that needn't question it.
-pub fn PieceCopy.fetch_during(edit self, visit: Size) {
-  require @status is :sound, @open_since is none, visit < @due_visit()
+// Records that the custodian has fetched the piece, in this visit or outside any. That's a repair,
+// so a visit leaves its question to the next, unless the copy is due for one now.
+pub fn PieceCopy.record_fetch(edit self, during: Size?) {
+  require @open_since is none
 
-  @status = :unproven
-  @visit = visit
+  if @is_waiting() and not @is_owed() { @has_failed_audit = true }
+
+  if during is some(visit)
+      and @status is :sound
+      and @requested_in is none
+      and visit < @due_visit() {
+    @status = :unproven
+    @visit = visit
+  } else {
+    @doubt()
+  }
 }
-
-pub fn PieceCopy.fail_audit(edit self) { @has_failed_audit = true }
 
 pub fn PieceCopy.ask(edit self, now: Moment, is_whole: Bool) {
   require not @is_owed()
@@ -171,8 +180,8 @@ pub fn PieceCopy.record_answer(edit self, is_right: Bool, visit: Size) {
   }
 }
 
-// Records that a piece near this one has failed, or that this one was fetched. A copy that isn't
-// sound already has a repair or a question on the whole piece coming.
+// Stops the copy counting until it passes a question on the whole piece. One that isn't sound
+// already has a repair or such a question coming.
 pub fn PieceCopy.doubt(edit self) {
   if @status is :sound { @status = :suspect }
 }

@@ -21,10 +21,17 @@ pub data Custodian {
 // The number of the visit that's under way, or else of the next one. The first is 1.
 pub fn Custodian.visit_number(self) -> Size { @completed_visits + 1 }
 
+// The number of the visit that's under way, if there is one.
+pub fn Custodian.current_visit_number(self) -> Size? {
+  if @visit is none { none } else { @visit_number() }
+}
+
 // The number of the first visit that hasn't begun.
 pub fn Custodian.next_visit_number(self) -> Size {
   if @visit is none { @visit_number() } else { @visit_number() + 1 }
 }
+
+pub fn Custodian.has_open_question(self) -> Bool { @visit?.task?.job is some(:ask(_)) }
 
 pub fn Custodian.close_task(edit self) {
   if edit @visit is some(visit) { visit.task = none }

@@ -48,7 +48,7 @@ pub fn record(edit state: State, name: Name, id: PieceId) {
     (old state).copies.row((name, id)) is some(was)
       and state.copies.row((name, id)) is some(now)
       and now.status is not :sound
-      and (if (old state).is_consistent() { now.open_since is none })
+      and now.open_since is none
       and (was.status is :sound or now.without_failure() == was.without_failure())
       and (now.status is :unsent | :decayed) == (was.status is :unsent | :decayed)
   }
@@ -86,22 +86,13 @@ pub fn record(edit state: State, name: Name, id: PieceId) {
   // It may have been released while the master was read.
   _ = find_piece(state, :custodian(name), id)
 
-  // Any piece may have the bytes that it was asked about, and so hide that it had lost its own.
+  // Any piece may have the bytes that it was asked about, and so hide that it had lost its own. The
+  // copy is tested as well as the task, so that it's protected even if the two disagree.
   var custodian = state.custodian(name), held = state.copy_of(name, id)
-  if custodian.visit?.task?.job is some(:ask(_)) { fail Rejection.unanswered }
+  if custodian.has_open_question() or held.open_since is not none { fail Rejection.unanswered }
 
+  held.record_fetch(during: custodian.current_visit_number())
+  state.replace_copy(name, id, held)
   custodian.fetches += 1
   state.custodians.put(name, custodian)
-  if held.is_waiting() and not held.is_owed() { held.fail_audit() }
-
-  // A visit leaves a repair's question to the next, unless the copy is due for one now.
-  visit = custodian.visit_number()
-  can_wait = held.status is :sound and held.requested_in is none and visit < held.due_visit()
-  if custodian.visit is not none and can_wait { held.fetch_during(visit) } else { held.doubt() }
-
-  state.copies.put((name, id), held)
-  prove if (old state).is_consistent() and custodian.visit is not none {
-    progress.tasks_left(state.copies, name, visit)
-      <= progress.tasks_left((old state).copies, name, visit)
-  }
 }

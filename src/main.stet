@@ -32,7 +32,7 @@ claim never uses copies.PieceCopy.with_mark except [damage.set_mark]
 claim never uses copies.PieceCopy.with_new_audit except [audits.order]
 
 // Besides a wrong answer, nothing but its holder's fetch fails a copy.
-claim never uses copies.PieceCopy.fail_audit except [fetches.record]
+claim never uses copies.PieceCopy.record_fetch except [fetches.record]
 
 // An audit is ordered in one change, which writes every holder's copy of every piece.
 const store_options = saved_state.Options { max_change_bytes: system.no_limit }
