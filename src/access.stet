@@ -1,9 +1,11 @@
-// Who may connect. The tokens are read at startup, so an open connection never outlives its token.
+// Who may connect, and who may send or fetch a matter's pieces. The tokens are read at startup, so
+// an open connection never outlives its token.
 import net
 import server/auth_throttle
 import server/config
 import ./names { Name }
 import ./rejection { Rejection }
+import ./state { State }
 
 pub type Role = staff | custodian
 pub type Caller = staff | custodian(Name)
@@ -39,3 +41,18 @@ pub fn Accounts.sign_in(self, socket: net.Conn, role: Role, token: Str) -> Calle
 }
 
 pub fn Accounts.has_custodian(self, name: Name) -> Bool { @custodians.has(name) }
+
+// Whether the caller may PUT and GET the matter's pieces. A matter has all of them before it has a
+// holder, so a holder's PUT can only mend a damaged master with the very bytes that were uploaded.
+pub fn may_transfer(state: State, caller: Caller, matter_name: Name) -> Bool {
+  claim if caller is :custodian(name) {
+    result == state.is_holder(name, matter_name)
+  } else {
+    result
+  }
+
+  match caller {
+    :staff => true
+    :custodian(name) => state.matters.get(matter_name) is some(matter) and matter.holders.has(name)
+  }
+}

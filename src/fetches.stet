@@ -6,7 +6,6 @@ import ./names { Name }
 import ./progress
 import ./rejection { Rejection }
 import ./state { State }
-import ./uploads
 
 // Claims say who may fetch with this, and not with the code's own check.
 pub spec fn is_entitled(state: State, caller: Caller, matter: Name) -> Bool {
@@ -26,7 +25,7 @@ pub fn find_piece(state: State, caller: Caller, id: PieceId) -> Piece {
     fails :missing
   }
 
-  if not uploads.may_transfer(state, caller, id.matter) { fail Rejection.denied }
+  if not access.may_transfer(state, caller, id.matter) { fail Rejection.denied }
   state.pieces.get(id) else fail Rejection.missing
 }
 

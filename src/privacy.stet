@@ -3,11 +3,12 @@
 //
 // There are two halves. Other people's commands leave the state looking the same to the custodian.
 // Its own get the same reply in any two states that look the same, and leave them looking the same.
-import ./matters { Piece, PieceId, Terms }
+import ./access
 import ./audits
 import ./custody
 import ./damage
 import ./fetches
+import ./matters { Piece, PieceId, Terms }
 import ./names { Name, TaskId }
 import ./questions { Draw }
 import ./queues
@@ -125,8 +126,8 @@ pub fn put_reveals_nothing(
   claim result
   claim look_alike(one, other, name)
 
-  may_put = uploads.may_transfer(one, :custodian(name), id.matter)
-  if may_put != uploads.may_transfer(other, :custodian(name), id.matter) { return false }
+  may_put = access.may_transfer(one, :custodian(name), id.matter)
+  if may_put != access.may_transfer(other, :custodian(name), id.matter) { return false }
   if not may_put { return true }
 
   outcome(() => uploads.check_piece(one, id, piece))

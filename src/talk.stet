@@ -209,10 +209,10 @@ fn put_piece(masters: Masters, caller: Caller, id: PieceId, piece: Piece, bytes:
   }
 
   // Any refusal but `denied` would show whether the matter exists, or confirm a guess at its bytes.
-  claim uploads.may_transfer(caller: caller, matter_name: id.matter) returned true
+  claim access.may_transfer(caller: caller, matter_name: id.matter) returned true
     or fails Rejection.denied
 
-  if not uploads.may_transfer(database.state(), caller, id.matter) { fail Rejection.denied }
+  if not access.may_transfer(database.state(), caller, id.matter) { fail Rejection.denied }
   if names.digest_of(bytes) != piece.digest { fail Rejection.digest }
   uploads.check_piece(database.state(), id, piece)
   master_io.save(masters, id, piece, bytes)

@@ -1,5 +1,4 @@
 // Opening a matter and adding its pieces. Both can safely be repeated.
-import ./access { Caller }
 import ./damage
 import ./matters { Matter, Piece, PieceId, Terms }
 import ./names { Name }
@@ -17,21 +16,6 @@ pub fn open_matter(edit state: State, name: Name, terms: Terms) -> Matter {
   matter = Matter { terms }
   state.matters.insert(name, matter)
   matter
-}
-
-// Whether the caller may PUT and GET the matter's pieces. A matter has all of them before it has a
-// holder, so a holder's PUT can only mend a damaged master with the very bytes that were uploaded.
-pub fn may_transfer(state: State, caller: Caller, matter_name: Name) -> Bool {
-  claim if caller is :custodian(name) {
-    result == state.is_holder(name, matter_name)
-  } else {
-    result
-  }
-
-  match caller {
-    :staff => true
-    :custodian(name) => state.matters.get(matter_name) is some(matter) and matter.holders.has(name)
-  }
 }
 
 // Fails unless this is the matter's next piece, or is the same as one that it already has.
