@@ -149,7 +149,7 @@ pub fn get_reveals_nothing(edit one: State, edit other: State, name: Name, id: P
       == outcome(() => fetches.record(edit other, name, id))
 }
 
-// A GET sets or clears a mark, and makes no request.
+// Any read of a master may clear its mark, and a GET's may set one.
 pub fn marking_reveals_nothing(
   edit one: State,
   edit other: State,
@@ -166,26 +166,16 @@ pub fn marking_reveals_nothing(
     == outcome(() => damage.set_mark(edit other, id, is_damaged))
 }
 
-// A NEXT or an ANSWER that reads a master may find it damaged, or find it restored.
-pub fn reading_reveals_nothing(
-  edit one: State,
-  edit other: State,
-  name: Name,
-  id: PieceId,
-  is_damaged: Bool,
-) -> Bool fails nothing {
+// A NEXT or an ANSWER that finds a master damaged makes a request.
+pub fn request_reveals_nothing(edit one: State, edit other: State, name: Name, id: PieceId) -> Bool
+    fails nothing {
   proved require are_twins(one, other, name), one.is_holder(name, id.matter)
 
   claim result
   claim look_alike(one, other, name)
 
-  if is_damaged {
-    outcome(() => requests.request_piece(edit one, name, id))
-      == outcome(() => requests.request_piece(edit other, name, id))
-  } else {
-    outcome(() => damage.set_mark(edit one, id, false))
-      == outcome(() => damage.set_mark(edit other, id, false))
-  }
+  outcome(() => requests.request_piece(edit one, name, id))
+    == outcome(() => requests.request_piece(edit other, name, id))
 }
 
 // ## Other people's commands
@@ -199,22 +189,12 @@ pub fn upload_is_hidden(edit state: State, name: Name, id: PieceId, piece: Piece
   uploads.add_piece(edit state, id, piece)
 }
 
-pub fn damage_is_hidden(
-  edit state: State,
-  name: Name,
-  finder: Name,
-  id: PieceId,
-  is_damaged: Bool,
-) {
+pub fn request_is_hidden(edit state: State, name: Name, finder: Name, id: PieceId) {
   proved require finder != name, not state.is_holder(name, id.matter)
 
   claim if succeeds { look_alike(old state, state, name) }
 
-  if is_damaged {
-    _ = requests.request_piece(edit state, finder, id)
-  } else {
-    damage.set_mark(edit state, id, false)
-  }
+  _ = requests.request_piece(edit state, finder, id)
 }
 
 pub fn marking_is_hidden(edit state: State, name: Name, id: PieceId, is_damaged: Bool) {
