@@ -14,12 +14,16 @@ pub data Damaged { piece: PieceId }
 
 pub fn Masters.new(data: Path) -> Masters { Masters { folder: "{data}/pieces" } }
 
+fn Masters.folder_of(self, matter: Name) -> Path { "{@folder}/{matter}" }
+
+fn Masters.file_of(self, matter: Name, digest: Digest) -> Path { "{@folder_of(matter)}/{digest}" }
+
 pub fn Masters.save(self, matter: Name, digest: Digest, bytes: [u8]) {
   // An upload that was cut off may have left both folders unsynced, and a call only makes up for
   // that in its deepest.
   io.make_folders(@folder)
-  io.make_folders("{@folder}/{matter}")
-  io.save("{@folder}/{matter}/{digest}", bytes)
+  io.make_folders(@folder_of(matter))
+  io.save(@file_of(matter, digest), bytes)
 }
 
 pub fn Masters.read(self, id: PieceId, piece: Piece) -> List<u8> {
@@ -28,7 +32,7 @@ pub fn Masters.read(self, id: PieceId, piece: Piece) -> List<u8> {
   // Only `Damaged` gets a master mended. Any other failure has to be one that passes by itself.
   claim if fails io.Error(failure) { failure.reason.is_transient() or failure.reason is :canceled }
 
-  bytes = io.read("{@folder}/{id.matter}/{piece.digest}", piece.size) catch failure {
+  bytes = io.read(@file_of(id.matter, piece.digest), piece.size) catch failure {
     if failure.reason is :busy | :too_many | :canceled { fail failure }
     Log.line("can't read a master: {failure}")
     fail Damaged { piece: id }
@@ -43,12 +47,13 @@ pub fn Masters.read(self, id: PieceId, piece: Piece) -> List<u8> {
 pub fn Masters.find_refused_link(self, state: State) -> Text? {
   if is_refused_link(@folder) { return "{@folder}" }
   for matter in state.matters.all().keys() {
-    if is_refused_link("{@folder}/{matter}") { return "{@folder}/{matter}" }
+    folder = @folder_of(matter)
+    if is_refused_link(folder) { return "{folder}" }
   }
 
   for row in state.pieces.all() {
-    (matter, digest) = (row.key().matter, row.value().digest)
-    if is_refused_link("{@folder}/{matter}/{digest}") { return "{@folder}/{matter}/{digest}" }
+    file = @file_of(row.key().matter, row.value().digest)
+    if is_refused_link(file) { return "{file}" }
   }
 
   none
