@@ -1,4 +1,4 @@
-// The words that requests, replies and rows use. Each is checked once, where it's read.
+// The words that commands, replies and rows use. Each is checked once, where it's read.
 import codec
 import sha256
 

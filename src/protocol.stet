@@ -1,17 +1,17 @@
-// Parses a line into a request. README.md lists the commands.
+// Parses a line into a command. README.md lists them.
 import ./access { Role }
 import ./matters { ArchiveSize, CopyCount, Days, Piece, PieceId, PieceNumber, PieceSize, Terms }
 import ./names { Digest, Name, TaskId }
 
 pub data SignIn { role: Role, token: Text }
 
-pub type Request =
-  | staff(StaffRequest)
-  | custodian(CustodianRequest)
+pub type Command =
+  | staff(StaffCommand)
+  | custodian(CustodianCommand)
   | put(id: PieceId, piece: Piece)  // The piece's bytes follow the line.
   | get(PieceId)
 
-pub type StaffRequest =
+pub type StaffCommand =
   | open(matter: Name, terms: Terms)
   | assign(matter: Name, custodian: Name)
   | report
@@ -19,7 +19,7 @@ pub type StaffRequest =
   | audit(matter: Name)
   | findings(matter: Name)
 
-pub type CustodianRequest =
+pub type CustodianCommand =
   | visit
   | next
   | got(TaskId)
@@ -33,7 +33,7 @@ pub fn parse_sign_in(line: [u8]) -> SignIn? {
   }
 }
 
-pub fn parse(line: [u8]) -> Request? {
+pub fn parse(line: [u8]) -> Command? {
   match (try line.utf8()).split(' ').list()[..] {
     ["OPEN", matter, size, piece_size, copies, days] =>
       :staff(:open(try Name.of(matter), try parse_terms(size, piece_size, copies, days)))

@@ -1,4 +1,4 @@
-// Why a request was rejected. The client gets "ERR" and the case's name.
+// Why a command was rejected. The client gets "ERR" and the case's name.
 pub type Rejection =
   | syntax      // The line isn't a command, or an argument is malformed or out of range.
   | token       // The token is wrong.

@@ -1,4 +1,4 @@
-// Handles one connection. A request gets its reply only once its change is safely on disk.
+// Handles one connection. A command gets its reply only once its change is safely on disk.
 import cores
 import error
 import io
@@ -17,7 +17,7 @@ import ./master_io
 import ./masters { Damaged, Masters }
 import ./matters { Piece, PieceId }
 import ./names { Digest, Name, TaskId }
-import ./protocol { CustodianRequest, StaffRequest }
+import ./protocol { CustodianCommand, StaffCommand }
 import ./questions { Draw }
 import ./rejection { Rejection }
 import ./replies
@@ -76,12 +76,12 @@ pub fn handle_connection(edit connection: listener.Connection, service: Service)
 
   connection.send("OK\n")
   loop {
-    connection.mark_idle()  // A shutdown doesn't wait for a connection that is between requests.
+    connection.mark_idle()  // A shutdown doesn't wait for a connection that is between commands.
 
-    // After a bad line there's no telling where the next request starts, so the connection ends.
-    request = protocol.parse(connection.read_line(max_line_size))
+    // After a bad line there's no telling where the next command starts, so the connection ends.
+    command = protocol.parse(connection.read_line(max_line_size))
       else return reject(edit connection, :syntax)
-    respond(edit connection, service, caller, request) catch e {
+    respond(edit connection, service, caller, command) catch e {
       match e {
         listener.EndReason(reason) => fail reason
         Rejection(reason) => reject(edit connection, reason)
@@ -99,7 +99,7 @@ fn reject(edit connection: listener.Connection, reason: Rejection) {
   connection.send("ERR {reason.name}\n")
 }
 
-// The change may or may not have been saved. Every request can safely be sent again.
+// The change may or may not have been saved. Every command can safely be sent again.
 fn report_fault(edit connection: listener.Connection, fault: LogLine) {
   Log.line("a request failed: {fault}")
   connection.send("ERR down\n")
@@ -109,7 +109,7 @@ fn respond(
   edit connection: listener.Connection,
   service: Service,
   caller: Caller,
-  request: protocol.Request,
+  command: protocol.Command,
 ) {
   // Only staff see the report, deal with audits or change who holds what.
   claim if caller is not :staff { respond_to_staff never called }
@@ -122,7 +122,7 @@ fn respond(
   }
 
   // A fetch is for the caller that sent it, and of the piece that it names.
-  claim before get_piece(_, _, fetcher, id) { fetcher == caller and request == :get(id) }
+  claim before get_piece(_, _, fetcher, id) { fetcher == caller and command == :get(id) }
 
   // A custodian acts only in its own name.
   claim before requests.request_piece(_, visitor, _) { caller == :custodian(visitor) }
@@ -130,19 +130,19 @@ fn respond(
   claim before visits.next_step(_, visitor, _, _) { caller == :custodian(visitor) }
   claim before replies.open_question(_, visitor, _) { caller == :custodian(visitor) }
   claim before replies.confirm_receipt(_, receiver, id) {
-    caller == :custodian(receiver) and request == :custodian(:got(id))
+    caller == :custodian(receiver) and command == :custodian(:got(id))
   }
 
   // What's recorded is the verdict on the very answer that this custodian sent.
   claim before replies.record_answer(_, answerer, verdict) {
     caller == :custodian(answerer)
-      and request == :custodian(:answer(verdict.task.id, verdict.checksum))
+      and command == :custodian(:answer(verdict.task.id, verdict.checksum))
   }
 
-  match (caller, request) {
-    (:staff, :staff(command)) => connection.send("{respond_to_staff(service.accounts, command)}\n")
-    (:custodian(name), :custodian(command)) =>
-      respond_to_custodian(edit connection, service.masters, name, command)
+  match (caller, command) {
+    (:staff, :staff(asked)) => connection.send("{respond_to_staff(service.accounts, asked)}\n")
+    (:custodian(name), :custodian(asked)) =>
+      respond_to_custodian(edit connection, service.masters, name, asked)
     (:custodian(_), :staff(_)) | (:staff, :custodian(_)) => fail Rejection.denied
     (_, :put(id, piece)) => {
       // The bytes are read even if they're refused, so that they can't be taken for commands.
@@ -218,21 +218,21 @@ fn put_piece(masters: Masters, caller: Caller, id: PieceId, piece: Piece, bytes:
   master_io.save(masters, id, piece, bytes)
 }
 
-fn respond_to_staff(accounts: Accounts, request: StaffRequest) -> Text {
-  claim before uploads.open_matter(_, name, terms) { request == :open(name, terms) }
-  claim before custody.assign(_, matter, name) { request == :assign(matter, name) }
-  claim before custody.release(_, name, _) { request == :release(name) }
-  claim before audits.order(_, matter, _) { request == :audit(matter) }
-  claim if succeeds and request is :audit(_) {
+fn respond_to_staff(accounts: Accounts, command: StaffCommand) -> Text {
+  claim before uploads.open_matter(_, name, terms) { command == :open(name, terms) }
+  claim before custody.assign(_, matter, name) { command == :assign(matter, name) }
+  claim before custody.release(_, name, _) { command == :release(name) }
+  claim before audits.order(_, matter, _) { command == :audit(matter) }
+  claim if succeeds and command is :audit(_) {
     saved_state.Database.change returned _ and audits.order returned _
   }
 
   // Staff may tell a firm to delete its copies on the strength of this reply.
-  claim if succeeds and request is :release(_) {
+  claim if succeeds and command is :release(_) {
     saved_state.Database.change returned _ and custody.release returned _
   }
 
-  match request {
+  match command {
     :open(name, terms) => {
       matter = database.change(
         rules.no_caller(),
@@ -271,9 +271,9 @@ fn respond_to_custodian(
   edit connection: listener.Connection,
   masters: Masters,
   name: Name,
-  request: CustodianRequest,
+  command: CustodianCommand,
 ) {
-  // A new task's ID is drawn for this request, so no earlier answer fits it.
+  // A new task's ID is drawn for this command, so no earlier answer fits it.
   claim before visits.next_step(_, visitor, draw, _) {
     visitor == name and any Draw.random returned drawn { drawn == draw }
   }
@@ -283,7 +283,7 @@ fn respond_to_custodian(
     saved_state.Database.change returned _ and requests.request_piece returned true
   }
 
-  match request {
+  match command {
     :visit => {
       number = database.change(rules.no_caller(), (state, _) => visits.begin(edit state, name))
       connection.send("OK {number}\n")

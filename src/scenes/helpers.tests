@@ -69,8 +69,8 @@ pub fn master_path(matter: Str, number: Int) -> Text {
 pub fn master_path_of(matter: Str, piece: [u8]) -> Text { "data/pieces/{matter}/{hash(piece)}" }
 
 pub fn put(connection: Str, matter: Str, number: Int, bytes: [u8]) -> Text {
-  request = concat(["PUT {matter} {number} {bytes.size} {hash(bytes)}\n", bytes])
-  write_bytes(connection, request, 10s).bytes().utf8_lossy().trim_end()
+  command = concat(["PUT {matter} {number} {bytes.size} {hash(bytes)}\n", bytes])
+  write_bytes(connection, command, 10s).bytes().utf8_lossy().trim_end()
 }
 
 // Returns the reply to a GET that gives this piece.
