@@ -49,6 +49,8 @@ def sha256(data):
 
 
 class Connection:
+    """Speaks the protocol. It knows nothing of files, or of jobs that take several commands."""
+
     def __init__(self, address, role, token):
         host, port = address.rsplit(":", 1)
         self.socket = socket.create_connection((host, int(port)), timeout=600)
@@ -85,24 +87,6 @@ class Connection:
         _, size, digest = self.request(f"GET {matter} {number}")
         return self.read_piece(size, digest)
 
-    def upload(self, matter, path, copies, days, piece_size=None):
-        """Sends every piece, so that running it again also mends the server's masters."""
-        before = os.stat(path)
-        if not stat.S_ISREG(before.st_mode):
-            raise OSError(f"{path} isn't a regular file")
-
-        size = before.st_size
-        piece_size = piece_size or max(1 << 20, -(-size // MAX_PIECES))
-        with open(path, "rb") as archive:
-            archive.read(1)  # OPEN takes the name for good, so first see that reading works.
-            archive.seek(0)
-            _, count, _ = self.request(f"OPEN {matter} {size} {piece_size} {copies} {days}")
-            for number in range(int(count)):
-                piece = archive.read(piece_size)
-                if has_changed(path, before):
-                    raise OSError(f"the file changed during the upload: {path}")
-                self.put(matter, number, piece)
-
     def listing(self, line):
         _, count = self.request(line)
         return [self.read_line() for _ in range(int(count))]
@@ -113,95 +97,8 @@ class Connection:
     def findings(self, matter):
         return self.listing(f"FINDINGS {matter}")
 
-    def piece_count(self, matter):
-        """This takes a report, since GET's "missing" could be the end or an unfinished upload."""
-        for kind, name, *fields in map(str.split, self.report()):
-            if (kind, name) == ("MATTER", matter):
-                return int(dict(field.split("=") for field in fields)["pieces"])
-        raise Refused("missing")
 
-    def restore(self, matter, path):
-        """Writes the whole archive, or else leaves the file as it was."""
-        count = self.piece_count(matter)
-        path = Path(os.path.realpath(path))
-        if path.exists() and not path.is_file():
-            raise OSError(f"{path} isn't a regular file")
-
-        kept = permissions_of(path)
-        with replacing(path, mode=0 if kept else 0o666) as archive:
-            if kept:
-                set_owners(archive.fileno(), kept)  # If this will fail, don't download first.
-            for number in range(count):
-                archive.write(self.get(matter, number))
-
-            archive.flush()  # A later write could clear the set-ID bits.
-            if kept := permissions_of(path) or kept:  # They may have changed meanwhile.
-                set_permissions(archive.fileno(), kept)
-
-    def fetch(self, matter, number, folder):
-        piece = self.get(matter, number)
-        store(piece_path(folder, matter, number), piece)
-
-    def visit(self, folder):
-        """Makes one visit, and counts the pieces received and the right and wrong answers."""
-        counts = collections.Counter(received=0, right=0, wrong=0)
-        unmended = []
-        self.request("VISIT")
-        while True:
-            try:
-                task = self.request("NEXT")
-                if task[0] == "DONE":
-                    break
-                counts[self.do_task(folder, *task)] += 1
-            except Refused as refusal:
-                reason, *piece = refusal.args
-                if reason != "damaged":
-                    raise
-                if not self.mend(folder, *piece):
-                    unmended.append(piece)
-
-        if unmended:
-            raise Unmended(counts, unmended)
-        return counts
-
-    def mend(self, folder, matter, number):
-        """Offers our copy in place of a damaged master, and returns whether it was taken."""
-        path = piece_path(folder, matter, number)
-        try:
-            # The server would hang up on a size that no piece can have, and so end the visit.
-            if not 1 <= path.stat().st_size <= MAX_PIECE_SIZE:
-                return False
-            self.put(matter, number, path.read_bytes())
-        except (Refused, OSError):
-            return False
-        return True
-
-    def do_task(self, folder, kind, task_id, matter, number, *rest):
-        path = piece_path(folder, matter, number)
-        if kind == "SEND":
-            store(path, self.read_piece(*rest))
-            self.request(f"GOT {task_id}")
-            return "received"
-
-        offset, length = map(int, rest)
-        try:
-            with open(path, "rb") as file:
-                file.seek(offset)
-                checksum = sha256(task_id.encode() + file.read(length))
-        except OSError:  # A piece that can't be read needs a repair as much as one that's gone.
-            checksum = "missing"
-        return self.request(f"ANSWER {task_id} {checksum}")[1]
-
-
-def has_changed(path, before):
-    """The ctime gives away a writer that puts the mtime back, as `cp -p` does."""
-    try:
-        now = os.stat(path)
-    except FileNotFoundError:
-        return True
-    fields = ["st_dev", "st_ino", "st_size", "st_mtime_ns", "st_ctime_ns"]
-    return any(getattr(now, field) != getattr(before, field) for field in fields)
-
+# Files and their permissions
 
 def permissions_of(file):
     """Takes a path or a descriptor, and returns None if there's no such file."""
@@ -258,6 +155,26 @@ def replacing(path, mode=0o666):
         new.unlink(missing_ok=True)
 
 
+@contextlib.contextmanager
+def replacing_contents(path):
+    """Like `replacing`, but it follows links, and an existing file keeps its permissions."""
+    path = Path(os.path.realpath(path))
+    if path.exists() and not path.is_file():
+        raise OSError(f"{path} isn't a regular file")
+
+    # Mode 0 keeps everyone out until the new file has the old one's permissions. Whoever opened it
+    # before then could go on reading it afterward.
+    kept = permissions_of(path)
+    with replacing(path, mode=0 if kept else 0o666) as file:
+        if kept:
+            set_owners(file.fileno(), kept)  # If this will fail, don't download first.
+        yield file
+
+        file.flush()  # A later write could clear the set-ID bits.
+        if kept := permissions_of(path) or kept:  # They may have changed meanwhile.
+            set_permissions(file.fileno(), kept)
+
+
 def store(path, piece):
     """Writes a new file, since the old one may be on a bad part of the disk."""
     path.parent.mkdir(parents=True, exist_ok=True)
@@ -272,6 +189,115 @@ def piece_path(folder, matter, number):
     return Path(folder, matter, f"{int(number):05}")
 
 
+# Staff's jobs
+
+def upload(connection, matter, path, copies, days, piece_size=None):
+    """Sends every piece, so that running it again also mends the server's masters."""
+    before = os.stat(path)
+    if not stat.S_ISREG(before.st_mode):
+        raise OSError(f"{path} isn't a regular file")
+
+    size = before.st_size
+    piece_size = piece_size or max(1 << 20, -(-size // MAX_PIECES))
+    with open(path, "rb") as archive:
+        archive.read(1)  # OPEN takes the name for good, so first see that reading works.
+        archive.seek(0)
+        _, count, _ = connection.request(f"OPEN {matter} {size} {piece_size} {copies} {days}")
+        for number in range(int(count)):
+            piece = archive.read(piece_size)
+            if has_changed(path, before):
+                raise OSError(f"the file changed during the upload: {path}")
+            connection.put(matter, number, piece)
+
+
+def has_changed(path, before):
+    """The ctime gives away a writer that puts the mtime back, as `cp -p` does."""
+    try:
+        now = os.stat(path)
+    except FileNotFoundError:
+        return True
+    fields = ["st_dev", "st_ino", "st_size", "st_mtime_ns", "st_ctime_ns"]
+    return any(getattr(now, field) != getattr(before, field) for field in fields)
+
+
+def piece_count(connection, matter):
+    """This takes a report, since GET's "missing" could be the end or an unfinished upload."""
+    for kind, name, *fields in map(str.split, connection.report()):
+        if (kind, name) == ("MATTER", matter):
+            return int(dict(field.split("=") for field in fields)["pieces"])
+    raise Refused("missing")
+
+
+def restore(connection, matter, path):
+    """Writes the whole archive, or else leaves the file as it was."""
+    count = piece_count(connection, matter)
+    with replacing_contents(path) as archive:
+        for number in range(count):
+            archive.write(connection.get(matter, number))
+
+
+# Custodians' jobs
+
+def fetch(connection, matter, number, folder):
+    piece = connection.get(matter, number)
+    store(piece_path(folder, matter, number), piece)
+
+
+def visit(connection, folder):
+    """Makes one visit, and counts the pieces received and the right and wrong answers."""
+    counts = collections.Counter(received=0, right=0, wrong=0)
+    unmended = []
+    connection.request("VISIT")
+    while True:
+        try:
+            task = connection.request("NEXT")
+            if task[0] == "DONE":
+                break
+            counts[do_task(connection, folder, *task)] += 1
+        except Refused as refusal:
+            reason, *piece = refusal.args
+            if reason != "damaged":
+                raise
+            if not mend(connection, folder, *piece):
+                unmended.append(piece)
+
+    if unmended:
+        raise Unmended(counts, unmended)
+    return counts
+
+
+def mend(connection, folder, matter, number):
+    """Offers our copy in place of a damaged master, and returns whether it was taken."""
+    path = piece_path(folder, matter, number)
+    try:
+        # The server would hang up on a size that no piece can have, and so end the visit.
+        if not 1 <= path.stat().st_size <= MAX_PIECE_SIZE:
+            return False
+        connection.put(matter, number, path.read_bytes())
+    except (Refused, OSError):
+        return False
+    return True
+
+
+def do_task(connection, folder, kind, task_id, matter, number, *rest):
+    path = piece_path(folder, matter, number)
+    if kind == "SEND":
+        store(path, connection.read_piece(*rest))
+        connection.request(f"GOT {task_id}")
+        return "received"
+
+    offset, length = map(int, rest)
+    try:
+        with open(path, "rb") as file:
+            file.seek(offset)
+            checksum = sha256(task_id.encode() + file.read(length))
+    except OSError:  # A piece that can't be read needs a repair as much as one that's gone.
+        checksum = "missing"
+    return connection.request(f"ANSWER {task_id} {checksum}")[1]
+
+
+# The command line
+
 def print_counts(counts):
     print(" ".join(f"{name}={count}" for name, count in counts.items()))
 
@@ -279,11 +305,11 @@ def print_counts(counts):
 def main(arguments, token):
     match arguments:
         case [address, "visit", folder]:
-            print_counts(Connection(address, "CUSTODIAN", token).visit(folder))
+            print_counts(visit(Connection(address, "CUSTODIAN", token), folder))
         case [address, "fetch", matter, number, folder]:
-            Connection(address, "CUSTODIAN", token).fetch(matter, number, folder)
+            fetch(Connection(address, "CUSTODIAN", token), matter, number, folder)
         case [address, "upload", matter, path, copies, days]:
-            Connection(address, "STAFF", token).upload(matter, path, copies, days)
+            upload(Connection(address, "STAFF", token), matter, path, copies, days)
         case [address, "assign", matter, custodian]:
             Connection(address, "STAFF", token).request(f"ASSIGN {matter} {custodian}")
         case [address, "release", custodian]:
@@ -295,7 +321,7 @@ def main(arguments, token):
         case [address, "findings", matter]:
             print("\n".join(Connection(address, "STAFF", token).findings(matter)))
         case [address, "restore", matter, path]:
-            Connection(address, "STAFF", token).restore(matter, path)
+            restore(Connection(address, "STAFF", token), matter, path)
         case _:
             sys.exit(__doc__)
 
@@ -305,8 +331,8 @@ if __name__ == "__main__":
         main(sys.argv[1:], os.environ.get("TOKEN") or sys.exit(__doc__))
     except Refused as refusal:
         sys.exit("refused: " + " ".join(refusal.args))
-    except Unmended as visit:
-        print_counts(visit.counts)
-        sys.exit("\n".join(f"damaged {matter} {number}" for matter, number in visit.pieces))
+    except Unmended as unmended:
+        print_counts(unmended.counts)
+        sys.exit("\n".join(f"damaged {matter} {number}" for matter, number in unmended.pieces))
     except OSError as error:
         sys.exit(f"failed: {error}")

@@ -9,6 +9,7 @@ from pathlib import Path
 sys.dont_write_bytecode = True
 sys.path.insert(0, str(Path(__file__).resolve().parent.parent / "test"))
 from harness import connect, running_server
+import client
 
 COUNT = 65_536  # the most pieces that a matter can have
 MATTER = "m" * 64
@@ -17,7 +18,7 @@ FIRMS = [f"{number:064}" for number in range(12)]
 Path("archive").write_bytes(bytes(COUNT))
 with running_server(firms=FIRMS):
     staff = connect("staff")
-    staff.upload(MATTER, "archive", 1, 30, 1)
+    client.upload(staff, MATTER, "archive", 1, 30, 1)
     for name in FIRMS:
         staff.request(f"ASSIGN {MATTER} {name}")
     staff.request(f"AUDIT {MATTER}")

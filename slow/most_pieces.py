@@ -11,7 +11,7 @@ from pathlib import Path
 sys.dont_write_bytecode = True
 sys.path.insert(0, str(Path(__file__).resolve().parent.parent / "test"))
 from harness import FIRMS, connect, refusal_of, running_server, visit, visit_together
-from client import Unmended
+import client
 
 COUNT = 65_536  # the most pieces that a matter can have
 PIECE_SIZE = 64
@@ -27,14 +27,14 @@ def timed(label, action):
 def unmended_count(name):
     try:
         visit(name)
-    except Unmended as visit:
-        return len(visit.pieces)
+    except client.Unmended as unmended:
+        return len(unmended.pieces)
 
 
 Path("archive").write_bytes(os.urandom(COUNT * PIECE_SIZE))
 with running_server():
     staff = connect("staff")
-    timed("upload", lambda: staff.upload("acme", "archive", 2, 30, PIECE_SIZE))
+    timed("upload", lambda: client.upload(staff, "acme", "archive", 2, 30, PIECE_SIZE))
     for name in FIRMS:
         timed("assign", lambda: staff.request(f"ASSIGN acme {name}"))
     assert timed("downloads", visit_together) == [(COUNT, 0, 0)] * 3
@@ -60,7 +60,7 @@ with running_server():
     assert refusal_of(staff, "RELEASE bravo") == "short acme 0"
 
     # A new holder finds every master lost, and then another finds every one put back.
-    staff.upload("zeta", "archive", 1, 30, PIECE_SIZE)
+    client.upload(staff, "zeta", "archive", 1, 30, PIECE_SIZE)
     Path("data/pieces/zeta").rename("backup")
     staff.request("ASSIGN zeta bravo")
     assert timed("marking", lambda: unmended_count("bravo")) == COUNT
@@ -76,7 +76,7 @@ with running_server():
     assert staff.report()[-1].startswith("AUDIT acme ")
 
     # Staff fetch every piece, and so does a holder.
-    timed("restore", lambda: staff.restore("acme", "restored"))
+    timed("restore", lambda: client.restore(staff, "acme", "restored"))
     bravo = connect("bravo")
     fetched = timed("fetches", lambda: [bravo.get("acme", number) for number in range(COUNT)])
     assert b"".join(fetched) == Path("restored").read_bytes() == Path("archive").read_bytes()

@@ -21,7 +21,7 @@ def verified_copy():
     """Runs a new server, whose only piece alpha has stored and passed a question on."""
     with fresh_server() as staff:
         Path("archive").write_bytes(PIECE)
-        staff.upload("acme", "archive", 1, 30)
+        client.upload(staff, "acme", "archive", 1, 30)
         staff.request("ASSIGN acme alpha")
         assert [visit("alpha"), visit("alpha")] == [(1, 0, 0), (0, 1, 0)]
         yield
@@ -72,7 +72,7 @@ def check_lost_piece_is_named(damage):
         wrong = 0 if STORED.is_file() else 1  # "missing" is wrong, even with no master.
         assert run_client("alpha") == (1, f"received=0 right=0 wrong={wrong}\n", "damaged acme 0\n")
 
-        connect("staff").upload("acme", "archive", 1, 30)
+        client.upload(connect("staff"), "acme", "archive", 1, 30)
         assert visit("alpha") == (1, 0, 1 - wrong)
         assert STORED.read_bytes() == PIECE
 

@@ -8,6 +8,7 @@ from harness import (
     ARCHIVE, GARBLED_REPLIES, PIECES, SILENT_SUCCESS, check_reply_is_rejected, connect, fresh_server,
     refusal_of, run_as, running_server, settled_pair, visit,
 )
+import client
 
 
 def check_lost_piece_is_fetched(staff):
@@ -25,7 +26,7 @@ def check_garbled_piece_is_not_kept():
     bravo, folder = connect("bravo"), Path("garbled")
     folder.mkdir()
     for reply in GARBLED_REPLIES:
-        check_reply_is_rejected(bravo, reply, lambda: bravo.fetch("m", 0, folder))
+        check_reply_is_rejected(bravo, reply, lambda: client.fetch(bravo, "m", 0, folder))
         assert list(folder.iterdir()) == []
 
 
@@ -43,7 +44,7 @@ def check_answer_cannot_be_fetched():
         Path("archive").write_bytes(ARCHIVE)
         bravo = connect("bravo")
         for matter, piece_size in [("a", 500), ("b", 500), ("c", 1_000)]:
-            staff.upload(matter, "archive", 1, 30, piece_size)
+            client.upload(staff, matter, "archive", 1, 30, piece_size)
             staff.request(f"ASSIGN {matter} bravo")
         for _ in range(2):
             visit("bravo")

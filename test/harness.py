@@ -74,7 +74,7 @@ def running_server(*options, firms=FIRMS):
 
 def visit(name):
     """Returns the firm's counts of pieces received, right answers and wrong answers."""
-    return tuple(connect(name).visit(name).values())
+    return tuple(client.visit(connect(name), name).values())
 
 
 def visit_together():
@@ -103,7 +103,7 @@ def master_path(matter, piece):
 
 def upload_m(staff, archive=ARCHIVE):
     Path("archive").write_bytes(archive)
-    staff.upload("m", "archive", 1, 30, PIECE_SIZE)
+    client.upload(staff, "m", "archive", 1, 30, PIECE_SIZE)
 
 
 @contextlib.contextmanager

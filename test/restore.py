@@ -70,15 +70,15 @@ def check_holder_mends_for_a_restore(_staff):
     assert bravo.request("VISIT") == ["OK", "3"]
     for _ in range(2):
         assert run_as("bravo", "fetch", "m", "5", "bravo") == (1, "", "refused: damaged m 5\n")
-    assert refusal_of(bravo, "NEXT") == "damaged m 5" and bravo.mend("bravo", "m", 5)
+    assert refusal_of(bravo, "NEXT") == "damaged m 5" and client.mend(bravo, "bravo", "m", 5)
     assert restore("m") == SILENT_SUCCESS and restored_files() == {OUT: ARCHIVE}
 
 
 def check_garbled_piece_leaves_the_file(staff):
     OUT.write_bytes(b"old")
-    with mock.patch.object(staff, "piece_count", return_value=1):
+    with mock.patch("client.piece_count", return_value=1):
         for reply in GARBLED_REPLIES:
-            check_reply_is_rejected(staff, reply, lambda: staff.restore("m", OUT))
+            check_reply_is_rejected(staff, reply, lambda: client.restore(staff, "m", OUT))
             assert restored_files() == {OUT: b"old"}
 
 
@@ -138,7 +138,7 @@ def check_nobody_gains_access(path, change=lambda: None):
 
     staff.get = get_and_change
     sys.setprofile(look)
-    staff.restore("m", path)
+    client.restore(staff, "m", path)
     sys.setprofile(None)
     assert looks and all(looks), f"others could read the hidden file for {expected}"
     check_folder(path, ARCHIVE, expected)
@@ -149,7 +149,7 @@ def check_file_is_left(path, call, effect):
     before = permissions(path)
     try:
         with mock.patch(call, side_effect=effect):
-            connect("staff").restore("m", path)
+            client.restore(connect("staff"), "m", path)
     except OSError:
         check_folder(path, b"old", before)
     else:
@@ -201,5 +201,5 @@ with fresh_server() as connection:
             check_file_is_left(old_file(access_list=access_list), call, effect)
 
     os.umask(0o027)
-    connect("staff").restore("m", "new")
+    client.restore(connect("staff"), "m", "new")
     assert permissions(Path("new"))[2] == 0o640

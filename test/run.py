@@ -10,6 +10,7 @@ sys.dont_write_bytecode = True
 from harness import (
     FIRMS, LARGEST_PIECE, connect, refusal_of, running_server, start_server, visit, visit_together,
 )
+import client
 
 
 def exit_code_with(*options):
@@ -31,7 +32,7 @@ def main():
     Path("archive").write_bytes(archive)
     with running_server():
         staff = connect("staff")
-        staff.upload("acme", "archive", 2, 30, LARGEST_PIECE)
+        client.upload(staff, "acme", "archive", 2, 30, LARGEST_PIECE)
         for name in FIRMS:
             staff.request(f"ASSIGN acme {name}")
         assert visit_together() == [(3, 0, 0)] * 3
@@ -60,7 +61,7 @@ def main():
         assert staff.report()[0].startswith("MATTER acme verified=2 required=2 short=0 ")
         assert b"".join(map(Path.read_bytes, sorted(Path("bravo/acme").iterdir()))) == archive
 
-        staff.restore("acme", "restored")
+        client.restore(staff, "acme", "restored")
         assert Path("restored").read_bytes() == archive
         assert connect("bravo").get("acme", 0) == archive[:LARGEST_PIECE]
 

@@ -16,6 +16,7 @@ from pathlib import Path
 
 sys.dont_write_bytecode = True
 from harness import connect, enter_fresh_folder, refusal_of, running_server, visit
+import client
 
 ARCHIVES = Path(__file__).resolve().parent
 
@@ -52,7 +53,7 @@ with running_server():
 unpack("before_fetch_counts")
 with running_server():
     assert not any("fetched=" in line for line in connect("staff").report())
-    connect("bravo").fetch("acme", 1, "bravo")
+    client.fetch(connect("bravo"), "acme", 1, "bravo")
 
 with running_server():
     staff = connect("staff")

@@ -9,6 +9,7 @@ from unittest import mock
 
 sys.dont_write_bytecode = True
 from harness import SILENT_SUCCESS, connect, refusal_of, run_as, running_server
+import client
 
 MIB = 1 << 20
 
@@ -60,7 +61,7 @@ def check_unreadable_file_opens_nothing():
     bad_disk().read.side_effect = OSError
     for opener in [mock.Mock(side_effect=PermissionError), bad_disk]:
         with mock.patch("client.open", opener), contextlib.suppress(OSError):
-            staff.upload("unread", "case.tar", 1, 30)
+            client.upload(staff, "unread", "case.tar", 1, 30)
             raise AssertionError("an unreadable file was uploaded")
         assert matter_lines("unread") == []
 
@@ -81,7 +82,7 @@ def check_change_is_noticed(name, change, pieces, taken, piece_size):
 
     try:
         with mock.patch.object(staff, "request", request_and_change):
-            staff.upload(name, path, 1, 30, piece_size)
+            client.upload(staff, name, path, 1, 30, piece_size)
     except OSError as error:
         assert "changed" in str(error), error
     else:
