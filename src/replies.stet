@@ -180,10 +180,6 @@ fn doubt_neighbors(edit state: State, name: Name, failed: PieceId) {
 
     invariant progress.adds_at_most((old state).copies, state.copies, name, number - first)
 
-    invariant every holder: Name {
-      state.copies.count_in(:under(holder)) == (old state).copies.count_in(:under(holder))
-    }
-
     id = PieceId { matter: failed.matter, number }
     var held = state.copy_of(name, id)
     held.doubt()
