@@ -187,8 +187,7 @@ fn doubt_neighbors(edit state: State, name: Name, failed: PieceId) {
   }
 }
 
-// The 2 is README.md's, and not `doubt_radius`, so that a slip in the code can't change the rule
-// too.
+// This has README.md's 2, so that a slip in `doubt_radius` can't change the rule too.
 spec fn is_near(id: PieceId, other: PieceId) -> Bool {
   id.matter == other.matter and -2 <= id.number - other.number <= 2
 }

@@ -53,11 +53,9 @@ pub fn request_piece(edit state: State, name: Name, piece: PieceId) -> Bool {
   visit = custodian.visit_number()
   if custodian.is_released or custodian.visit is none or held.requested_in == visit { return false }
 
-  spec saved_tasks = progress.allowance(held, visit)
-
   // A task that's set aside has ended, so the bound has to go down.
   prove if (old state).is_consistent() and custodian.visit?.task?.piece == piece {
-    saved_tasks >= 1
+    progress.allowance(held, visit) >= 1
   }
 
   held.request(visit)

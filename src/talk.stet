@@ -313,9 +313,11 @@ fn send_next_step(edit connection: listener.Connection, masters: Masters, name: 
       match step {
         :task(task) => return send_task(edit connection, masters, name, task)
         :done(number) => return connection.send("DONE {number}\n")
-        // This fails with the request, unless the master has been restored and loses its mark.
-        :marked(id) => _ =
-          master_io.read_for_visit(edit connection, masters, name, id, database.state().piece(id))
+        :marked(id) => {
+          // This fails with the request, unless the master has been restored and loses its mark.
+          piece = database.state().piece(id)
+          _ = master_io.read_for_visit(edit connection, masters, name, id, piece)
+        }
       }
     } catch Rejection.stale {
       continue  // Another connection has moved the visit on.
